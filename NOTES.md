@@ -1,0 +1,41 @@
+# Notes
+
+## Open questions
+The brief is silent on these. Each says what the app does until the owner decides.
+
+- **What if the ship's date passes and it hasn't come?** Nobody knows how long the stock has to last, so allowances are held to essential use, a week at a time, until the planner gives a new date.
+- **What do departments get while essentials are short?** Each gets the same fraction of its essential use. No department outranks another, and a flight counts only once it's recorded as delivered.
+- **Does the ship's own week count?** Yes, in full, unless the ship is due on its Monday.
+- **May a planner who also heads a department approve their own request?** Yes, since a mine may have just one planner. The ledger names whoever approved.
+
+## Rules that must always hold
+
+### Who may see and do what
+- Only people who've been invited can sign in. A visitor sees nothing.
+- Everyone who is signed in sees the ship's date, the stock, every department's allowances and the ledger.
+- Why a department asked for more, and the planner's reply, are seen only by its heads and the planners.
+- Only a planner sets the ship's date, the supplies, the departments, their heads and their weekly use, or records a delivery or a count.
+- Heads draw, and ask for more, only for their own departments. That goes for a planner too.
+- An admin is a planner who also gives out roles. Only planners see email addresses.
+
+### Allowances
+- An allowance is a whole number of units, and is never more than the department's normal use.
+- Together, the allowances never need more than the stock before the ship arrives.
+- Nobody gets more than their essential use until everybody's is covered.
+- What remains is shared in proportion to further need, which is normal use less essential use.
+- If the essentials won't last, the amount to fly in is just what would make them last.
+- A draw within an allowance changes nobody's allowance that week.
+- Having more weeks to cover never raises an allowance.
+
+### Stock
+- Nobody goes over an allowance without a planner's approval.
+- A request is answered once, and approving it draws just what was asked for.
+- Nobody draws more than is in stock, even with approval.
+- The stock, and what each department has drawn in a week, are what the ledger adds up to.
+- Nothing in the ledger is ever changed or removed, and each entry names who made it.
+
+## Other rules that a user would notice
+- A week runs from Monday to Sunday in the mine's time zone, which is UTC until a planner sets it.
+- Allowances are worked out afresh whenever anything changes, even in the middle of a week. What's been drawn stays drawn, and the rest is divided.
+- An unused allowance isn't carried over. It stays in stock, and is shared out again.
+- Shares are rounded to the nearest unit, and equal needs get equal allowances. An odd unit that can't be shared fairly stays in stock for later weeks.
