@@ -1,0 +1,42 @@
+// The mine's departments, and who heads each. Only planners call these.
+import calls { Edit }
+import unicode
+import server/backend { Staff, Tx }
+import ./access
+import ./state { Department, State }
+
+pub type Name = state.Name
+
+pub data Details { name: Name, head_ids: List<Text> = [] }
+pub data Listed { key id: Text, details: Details }
+
+fn details_of(saved: Department) -> Details {
+  Details { name: saved.name, head_ids: saved.head_ids }
+}
+
+export query list(_: Staff, db: State) -> List<Listed> {
+  db.departments.all().map(row => Listed { id: row.key(), details: details_of(row.value()) })
+}
+
+export mutation add(_: Staff, edit db: State, edit tx: Tx, details: Details) -> Text {
+  id = tx.new_id()
+  db.departments.insert(id, checked(db, id, details))
+  id
+}
+
+export mutation update(_: Staff, edit db: State, id: Text, change: Edit<Details>) -> Details {
+  department = checked(db, id, change.over(details_of(access.department(db, id))))
+  db.departments.put(id, department)
+  details_of(department)
+}
+
+fn checked(db: State, id: Str, details: Details) -> Department {
+  for row in db.departments.all() {
+    if row.key() != id and unicode.name_key(row.value().name) == unicode.name_key(details.name) {
+      fail calls.invalid("There's already a department with that name.", field: "name")
+    }
+  }
+
+  // Someone whose invitation has been withdrawn is no longer anybody, so they're dropped.
+  Department { name: details.name, head_ids: details.head_ids.filter(head => db.names.has(head)) }
+}
