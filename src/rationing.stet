@@ -1,0 +1,141 @@
+// How one supply is divided among the departments. Nothing here knows about the store or the clock.
+//
+// Picture one dial for the whole mine. Over its first half, every allowance rises from nothing to
+// the department's essential use. Over its second half, every allowance rises from there to its
+// normal use. The dial is turned as far as the stock allows.
+part rationing_proofs
+
+pub type Units = Int where 0 <= it <= 1_000_000_000, "Enter a whole number from 0 to a billion."
+
+pub data WeeklyUse { essential: Units, normal: Units }
+  where essential <= normal, "Essential use can't be more than normal use."
+
+// One department's call on a supply. `drawn` is what it has taken so far this week.
+pub data Demand { weekly: WeeklyUse, drawn: Size = 0 }
+
+pub type Weeks = Int where 1 <= it <= 2_000_000
+
+// How long the stock has to last, counting this week. Once the ship is overdue, that isn't known,
+// so nobody gets more than their essential use.
+pub data Horizon { weeks: Weeks, is_overdue: Bool = false }
+
+// The allowances are in the order of the demands.
+pub type Ration { pub readonly allowances: List<Int>, pub readonly to_fly_in: Int, level: Level }
+
+// Each half of the dial has so many notches that one never adds more than a unit to an allowance.
+const half = 1_000_000_000
+
+type Level = Int where 0 <= it <= 2 * half
+
+pub fn divide(stock: Size, demands: [Demand], horizon: Horizon) -> Ration {
+  claim result.allowances.size == demands.size
+  claim every i in 0..demands.size { 0 <= result.allowances[i] <= demands[i].weekly.normal }
+
+  // The stock lasts, even if everyone takes all that they're allowed in every week.
+  claim used_by(result.allowances, demands, horizon.weeks) <= stock
+
+  // What's flown in is just what the essentials lack, and they come first.
+  spec essentials = demands.sum(it => still_to_draw(it, it.weekly.essential, horizon.weeks))
+  claim result.to_fly_in == max(0, essentials - stock)
+  claim every i in 0..demands.size {
+    if essentials <= stock {
+      result.allowances[i] >= demands[i].weekly.essential
+    } else {
+      result.allowances[i] <= demands[i].weekly.essential
+    }
+  }
+
+  // The remainder is shared in proportion to further need.
+  claim if essentials <= stock {
+    every i in 0..demands.size {
+      every j in 0..demands.size {
+        in_proportion(
+          result.allowances[i],
+          demands[i].weekly,
+          result.allowances[j],
+          demands[j].weekly,
+        )
+      }
+    }
+  }
+
+  // Nobody is rationed when there's enough for everyone.
+  spec everything = demands.sum(it => still_to_draw(it, it.weekly.normal, horizon.weeks))
+  claim if everything <= stock and not horizon.is_overdue {
+    every i in 0..demands.size { result.allowances[i] == demands[i].weekly.normal }
+  }
+
+  // No more could be handed out without breaking one of those rules.
+  claim is_highest(result.level, stock, demands, horizon)
+  claim every i in 0..demands.size {
+    result.allowances[i] == share(demands[i].weekly, result.level)
+  }
+
+  level = highest_level(stock, demands, horizon)
+  prove essentials == need(half, demands, horizon.weeks)
+  prove everything == need(2 * half, demands, horizon.weeks)
+  proof fits_up_to(level, half, stock, demands, horizon)
+  proof fits_up_to(level, horizon.ceiling(), stock, demands, horizon)
+  prove every a in demands {
+    every b in demands {
+      level < half
+        or in_proportion(share(a.weekly, level), a.weekly, share(b.weekly, level), b.weekly)
+    }
+  } by {
+    if level >= half { shares_are_in_proportion(a.weekly, b.weekly, level) }
+  }
+
+  Ration {
+    allowances: demands.map(demand => demand.weekly.at(level)),
+    to_fly_in: max(0, needed_at(half, demands, horizon.weeks) - stock),
+    level,
+  }
+}
+
+fn WeeklyUse.at(self, level: Level) -> Int {
+  claim result == share(self, level)
+
+  if level <= half { return portion(@essential, level) }
+  @essential + portion(@normal - @essential, level - half)
+}
+
+// Returns so many notches' worth of `whole`, to the nearest unit.
+fn portion(whole: Units, notches: Units) -> Int {
+  claim 0 <= result <= whole
+
+  (whole * notches + half / 2) / half
+}
+
+fn needed_at(level: Level, demands: [Demand], weeks: Weeks) -> Int {
+  claim result == need(level, demands, weeks)
+
+  demands.sum(demand => demand.need_at(level, weeks))
+}
+
+fn Demand.need_at(self, level: Level, weeks: Weeks) -> Int {
+  allowance = @weekly.at(level)
+  max(0, allowance - @drawn) + allowance * (weeks - 1)
+}
+
+fn Horizon.ceiling(self) -> Level {
+  if @is_overdue { half } else { 2 * half }
+}
+
+fn highest_level(stock: Size, demands: [Demand], horizon: Horizon) -> Level {
+  claim is_highest(result, stock, demands, horizon)
+
+  var low: Level = 0, high: Level = horizon.ceiling()
+  while low < high {
+    invariant low <= high <= horizon.ceiling() and need(low, demands, horizon.weeks) <= stock
+    invariant high == horizon.ceiling() or need(high + 1, demands, horizon.weeks) > stock
+
+    middle = (low + high + 1) / 2
+    if needed_at(middle, demands, horizon.weeks) <= stock {
+      low = middle
+    } else {
+      high = middle - 1
+    }
+  }
+
+  low
+}

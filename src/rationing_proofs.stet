@@ -1,0 +1,166 @@
+// What the claims in rationing.stet mean, and the promises that compare one division with another.
+// None of this is built into the server.
+part of rationing
+
+// ## Promises
+// Nothing calls these. Each makes two divisions, so that its claim can compare them.
+
+// Less stock, or more weeks to cover, never raises anyone's allowance.
+pub fn after_bad_news(
+  demands: [Demand],
+  stock: Size,
+  less_stock: Size,
+  horizon: Horizon,
+  later: Horizon,
+) -> (Ration, Ration) {
+  require less_stock <= stock and later.weeks >= horizon.weeks and not horizon.is_overdue
+  claim every i in 0..demands.size { result.1.allowances[i] <= result.0.allowances[i] }
+
+  (before, after) = (divide(stock, demands, horizon), divide(less_stock, demands, later))
+  proof need_rises(demands, after.level, after.level, horizon.weeks, later.weeks)
+  proof fits_up_to(before.level, after.level, stock, demands, horizon)
+  proof shares_rise(demands, after.level, before.level)
+  (before, after)
+}
+
+// A draw within an allowance changes nobody's allowance, so there's no reason to hurry to the
+// store.
+pub fn after_a_draw(
+  demands: [Demand],
+  stock: Size,
+  horizon: Horizon,
+  drawer: Size,
+  quantity: Size,
+) -> (Ration, Ration) {
+  require drawer < demands.size and quantity <= stock
+  claim if demands[drawer].drawn + quantity <= result.0.allowances[drawer] {
+    result.1.allowances == result.0.allowances
+  }
+
+  var changed: List<Demand> = demands
+  changed[drawer].drawn += quantity
+  (before, after) = (divide(stock, demands, horizon), divide(stock - quantity, changed, horizon))
+  proof draw_lowers_need(demands, changed, drawer, before.level, horizon.weeks)
+  proof draw_lowers_need(demands, changed, drawer, after.level, horizon.weeks)
+  proof fits_up_to(before.level, after.level, stock, demands, horizon)
+  proof fits_up_to(after.level, before.level, stock - quantity, changed, horizon)
+  (before, after)
+}
+
+// ## Definitions
+
+// What a department takes from now on, if it uses all of this allowance every week.
+spec fn still_to_draw(demand: Demand, allowance: Int, weeks: Int) -> Int {
+  allowance * weeks - min(allowance, demand.drawn)
+}
+
+spec fn used_by(allowances: [Int], demands: [Demand], weeks: Int) -> Int {
+  range_list(0, demands.size).sum(i => still_to_draw(demands[i], allowances[i], weeks))
+}
+
+// Whether two allowances meet the same fraction of further need, give or take half a unit each.
+spec fn in_proportion(allowance_a: Int, a: WeeklyUse, allowance_b: Int, b: WeeklyUse) -> Bool {
+  (further_a, further_b) = (a.normal - a.essential, b.normal - b.essential)
+  gap = (allowance_a - a.essential) * further_b - (allowance_b - b.essential) * further_a
+  2 * max(gap, -gap) <= further_a + further_b
+}
+
+// A department's allowance when the dial is at `level`.
+spec fn share(weekly: WeeklyUse, level: Int) -> Int {
+  if level <= half { return (weekly.essential * level + half / 2) / half }
+  weekly.essential + ((weekly.normal - weekly.essential) * (level - half) + half / 2) / half
+}
+
+spec fn need(level: Int, demands: [Demand], weeks: Int) -> Int {
+  demands.sum(demand => still_to_draw(demand, share(demand.weekly, level), weeks))
+}
+
+// Whether the stock lasts at this level, and wouldn't at the next.
+spec fn is_highest(level: Int, stock: Int, demands: [Demand], horizon: Horizon) -> Bool {
+  0 <= level <= horizon.ceiling()
+    and need(level, demands, horizon.weeks) <= stock
+    and (level == horizon.ceiling() or need(level + 1, demands, horizon.weeks) > stock)
+}
+
+// ## Lemmas
+
+proof fn share_rises(weekly: WeeklyUse, low: Int, high: Int) {
+  require 0 <= low <= high <= 2 * half
+  claim 0 <= share(weekly, low) <= share(weekly, high) <= weekly.normal
+}
+
+proof fn need_rises(demands: [Demand], low: Int, high: Int, weeks: Int, more_weeks: Int) {
+  require 0 <= low <= high <= 2 * half and 1 <= weeks <= more_weeks
+  claim need(low, demands, weeks) <= need(high, demands, more_weeks)
+
+  prove every it in demands {
+    still_to_draw(it, share(it.weekly, low), weeks)
+      <= still_to_draw(it, share(it.weekly, high), more_weeks)
+  } by {
+    share_rises(it.weekly, low, high)
+  }
+
+  sum_le(
+    demands,
+    it => still_to_draw(it, share(it.weekly, low), weeks),
+    it => still_to_draw(it, share(it.weekly, high), more_weeks),
+  )
+}
+
+proof fn fits_up_to(highest: Int, level: Int, stock: Int, demands: [Demand], horizon: Horizon) {
+  require is_highest(highest, stock, demands, horizon) and 0 <= level <= horizon.ceiling()
+  claim (need(level, demands, horizon.weeks) <= stock) == (level <= highest)
+
+  weeks = horizon.weeks
+  if level <= highest {
+    need_rises(demands, level, highest, weeks, weeks)
+  } else {
+    need_rises(demands, highest + 1, level, weeks, weeks)
+  }
+}
+
+proof fn shares_rise(demands: [Demand], low: Int, high: Int) {
+  require 0 <= low <= high <= 2 * half
+  claim every it in demands { share(it.weekly, low) <= share(it.weekly, high) }
+
+  prove every it in demands { share(it.weekly, low) <= share(it.weekly, high) } by {
+    share_rises(it.weekly, low, high)
+  }
+}
+
+proof fn draw_lowers_need(before: [Demand], after: [Demand], drawer: Int, level: Int, weeks: Int) {
+  require 0 <= drawer < before.size and after.size == before.size
+  require every i in 0..before.size { i == drawer or identical(after[i], before[i]) }
+  require after[drawer].weekly == before[drawer].weekly
+
+  spec allowance = share(before[drawer].weekly, level)
+  claim need(level, before, weeks) - need(level, after, weeks)
+    == min(allowance, after[drawer].drawn) - min(allowance, before[drawer].drawn)
+
+  prove after == before.with_item_at(drawer, after[drawer])
+}
+
+proof fn shares_are_in_proportion(a: WeeklyUse, b: WeeklyUse, level: Int) {
+  require half <= level <= 2 * half
+  claim in_proportion(share(a, level), a, share(b, level), b)
+
+  (further_a, further_b) = (a.normal - a.essential, b.normal - b.essential)
+  (extra_a, extra_b) = (share(a, level) - a.essential, share(b, level) - b.essential)
+  rounding_is_fair(extra_a, further_a, extra_b, further_b, level - half)
+  rounding_is_fair(extra_b, further_b, extra_a, further_a, level - half)
+}
+
+proof fn rounding_is_fair(
+  extra_a: Int,
+  further_a: Int,
+  extra_b: Int,
+  further_b: Int,
+  notches: Int,
+) {
+  require further_a >= 0 and extra_a * half <= further_a * notches + half / 2
+  require further_b >= 0 and extra_b * half >= further_b * notches - half / 2
+  claim 2 * (extra_a * further_b - extra_b * further_a) <= further_a + further_b
+
+  prove extra_a * half * further_b <= (further_a * notches + half / 2) * further_b
+  prove extra_b * half * further_a >= (further_b * notches - half / 2) * further_a
+}
