@@ -18,3 +18,9 @@ fieldset[name=code] { display: contents }
 .account a { display: flex; align-items: center; gap: .5rem; color: inherit; text-decoration: none }
 .form-dialog { width: 30rem }
 .form-dialog > h2 { margin-bottom: 1rem }
+
+/* A form on one line. Its button lines up with the fields, and stays put when one gets a message. */
+.inline-form { display: flex; flex-flow: row wrap; align-items: start; gap: .75rem; max-width: none }
+.inline-form > div { flex: 1 1 11rem }
+.inline-form > div + div { flex-grow: 3 }
+.inline-form > button { margin-top: calc(1lh + .3rem) }

@@ -30,3 +30,9 @@ test "a head can't make themselves the head of another department" {
   expect broken_by("bo", db => db.departments.put("mill", taken_over))
     == "only a planner changes the plan"
 }
+
+test "only a planner moves the ship's date, or the mine's clock" {
+  rule = "only a planner changes the plan"
+  expect broken_by("ann", db => db.ship_due = Date.of(1970, 6, 1)) == rule
+  expect broken_by("ann", db => db.time_zone = "America/Nuuk") == rule
+}

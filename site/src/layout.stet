@@ -34,6 +34,7 @@ pub view Shell(children: view()) in Layout {
       <a class="brand" href="/"><Icon name={icons.snowflake}/>"Until the Ship"</a>
       <nav>
         <NavLink to=""><Icon name={icons.calendar_days}/>"This week"</NavLink>
+        <NavLink to="ship"><Icon name={icons.ship}/>"Ship"</NavLink>
         if @is_planner {
           <NavLink to="mine"><Icon name={icons.pickaxe}/>"Mine"</NavLink>
         }

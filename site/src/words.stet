@@ -1,0 +1,13 @@
+// How dates and amounts are written, so that every screen agrees.
+import time { Date }
+import zone
+
+pub fn long_date(date: Date) -> Text { zone.format("%A %-d %B %Y", date.start_of_day()) }
+pub fn short_date(date: Date) -> Text { zone.format("%-d %b", date.start_of_day()) }
+
+pub fn days(count: Int) -> Text { count.with_noun("day", "days") }
+pub fn weeks(count: Int) -> Text { count.with_noun("week", "weeks") }
+
+pub fn moved_by(day_count: Int) -> Text {
+  "{days(day_count.abs())} {if day_count < 0 { "earlier" } else { "later" }}"
+}

@@ -1,0 +1,83 @@
+// When the ship is due, and how that has changed.
+import calls { Seen }
+import time { Date }
+import server/backend { Now, Staff, Tx, User }
+import ./account
+import ./calendar
+import ./state { Forecast, State }
+
+pub type Note = state.Note
+
+// `first_due` is this ship's date before any slips.
+pub data Voyage { today: Date, due: Date, first_due: Date, weeks: Int, is_overdue: Bool }
+
+// `days_moved` is none for a ship's first date, and negative for one that was brought forward.
+pub data DateChange {
+  key id: Text,
+  due: Date,
+  days_moved: Int?,
+  note: Text,
+  author: Text,
+  day: Date,
+}
+
+// The ship comes every summer, so a date beyond this is a slip of the finger.
+const max_days_ahead = 2 * 366
+
+// This is none until a planner has set a date.
+export query voyage(_: User, db: State, now: Now) -> Voyage? {
+  (today, due) = (db.date_at(now), try db.ship_due)
+  horizon = calendar.horizon(today, due)
+  first_due = db.forecasts.all().values().last_where(it => it.previous is none)?.due else due
+  Voyage { today, due, first_due, weeks: horizon.weeks, is_overdue: horizon.is_overdue }
+}
+
+export query history(_: User, db: State) -> List<DateChange> {
+  db.forecasts.all().reversed().map(row => {
+    forecast = row.value()
+    DateChange {
+      id: row.key(),
+      due: forecast.due,
+      days_moved: forecast.previous.map(previous => time.days_between(previous, forecast.due)),
+      note: forecast.note,
+      author: account.name_of(db, forecast.author_id),
+      day: db.date_at(forecast.at),
+    }
+  })
+}
+
+export mutation set_date(
+  _: Staff,
+  edit db: State,
+  edit tx: Tx,
+  seen: Seen<Date?>,
+  due: Date,
+  note: Note,
+) {
+  seen.check_unchanged(db.ship_due)
+  if db.ship_due == due {
+    fail calls.invalid("That's already the ship's date.", field: "due")
+  }
+
+  announce(edit db, edit tx, due, note, previous: copy db.ship_due)
+}
+
+fn announce(edit db: State, edit tx: Tx, due: Date, note: Note, previous: Date? = none) {
+  days_ahead = time.days_between(db.date_at(tx.now), due)
+  if days_ahead < 0 {
+    fail calls.invalid("That date has already passed.", field: "due")
+  }
+
+  if days_ahead > max_days_ahead {
+    fail calls.invalid("That's more than two years away. Check the year.", field: "due")
+  }
+
+  db.ship_due = due
+  db.forecasts.insert(tx.new_id(), Forecast {
+    due,
+    previous,
+    note,
+    author_id: tx.user_id,
+    at: tx.now,
+  })
+}

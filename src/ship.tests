@@ -1,0 +1,65 @@
+import test_tabs { css }
+import server/scenarios { TestClient, day, move_clock }
+import ./account { signed_in }
+import ./calendar { on }
+import ./main { play }
+import ./people { invited }
+
+with scenarios
+
+pub fn move_ship(planner: TestClient, due: Str, note: Note = "") {
+  seen = Seen.of(planner.send(Server.ship.voyage())?.due)
+  planner.send(Server.ship.set_date(seen, on(due), note))
+}
+
+// A scene begins on Monday 1 March 2027.
+test "a planner sets the date, and everyone sees how far it has slipped" with test_tabs {
+  play(() => {
+    office = signed_in("admin").open_tab("/ship")
+    office.type("Expected date", "2027-05-10")
+    office.click("Set the date")
+    office.type("Expected date", "2027-05-19")
+    office.type("Reason (optional)", "Ice in the strait")
+    office.click("Set the date")
+
+    tab = invited("ann").0.open_tab("/ship")
+    expect tab.texts(css(".banner p")) == [
+      "79 days until the ship",
+      "Expected Wednesday 19 May 2027",
+      "12 weeks to cover, counting this one",
+      "9 days later than first expected",
+    ]
+    expect tab.count(css(".floe")) == 12 and tab.count(css(".floe.added")) == 2
+    expect tab.texts(css(".history .badge")) == ["9 days later", "First date"]
+    expect tab.is_visible("Admin, 1 Mar: Ice in the strait") and not tab.is_visible("Set the date")
+  })
+}
+
+test "a date that has passed, or is years away, is refused" {
+  play(() => {
+    planner = signed_in("admin")
+    expect move_ship(planner, "2027-02-28") fails e and e.message == "That date has already passed."
+    expect move_ship(planner, "2072-05-10") fails e and e.message.contains("Check the year")
+    move_ship(planner, "2027-03-01")
+  })
+}
+
+test "a planner whose screen is behind doesn't undo another's date" {
+  play(() => {
+    planner = signed_in("admin")
+    move_ship(planner, "2027-05-10")
+    move_ship(planner, "2027-06-01")
+    late = Server.ship.set_date(Seen.of(some(on("2027-05-10"))), on("2027-05-12"), "")
+    expect planner.send(late) fails e and e.code == "changed_elsewhere"
+  })
+}
+
+test "a ship that hasn't come is shown as overdue" with test_tabs {
+  play(() => {
+    move_ship(signed_in("admin"), "2027-03-02")
+    move_clock(day * 3)
+    tab = signed_in("admin").open_tab("/")
+    expect tab.is_visible("The ship is 2 days overdue")
+    expect tab.has_text(css(".alert"), "held to essential use")
+  })
+}
