@@ -3,9 +3,8 @@ import calls { Edit }
 import unicode
 import server/backend { Staff, Tx }
 import ./access
-import ./state { Department, State }
-
-pub type Name = state.Name
+import ./rows { Department, Name }
+import ./state { State }
 
 pub data Details { name: Name, head_ids: List<Text> = [] }
 pub data Listed { key id: Text, details: Details }

@@ -4,9 +4,8 @@ import time { Date }
 import server/backend { Now, Staff, Tx, User }
 import ./account
 import ./calendar
-import ./state { Forecast, State }
-
-pub type Note = state.Note
+import ./rows { Forecast, Note }
+import ./state { State }
 
 // `first_due` is this ship's date before any slips.
 pub data Voyage { today: Date, due: Date, first_due: Date, weeks: Int, is_overdue: Bool }

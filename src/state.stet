@@ -1,25 +1,19 @@
 // What the server saves, and the rules that it follows. Rows are held in memory, and each change is
 // synced to a log on disk before the reply is sent.
+part stock
+
+import calls
 import time { Date }
 import server/members
 import server/saved_state
 import server/store
+import ./access
 import ./calendar
 import ./roles { Role }
+import ./rows { Cause, Department, Entry, Forecast, Note, Supply }
 
-// A form shows the message that follows each `where`.
 pub type UserName = Text
   where not it.is_blank() and it.char_count() <= 100, "Enter a name of up to 100 characters."
-
-pub type Name = Text
-  where not it.is_blank() and it.char_count() <= 40, "Enter a name of up to 40 characters."
-
-pub type Note = Text where it.char_count() <= 300, "Keep it to 300 characters."
-
-// A date that the ship was given. `previous` is none if it was that ship's first.
-pub data Forecast { due: Date, previous: Date?, note: Note, author_id: Text, at: Moment }
-
-pub data Department { name: Name, head_ids: List<Text> = [] }
 
 pub type State {
   // By user id. Show these to others, and not email addresses.
@@ -28,9 +22,16 @@ pub type State {
   pub time_zone: Text = "UTC",
   pub ship_due: Date? = none,
   pub forecasts: store.Table<Text, Forecast> = store.Table(),
+  pub supplies: store.Table<Text, Supply> = store.Table(),
+  pub ledger: store.Table<Text, Entry> = store.Table(),
 }
 
 pub fn State.date_at(self, moment: Moment) -> Date { calendar.date_in(@time_zone, moment) }
+pub fn State.week_at(self, moment: Moment) -> Date { @date_at(moment).monday() }
+
+pub fn State.department_name(self, id: Str) -> Text {
+  @departments.get(id)?.name else panic("a department's row is never removed")
+}
 
 pub State is store.Tables
 
@@ -55,7 +56,7 @@ pub State is saved_state.Stored {
   // This runs after every change, whichever mutation made it. If a rule is broken, nothing is
   // saved. Each `proved require` also has `stet prove` show that no mutation can break that rule.
   fn rules(before: State, after: State, edit tx: saved_state.Tx) {
-    State { names, departments, time_zone, ship_due, forecasts } = after
+    State { names, departments, time_zone, ship_due, forecasts, supplies, ledger } = after
     is_planner = roles.is_planner(tx.role)
 
     only_own_name = names.all_changes(before.names, (member_id, _, _) => member_id == tx.user_id)
@@ -63,9 +64,31 @@ pub State is saved_state.Stored {
 
     same_plan = departments.all_changes(before.departments, (_, _, _) => false)
       and forecasts.all_changes(before.forecasts, (_, _, _) => false)
+      and supplies.all_changes(before.supplies, (_, was, now) => rows.same_but_for_stock(was, now))
       and time_zone == before.time_zone
       and ship_due == before.ship_due
     kept_plan = tx.keeps_rule("only a planner changes the plan", is_planner or same_plan)
     proved require kept_plan
+
+    is_honest = ledger.all_changes(before.ledger, (_, old_entry, entry) => {
+      old_entry is none and entry?.author_id == tx.user_id
+    })
+
+    kept_ledger = tx.keeps_rule("the ledger is only added to, in one's own name", is_honest)
+    proved require kept_ledger
+  }
+
+  // These run after every change too, and a new release tests them on the rows that it starts with.
+  fn invariants(before: State, after: State, edit checks: saved_state.Checks) {
+    stock_adds_up = after.ledger.totals_match(
+      before.ledger,
+      key: entry => entry.supply_id,
+      amount: entry => entry.change,
+      totals: after.supplies,
+      totals_before: before.supplies,
+      total: supply => supply.stock,
+    )
+    kept_stock = checks.keeps_rule("the stock is what the ledger adds up to", stock_adds_up)
+    proved require kept_stock
   }
 }

@@ -1,11 +1,32 @@
 // These tests break each rule on purpose. The mutations never do, so nothing else would notice if a
 // rule were weakened or removed.
 
-// Ann heads the mill.
+import ./mine { need }
+
+// Ann heads the mill. Its 300 drums of diesel have to last 10 weeks, so its allowance is 30.
 fn sample_state() -> State {
   var sample = State {}
   sample.departments.insert("mill", Department { name: "Mill", head_ids: ["ann"] })
+  sample.ship_due = Date.of(1970, 3, 9)
+  sample.supplies.insert("diesel", Supply {
+    name: "Diesel",
+    unit: "drums",
+    needs: [need("mill", 10, 50)],
+  })
+
+  force(edit sample, "opening", entry_by("pat", :count, 300))
   sample
+}
+
+fn entry_by(author_id: Str, cause: Cause, change: Int) -> Entry {
+  at = Moment.epoch()
+  Entry { supply_id: "diesel", cause, change, week: time.date(at).monday(), author_id, at }
+}
+
+// Saves an entry and moves its totals, with none of a mutation's checks.
+fn force(edit db: State, id: Str, entry: Entry) {
+  db.ledger.insert(id, entry)
+  _ = db.supplies.update("diesel", supply => { supply.stock += entry.change })
 }
 
 // Returns the rule that this edit breaks, if any. Pat is the planner.
@@ -35,4 +56,29 @@ test "only a planner moves the ship's date, or the mine's clock" {
   rule = "only a planner changes the plan"
   expect broken_by("ann", db => db.ship_due = Date.of(1970, 6, 1)) == rule
   expect broken_by("ann", db => db.time_zone = "America/Nuuk") == rule
+}
+
+test "a head can't raise their own weekly use" {
+  broken = broken_by("ann", db => {
+    _ = db.supplies.update("diesel", supply => { supply.needs = [need("mill", 50, 50)] })
+  })
+
+  expect broken == "only a planner changes the plan"
+}
+
+test "the ledger is only added to, in one's own name" {
+  rule = "the ledger is only added to, in one's own name"
+  expect broken_by("pat", db => force(edit db, "new", entry_by("pat", :delivery, 5))) is none
+  expect broken_by("pat", db => force(edit db, "new", entry_by("ann", :delivery, 5))) == rule
+
+  reworded = Entry { ..entry_by("pat", :count, 300), note: "Reworded" }
+  expect broken_by("pat", db => db.ledger.put("opening", reworded)) == rule
+}
+
+test "the stock is what the ledger adds up to" {
+  broken = broken_by("pat", db => {
+    _ = db.supplies.update("diesel", supply => { supply.stock = 1 })
+  })
+
+  expect broken == "the stock is what the ledger adds up to"
 }

@@ -1,0 +1,47 @@
+// A small mine for scenes to start from, with figures that are easy to work out by hand.
+import server/scenarios { TestClient }
+import ./account { signed_in }
+import ./departments
+import ./people { invited }
+import ./rationing { Units, WeeklyUse }
+import ./rows { Need }
+import ./sheet
+import ./ship { move_ship }
+import ./supplies
+
+// `mill`, `camp` and `diesel` are ids.
+pub data Mine {
+  planner: TestClient,
+  ann: TestClient,
+  bo: TestClient,
+  mill: Text,
+  camp: Text,
+  diesel: Text,
+}
+
+// It's Monday 1 March, and 1,000 drums of diesel have to last 10 weeks.
+//
+//              essential  normal  allowance
+//   Ann's mill        10      50         30
+//   Bo's camp         60      80         70
+pub fn small_mine() -> Mine {
+  (planner, (ann, ann_id), (bo, bo_id)) = (signed_in("admin"), invited("ann"), invited("bo"))
+  mill =
+    planner.send(Server.departments.add(departments.Details { name: "Mill", head_ids: [ann_id] }))
+  camp =
+    planner.send(Server.departments.add(departments.Details { name: "Camp", head_ids: [bo_id] }))
+  move_ship(planner, "2027-05-10")
+  diesel = add_supply(planner, "Diesel", "drums", 1_000, [need(mill, 10, 50), need(camp, 60, 80)])
+  Mine { planner, ann, bo, mill, camp, diesel }
+}
+
+pub fn need(department_id: Str, essential: Units, normal: Units) -> Need {
+  Need { department_id, weekly: WeeklyUse { essential, normal } }
+}
+
+pub fn add_supply(planner: TestClient, name: Str, unit: Str, stock: Units, needs: [Need]) -> Text {
+  planner.send(Server.supplies.add(supplies.Details { name, unit, needs }, stock))
+}
+
+pub fn Mine.outlook(self) -> sheet.Outlook { @planner.send(Server.sheet.one(@diesel)) }
+pub fn Mine.allowances(self) -> List<Int> { @outlook().shares.map(share => share.allowance) }

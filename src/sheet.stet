@@ -1,0 +1,78 @@
+// The rationing sheet: each supply, and how it's divided this week.
+import time { Date }
+import server/backend { Now, User }
+import ./access
+import ./calendar
+import ./rationing
+import ./rows { Supply }
+import ./state { State }
+
+// One department's line under a supply.
+pub data Share {
+  key department_id: Text,
+  department: Text,
+  essential: Int,
+  normal: Int,
+  allowance: Int,
+}
+
+// These are in order of urgency. A supply is `unplanned` until it has a use, and the ship a date.
+pub type Standing = short | essentials_only | rationed | plenty | unplanned
+
+// `essential`, `normal` and `allowed` are the whole mine's, for a week.
+pub data Outlook {
+  key id: Text,
+  name: Text,
+  unit: Text,
+  stock: Int,
+  essential: Int,
+  normal: Int,
+  allowed: Int,
+  to_fly_in: Int,
+  standing: Standing,
+  shares: List<Share>,
+}
+
+export query all(_: User, db: State, now: Now) -> List<Outlook> {
+  outlooks(db, db.date_at(now), db.ship_due)
+}
+
+export query one(_: User, db: State, now: Now, id: Text) -> Outlook {
+  outlook(db, id, access.supply(db, id), db.date_at(now), db.ship_due)
+}
+
+fn outlooks(db: State, today: Date, due: Date?) -> List<Outlook> {
+  db.supplies.all().map(row => outlook(db, row.key(), row.value(), today, due))
+}
+
+fn outlook(db: State, id: Str, supply: Supply, today: Date, due: Date?) -> Outlook {
+  demands = supply.needs.map(need => rationing.Demand { weekly: need.weekly })
+  ration = due.map(date => rationing.divide(supply.stock, demands, calendar.horizon(today, date)))
+  shares = List.filled_by(demands.size, i => Share {
+    department_id: supply.needs[i].department_id,
+    department: db.department_name(supply.needs[i].department_id),
+    essential: demands[i].weekly.essential,
+    normal: demands[i].weekly.normal,
+    allowance: ration.map(it => it.allowances[i]) else 0,
+  })
+
+  Outlook {
+    id,
+    name: supply.name,
+    unit: supply.unit,
+    stock: supply.stock,
+    essential: shares.sum(share => share.essential),
+    normal: shares.sum(share => share.normal),
+    allowed: shares.sum(share => share.allowance),
+    to_fly_in: ration?.to_fly_in else 0,
+    standing: if due is none { :unplanned } else { standing_of(shares) },
+    shares,
+  }
+}
+
+fn standing_of(shares: [Share]) -> Standing {
+  if shares.is_empty() { return :unplanned }
+  if shares.any(share => share.allowance < share.essential) { return :short }
+  if shares.all(share => share.allowance == share.normal) { return :plenty }
+  if shares.all(share => share.allowance == share.essential) { :essentials_only } else { :rationed }
+}

@@ -1,0 +1,57 @@
+import server/scenarios
+import ./main { play }
+import ./mine { add_supply, need, small_mine }
+import ./ship { move_ship }
+
+with scenarios
+
+test "allowances follow the ship's date, a delivery and a count" {
+  play(() => {
+    mine = small_mine()
+    expect mine.allowances() == [30, 70] and mine.outlook().standing is :rationed
+
+    // Twenty weeks of essentials take 1,400.
+    move_ship(mine.planner, "2027-07-19")
+    expect mine.allowances() == [7, 43] and mine.outlook().to_fly_in == 400
+    expect mine.outlook().standing is :short
+
+    mine.planner.send(Server.supplies.receive(mine.diesel, 400, "By air"))
+    expect mine.allowances() == [10, 60] and mine.outlook().to_fly_in == 0
+    expect mine.outlook().standing is :essentials_only
+
+    mine.planner.send(Server.supplies.recount(mine.diesel, Seen.of(1_400), 5_000, ""))
+    expect mine.allowances() == [50, 80] and mine.outlook().standing is :plenty
+    expect mine.outlook().stock == 5_000
+  })
+}
+
+test "a department whose use is set to nothing leaves the supply to the others" {
+  play(() => {
+    mine = small_mine()
+    saved = mine.planner.send(Server.supplies.details(mine.diesel))
+    edited = Details { ..saved, needs: [need(mine.mill, 0, 0), need(mine.camp, 60, 200)] }
+    _ = mine.planner.send(Server.supplies.update(mine.diesel, Edit.of(saved, edited)))
+    expect mine.allowances() == [100] and mine.outlook().stock == 1_000
+  })
+}
+
+test "a count from a screen that's behind doesn't wipe out a delivery" {
+  play(() => {
+    mine = small_mine()
+    mine.planner.send(Server.supplies.receive(mine.diesel, 400, ""))
+    expect mine.planner.send(Server.supplies.recount(mine.diesel, Seen.of(1_000), 990, "")) fails e
+      and e.code == "changed_elsewhere"
+  })
+}
+
+test "a taken name, an unknown department and too much stock are refused" {
+  play(() => {
+    mine = small_mine()
+    expect add_supply(mine.planner, "diesel", "litres", 1, []) fails e
+      and e.message == "There's already a supply with that name."
+    expect add_supply(mine.planner, "Lime", "bags", 1, [need("nowhere", 1, 2)]) fails e
+      and e.message == "That department isn't on the sheet."
+    expect mine.planner.send(Server.supplies.receive(mine.diesel, 1_000_000_000, "")) fails e
+      and e.message.contains("can't be over a billion")
+  })
+}
