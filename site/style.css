@@ -24,3 +24,15 @@ fieldset[name=code] { display: contents }
 .inline-form > div { flex: 1 1 11rem }
 .inline-form > div + div { flex-grow: 3 }
 .inline-form > button { margin-top: calc(1lh + .3rem) }
+
+h1 .badge { vertical-align: middle; letter-spacing: normal }
+td.key-figure { font-weight: 650 }
+
+.bar { display: flex; height: .45rem; overflow: hidden; border-radius: 1rem; background: var(--border) }
+.fill-primary { background: var(--primary-text) }
+.fill-success { background: light-dark(#2f8f6b, #58c79c) }
+.fill-warning { background: light-dark(#d08512, #f0b458) }
+.fill-danger { background: var(--destructive) }
+.gauge { display: inline-grid; grid-template-columns: 6rem 2.6rem; align-items: center; gap: .4rem; text-align: end }
+
+.fly-in ul { display: flex; flex-wrap: wrap; gap: .1rem 1.75rem; margin: .25rem 0 0; padding: 0; list-style: none; font-size: 1.1em }

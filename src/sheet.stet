@@ -1,4 +1,5 @@
 // The rationing sheet: each supply, and how it's divided this week.
+import fields
 import time { Date }
 import server/backend { Now, User }
 import ./access
@@ -15,6 +16,8 @@ pub data Share {
   normal: Int,
   allowance: Int,
 }
+
+pub Share is fields.Fields
 
 // These are in order of urgency. A supply is `unplanned` until it has a use, and the ship a date.
 pub type Standing = short | essentials_only | rationed | plenty | unplanned

@@ -11,3 +11,10 @@ pub fn weeks(count: Int) -> Text { count.with_noun("week", "weeks") }
 pub fn moved_by(day_count: Int) -> Text {
   "{days(day_count.abs())} {if day_count < 0 { "earlier" } else { "later" }}"
 }
+
+pub fn amount(count: Int, unit: Str) -> Text { "{count.with_commas()} {unit}" }
+
+pub fn week_of(day: Date) -> Text {
+  sunday = day.monday().plus_days(6) else panic("the year 9999 is far off")
+  "Monday {short_date(day.monday())} to Sunday {short_date(sunday)}"
+}

@@ -1,0 +1,63 @@
+// What a planner does to a supply's stock: take in a delivery, or correct it by a count.
+import calls
+import ../../src/sheet { Outlook }
+import ../../src/supplies
+import ./layout { Field, FormButtons, FormDialog }
+import ./words
+
+type OpenForm = delivery | count
+
+pub view StockButtons(supply: Outlook) {
+  var open_form: OpenForm? = none
+
+  <div class="row">
+    <button on.click={@open_form = :count}>"Count the stock"</button>
+    <button class="primary" on.click={@open_form = :delivery}>"Record a delivery"</button>
+  </div>
+  if @open_form == :delivery {
+    <DeliveryForm supply={supply} on.close={@open_form = none}/>
+  }
+  if @open_form == :count {
+    <CountForm supply={supply} on.close={@open_form = none}/>
+  }
+}
+
+view DeliveryForm(supply: Outlook, on.close) {
+  <FormDialog title="A delivery of {supply.name}" on.close={on.close()}>
+    <form
+      on.submit={
+        await Server.supplies.receive(supply.id, form)
+        on.close()
+      }
+    >
+      <p class="muted">"Record it once it has landed. It's shared out at once."</p>
+      <Field
+        label="Delivered ({supply.unit})"
+        name="quantity"
+        inputmode="numeric"
+        required
+        autofocus
+      />
+      <Field label="Note (optional)" name="note" placeholder="Such as the flight's number"/>
+      <FormButtons accept="Add to stock" on.cancel={on.close()}/>
+    </form>
+  </FormDialog>
+}
+
+view CountForm(supply: Outlook, on.close) {
+  live decision = calls.deciding_on(supply.stock)
+
+  <FormDialog title="A count of {supply.name}" on.close={on.close()}>
+    <form
+      on.submit={
+        await Server.supplies.recount(supply.id, @decision.seen, form)
+        on.close()
+      }
+    >
+      <p class="muted">"By the ledger, the store has {words.amount(supply.stock, supply.unit)}."</p>
+      <Field label="Counted ({supply.unit})" name="counted" inputmode="numeric" required autofocus/>
+      <Field label="Note (optional)" name="note" placeholder="Such as why it differs"/>
+      <FormButtons accept="Save the count" on.cancel={on.close()}/>
+    </form>
+  </FormDialog>
+}

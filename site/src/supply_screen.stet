@@ -1,0 +1,59 @@
+// One supply: how it stands, and how it's divided.
+import extra/data_table
+import ../../src/account
+import ../../src/sheet { Outlook }
+import ./layout { Shell }
+import ./stock_forms { StockButtons }
+import ./supply_table { FlyInAlert, StandingBadge }
+
+view SupplyScreen(id: Text) at "/supplies/{id}" in Shell {
+  live supply = await Server.sheet.one(id)
+  live is_planner = await Server.account.is_planner()
+
+  <title>{@supply.name}</title>
+  <header>
+    <h1>"{@supply.name} " <StandingBadge standing={@supply.standing}/></h1>
+    if @is_planner { <StockButtons supply={@supply}/> }
+  </header>
+  <FlyInAlert outlooks={[@supply]}/>
+  <dl class="stats">
+    <Figure label="In stock" count={@supply.stock} unit={@supply.unit}/>
+    <Figure label="Essential use" count={@supply.essential} unit="{@supply.unit} a week"/>
+    <Figure label="Allowed" count={@supply.allowed} unit="{@supply.unit} a week"/>
+    <Figure label="Normal use" count={@supply.normal} unit="{@supply.unit} a week"/>
+  </dl>
+  <section>
+    <h2>"How it's divided this week"</h2>
+    <p class="muted explanation">{explanation(@supply)}</p>
+    <ShareTable supply={@supply}/>
+  </section>
+}
+
+view Figure(label: Str, count: Int, unit: Str) {
+  <div><dt>{label}</dt><dd class="figure">{count.with_commas()}</dd><dd>{unit}</dd></div>
+}
+
+fn explanation(supply: Outlook) -> Text {
+  remainder = (supply.allowed - supply.essential).with_commas()
+  match supply.standing {
+    :short =>
+      "Until more is delivered, each department gets the same fraction of its essential use."
+    :essentials_only => "Each department gets its essential use, and no more."
+    :rationed => "Essential use is covered first. The other {remainder} a week are shared in proportion to further need."
+    :plenty => "There's enough for every department's normal use until the ship arrives."
+    :unplanned => "Allowances begin once the ship has a date and a department has a weekly use."
+  }
+}
+
+view ShareTable(supply: Outlook) {
+  live columns = [
+    data_table.column("department", "Department"),
+    data_table.column("essential", "Essential"),
+    data_table.column("normal", "Normal"),
+    data_table.column("allowance", "Allowance", cell_class: "key-figure"),
+  ]
+  live table =
+    data_table.table(supply.shares, share => share.department_id, @columns, is_paged: false)
+
+  <data_table.Table table={@table} label="Shares" class="shares" empty="No department uses this."/>
+}

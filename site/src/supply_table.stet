@@ -1,0 +1,114 @@
+// Every supply at a glance, with the most urgent first.
+import fields
+import icons { Icon }
+import extra/data_table
+import ../../src/sheet { Outlook, Standing }
+import ./words
+
+pub view SupplyTable(outlooks: List<Outlook>) {
+  live columns = [
+    data_table.column("name", "Supply"),
+    data_table.column("standing", "Standing", cell_class: "card-top"),
+    data_table.column("stock", "In stock"),
+    data_table.column("weeks_at_normal", "Normal use would last"),
+    data_table.column("percent", "Allowed, of normal"),
+  ]
+  live table = data_table.table(
+    outlooks.map(row_of),
+    row => row.id,
+    @columns,
+    default_sort: "standing",
+    is_paged: false,
+  )
+
+  <data_table.Table
+    table={@table}
+    label="Supplies"
+    class="supplies"
+    empty="There are no supplies yet."
+  >
+    view cell(row, field) {
+      match field {
+        "name" => <a class="row-link" href="/supplies/{row.id}">{row.name}</a>
+        "standing" => <StandingBadge standing={row.standing}/>
+        "stock" => "{words.amount(row.stock, row.unit)}"
+        "weeks_at_normal" => if row.weeks_at_normal is some(count) {
+          "{words.weeks(count)}"
+        } else {
+          "–"
+        }
+        else => <RationGauge percent={row.percent} standing={row.standing}/>
+      }
+    }
+  </data_table.Table>
+}
+
+data Row {
+  id: Text,
+  name: Text,
+  unit: Text,
+  standing: Standing,
+  stock: Int,
+  weeks_at_normal: Int?,
+  percent: Int?,
+}
+
+Row is fields.Fields
+
+fn row_of(outlook: Outlook) -> Row {
+  Outlook { id, name, unit, standing, stock, normal, allowed, .. } = outlook
+  weeks_at_normal = if normal > 0 { some(stock / normal) } else { none }
+  percent = if standing is :unplanned { none } else { some(100 * allowed / normal) }
+  Row { id, name, unit, standing, stock, weeks_at_normal, percent }
+}
+
+view RationGauge(percent: Int?, standing: Standing) {
+  if percent is some(filled) {
+    <span class="gauge">
+      <span class="bar"><span class="fill-{tone(standing)}" style.width="{filled}%"></span></span>
+      <span>"{filled}%"</span>
+    </span>
+  } else {
+    "–"
+  }
+}
+
+pub view StandingBadge(standing: Standing) {
+  <span class="badge {tone(standing)}">{label(standing)}</span>
+}
+
+table label(standing: Standing) -> Str {
+  :short           => "Needs a flight"
+  :essentials_only => "Essentials only"
+  :rationed        => "Rationed"
+  :plenty          => "Enough"
+  :unplanned       => "Not planned"
+}
+
+table tone(standing: Standing) -> Literal {
+  :short           => "danger"
+  :essentials_only => "warning"
+  :rationed        => "primary"
+  :plenty          => "success"
+  :unplanned       => "muted"
+}
+
+pub view FlyInAlert(outlooks: [Outlook]) {
+  live short = outlooks.filter(outlook => outlook.to_fly_in > 0)
+
+  if not @short.is_empty() {
+    <div class="alert danger fly-in">
+      <Icon name={icons.plane}/>
+      <div>
+        <p>"Even the essentials won't last until the ship. This much must be flown in:"</p>
+        <ul>
+          for outlook in @short {
+            <li>
+              "{outlook.name}: " <strong>{words.amount(outlook.to_fly_in, outlook.unit)}</strong>
+            </li>
+          }
+        </ul>
+      </div>
+    </div>
+  }
+}

@@ -1,0 +1,49 @@
+// These read the sheet's figures back from the page.
+import test_tabs { css }
+import server/scenarios { becomes_true }
+import ./main { play }
+import ./mine { add_supply, need, small_mine }
+
+with scenarios, test_tabs
+
+test "the first screen lists the most urgent supply first, and what must be flown in" {
+  play(() => {
+    mine = small_mine()
+    _ = add_supply(mine.planner, "Rope", "coils", 7, [])
+    _ = add_supply(mine.planner, "Flour", "sacks", 45, [need(mine.camp, 6, 8)])
+    tab = mine.ann.open_tab("/")
+    expect tab.texts(css(".fly-in li")) == ["Flour: 15 sacks"]
+    expect rows_of(tab, ".supplies", 5) == [
+      "Flour | Needs a flight | 45 sacks | 5 weeks | 50%",
+      "Diesel | Rationed | 1,000 drums | 7 weeks | 76%",
+      "Rope | Not planned | 7 coils | – | –",
+    ]
+  })
+}
+
+test "a supply's screen follows a delivery and a count, which only a planner is offered" {
+  play(() => {
+    mine = small_mine()
+    (office, tab) = (mine.planner.open_tab("/"), mine.ann.open_tab("/supplies/{mine.diesel}"))
+    expect tab.texts(css(".figure")) == ["1,000", "70", "100", "130"]
+    expect tab.has_text(css(".explanation"), "The other 30 a week")
+    expect not tab.is_visible("Record a delivery")
+
+    office.click("Diesel")
+    office.click("Record a delivery")
+    office.type("Delivered (drums)", "150")
+    office.click("Add to stock")
+    expect becomes_true(5s, () => tab.texts(css(".figure")) == ["1,150", "70", "115", "130"])
+    expect rows_of(tab, ".shares", 4) == ["Mill | 10 | 50 | 40", "Camp | 60 | 80 | 75"]
+
+    office.click("Count the stock")
+    office.type("Counted (drums)", "350")
+    office.click("Save the count")
+    expect office.texts(css(".fly-in li")) == ["Diesel: 350 drums"]
+  })
+}
+
+// Returns each row of a table as one text.
+pub fn rows_of(tab: test_tabs.BrowserTab, table: Str, column_count: Size) -> List<Text> {
+  tab.texts(css("{table} tbody tr > *")).chunks(column_count).map(cells => cells.join(" | "))
+}
