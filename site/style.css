@@ -36,3 +36,11 @@ td.key-figure { font-weight: 650 }
 .gauge { display: inline-grid; grid-template-columns: 6rem 2.6rem; align-items: center; gap: .4rem; text-align: end }
 
 .fly-in ul { display: flex; flex-wrap: wrap; gap: .1rem 1.75rem; margin: .25rem 0 0; padding: 0; list-style: none; font-size: 1.1em }
+
+.supply-form { max-width: 42rem }
+.side-by-side { display: grid; grid-template-columns: repeat(auto-fit, minmax(9rem, 1fr)); gap: .75rem }
+.needs { display: grid; gap: .5rem }
+.need { display: grid; grid-template-columns: repeat(3, minmax(0, 1fr)); align-items: baseline; gap: .75rem }
+.need input { width: 100%; text-align: end }
+.need > :is(span, output):not(:first-child) { padding-inline: .75rem; text-align: end }
+.need.total { padding-top: .6rem; border-top: 1px solid var(--border); font-weight: 650 }

@@ -22,6 +22,9 @@ fn for_every_department(db: State, needs: [Need]) -> List<Need> {
   })
 }
 
+// What a new supply's form begins with.
+export query no_needs(_: Staff, db: State) -> List<Need> { for_every_department(db, []) }
+
 export query details(_: Staff, db: State, id: Text) -> Details {
   details_of(db, access.supply(db, id))
 }

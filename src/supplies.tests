@@ -1,6 +1,9 @@
+import test_tabs { css }
 import server/scenarios
+import ./account { signed_in }
 import ./main { play }
 import ./mine { add_supply, need, small_mine }
+import ./people { invited }
 import ./ship { move_ship }
 
 with scenarios
@@ -53,5 +56,40 @@ test "a taken name, an unknown department and too much stock are refused" {
       and e.message == "That department isn't on the sheet."
     expect mine.planner.send(Server.supplies.receive(mine.diesel, 1_000_000_000, "")) fails e
       and e.message.contains("can't be over a billion")
+  })
+}
+
+// ## Through the page
+
+test "a new server leads its planner through setting up" with test_tabs {
+  play(() => {
+    planner = signed_in("admin")
+    move_ship(planner, "2027-05-10")
+    expect planner.open_tab("/").texts(css(".steps .done a")) == ["Set the ship's expected date"]
+    expect invited("ann").0.open_tab("/").is_visible("There are no supplies yet.")
+  })
+}
+
+test "a planner adds a supply, is told of a mistake, and edits it later" with test_tabs {
+  play(() => {
+    tab = small_mine().planner.open_tab("/")
+    tab.click("Add a supply")
+    tab.type("Name", "Lime")
+    tab.type("Counted in", "bags")
+    tab.type("In stock now", "200")
+    tab.type("Mill, essential", "12")
+    tab.type("Camp, normal", "8")
+    tab.click("Add the supply")
+    expect tab.has_text(css("form"), "Essential use can't be more than normal use.")
+
+    tab.type("Mill, normal", "36")
+    expect tab.texts(css("output")) == ["12", "44"]
+    tab.click("Add the supply")
+    expect tab.texts(css("td.key-figure")) == ["18", "2"]
+
+    tab.click("Edit weekly use")
+    tab.type("Camp, essential", "8")
+    tab.click("Save")
+    expect tab.texts(css("td.key-figure")) == ["12", "8"]
   })
 }

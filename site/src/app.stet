@@ -10,6 +10,7 @@ import ./people_screen
 import ./reset_screens
 import ./ship_screen
 import ./sign_in { SignInForm }
+import ./supply_forms
 import ./supply_screen
 
 // The page's settings, which an ordinary app leaves as they are.

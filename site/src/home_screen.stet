@@ -1,6 +1,8 @@
 // The first screen: what each person needs to know this week.
+import ../../src/account
 import ../../src/sheet
 import ../../src/ship
+import ./first_steps { FirstSteps }
 import ./layout { Shell }
 import ./ship_banner { ShipBanner }
 import ./supply_table { FlyInAlert, SupplyTable }
@@ -9,6 +11,7 @@ import ./words
 view HomeScreen() at "/" in Shell {
   live voyage = await Server.ship.voyage()
   live outlooks = await Server.sheet.all()
+  live is_planner = await Server.account.is_planner()
 
   <title>"This week"</title>
   <hgroup>
@@ -16,10 +19,14 @@ view HomeScreen() at "/" in Shell {
     if @voyage is some(voyage) { <p>{words.week_of(voyage.today)}</p> }
   </hgroup>
   if @voyage is some(voyage) { <ShipBanner voyage={voyage}/> }
+  if @is_planner and (@voyage is none or @outlooks.is_empty()) {
+    <FirstSteps has_date={@voyage is not none} has_supplies={not @outlooks.is_empty()}/>
+  }
   <FlyInAlert outlooks={@outlooks}/>
   <section>
     <header>
       <h2>"The mine's supplies"</h2>
+      if @is_planner { <a class="button" href="/new-supply">"Add a supply"</a> }
     </header>
     <SupplyTable outlooks={@outlooks}/>
   </section>

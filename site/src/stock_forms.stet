@@ -11,6 +11,7 @@ pub view StockButtons(supply: Outlook) {
   var open_form: OpenForm? = none
 
   <div class="row">
+    <a class="button" href="/supplies/{supply.id}/edit">"Edit weekly use"</a>
     <button on.click={@open_form = :count}>"Count the stock"</button>
     <button class="primary" on.click={@open_form = :delivery}>"Record a delivery"</button>
   </div>
