@@ -11,3 +11,10 @@ pub fn department(db: State, id: Str) -> Department {
 pub fn supply(db: State, id: Str) -> Supply {
   db.supplies.get(id) else fail calls.not_found("That supply isn't on the sheet.")
 }
+
+pub fn check_is_head(db: State, user_id: Str, department_id: Str) {
+  name = department(db, department_id).name
+  if not db.is_head(user_id, department_id) {
+    fail calls.forbidden("Only a head of {name} can draw for it.")
+  }
+}

@@ -2,20 +2,31 @@ import server/access_test { Customer }
 import server/scenarios { anonymous }
 import server/two_worlds
 import ./account { joined, signed_in }
+import ./departments
 import ./main { play }
+import ./mine { add_supply, need }
 import ./people { invited }
+import ./ship { move_ship }
+import ./draws
 
 // This fails if a user can see or change what's another's, or use what's only for staff. It finds
 // each export by itself. What the whole mine is meant to see is listed here.
 test "each route keeps users apart" with scenarios {
   set_time_limit(5m)
-  access_test.run(play, set_up_users, [
+  access_test.run(play_with_ship, set_up_users, [
     :shared("/_calls/account/join"),
     :shared("/_calls/reset/*"),
     :shared("/_calls/sheet/*"),
     :shared("/_calls/ship/voyage"),
     :shared("/_calls/ship/history"),
   ])
+}
+
+fn play_with_ship(scene: fn()) {
+  play(() => {
+    move_ship(signed_in("admin"), "2027-05-10")
+    scene()
+  })
 }
 
 // The test above lets a `:shared` route send anything. This one plays a scene twice, changing only
@@ -43,10 +54,15 @@ const only_for_admins = """
 // This is called for each of two users, on one server. If the test can't make an export work, it
 // prints a line to add here, and a release waits for that.
 fn set_up_users(name: Str) -> Customer {
-  (user, signed_out, admin) = (joined(name), joined("old-{name}"), signed_in("admin"))
+  ((user, user_id), signed_out, admin) = (invited(name), joined("old-{name}"), signed_in("admin"))
   expect signed_out.post("/_calls/sign_out", "").status() == 204
   ((clerk, _), (leaver, leaver_id)) =
     (invited("clerk-{name}", :planner), invited("left-{name}", :planner))
+  details = departments.Details { name: "Dept {name.size}", head_ids: [user_id] }
+  department = admin.send(Server.departments.add(details))
+  supply = add_supply(admin, "Fuel {name.size}", "drums", 900_000, [need(department, 1, 9_000)])
+  user.send(Server.draws.record(supply, department, 1))
+
   Customer {
     people: [user],
     staff: [copy admin, copy clerk],  // They may see every user's data.

@@ -1,10 +1,12 @@
 // A small mine for scenes to start from, with figures that are easy to work out by hand.
+import calls { ExportCall }
 import server/scenarios { TestClient }
 import ./account { signed_in }
 import ./departments
+import ./draws
 import ./people { invited }
 import ./rationing { Units, WeeklyUse }
-import ./rows { Need }
+import ./rows { Need, Quantity }
 import ./sheet
 import ./ship { move_ship }
 import ./supplies
@@ -45,3 +47,7 @@ pub fn add_supply(planner: TestClient, name: Str, unit: Str, stock: Units, needs
 
 pub fn Mine.outlook(self) -> sheet.Outlook { @planner.send(Server.sheet.one(@diesel)) }
 pub fn Mine.allowances(self) -> List<Int> { @outlook().shares.map(share => share.allowance) }
+
+pub fn Mine.draw(self, department_id: Str, quantity: Quantity) -> ExportCall<()> {
+  Server.draws.record(@diesel, department_id, quantity)
+}

@@ -4,6 +4,7 @@ import server/http
 import ./account
 import ./account_mail
 import ./departments
+import ./draws
 import ./people
 import ./reset
 import ./sheet
@@ -22,6 +23,7 @@ pub fn config() -> http.Config {
 pub fn add(edit router: backend.Router) {
   account.add_routes(edit router)
   departments.add_routes(edit router)
+  draws.add_routes(edit router)
   people.add_routes(edit router)
   reset.add_routes(edit router)
   sheet.add_routes(edit router)

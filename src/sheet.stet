@@ -3,8 +3,6 @@ import fields
 import time { Date }
 import server/backend { Now, User }
 import ./access
-import ./calendar
-import ./rationing
 import ./rows { Supply }
 import ./state { State }
 
@@ -15,6 +13,8 @@ pub data Share {
   essential: Int,
   normal: Int,
   allowance: Int,
+  drawn: Int,
+  left: Int,
 }
 
 pub Share is fields.Fields
@@ -36,6 +36,16 @@ pub data Outlook {
   shares: List<Share>,
 }
 
+pub data DepartmentName { key id: Text, name: Text, is_mine: Bool }
+
+export query departments(user: User, db: State) -> List<DepartmentName> {
+  db.departments.all().keys().map(id => DepartmentName {
+    id,
+    name: db.department_name(id),
+    is_mine: db.is_head(user.id, id),
+  })
+}
+
 export query all(_: User, db: State, now: Now) -> List<Outlook> {
   outlooks(db, db.date_at(now), db.ship_due)
 }
@@ -49,15 +59,21 @@ fn outlooks(db: State, today: Date, due: Date?) -> List<Outlook> {
 }
 
 fn outlook(db: State, id: Str, supply: Supply, today: Date, due: Date?) -> Outlook {
-  demands = supply.needs.map(need => rationing.Demand { weekly: need.weekly })
-  ration = due.map(date => rationing.divide(supply.stock, demands, calendar.horizon(today, date)))
-  shares = List.filled_by(demands.size, i => Share {
-    department_id: supply.needs[i].department_id,
-    department: db.department_name(supply.needs[i].department_id),
-    essential: demands[i].weekly.essential,
-    normal: demands[i].weekly.normal,
-    allowance: ration.map(it => it.allowances[i]) else 0,
-  })
+  ration = due.map(date => db.ration(id, supply, today, date))
+  var shares = List<Share>()
+  for i, need in supply.needs {
+    allowance = ration.map(it => it.allowances[i]) else 0
+    drawn = db.drawn_in(id, need.department_id, today.monday())
+    shares.push(Share {
+      department_id: need.department_id,
+      department: db.department_name(need.department_id),
+      essential: need.weekly.essential,
+      normal: need.weekly.normal,
+      allowance,
+      drawn,
+      left: max(0, allowance - drawn),
+    })
+  }
 
   Outlook {
     id,

@@ -34,7 +34,8 @@ test "a supply's screen follows a delivery and a count, which only a planner is 
     office.type("Delivered (drums)", "150")
     office.click("Add to stock")
     expect becomes_true(5s, () => tab.texts(css(".figure")) == ["1,150", "70", "115", "130"])
-    expect rows_of(tab, ".shares", 4) == ["Mill | 10 | 50 | 40", "Camp | 60 | 80 | 75"]
+    expect rows_of(tab, ".shares", 6)
+      == ["Mill | 10 | 50 | 40 | 0 | 40", "Camp | 60 | 80 | 75 | 0 | 75"]
 
     office.click("Count the stock")
     office.type("Counted (drums)", "350")

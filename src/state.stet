@@ -9,6 +9,7 @@ import server/saved_state
 import server/store
 import ./access
 import ./calendar
+import ./rationing { Demand, Ration, Units }
 import ./roles { Role }
 import ./rows { Cause, Department, Entry, Forecast, Note, Supply }
 
@@ -24,6 +25,9 @@ pub type State {
   pub forecasts: store.Table<Text, Forecast> = store.Table(),
   pub supplies: store.Table<Text, Supply> = store.Table(),
   pub ledger: store.Table<Text, Entry> = store.Table(),
+
+  // How much has been drawn, by supply, department and week.
+  pub drawn: store.Table<(Text, Text, Date), Size> = store.Table(),
 }
 
 pub fn State.date_at(self, moment: Moment) -> Date { calendar.date_in(@time_zone, moment) }
@@ -31,6 +35,14 @@ pub fn State.week_at(self, moment: Moment) -> Date { @date_at(moment).monday() }
 
 pub fn State.department_name(self, id: Str) -> Text {
   @departments.get(id)?.name else panic("a department's row is never removed")
+}
+
+pub fn State.is_head(self, user_id: Str, department_id: Str) -> Bool {
+  // The rules and the mutations both call this, so only this claim would notice a mistake in it.
+  claim result
+    == (@departments.row(department_id) is some(it) and any id in it.head_ids { id == user_id })
+
+  @departments.get(department_id) is some(department) and department.head_ids.has(user_id)
 }
 
 pub State is store.Tables
@@ -56,7 +68,7 @@ pub State is saved_state.Stored {
   // This runs after every change, whichever mutation made it. If a rule is broken, nothing is
   // saved. Each `proved require` also has `stet prove` show that no mutation can break that rule.
   fn rules(before: State, after: State, edit tx: saved_state.Tx) {
-    State { names, departments, time_zone, ship_due, forecasts, supplies, ledger } = after
+    State { names, departments, time_zone, ship_due, forecasts, supplies, ledger, drawn: _ } = after
     is_planner = roles.is_planner(tx.role)
 
     only_own_name = names.all_changes(before.names, (member_id, _, _) => member_id == tx.user_id)
@@ -76,6 +88,31 @@ pub State is saved_state.Stored {
 
     kept_ledger = tx.keeps_rule("the ledger is only added to, in one's own name", is_honest)
     proved require kept_ledger
+
+    is_entitled = ledger.all_new_values(
+      before.ledger,
+      entry => (entry.cause, entry.department_id),
+      ((cause, department_id)) => match cause {
+        :draw => department_id is some(id) and before.is_head(tx.user_id, id)
+        :delivery | :count => is_planner
+      },
+    )
+    kept_entitled =
+      tx.keeps_rule("heads draw for their own departments, and planners do the rest", is_entitled)
+    proved require kept_entitled
+
+    today = before.date_at(tx.now)
+    is_allowed = ledger.all_changes(before.ledger, (_, _, added) => {
+      entry = added else return true
+      if entry.cause is not :draw { return true }
+      department_id = entry.department_id else return false
+      entry.week == today.monday()
+        and after.drawn_in(entry.supply_id, department_id, entry.week)
+          <= before.allowance(entry.supply_id, department_id, today)
+    })
+
+    kept_allowances = tx.keeps_rule("going over an allowance takes approval", is_allowed)
+    proved require kept_allowances
   }
 
   // These run after every change too, and a new release tests them on the rows that it starts with.
@@ -90,5 +127,16 @@ pub State is saved_state.Stored {
     )
     kept_stock = checks.keeps_rule("the stock is what the ledger adds up to", stock_adds_up)
     proved require kept_stock
+
+    draws_add_up = after.ledger.totals_match(
+      before.ledger,
+      key: entry => (entry.supply_id, entry.department_id else "", entry.week),
+      amount: entry => if entry.department_id is none { 0 } else { -entry.change },
+      totals: after.drawn,
+      totals_before: before.drawn,
+      total: total => total,
+    )
+    kept_draws = checks.keeps_rule("a week's draws are what the ledger adds up to", draws_add_up)
+    proved require kept_draws
   }
 }

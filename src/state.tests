@@ -1,6 +1,7 @@
 // These tests break each rule on purpose. The mutations never do, so nothing else would notice if a
 // rule were weakened or removed.
 
+import ./calendar { on }
 import ./mine { need }
 
 // Ann heads the mill. Its 300 drums of diesel have to last 10 weeks, so its allowance is 30.
@@ -20,13 +21,28 @@ fn sample_state() -> State {
 
 fn entry_by(author_id: Str, cause: Cause, change: Int) -> Entry {
   at = Moment.epoch()
-  Entry { supply_id: "diesel", cause, change, week: time.date(at).monday(), author_id, at }
+  department_id: Text? = if cause is :delivery | :count { none } else { "mill" }
+  Entry {
+    supply_id: "diesel",
+    cause,
+    change,
+    department_id,
+    week: time.date(at).monday(),
+    author_id,
+    at,
+  }
 }
 
 // Saves an entry and moves its totals, with none of a mutation's checks.
 fn force(edit db: State, id: Str, entry: Entry) {
   db.ledger.insert(id, entry)
   _ = db.supplies.update("diesel", supply => { supply.stock += entry.change })
+  if entry.department_id is not none {
+    db.drawn.put(
+      ("diesel", "mill", entry.week),
+      db.drawn_in("diesel", "mill", entry.week) - entry.change,
+    )
+  }
 }
 
 // Returns the rule that this edit breaks, if any. Pat is the planner.
@@ -81,4 +97,31 @@ test "the stock is what the ledger adds up to" {
   })
 
   expect broken == "the stock is what the ledger adds up to"
+}
+
+test "heads draw for their own departments, and planners do the rest" {
+  rule = "heads draw for their own departments, and planners do the rest"
+  other = each("bo", "pat")
+  expect broken_by(other, db => force(edit db, "new", entry_by(other, :draw, -1))) == rule
+  expect broken_by("ann", db => force(edit db, "new", entry_by("ann", each(:count, :delivery), 1)))
+    == rule
+}
+
+test "going over an allowance takes approval, even in two draws or under another week" {
+  rule = "going over an allowance takes approval"
+  expect broken_by("ann", db => force(edit db, "new", entry_by("ann", :draw, -30))) is none
+  expect broken_by("ann", db => force(edit db, "new", entry_by("ann", :draw, -31))) == rule
+
+  draw = entry_by("ann", :draw, -20)
+  expect broken_by("ann", db => {
+    for id in ["one", "two"] { force(edit db, id, draw) }
+  }) == rule
+
+  backdated = Entry { ..draw, week: on("1969-12-22") }
+  expect broken_by("ann", db => force(edit db, "new", backdated)) == rule
+}
+
+test "a week's draws are what the ledger adds up to" {
+  broken = broken_by("pat", db => db.drawn.put(("diesel", "mill", on("1969-12-29")), 4))
+  expect broken == "a week's draws are what the ledger adds up to"
 }

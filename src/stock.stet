@@ -1,7 +1,41 @@
-// The one way that stock changes, which is by an entry in the ledger.
+// Each department's allowance, and the one way that stock changes: by an entry in the ledger.
 part of state
 
-import ./rationing
+// ## Allowances
+// They're never saved, so they can't fall behind the stock, the calendar or the ship.
+
+pub fn State.drawn_in(self, supply_id: Str, department_id: Str, week: Date) -> Size {
+  @drawn.get((supply_id, department_id, week)) else 0
+}
+
+pub fn State.ration(self, supply_id: Str, supply: Supply, today: Date, due: Date) -> Ration {
+  claim result.allowances.size == supply.needs.size
+  claim every i in 0..supply.needs.size {
+    0 <= result.allowances[i] <= supply.needs[i].weekly.normal
+  }
+
+  demands = supply.needs.map(need => Demand {
+    weekly: need.weekly,
+    drawn: @drawn_in(supply_id, need.department_id, today.monday()),
+  })
+
+  rationing.divide(supply.stock, demands, calendar.horizon(today, due))
+}
+
+// This is 0 until the ship has a date, and for a department that doesn't use the supply.
+pub fn State.allowance(self, supply_id: Str, department_id: Str, today: Date) -> Int {
+  supply = @supplies.get(supply_id) else return 0
+  due = @ship_due else return 0
+  position = supply.needs.find_where(need => need.department_id == department_id) else return 0
+  @ration(supply_id, supply, today, due).allowances[position]
+}
+
+pub fn State.left_to_draw(self, supply_id: Str, department_id: Str, today: Date) -> Int {
+  drawn = @drawn_in(supply_id, department_id, today.monday())
+  max(0, @allowance(supply_id, department_id, today) - drawn)
+}
+
+// ## The ledger
 
 pub fn State.new_entry(
   self,
@@ -9,23 +43,24 @@ pub fn State.new_entry(
   supply_id: Str,
   cause: Cause,
   change: Int,
+  department_id: Text? = none,
   note: Note = "",
 ) -> Entry {
-  Entry {
-    supply_id,
-    cause,
-    change,
-    week: @week_at(tx.now),
-    note,
-    author_id: tx.user_id,
-    at: tx.now,
-  }
+  week = @week_at(tx.now)
+  Entry { supply_id, cause, change, department_id, week, note, author_id: tx.user_id, at: tx.now }
 }
 
 pub fn State.post(edit self, edit tx: saved_state.Tx, entry: Entry) {
   var supply = access.supply(self, entry.supply_id)
-  supply.stock = rationing.Units.of(supply.stock + entry.change)
+  supply.check_has(-entry.change)
+  supply.stock = Units.of(supply.stock + entry.change)
     else fail calls.invalid("The stock can't be over a billion. Count it in a larger unit.")
   @supplies.put(entry.supply_id, supply)
+
+  if entry.department_id is some(department_id) {
+    total = @drawn_in(entry.supply_id, department_id, entry.week) - entry.change
+    @drawn.put((entry.supply_id, department_id, entry.week), total)
+  }
+
   @ledger.insert(tx.new_id(), entry)
 }

@@ -2,6 +2,7 @@
 import ../../src/account
 import ../../src/sheet
 import ../../src/ship
+import ./allowance_cards { DepartmentAllowances }
 import ./first_steps { FirstSteps }
 import ./layout { Shell }
 import ./ship_banner { ShipBanner }
@@ -12,6 +13,8 @@ view HomeScreen() at "/" in Shell {
   live voyage = await Server.ship.voyage()
   live outlooks = await Server.sheet.all()
   live is_planner = await Server.account.is_planner()
+  live departments = await Server.sheet.departments()
+  live headed = @departments.filter(department => department.is_mine)
 
   <title>"This week"</title>
   <hgroup>
@@ -23,6 +26,12 @@ view HomeScreen() at "/" in Shell {
     <FirstSteps has_date={@voyage is not none} has_supplies={not @outlooks.is_empty()}/>
   }
   <FlyInAlert outlooks={@outlooks}/>
+  for department in @headed {
+    <DepartmentAllowances department={department} outlooks={@outlooks}/>
+  }
+  if @headed.is_empty() and not @is_planner {
+    <p class="empty">"You don't head a department yet. Ask the planner to add you to yours."</p>
+  }
   <section>
     <header>
       <h2>"The mine's supplies"</h2>

@@ -41,7 +41,7 @@ view DateForm(current: Date?) {
     <form
       class="inline-form"
       on.submit={
-        await Server.ship.set_date(@decision.seen, @due else return, form)
+        await Server.ship.set_date(@decision.seen, form)
         form.reset()
         @due = none
       }

@@ -51,6 +51,8 @@ view ShareTable(supply: Outlook) {
     data_table.column("essential", "Essential"),
     data_table.column("normal", "Normal"),
     data_table.column("allowance", "Allowance", cell_class: "key-figure"),
+    data_table.column("drawn", "Drawn"),
+    data_table.column("left", "Left"),
   ]
   live table =
     data_table.table(supply.shares, share => share.department_id, @columns, is_paged: false)

@@ -1,0 +1,15 @@
+.allowances { display: grid; grid-template-columns: repeat(auto-fill, minmax(min(100%, 17.5rem), 1fr)); align-items: start; gap: 1rem; padding: 0; list-style: none }
+.allowance { display: grid; gap: .6rem; margin: 0; padding: 1rem }
+h3 a { color: inherit; text-decoration: none }
+h3 a:hover { text-decoration: underline }
+
+.left { color: var(--muted-foreground) }
+.left strong { color: var(--foreground); font-size: 1.9rem; letter-spacing: -.02em; line-height: 1.1 }
+.terms { display: flex; justify-content: space-between; gap: .75rem; font-size: .9em }
+.terms div { display: block }
+.terms dt { color: var(--muted-foreground) }
+.terms dd { margin: 0; font-weight: 600 }
+
+form { gap: .6rem }
+.draw-row { display: grid; grid-template-columns: minmax(0, 1fr) auto; align-items: start; gap: .5rem }
+.draw-row input { width: 100% }

@@ -1,0 +1,26 @@
+// What heads take from the store.
+import calls
+import server/backend { Tx, User }
+import ./access
+import ./rows { Quantity }
+import ./state { State }
+
+export mutation record(
+  _: User,
+  edit db: State,
+  edit tx: Tx,
+  supply_id: Text,
+  department_id: Text,
+  quantity: Quantity,
+) {
+  access.check_is_head(db, tx.user_id, department_id)
+  supply = access.supply(db, supply_id)
+  left = db.left_to_draw(supply_id, department_id, db.date_at(tx.now))
+  if quantity > left {
+    fail calls.invalid(
+      "This week's allowance has {supply.amount(left)} left. More takes the planner's approval."
+    )
+  }
+
+  db.post(edit tx, db.new_entry(tx, supply_id, :draw, -quantity, department_id: department_id))
+}
