@@ -1,7 +1,10 @@
 // Who may see and do what. An export that takes `Staff` is for planners alone. The others get their
 // rows from these functions, and don't test the user themselves.
 import calls
-import ./rows { Department, Supply }
+import server/backend { User }
+import server/private_rows { Private }
+import ./roles
+import ./rows { Department, Request, Supply }
 import ./state { State }
 
 pub fn department(db: State, id: Str) -> Department {
@@ -12,9 +15,43 @@ pub fn supply(db: State, id: Str) -> Supply {
   db.supplies.get(id) else fail calls.not_found("That supply isn't on the sheet.")
 }
 
-pub fn check_is_head(db: State, user_id: Str, department_id: Str) {
+// Returns the supply if this user may draw it, or ask for it, for this department.
+pub fn supply_to_draw(db: State, user_id: Str, supply_id: Str, department_id: Str) -> Supply {
   name = department(db, department_id).name
   if not db.is_head(user_id, department_id) {
     fail calls.forbidden("Only a head of {name} can draw for it.")
   }
+
+  found = supply(db, supply_id)
+  if found.position_of(department_id) is none {
+    fail calls.forbidden("{name} has no weekly use of {found.name}. Ask the planner to enter one.")
+  }
+
+  if db.ship_due is none {
+    fail calls.invalid("Nothing can be drawn until the ship has a date.")
+  }
+
+  found
+}
+
+pub fn request(db: State, id: Str) -> Request {
+  db.requests.get(id) else fail calls.not_found("There's no such request.")
+}
+
+pub fn own_request(db: State, user_id: Str, id: Str) -> Request {
+  found = request(db, id)
+  if not db.is_head(user_id, found.department_id) {
+    fail calls.not_found("There's no such request.")
+  }
+
+  found
+}
+
+// A request's reason and reply belong to its department. Only its heads and the planners get them.
+pub fn private_text(db: State, user: User, stored: Private<Text>) -> Text? {
+  claim (result is not none)
+    == (user.role >= roles.Role.planner.rank() or db.is_head(user.id, stored.owner))
+
+  if not roles.is_planner(user.role) and not db.is_head(user.id, stored.owner) { return none }
+  copy try stored.read(private_rows.read_as(stored.owner))
 }

@@ -1,11 +1,13 @@
 import server/access_test { Customer }
-import server/scenarios { anonymous }
+import server/scenarios { Reply, anonymous }
 import server/two_worlds
 import ./account { joined, signed_in }
 import ./departments
 import ./main { play }
-import ./mine { add_supply, need }
+import ./mine { Mine, add_supply, need, small_mine }
 import ./people { invited }
+import ./requests
+import ./rows { Note, Reason }
 import ./ship { move_ship }
 import ./draws
 
@@ -29,9 +31,8 @@ fn play_with_ship(scene: fn()) {
   })
 }
 
-// The test above lets a `:shared` route send anything. This one plays a scene twice, changing only
-// a secret, and fails if any route then sends an outsider something different. Copy it for each
-// thing that your app hides, such as a private title or a bid.
+// The test above lets a `:shared` route send anything. These play a scene twice, changing only
+// a secret, and fail if any route then sends an outsider something different.
 test "only planners can tell what someone's email address is" with scenarios {
   set_time_limit(5m)
   two_worlds.run(play, worlds => {
@@ -43,6 +44,27 @@ test "only planners can tell what someone's email address is" with scenarios {
       () => admin.post_call(Server.people.invite("Ann", "amy@example.com", :head)),
     )
   })
+}
+
+test "another department's head can't tell why more was asked for, or what the reply was"
+    with scenarios {
+  set_time_limit(5m)
+  two_worlds.run(play, worlds => {
+    mine = small_mine()
+    _ = worlds.secretly_either(
+      owner: mine.ann,
+      outsiders: [copy mine.bo, anonymous()],
+      () => ask_and_decline(mine, "A spill", "Clean it up"),
+      () => ask_and_decline(mine, "A theft", "Buy a padlock"),
+    )
+  })
+}
+
+// This leaves one request declined and one waiting.
+fn ask_and_decline(mine: Mine, reason: Reason, reply: Note) -> Reply {
+  asking = Server.requests.ask(mine.diesel, mine.mill, 40, reason)
+  mine.planner.send(Server.requests.decline(mine.ann.send(asking), reply))
+  mine.ann.post_call(asking)
 }
 
 // List what a lower role may use after `except`, so that a route that's added later is refused too.
@@ -62,12 +84,14 @@ fn set_up_users(name: Str) -> Customer {
   department = admin.send(Server.departments.add(details))
   supply = add_supply(admin, "Fuel {name.size}", "drums", 900_000, [need(department, 1, 9_000)])
   user.send(Server.draws.record(supply, department, 1))
+  _ = user.send(Server.requests.ask(supply, department, 9_500, "A secret of {name}'s"))
 
   Customer {
     people: [user],
     staff: [copy admin, copy clerk],  // They may see every user's data.
     staff_only: [
       "/_calls/people/*", "/_calls/departments/*", "/_calls/ship/set_date", "/_calls/supplies/*",
+      "/_calls/requests/approve", "/_calls/requests/decline",
     ],
     refused: [(signed_out, "/_calls/account/my_name"), (clerk, only_for_admins)],
     leavers: [(leaver, admin.new_call(Server.people.set_disabled(leaver_id, true)))],

@@ -13,8 +13,7 @@ export mutation record(
   department_id: Text,
   quantity: Quantity,
 ) {
-  access.check_is_head(db, tx.user_id, department_id)
-  supply = access.supply(db, supply_id)
+  supply = access.supply_to_draw(db, tx.user_id, supply_id, department_id)
   left = db.left_to_draw(supply_id, department_id, db.date_at(tx.now))
   if quantity > left {
     fail calls.invalid(

@@ -1,11 +1,12 @@
 // A small mine for scenes to start from, with figures that are easy to work out by hand.
-import calls { ExportCall }
+import calls { ExportCall, Seen }
 import server/scenarios { TestClient }
 import ./account { signed_in }
 import ./departments
 import ./draws
 import ./people { invited }
 import ./rationing { Units, WeeklyUse }
+import ./requests
 import ./rows { Need, Quantity }
 import ./sheet
 import ./ship { move_ship }
@@ -50,4 +51,15 @@ pub fn Mine.allowances(self) -> List<Int> { @outlook().shares.map(share => share
 
 pub fn Mine.draw(self, department_id: Str, quantity: Quantity) -> ExportCall<()> {
   Server.draws.record(@diesel, department_id, quantity)
+}
+
+// Has Ann ask for diesel for the mill, and returns the request's id.
+pub fn Mine.ask(self, quantity: Quantity) -> Text {
+  @ann.send(Server.requests.ask(@diesel, @mill, quantity, "A pipe has frozen"))
+}
+
+// The call that approves the oldest request, as the planner sees it now.
+pub fn Mine.approval(self) -> ExportCall<()> {
+  oldest = copy @planner.send(Server.requests.waiting())[0]
+  Server.requests.approve(Seen.of(requests.Decision { id: oldest.id, effect: oldest.effect }))
 }

@@ -6,6 +6,7 @@ import ./account_mail
 import ./departments
 import ./draws
 import ./people
+import ./requests
 import ./reset
 import ./sheet
 import ./ship
@@ -25,6 +26,7 @@ pub fn add(edit router: backend.Router) {
   departments.add_routes(edit router)
   draws.add_routes(edit router)
   people.add_routes(edit router)
+  requests.add_routes(edit router)
   reset.add_routes(edit router)
   sheet.add_routes(edit router)
   ship.add_routes(edit router)

@@ -1,10 +1,14 @@
 // The rows that the server saves. A form shows the message that follows each `where`.
 import calls
 import time { Date }
+import server/store
 import ./rationing { Units, WeeklyUse }
 
 pub type Name = Text
   where not it.is_blank() and it.char_count() <= 40, "Enter a name of up to 40 characters."
+
+pub type Reason = Text
+  where not it.is_blank() and it.char_count() <= 300, "Say why, in up to 300 characters."
 
 pub type Note = Text where it.char_count() <= 300, "Keep it to 300 characters."
 pub type Quantity = Int where 1 <= it <= 1_000_000_000, "Enter a whole number from 1 to a billion."
@@ -19,6 +23,10 @@ pub data Supply { name: Name, unit: Name, needs: List<Need>, stock: Units = 0 }
 
 pub fn Supply.amount(self, count: Int) -> Text { "{count.with_commas()} {@unit}" }
 
+pub fn Supply.position_of(self, department_id: Str) -> Size? {
+  @needs.find_where(need => need.department_id == department_id)
+}
+
 pub fn Supply.check_has(self, count: Int) {
   if count > @stock { fail calls.invalid("The store has only {@amount(@stock)}.") }
 }
@@ -31,7 +39,7 @@ pub fn same_but_for_stock(before: Supply?, after: Supply?) -> Bool {
     and a.needs == b.needs
 }
 
-pub type Cause = delivery | count | draw
+pub type Cause = delivery | count | draw | approval(request_id: Text)
 
 // A line of the ledger. `change` is what it adds to the stock, and `week` is that week's Monday.
 pub data Entry {
@@ -44,3 +52,46 @@ pub data Entry {
   author_id: Text,
   at: Moment,
 } where (department_id is none) == (cause is :delivery | :count)
+
+pub data EntryIndexes { source: store.Index<Text> }
+
+pub EntryIndexes is store.Indexes<Text, Entry> {
+  fn add_keys(edit self, _id: Text, entry: Entry) {
+    if entry.cause is :approval(id) { @source.add_unique(id) }
+  }
+}
+
+pub type Status = waiting | approved | declined | withdrawn
+
+// A draw that would go over an allowance. `quantity` is all of it, and not just the part that's
+// over.
+pub data Request {
+  supply_id: Text,
+  department_id: Text,
+  quantity: Quantity,
+  author_id: Text,
+  at: Moment,
+  status: Status = :waiting,
+  closer_id: Text? = none,
+}
+
+pub fn Request.closed(self, status: Status, closer_id: Str) -> Request {
+  Request { ..self, status, closer_id }
+}
+
+pub fn Request.check_is_waiting(self) {
+  if @status is not :waiting {
+    fail calls.invalid("That request has already been {@status.name}.")
+  }
+}
+
+// A department has at most one request waiting for each supply.
+pub data RequestIndexes { waiting: store.Index<(Text, Text)> }
+
+pub RequestIndexes is store.Indexes<Text, Request> {
+  fn add_keys(edit self, _id: Text, request: Request) {
+    if request.status is :waiting {
+      @waiting.add_unique((request.supply_id, request.department_id))
+    }
+  }
+}

@@ -1,17 +1,21 @@
 // What the server saves, and the rules that it follows. Rows are held in memory, and each change is
 // synced to a log on disk before the reply is sent.
+part rules
 part stock
 
 import calls
 import time { Date }
 import server/members
+import server/private_rows { Private }
 import server/saved_state
 import server/store
 import ./access
 import ./calendar
 import ./rationing { Demand, Ration, Units }
 import ./roles { Role }
-import ./rows { Cause, Department, Entry, Forecast, Note, Supply }
+import ./rows {
+  Cause, Department, Entry, EntryIndexes, Forecast, Note, Request, RequestIndexes, Supply,
+}
 
 pub type UserName = Text
   where not it.is_blank() and it.char_count() <= 100, "Enter a name of up to 100 characters."
@@ -24,10 +28,15 @@ pub type State {
   pub ship_due: Date? = none,
   pub forecasts: store.Table<Text, Forecast> = store.Table(),
   pub supplies: store.Table<Text, Supply> = store.Table(),
-  pub ledger: store.Table<Text, Entry> = store.Table(),
+  pub ledger: store.Table<Text, Entry, store.InMemory, EntryIndexes> = store.Table(),
 
   // How much has been drawn, by supply, department and week.
   pub drawn: store.Table<(Text, Text, Date), Size> = store.Table(),
+  pub requests: store.Table<Text, Request, store.InMemory, RequestIndexes> = store.Table(),
+
+  // These are by request id, and each is owned by the department that asked.
+  pub reasons: store.Table<Text, Private<Text>> = store.Table(),
+  pub replies: store.Table<Text, Private<Text>> = store.Table(),
 }
 
 pub fn State.date_at(self, moment: Moment) -> Date { calendar.date_in(@time_zone, moment) }
@@ -68,7 +77,20 @@ pub State is saved_state.Stored {
   // This runs after every change, whichever mutation made it. If a rule is broken, nothing is
   // saved. Each `proved require` also has `stet prove` show that no mutation can break that rule.
   fn rules(before: State, after: State, edit tx: saved_state.Tx) {
-    State { names, departments, time_zone, ship_due, forecasts, supplies, ledger, drawn: _ } = after
+    State {
+      names,
+      departments,
+      time_zone,
+      ship_due,
+      forecasts,
+      supplies,
+      ledger,
+      drawn: _,
+      requests,
+      reasons: _,
+      replies: _,
+    } = after
+
     is_planner = roles.is_planner(tx.role)
 
     only_own_name = names.all_changes(before.names, (member_id, _, _) => member_id == tx.user_id)
@@ -89,30 +111,23 @@ pub State is saved_state.Stored {
     kept_ledger = tx.keeps_rule("the ledger is only added to, in one's own name", is_honest)
     proved require kept_ledger
 
-    is_entitled = ledger.all_new_values(
-      before.ledger,
-      entry => (entry.cause, entry.department_id),
-      ((cause, department_id)) => match cause {
-        :draw => department_id is some(id) and before.is_head(tx.user_id, id)
-        :delivery | :count => is_planner
-      },
-    )
+    is_entitled = ledger.all_new_values(before.ledger, it => it, it => may_enter(before, tx, it))
     kept_entitled =
       tx.keeps_rule("heads draw for their own departments, and planners do the rest", is_entitled)
     proved require kept_entitled
 
     today = before.date_at(tx.now)
-    is_allowed = ledger.all_changes(before.ledger, (_, _, added) => {
-      entry = added else return true
-      if entry.cause is not :draw { return true }
-      department_id = entry.department_id else return false
-      entry.week == today.monday()
-        and after.drawn_in(entry.supply_id, department_id, entry.week)
-          <= before.allowance(entry.supply_id, department_id, today)
-    })
-
+    is_allowed =
+      ledger.all_new_values(before.ledger, it => it, it => is_covered(before, after, today, it))
     kept_allowances = tx.keeps_rule("going over an allowance takes approval", is_allowed)
     proved require kept_allowances
+
+    in_turn = requests.all_changes(
+      before.requests,
+      (_, was, now) => may_change_request(before, tx, was, now),
+    )
+    kept_requests = tx.keeps_rule("a head asks, and a planner answers once", in_turn)
+    proved require kept_requests
   }
 
   // These run after every change too, and a new release tests them on the rows that it starts with.

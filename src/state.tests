@@ -4,7 +4,8 @@
 import ./calendar { on }
 import ./mine { need }
 
-// Ann heads the mill. Its 300 drums of diesel have to last 10 weeks, so its allowance is 30.
+// Ann heads the mill. Its 300 drums of diesel have to last 10 weeks, so its allowance is 30. She
+// has asked for 40.
 fn sample_state() -> State {
   var sample = State {}
   sample.departments.insert("mill", Department { name: "Mill", head_ids: ["ann"] })
@@ -16,7 +17,18 @@ fn sample_state() -> State {
   })
 
   force(edit sample, "opening", entry_by("pat", :count, 300))
+  sample.requests.insert("asked", anns_request())
   sample
+}
+
+fn anns_request() -> Request {
+  Request {
+    supply_id: "diesel",
+    department_id: "mill",
+    quantity: 40,
+    author_id: "ann",
+    at: Moment.epoch(),
+  }
 }
 
 fn entry_by(author_id: Str, cause: Cause, change: Int) -> Entry {
@@ -124,4 +136,33 @@ test "going over an allowance takes approval, even in two draws or under another
 test "a week's draws are what the ledger adds up to" {
   broken = broken_by("pat", db => db.drawn.put(("diesel", "mill", on("1969-12-29")), 4))
   expect broken == "a week's draws are what the ledger adds up to"
+}
+
+fn close_request(edit db: State, status: rows.Status, user_id: Str) {
+  db.requests.put("asked", anns_request().closed(status, user_id))
+}
+
+fn approve(edit db: State, user_id: Str, quantity: Int) {
+  force(edit db, "new", entry_by(user_id, :approval("asked"), -quantity))
+  close_request(edit db, :approved, user_id)
+}
+
+test "an approval is a planner's, closes its request, and draws just what was asked" {
+  rule = "going over an allowance takes approval"
+  expect broken_by("pat", db => approve(edit db, "pat", 40)) is none
+  expect broken_by("ann", db => approve(edit db, "ann", 40)) is not none
+  expect broken_by("pat", db => approve(edit db, "pat", 41)) == rule
+  expect broken_by("pat", db => force(edit db, "new", entry_by("pat", :approval("asked"), -40)))
+    == rule
+}
+
+test "a head asks, and a planner answers" {
+  rule = "a head asks, and a planner answers once"
+  expect broken_by("ann", db => close_request(edit db, :withdrawn, "ann")) is none
+  expect broken_by("bo", db => close_request(edit db, :withdrawn, "bo")) == rule
+  expect broken_by("ann", db => close_request(edit db, :approved, "ann")) == rule
+  expect broken_by("pat", db => db.requests.remove("asked")) == rule
+
+  raised = Request { ..anns_request(), quantity: 200 }
+  expect broken_by("ann", db => db.requests.put("asked", raised)) == rule
 }

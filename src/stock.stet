@@ -8,25 +8,27 @@ pub fn State.drawn_in(self, supply_id: Str, department_id: Str, week: Date) -> S
   @drawn.get((supply_id, department_id, week)) else 0
 }
 
+pub fn State.demands(self, supply_id: Str, supply: Supply, today: Date) -> List<Demand> {
+  supply.needs.map(need => Demand {
+    weekly: need.weekly,
+    drawn: @drawn_in(supply_id, need.department_id, today.monday()),
+  })
+}
+
 pub fn State.ration(self, supply_id: Str, supply: Supply, today: Date, due: Date) -> Ration {
   claim result.allowances.size == supply.needs.size
   claim every i in 0..supply.needs.size {
     0 <= result.allowances[i] <= supply.needs[i].weekly.normal
   }
 
-  demands = supply.needs.map(need => Demand {
-    weekly: need.weekly,
-    drawn: @drawn_in(supply_id, need.department_id, today.monday()),
-  })
-
-  rationing.divide(supply.stock, demands, calendar.horizon(today, due))
+  rationing.divide(supply.stock, @demands(supply_id, supply, today), calendar.horizon(today, due))
 }
 
 // This is 0 until the ship has a date, and for a department that doesn't use the supply.
 pub fn State.allowance(self, supply_id: Str, department_id: Str, today: Date) -> Int {
   supply = @supplies.get(supply_id) else return 0
   due = @ship_due else return 0
-  position = supply.needs.find_where(need => need.department_id == department_id) else return 0
+  position = supply.position_of(department_id) else return 0
   @ration(supply_id, supply, today, due).allowances[position]
 }
 

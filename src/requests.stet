@@ -1,0 +1,162 @@
+// A head asks for a draw that would go over their allowance, and a planner answers.
+import calls { Seen }
+import time { Date }
+import server/backend { Now, Staff, Tx, User }
+import server/private_rows { Private }
+import ./access
+import ./account
+import ./calendar
+import ./rationing
+import ./rows { Note, Quantity, Reason, Request, Status }
+import ./state { State }
+
+// What approving would do. The two `allowed` figures are the whole mine's, for a week.
+pub data Effect {
+  over_by: Int,
+  allowed_now: Int,
+  allowed_after: Int,
+  to_fly_in_now: Int,
+  to_fly_in_after: Int,
+}
+
+// All that a planner's decision depends on. `effect` is none unless the request can be approved.
+pub data Decision { id: Text, effect: Effect? }
+
+pub data Listed {
+  key id: Text,
+  department: Text,
+  supply: Text,
+  amount: Text,
+  author: Text,
+  day: Date,
+  reason: Text,
+  reply: Text,
+  status: Status,
+  closed_by: Text,
+  effect: Effect?,
+  is_mine: Bool,
+}
+
+const max_closed_listed = 100
+
+// The oldest comes first, since it has waited longest.
+export query waiting(user: User, db: State, now: Now) -> List<Listed> {
+  found = db.requests.all_by(it => it.waiting).keys().sorted()
+  found.filter_map(id => listed(db, user, id, db.date_at(now)))
+}
+
+export query closed(user: User, db: State, now: Now) -> List<Listed> {
+  today = db.date_at(now)
+  var newest = List<Listed>()
+  for row in db.requests.all().reversed() {
+    if newest.size == max_closed_listed { break }
+    if row.value().status is :waiting { continue }
+    if listed(db, user, row.key(), today) is some(request) { newest.push(request) }
+  }
+
+  newest
+}
+
+// Returns none if the request isn't for this user's eyes.
+fn listed(db: State, user: User, id: Str, today: Date) -> Listed? {
+  request = try db.requests.get(id)
+  reason = try access.private_text(db, user, try db.reasons.get(id))
+  reply = if db.replies.get(id) is some(stored) {
+    access.private_text(db, user, stored)
+  } else {
+    none
+  }
+
+  supply = db.supplies.get(request.supply_id) else panic("a supply's row is never removed")
+  Listed {
+    id,
+    department: db.department_name(request.department_id),
+    supply: supply.name,
+    amount: supply.amount(request.quantity),
+    author: account.name_of(db, request.author_id),
+    day: db.date_at(request.at),
+    reason,
+    reply: reply else "",
+    status: request.status,
+    closed_by: account.name_of(db, request.closer_id else ""),
+    effect: effect_of(db, request, today),
+    is_mine: db.is_head(user.id, request.department_id),
+  }
+}
+
+fn effect_of(db: State, request: Request, today: Date) -> Effect? {
+  Request { supply_id, department_id, quantity, status, .. } = request
+  (supply, due) = (try db.supplies.get(supply_id), try db.ship_due)
+  if status is not :waiting or quantity > supply.stock { return none }
+
+  var demands = db.demands(supply_id, supply, today)
+  if supply.position_of(department_id) is some(i) { demands[i].drawn += quantity }
+  before = db.ration(supply_id, supply, today, due)
+  after = rationing.divide(supply.stock - quantity, demands, calendar.horizon(today, due))
+  Effect {
+    over_by: max(0, quantity - db.left_to_draw(supply_id, department_id, today)),
+    allowed_now: before.allowances.sum(),
+    allowed_after: after.allowances.sum(),
+    to_fly_in_now: before.to_fly_in,
+    to_fly_in_after: after.to_fly_in,
+  }
+}
+
+export mutation ask(
+  _: User,
+  edit db: State,
+  edit tx: Tx,
+  supply_id: Text,
+  department_id: Text,
+  quantity: Quantity,
+  reason: Reason,
+) -> Text {
+  access.supply_to_draw(db, tx.user_id, supply_id, department_id).check_has(quantity)
+  if quantity <= db.left_to_draw(supply_id, department_id, db.date_at(tx.now)) {
+    fail calls.invalid("That's within this week's allowance, so you can just draw it.")
+  }
+
+  if db.requests.count_by(it => it.waiting, (supply_id, department_id)) > 0 {
+    fail calls.invalid("A request for this is already waiting. To change it, withdraw it first.")
+  }
+
+  id = tx.new_id()
+  db.requests.insert(id, Request {
+    supply_id,
+    department_id,
+    quantity,
+    author_id: tx.user_id,
+    at: tx.now,
+  })
+
+  db.reasons.insert(id, Private<Text>(department_id, reason))
+  id
+}
+
+export mutation withdraw(_: User, edit db: State, edit tx: Tx, id: Text) {
+  request = access.own_request(db, tx.user_id, id)
+  request.check_is_waiting()
+  db.requests.put(id, request.closed(:withdrawn, tx.user_id))
+}
+
+// Approving records the draw, so that stock which has been promised is never shared out again.
+export mutation approve(_: Staff, edit db: State, edit tx: Tx, seen: Seen<Decision>) {
+  id = seen.value.id
+  request = access.request(db, id)
+  request.check_is_waiting()
+  seen.check_unchanged(Decision { id, effect: effect_of(db, request, db.date_at(tx.now)) })
+
+  Request { supply_id, department_id, quantity, .. } = request
+  db.post(
+    edit tx,
+    db.new_entry(tx, supply_id, :approval(id), -quantity, department_id: department_id),
+  )
+  db.requests.put(id, request.closed(:approved, tx.user_id))
+}
+
+export mutation decline(_: Staff, edit db: State, edit tx: Tx, id: Text, reply: Note) {
+  request = access.request(db, id)
+  request.check_is_waiting()
+  db.requests.put(id, request.closed(:declined, tx.user_id))
+  db.replies.put(id, Private<Text>(request.department_id, reply))
+}

@@ -1,0 +1,82 @@
+import server/scenarios
+import ./main { play }
+import ./mine { small_mine }
+import ./ship { move_ship }
+import ./supplies
+
+with scenarios
+
+test "asking takes nothing, and approving does just what the planner was shown" {
+  play(() => {
+    mine = small_mine()
+    _ = mine.ask(345)
+    expect mine.outlook().stock == 1_000
+
+    // The essentials then take 90 for the mill and 600 for the camp, and 655 are left.
+    expect mine.planner.send(Server.requests.waiting())[0].effect == Effect {
+      over_by: 315,
+      allowed_now: 100,
+      allowed_after: 66,
+      to_fly_in_now: 0,
+      to_fly_in_after: 35,
+    }
+
+    mine.planner.send(mine.approval())
+    after = mine.outlook()
+    expect (after.stock, after.allowed, after.to_fly_in, after.shares[0].drawn)
+      == (655, 66, 35, 345)
+  })
+}
+
+test "a request is answered once, and only by a planner" {
+  play(() => {
+    mine = small_mine()
+    id = mine.ask(40)
+    approval = mine.approval()
+    expect mine.ann.send(approval) fails e and e.kind is :forbidden
+    mine.planner.send(approval)
+    for again in [approval, Server.requests.decline(id, ""), Server.requests.withdraw(id)] {
+      expect mine.planner.send(again) fails _ and mine.ann.send(again) fails _
+    }
+
+    expect mine.outlook().stock == 960
+  })
+}
+
+test "a request that its head has withdrawn can't be approved" {
+  play(() => {
+    mine = small_mine()
+    id = mine.ask(40)
+    approval = mine.approval()
+    expect mine.bo.send(Server.requests.withdraw(id)) fails e and e.kind is :not_found
+    mine.ann.send(Server.requests.withdraw(id))
+    expect mine.planner.send(approval) fails e
+      and e.message == "That request has already been withdrawn."
+  })
+}
+
+test "an approval is refused if its cost has changed, or the stock has gone" {
+  play(() => {
+    mine = small_mine()
+    _ = mine.ask(40)
+    approval = mine.approval()
+    move_ship(mine.planner, "2027-07-19")
+    expect mine.planner.send(approval) fails e and e.code == "changed_elsewhere"
+
+    mine.planner.send(Server.supplies.recount(mine.diesel, Seen.of(1_000), 39, "A leak"))
+    expect mine.planner.send(mine.approval()) fails e
+      and e.message == "The store has only 39 drums."
+  })
+}
+
+test "a request that's needless, impossible, a repeat or someone else's is refused" {
+  play(() => {
+    mine = small_mine()
+    expect mine.ask(30) fails e and e.message.contains("you can just draw it")
+    expect mine.ask(1_001) fails e and e.message == "The store has only 1,000 drums."
+    expect mine.bo.send(Server.requests.ask(mine.diesel, mine.mill, 40, "Why not")) fails e
+      and e.kind is :forbidden
+    _ = mine.ask(31)
+    expect mine.ask(32) fails e and e.message.contains("already waiting")
+  })
+}

@@ -1,0 +1,45 @@
+// The tests behind `State.rules`. Each is asked about one row that a change has touched.
+part of state
+
+// Whether the person who is making the change may add this kind of entry to the ledger.
+fn may_enter(before: State, tx: saved_state.Tx, entry: Entry) -> Bool {
+  is_head = entry.department_id is some(id) and before.is_head(tx.user_id, id)
+  match entry.cause {
+    :draw => is_head
+    :delivery | :count | :approval(_) => roles.is_planner(tx.role)
+  }
+}
+
+// Whether what an entry gives a department is within its allowance, or has just been approved.
+fn is_covered(before: State, after: State, today: Date, entry: Entry) -> Bool {
+  Entry { supply_id, week, .. } = entry
+  department_id = entry.department_id else return true
+  if week != today.monday() { return false }
+
+  match entry.cause {
+    :approval(id) => before.requests.get(id) is some(request)
+      and request.status is :waiting
+      and after.requests.get(id)?.status == :approved
+      and request.supply_id == supply_id
+      and request.department_id == department_id
+      and request.quantity == -entry.change
+    else => entry.change < 0
+      and after.drawn_in(supply_id, department_id, week)
+        <= before.allowance(supply_id, department_id, today)
+  }
+}
+
+fn may_change_request(before: State, tx: saved_state.Tx, was: Request?, now: Request?) -> Bool {
+  request = now else return false
+  is_head = before.is_head(tx.user_id, request.department_id)
+  earlier =
+    was else return is_head and request.author_id == tx.user_id and request.status is :waiting
+
+  may_close = if request.status is :approved | :declined {
+    roles.is_planner(tx.role)
+  } else {
+    is_head
+  }
+
+  may_close and earlier.status is :waiting and request == earlier.closed(request.status, tx.user_id)
+}
