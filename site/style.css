@@ -44,3 +44,9 @@ td.key-figure { font-weight: 650 }
 .need input { width: 100%; text-align: end }
 .need > :is(span, output):not(:first-child) { padding-inline: .75rem; text-align: end }
 .need.total { padding-top: .6rem; border-top: 1px solid var(--border); font-weight: 650 }
+
+.request, .list small { overflow-wrap: anywhere }
+.effect { display: flex; flex-wrap: wrap; gap: .5rem 2.5rem }
+.effect > div { display: block }
+.effect dt { color: var(--muted-foreground); font-size: .9em }
+.effect dd { margin: 0; font-size: 1.15em; font-weight: 600 }

@@ -24,6 +24,8 @@ pub data Decision { id: Text, effect: Effect? }
 
 pub data Listed {
   key id: Text,
+  supply_id: Text,
+  department_id: Text,
   department: Text,
   supply: Text,
   amount: Text,
@@ -70,6 +72,8 @@ fn listed(db: State, user: User, id: Str, today: Date) -> Listed? {
   supply = db.supplies.get(request.supply_id) else panic("a supply's row is never removed")
   Listed {
     id,
+    supply_id: request.supply_id,
+    department_id: request.department_id,
     department: db.department_name(request.department_id),
     supply: supply.name,
     amount: supply.amount(request.quantity),

@@ -1,4 +1,5 @@
-import server/scenarios
+import test_tabs { css }
+import server/scenarios { becomes_true }
 import ./main { play }
 import ./mine { small_mine }
 import ./ship { move_ship }
@@ -78,5 +79,48 @@ test "a request that's needless, impossible, a repeat or someone else's is refus
       and e.kind is :forbidden
     _ = mine.ask(31)
     expect mine.ask(32) fails e and e.message.contains("already waiting")
+  })
+}
+
+// ## Through the page
+
+test "typing more than is left turns a draw into a request, which the planner approves"
+    with test_tabs {
+  play(() => {
+    mine = small_mine()
+    tab = mine.ann.open_tab("/")
+    tab.type("How much Diesel for Mill", "30")
+    expect not tab.is_visible("Ask the planner")
+    tab.type("How much Diesel for Mill", "345")
+    expect tab.has_text(css(".allowance"), "That's 315 over the allowance")
+    tab.type("Why is it needed?", "A pipe has frozen")
+    tab.click("Ask the planner")
+    expect tab.is_visible("Waiting for approval: 345 drums")
+
+    office = mine.planner.open_tab("/requests")
+    expect office.texts(css("nav .badge")) == ["1"] and office.is_visible("A pipe has frozen")
+    expect office.texts(css(".effect dd")) == ["315", "100 → 66", "0 → 35"]
+    office.click("Approve Diesel for Mill")
+    expect office.texts(css(".closed .badge")) == ["Approved"]
+    expect becomes_true(5s, () => tab.texts(css(".terms dd")) == ["9", "345", "50"])
+    expect tab.texts(css(".left")) == ["0 drums left"]
+  })
+}
+
+test "a head reads why a request was declined, and withdraws another" with test_tabs {
+  play(() => {
+    mine = small_mine()
+    _ = mine.ask(40)
+    office = mine.planner.open_tab("/requests")
+    office.click("Decline Diesel for Mill")
+    office.type("Reply (optional)", "Use the steamer")
+    office.click("Decline the request")
+
+    _ = mine.ask(35)
+    tab = mine.ann.open_tab("/requests")
+    expect tab.is_visible("Admin: Use the steamer") and not tab.is_visible("Approve")
+    tab.click("Withdraw Diesel for Mill")
+    expect tab.texts(css(".closed .badge")) == ["Withdrawn", "Declined"]
+    expect mine.outlook().stock == 1_000
   })
 }

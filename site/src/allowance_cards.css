@@ -11,5 +11,7 @@ h3 a:hover { text-decoration: underline }
 .terms dd { margin: 0; font-weight: 600 }
 
 form { gap: .6rem }
-.draw-row { display: grid; grid-template-columns: minmax(0, 1fr) auto; align-items: start; gap: .5rem }
+fieldset { display: contents }
+.draw-row { display: flex; align-items: start; gap: .5rem }
+.draw-row > div { flex: 1; min-width: 0 }
 .draw-row input { width: 100% }

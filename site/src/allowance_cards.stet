@@ -1,8 +1,10 @@
 // A head's allowances for this week, each with a form to draw on it.
 import widgets/toasts
 import ../../src/draws
-import ../../src/rows { Quantity }
+import ../../src/requests
+import ../../src/rows { Quantity, Reason }
 import ../../src/sheet { DepartmentName, Outlook, Share }
+import ./layout { Field }
 import ./supply_table { StandingBadge }
 import ./words
 
@@ -27,6 +29,10 @@ pub fn share_of(supply: Outlook, department_id: Str) -> Share? {
 
 view AllowanceCard(supply: Outlook, share: Share) {
   live percent_left = 100 * share.left / max(1, share.allowance)
+  live waiting = Server.requests.waiting()
+  live request = (@waiting else []).first_where(
+    it => it.supply_id == supply.id and it.department_id == share.department_id
+  )
 
   <li class="card allowance">
     <div class="row">
@@ -41,37 +47,52 @@ view AllowanceCard(supply: Outlook, share: Share) {
       <div><dt>"Normal use"</dt><dd>{share.normal.with_commas()}</dd></div>
     </dl>
     <DrawForm supply={supply} share={share}/>
+    if @request is some(request) {
+      <a class="status warning" href="/requests">"Waiting for approval: {request.amount}"</a>
+    }
   </li>
 }
 
+// Typing more than is left turns the draw into a request.
 view DrawForm(supply: Outlook, share: Share) {
-  var quantity: Quantity? = none
+  var typed: Quantity? = none
+  live over_by = (@typed else 0) - share.left
   live subject = "{supply.name} for {share.department}"
 
-  fn draw(count: Quantity) {
-    await Server.draws.record(supply.id, share.department_id, count)
-    toasts.show("Drew {words.amount(count, supply.unit)} of {@subject}.", kind: :success)
+  fn send(quantity: Quantity, reason: Reason?) {
+    if reason is some(why) {
+      _ = await Server.requests.ask(supply.id, share.department_id, quantity, why)
+    } else {
+      await Server.draws.record(supply.id, share.department_id, quantity)
+      toasts.show("Drew {words.amount(quantity, supply.unit)} of {@subject}.", kind: :success)
+    }
+
+    @typed = none
   }
 
-  <form
-    key={(supply.id, share.department_id)}
-    on.submit={
-      await draw(form)
-      @quantity = none
-    }
-  >
+  <form key={(supply.id, share.department_id)} on.submit={await send(form)}>
     <div class="draw-row">
       <div>
         <input
-          name="count"
+          name="quantity"
           aria-label="How much {@subject}"
           placeholder="How many {supply.unit}"
           inputmode="numeric"
-          value={edit @quantity}
+          autocomplete="off"
+          value={edit @typed}
           required
         />
       </div>
-      <button aria-label="Draw {@subject}">"Draw"</button>
+      if @over_by <= 0 { <button aria-label="Draw {@subject}">"Draw"</button> }
     </div>
+    <fieldset name="reason">
+      if @over_by > 0 {
+        <p class="warning">
+          "That's {@over_by.with_commas()} over the allowance, so it takes approval."
+        </p>
+        <Field label="Why is it needed?" name="reason" required/>
+        <button class="primary">"Ask the planner"</button>
+      }
+    </fieldset>
   </form>
 }

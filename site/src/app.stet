@@ -7,6 +7,7 @@ import ./account_screen
 import ./mine_screen
 import ./home_screen
 import ./people_screen
+import ./requests_screen
 import ./reset_screens
 import ./ship_screen
 import ./sign_in { SignInForm }

@@ -5,6 +5,7 @@ import router
 import widgets/dialog
 import widgets/toasts
 import ../../src/account
+import ../../src/requests
 import ./sign_in { SignInAgain }
 
 // Goes around every screen.
@@ -26,6 +27,7 @@ pub view Narrow(children: view()) in Layout { <main class="flow narrow">children
 pub view Shell(children: view()) in Layout {
   live name = await Server.account.my_name()
   live is_planner = await Server.account.is_planner()
+  live waiting = await Server.requests.waiting()
 
   task live { await Server.follow_changes() }
 
@@ -34,6 +36,10 @@ pub view Shell(children: view()) in Layout {
       <a class="brand" href="/"><Icon name={icons.snowflake}/>"Until the Ship"</a>
       <nav>
         <NavLink to=""><Icon name={icons.calendar_days}/>"This week"</NavLink>
+        <NavLink to="requests">
+          <Icon name={icons.hand}/>"Requests"
+          if not @waiting.is_empty() { <span class="badge warning">"{@waiting.size}"</span> }
+        </NavLink>
         <NavLink to="ship"><Icon name={icons.ship}/>"Ship"</NavLink>
         if @is_planner {
           <NavLink to="mine"><Icon name={icons.pickaxe}/>"Mine"</NavLink>

@@ -18,3 +18,11 @@ pub fn week_of(day: Date) -> Text {
   sunday = day.monday().plus_days(6) else panic("the year 9999 is far off")
   "Monday {short_date(day.monday())} to Sunday {short_date(sunday)}"
 }
+
+pub fn from_to(before: Int, after: Int) -> Text {
+  if before == after {
+    "Still {after.with_commas()}"
+  } else {
+    "{before.with_commas()} → {after.with_commas()}"
+  }
+}
