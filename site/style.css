@@ -50,3 +50,6 @@ td.key-figure { font-weight: 650 }
 .effect > div { display: block }
 .effect dt { color: var(--muted-foreground); font-size: .9em }
 .effect dd { margin: 0; font-size: 1.15em; font-weight: 600 }
+
+.note { display: block; overflow-wrap: anywhere }
+.undone { color: var(--muted-foreground); text-decoration: line-through }

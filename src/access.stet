@@ -1,10 +1,11 @@
 // Who may see and do what. An export that takes `Staff` is for planners alone. The others get their
 // rows from these functions, and don't test the user themselves.
 import calls
+import time { Date }
 import server/backend { User }
 import server/private_rows { Private }
 import ./roles
-import ./rows { Department, Request, Supply }
+import ./rows { Department, Entry, Request, Supply }
 import ./state { State }
 
 pub fn department(db: State, id: Str) -> Department {
@@ -54,4 +55,32 @@ pub fn private_text(db: State, user: User, stored: Private<Text>) -> Text? {
 
   if not roles.is_planner(user.role) and not db.is_head(user.id, stored.owner) { return none }
   copy try stored.read(private_rows.read_as(stored.owner))
+}
+
+// Returns why this user may not undo an entry during `week`, or none if they may. The ledger asks
+// this too, so the page offers only what the server would allow.
+pub fn undo_refusal(
+  db: State,
+  user_id: Str,
+  rank: Int,
+  week: Date,
+  id: Str,
+  entry: Entry,
+) -> Text? {
+  if entry.cause is not :draw | :approval(_) { return "Only a draw can be undone." }
+  if not roles.is_planner(rank) and not db.is_head(user_id, entry.department_id else "") {
+    return "Only its department's head or a planner can undo a draw."
+  }
+
+  if db.is_undone(id) { return "That draw has already been undone." }
+  if entry.week != week {
+    return "That week is closed. Ask the planner to count the stock."
+  }
+
+  // The count has already found whatever wasn't taken, so putting it back would add it twice.
+  if db.is_counted_since(entry.supply_id, id) {
+    return "The stock has been counted since that draw."
+  }
+
+  none
 }

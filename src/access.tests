@@ -18,6 +18,7 @@ test "each route keeps users apart" with scenarios {
   access_test.run(play_with_ship, set_up_users, [
     :shared("/_calls/account/join"),
     :shared("/_calls/reset/*"),
+    :shared("/_calls/ledger/page"),
     :shared("/_calls/sheet/*"),
     :shared("/_calls/ship/voyage"),
     :shared("/_calls/ship/history"),

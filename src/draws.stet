@@ -2,7 +2,7 @@
 import calls
 import server/backend { Tx, User }
 import ./access
-import ./rows { Quantity }
+import ./rows { Entry, Quantity }
 import ./state { State }
 
 export mutation record(
@@ -22,4 +22,15 @@ export mutation record(
   }
 
   db.post(edit tx, db.new_entry(tx, supply_id, :draw, -quantity, department_id: department_id))
+}
+
+// Puts back a draw that was recorded by mistake. The ledger keeps both entries.
+export mutation undo(_: User, edit db: State, edit tx: Tx, id: Text) {
+  entry = db.ledger.get(id) else fail calls.not_found("That isn't in the ledger.")
+  if access.undo_refusal(db, tx.user_id, tx.role, db.week_at(tx.now), id, entry) is some(reason) {
+    fail calls.forbidden(reason)
+  }
+
+  Entry { supply_id, department_id, change, .. } = entry
+  db.post(edit tx, db.new_entry(tx, supply_id, :undo(id), -change, department_id: department_id))
 }

@@ -5,6 +5,7 @@ import ./account
 import ./account_mail
 import ./departments
 import ./draws
+import ./ledger
 import ./people
 import ./requests
 import ./reset
@@ -25,6 +26,7 @@ pub fn add(edit router: backend.Router) {
   account.add_routes(edit router)
   departments.add_routes(edit router)
   draws.add_routes(edit router)
+  ledger.add_routes(edit router)
   people.add_routes(edit router)
   requests.add_routes(edit router)
   reset.add_routes(edit router)

@@ -39,7 +39,7 @@ pub fn same_but_for_stock(before: Supply?, after: Supply?) -> Bool {
     and a.needs == b.needs
 }
 
-pub type Cause = delivery | count | draw | approval(request_id: Text)
+pub type Cause = delivery | count | draw | approval(request_id: Text) | undo(entry_id: Text)
 
 // A line of the ledger. `change` is what it adds to the stock, and `week` is that week's Monday.
 pub data Entry {
@@ -53,11 +53,13 @@ pub data Entry {
   at: Moment,
 } where (department_id is none) == (cause is :delivery | :count)
 
-pub data EntryIndexes { source: store.Index<Text> }
+// `source` is unique, so a request is drawn only once, and a draw is undone only once.
+pub data EntryIndexes { source: store.Index<Text>, counted_supply: store.Index<Text> }
 
 pub EntryIndexes is store.Indexes<Text, Entry> {
   fn add_keys(edit self, _id: Text, entry: Entry) {
-    if entry.cause is :approval(id) { @source.add_unique(id) }
+    if entry.cause is :approval(id) | :undo(id) { @source.add_unique(id) }
+    if entry.cause is :count { @counted_supply.add(entry.supply_id) }
   }
 }
 

@@ -6,11 +6,13 @@ fn may_enter(before: State, tx: saved_state.Tx, entry: Entry) -> Bool {
   is_head = entry.department_id is some(id) and before.is_head(tx.user_id, id)
   match entry.cause {
     :draw => is_head
+    :undo(_) => is_head or roles.is_planner(tx.role)
     :delivery | :count | :approval(_) => roles.is_planner(tx.role)
   }
 }
 
-// Whether what an entry gives a department is within its allowance, or has just been approved.
+// Whether a department's entry is within its allowance, has just been approved, or exactly undoes a
+// draw.
 fn is_covered(before: State, after: State, today: Date, entry: Entry) -> Bool {
   Entry { supply_id, week, .. } = entry
   department_id = entry.department_id else return true
@@ -23,6 +25,12 @@ fn is_covered(before: State, after: State, today: Date, entry: Entry) -> Bool {
       and request.supply_id == supply_id
       and request.department_id == department_id
       and request.quantity == -entry.change
+    :undo(id) => before.ledger.get(id) is some(draw)
+      and draw.cause is :draw | :approval(_)
+      and draw.supply_id == supply_id
+      and draw.department_id == department_id
+      and draw.week == week
+      and draw.change == -entry.change
     else => entry.change < 0
       and after.drawn_in(supply_id, department_id, week)
         <= before.allowance(supply_id, department_id, today)

@@ -166,3 +166,8 @@ test "a head asks, and a planner answers" {
   raised = Request { ..anns_request(), quantity: 200 }
   expect broken_by("ann", db => db.requests.put("asked", raised)) == rule
 }
+
+test "an undo can't be used to take more" {
+  broken = broken_by("ann", db => force(edit db, "new", entry_by("ann", :undo("opening"), -300)))
+  expect broken == "going over an allowance takes approval"
+}

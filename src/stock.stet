@@ -66,3 +66,12 @@ pub fn State.post(edit self, edit tx: saved_state.Tx, entry: Entry) {
 
   @ledger.insert(tx.new_id(), entry)
 }
+
+pub fn State.is_undone(self, entry_id: Str) -> Bool {
+  @ledger.count_by(it => it.source, entry_id) > 0
+}
+
+// A later entry's id sorts after an earlier one's.
+pub fn State.is_counted_since(self, supply_id: Str, entry_id: Str) -> Bool {
+  @ledger.all_with_key(it => it.counted_supply, supply_id).after(entry_id).count() > 0
+}

@@ -4,8 +4,9 @@ import calls { CallError }
 import site
 import ./layout { Layout }
 import ./account_screen
-import ./mine_screen
 import ./home_screen
+import ./ledger_screen
+import ./mine_screen
 import ./people_screen
 import ./requests_screen
 import ./reset_screens

@@ -1,0 +1,68 @@
+// The record of everything that has gone into the store or out of it.
+import fields
+import time { Date }
+import extra/data_table { Query, ServerPage }
+import server/backend { Now, User }
+import ./access
+import ./account
+import ./rows { Cause, Entry }
+import ./state { State }
+
+pub data Line {
+  id: Text,
+  day: Date,
+  event: Text,
+  supply: Text,
+  department: Text,
+  change: Int,
+  unit: Text,
+  author: Text,
+  note: Text,
+  is_undone: Bool,
+  may_undo: Bool,
+}
+
+pub Line is fields.Fields
+
+// The newest come first. The filters' values are ids.
+export query page(user: User, db: State, now: Now, query: Query) -> ServerPage<Line> {
+  (supplies, departments) = (query.filter_values("supply"), query.filter_values("department"))
+  var ids = List<Text>()
+  for row in db.ledger.all().reversed() {
+    entry = row.value()
+    if passes(supplies, entry.supply_id) and passes(departments, entry.department_id else "") {
+      ids.push(row.key())
+    }
+  }
+
+  (shown, week) = (query.page_of(ids), db.week_at(now))
+  lines = db.ledger.get_all(shown.rows).map(((id, entry)) => line(db, user, week, id, entry))
+  ServerPage { rows: lines, total: shown.total, query: shown.query }
+}
+
+fn passes(chosen: [Text], id: Str) -> Bool { chosen.is_empty() or chosen.has(id) }
+
+fn line(db: State, user: User, week: Date, id: Str, entry: Entry) -> Line {
+  supply = db.supplies.get(entry.supply_id) else panic("a supply's row is never removed")
+  Line {
+    id,
+    day: db.date_at(entry.at),
+    event: describe(entry.cause),
+    supply: supply.name,
+    department: entry.department_id.map(it => db.department_name(it)) else "",
+    change: entry.change,
+    unit: supply.unit,
+    author: account.name_of(db, entry.author_id),
+    note: entry.note,
+    is_undone: db.is_undone(id),
+    may_undo: access.undo_refusal(db, user.id, user.role, week, id, entry) is none,
+  }
+}
+
+table describe(cause: Cause) -> Str {
+  :delivery    => "Delivery"
+  :count       => "Count"
+  :draw        => "Draw"
+  :approval(_) => "Approved draw"
+  :undo(_)     => "Draw undone"
+}

@@ -1,0 +1,69 @@
+import calls { ExportCall, Seen }
+import test_tabs { css }
+import server/scenarios { day, move_clock }
+import ./draws
+import ./main { play }
+import ./mine { Mine, small_mine }
+import ./sheet { rows_of }
+import ./supplies
+
+with scenarios
+
+// Has Ann draw 25 drums, and returns the call that undoes it.
+fn mistaken_draw(mine: Mine) -> ExportCall<()> {
+  mine.ann.send(mine.draw(mine.mill, 25))
+  Server.draws.undo(mine.ann.send(Server.ledger.page(Query {})).rows[0].id)
+}
+
+test "a head undoes their own draw, and the ledger keeps both entries" with test_tabs {
+  play(() => {
+    mine = small_mine()
+    _ = mistaken_draw(mine)
+    mine.bo.send(mine.draw(mine.camp, 7))
+    tab = mine.ann.open_tab("/ledger")
+    tab.click("Undo the draw of 25 drums of Diesel")
+    tab.click("Undo it")
+    expect rows_of(tab, ".ledger", 7) == [
+      "Diesel | +25 drums | Draw undone | Mill | ann | 1 Mar 2027 | ",
+      "Diesel | −7 drums | Draw | Camp | bo | 1 Mar 2027 | ",
+      "Diesel | −25 drums | Draw | Mill | ann | 1 Mar 2027 | ",
+      "Diesel | +1,000 drums | Count Opening stock |  | Admin | 1 Mar 2027 | ",
+    ]
+    expect mine.outlook().stock == 993 and mine.outlook().shares[0].left == 30
+
+    tab.visit("/ledger?filter=department:{mine.camp},supply:{mine.diesel}")
+    expect rows_of(tab, ".ledger", 7) == ["Diesel | −7 drums | Draw | Camp | bo | 1 Mar 2027 | "]
+  })
+}
+
+test "a draw is undone once, and not by another department" {
+  play(() => {
+    mine = small_mine()
+    undo = mistaken_draw(mine)
+    expect mine.bo.send(undo) fails e and e.message.contains("Only its department's head")
+    mine.planner.send(undo)
+    expect mine.ann.send(undo) fails e and e.message == "That draw has already been undone."
+  })
+}
+
+test "a draw can't be undone after a count, or after its week" {
+  play(() => {
+    mine = small_mine()
+    before_count = mistaken_draw(mine)
+    mine.planner.send(Server.supplies.recount(mine.diesel, Seen.of(975), 2_000, ""))
+    expect mine.ann.send(before_count) fails e and e.message.contains("counted since")
+
+    last_week = mistaken_draw(mine)
+    move_clock(day * 7)
+    expect mine.ann.send(last_week) fails e and e.message.contains("That week is closed.")
+  })
+}
+
+test "the second page starts where the first ends" {
+  play(() => {
+    mine = small_mine()
+    for quantity in 1..=11 { mine.bo.send(mine.draw(mine.camp, quantity)) }
+    second = mine.bo.send(Server.ledger.page(Query { page: 2, page_size: 10 }))
+    expect second.total == 12 and second.rows.map(it => it.change) == [-1, 1_000]
+  })
+}
