@@ -36,6 +36,8 @@ pub data Outlook {
   shares: List<Share>,
 }
 
+pub Outlook is fields.Fields
+
 pub data DepartmentName { key id: Text, name: Text, is_mine: Bool }
 
 export query departments(user: User, db: State) -> List<DepartmentName> {

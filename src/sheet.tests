@@ -44,6 +44,22 @@ test "a supply's screen follows a delivery and a count, which only a planner is 
   })
 }
 
+test "the sheet has every department's allowance, and what's left of it or how far it's over" {
+  play(() => {
+    mine = small_mine()
+    _ = add_supply(mine.planner, "Flour", "sacks", 45, [need(mine.camp, 6, 8)])
+    mine.bo.send(mine.draw(mine.camp, 20))
+    _ = mine.ask(310)
+    mine.planner.send(mine.approval())
+    tab = mine.bo.open_tab("/sheet")
+    expect tab.texts(css("thead th")) == ["Supply", "Mill", "Camp", "Whole mine"]
+    expect rows_of(tab, ".ration-sheet", 4) == [
+      "Diesel drums | 10 300 over | 60 40 left | 70 40 left",
+      "Flour sacks | – | 4 4 left | 4 4 left",
+    ]
+  })
+}
+
 // Returns each row of a table as one text.
 pub fn rows_of(tab: test_tabs.BrowserTab, table: Str, column_count: Size) -> List<Text> {
   tab.texts(css("{table} tbody tr > *")).chunks(column_count).map(cells => cells.join(" | "))

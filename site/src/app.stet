@@ -10,6 +10,7 @@ import ./mine_screen
 import ./people_screen
 import ./requests_screen
 import ./reset_screens
+import ./sheet_screen
 import ./ship_screen
 import ./sign_in { SignInForm }
 import ./supply_forms

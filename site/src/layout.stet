@@ -36,11 +36,13 @@ pub view Shell(children: view()) in Layout {
       <a class="brand" href="/"><Icon name={icons.snowflake}/>"Until the Ship"</a>
       <nav>
         <NavLink to=""><Icon name={icons.calendar_days}/>"This week"</NavLink>
+        <NavLink to="sheet"><Icon name={icons.table_2}/>"Sheet"</NavLink>
         <NavLink to="requests">
           <Icon name={icons.hand}/>"Requests"
           if not @waiting.is_empty() { <span class="badge warning">"{@waiting.size}"</span> }
         </NavLink>
         <NavLink to="ship"><Icon name={icons.ship}/>"Ship"</NavLink>
+        <NavLink to="ledger"><Icon name={icons.book_open}/>"Ledger"</NavLink>
         if @is_planner {
           <NavLink to="mine"><Icon name={icons.pickaxe}/>"Mine"</NavLink>
         }
