@@ -16,6 +16,7 @@ fieldset[name=code] { display: contents }
 .doorway { display: grid; align-content: center; min-height: 100dvh; padding: 1rem; background: var(--polar-night) }
 .short-form { max-width: 30rem }
 .account a { display: flex; align-items: center; gap: .5rem; color: inherit; text-decoration: none }
+nav .badge { padding-inline: .45rem; border-radius: 1rem; background: #ffc266; color: #3d2600; font-weight: 650 }
 .form-dialog { width: 30rem }
 .form-dialog > h2 { margin-bottom: 1rem }
 
@@ -46,7 +47,9 @@ td.key-figure { font-weight: 650 }
 .need.total { padding-top: .6rem; border-top: 1px solid var(--border); font-weight: 650 }
 
 .request, .list small { overflow-wrap: anywhere }
-.effect { display: flex; flex-wrap: wrap; gap: .5rem 2.5rem }
+.request { max-width: 46rem }
+.request blockquote { margin: 0; border-inline-start: 3px solid var(--border); color: inherit }
+.effect { display: flex; flex-wrap: wrap; gap: .5rem 2.5rem; margin: 0 }
 .effect > div { display: block }
 .effect dt { color: var(--muted-foreground); font-size: .9em }
 .effect dd { margin: 0; font-size: 1.15em; font-weight: 600 }

@@ -1,5 +1,7 @@
-.allowances { display: grid; grid-template-columns: repeat(auto-fill, minmax(min(100%, 17.5rem), 1fr)); align-items: start; gap: 1rem; padding: 0; list-style: none }
+.allowances { display: grid; grid-template-columns: repeat(auto-fill, minmax(min(100%, 15rem), 1fr)); align-items: start; gap: 1rem; margin-top: .75rem; padding: 0; list-style: none }
 .allowance { display: grid; gap: .6rem; margin: 0; padding: 1rem }
+.allowance :is(p, dl) { margin: 0 }
+.allowance .row { gap: .25rem }
 h3 a { color: inherit; text-decoration: none }
 h3 a:hover { text-decoration: underline }
 

@@ -33,6 +33,9 @@ view SheetScreen() at "/sheet" in Shell {
     cards={false}
     cell={Cell}
   />
+  if @outlooks.any(supply => supply.standing is :short) {
+    <p class="muted">"An allowance in red is less than that department's essential use."</p>
+  }
   <FlyInAlert outlooks={@outlooks}/>
 }
 

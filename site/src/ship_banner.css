@@ -1,4 +1,5 @@
 .banner { display: grid; gap: .75rem; padding: 1.25rem 1.5rem; border-radius: calc(var(--radius) * 1.5); background: var(--polar-night); color: #d5e6f3 }
+.banner p { margin: 0 }
 .summary { display: flex; flex-wrap: wrap; align-items: end; justify-content: space-between; gap: .25rem 2rem }
 .countdown { color: white; font-size: clamp(1.4rem, 4vw, 2rem); font-weight: 650; letter-spacing: -.02em; line-height: 1.25 }
 .slip { color: #ffd08a }
