@@ -1,7 +1,7 @@
 // The rationing sheet: each supply, and how it's divided this week.
 import fields
 import time { Date }
-import server/backend { Now, User }
+import server/backend { Now, Staff, User }
 import ./access
 import ./rows { Supply }
 import ./state { State }
@@ -50,6 +50,11 @@ export query departments(user: User, db: State) -> List<DepartmentName> {
 
 export query all(_: User, db: State, now: Now) -> List<Outlook> {
   outlooks(db, db.date_at(now), db.ship_due)
+}
+
+// The sheet as it would be if the ship's date were moved.
+export query if_ship_due(_: Staff, db: State, now: Now, due: Date) -> List<Outlook> {
+  outlooks(db, db.date_at(now), due)
 }
 
 export query one(_: User, db: State, now: Now, id: Text) -> Outlook {

@@ -1,9 +1,11 @@
 import test_tabs { css }
-import server/scenarios { TestClient, day, move_clock }
+import server/scenarios { TestClient, becomes_true, day, move_clock }
 import ./account { signed_in }
 import ./calendar { on }
 import ./main { play }
+import ./mine { small_mine }
 import ./people { invited }
+import ./sheet { rows_of }
 
 with scenarios
 
@@ -61,5 +63,20 @@ test "a ship that hasn't come is shown as overdue" with test_tabs {
     tab = signed_in("admin").open_tab("/")
     expect tab.is_visible("The ship is 2 days overdue")
     expect tab.has_text(css(".alert"), "held to essential use")
+  })
+}
+
+test "a slip is previewed first, and reaches a head's open screen once it's set" with test_tabs {
+  play(() => {
+    mine = small_mine()
+    (office, tab) = (mine.planner.open_tab("/ship"), mine.bo.open_tab("/"))
+    office.type("Expected date", "2027-07-19")
+    expect rows_of(office, ".preview", 4)
+      == ["Diesel (drums) | Needs a flight | 100 → 50 | 0 → 400"]
+    expect mine.allowances() == [30, 70]
+
+    office.click("Set the date")
+    expect becomes_true(5s, () => tab.texts(css(".left")) == ["43 drums left"])
+    expect tab.texts(css(".fly-in li")) == ["Diesel: 400 drums"]
   })
 }

@@ -89,11 +89,7 @@ view EffectList(effect: Effect) {
     <div>
       <dt>"To be flown in"</dt>
       <dd class.danger={effect.to_fly_in_after > effect.to_fly_in_now}>
-        if effect.to_fly_in_after == 0 {
-          "Nothing"
-        } else {
-          "{words.from_to(effect.to_fly_in_now, effect.to_fly_in_after)}"
-        }
+        {words.from_to(effect.to_fly_in_now, effect.to_fly_in_after)}
       </dd>
     </div>
   </dl>

@@ -5,6 +5,7 @@ import ../../src/account
 import ../../src/ship { DateChange }
 import ./layout { Field, Shell }
 import ./ship_banner { ShipBanner }
+import ./slip_preview { SlipPreview }
 import ./words
 
 view ShipScreen() at "/ship" in Shell {
@@ -50,6 +51,13 @@ view DateForm(current: Date?) {
       <Field label="Reason (optional)" name="note" placeholder="Such as the latest ice report"/>
       <button class="primary">"Set the date"</button>
     </form>
+    if @due is some(due) {
+      <SlipPreview due={due}/>
+    } else {
+      <p class="muted">
+        "Pick a date to see what it would do to the allowances, before you set it."
+      </p>
+    }
   </section>
 }
 

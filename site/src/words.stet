@@ -20,9 +20,6 @@ pub fn week_of(day: Date) -> Text {
 }
 
 pub fn from_to(before: Int, after: Int) -> Text {
-  if before == after {
-    "Still {after.with_commas()}"
-  } else {
-    "{before.with_commas()} → {after.with_commas()}"
-  }
+  if before != after { return "{before.with_commas()} → {after.with_commas()}" }
+  if after == 0 { "None" } else { "Still {after.with_commas()}" }
 }
