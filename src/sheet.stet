@@ -3,6 +3,7 @@ import fields
 import time { Date }
 import server/backend { Now, Staff, User }
 import ./access
+import ./rationing { Ration }
 import ./rows { Supply }
 import ./state { State }
 
@@ -22,6 +23,9 @@ pub Share is fields.Fields
 // These are in order of urgency. A supply is `unplanned` until it has a use, and the ship a date.
 pub type Standing = short | essentials_only | rationed | plenty | unplanned
 
+// How many whole weeks the stock covers, counting this one. It's none at a rate of nothing.
+pub data Runway { at_normal: Int?, at_allowance: Int?, at_essential: Int? }
+
 // `essential`, `normal` and `allowed` are the whole mine's, for a week.
 pub data Outlook {
   key id: Text,
@@ -33,6 +37,7 @@ pub data Outlook {
   allowed: Int,
   to_fly_in: Int,
   standing: Standing,
+  runway: Runway,
   shares: List<Share>,
 }
 
@@ -65,8 +70,7 @@ fn outlooks(db: State, today: Date, due: Date?) -> List<Outlook> {
   db.supplies.all().map(row => outlook(db, row.key(), row.value(), today, due))
 }
 
-fn outlook(db: State, id: Str, supply: Supply, today: Date, due: Date?) -> Outlook {
-  ration = due.map(date => db.ration(id, supply, today, date))
+fn shares_of(db: State, id: Str, supply: Supply, today: Date, ration: Ration?) -> List<Share> {
   var shares = List<Share>()
   for i, need in supply.needs {
     allowance = ration.map(it => it.allowances[i]) else 0
@@ -82,6 +86,12 @@ fn outlook(db: State, id: Str, supply: Supply, today: Date, due: Date?) -> Outlo
     })
   }
 
+  shares
+}
+
+fn outlook(db: State, id: Str, supply: Supply, today: Date, due: Date?) -> Outlook {
+  ration = due.map(date => db.ration(id, supply, today, date))
+  shares = shares_of(db, id, supply, today, ration)
   Outlook {
     id,
     name: supply.name,
@@ -92,6 +102,11 @@ fn outlook(db: State, id: Str, supply: Supply, today: Date, due: Date?) -> Outlo
     allowed: shares.sum(share => share.allowance),
     to_fly_in: ration?.to_fly_in else 0,
     standing: if due is none { :unplanned } else { standing_of(shares) },
+    runway: Runway {
+      at_normal: weeks_covered(supply.stock, shares, share => share.normal),
+      at_allowance: weeks_covered(supply.stock, shares, share => share.allowance),
+      at_essential: weeks_covered(supply.stock, shares, share => share.essential),
+    },
     shares,
   }
 }
@@ -101,4 +116,12 @@ fn standing_of(shares: [Share]) -> Standing {
   if shares.any(share => share.allowance < share.essential) { return :short }
   if shares.all(share => share.allowance == share.normal) { return :plenty }
   if shares.all(share => share.allowance == share.essential) { :essentials_only } else { :rationed }
+}
+
+fn weeks_covered(stock: Int, shares: [Share], rate: fn(Share) -> Int) -> Int? {
+  weekly = shares.sum(share => rate(share))
+  if weekly == 0 { return none }
+
+  // What's been drawn has already covered its part of this week.
+  (stock + shares.sum(share => min(share.drawn, rate(share)))) / weekly
 }

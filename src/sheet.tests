@@ -60,6 +60,19 @@ test "the sheet has every department's allowance, and what's left of it or how f
   })
 }
 
+test "the chart shows how long the stock lasts at each rate, against the ship" {
+  play(() => {
+    mine = small_mine()
+    mine.bo.send(mine.draw(mine.camp, 70))
+    tab = mine.bo.open_tab("/supplies/{mine.diesel}")
+    expect tab.texts(css(".rate"))
+      == ["At normal use: 7 weeks", "On the allowances: 10 weeks", "On essentials alone: 14 weeks"]
+    expect tab.has_text(css(".leeway"), "if the ship slipped by 4 weeks")
+    expect tab.attribute(css(".wait"), "style") == "width: 71%;"
+    expect tab.attribute(css(".length.fill-danger"), "style") == "width: 50%;"
+  })
+}
+
 // Returns each row of a table as one text.
 pub fn rows_of(tab: test_tabs.BrowserTab, table: Str, column_count: Size) -> List<Text> {
   tab.texts(css("{table} tbody tr > *")).chunks(column_count).map(cells => cells.join(" | "))

@@ -2,12 +2,15 @@
 import extra/data_table
 import ../../src/account
 import ../../src/sheet { Outlook }
+import ../../src/ship
 import ./layout { Shell }
+import ./runway_chart { RunwayChart }
 import ./stock_forms { StockButtons }
 import ./supply_table { FlyInAlert, StandingBadge }
 
 view SupplyScreen(id: Text) at "/supplies/{id}" in Shell {
   live supply = await Server.sheet.one(id)
+  live voyage = await Server.ship.voyage()
   live is_planner = await Server.account.is_planner()
 
   <title>{@supply.name}</title>
@@ -27,6 +30,10 @@ view SupplyScreen(id: Text) at "/supplies/{id}" in Shell {
     <p class="muted explanation">{explanation(@supply)}</p>
     <ShareTable supply={@supply}/>
   </section>
+  if @voyage is some(voyage) and not voyage.is_overdue and @supply.standing is not :unplanned {
+    <RunwayChart runway={@supply.runway} weeks_to_cover={voyage.weeks}/>
+  }
+  <p><a href="/ledger?filter=supply:{id}">"See its draws and deliveries in the ledger"</a></p>
 }
 
 view Figure(label: Str, count: Int, unit: Str) {

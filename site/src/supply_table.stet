@@ -57,9 +57,8 @@ Row is fields.Fields
 
 fn row_of(outlook: Outlook) -> Row {
   Outlook { id, name, unit, standing, stock, normal, allowed, .. } = outlook
-  weeks_at_normal = if normal > 0 { some(stock / normal) } else { none }
   percent = if standing is :unplanned { none } else { some(100 * allowed / normal) }
-  Row { id, name, unit, standing, stock, weeks_at_normal, percent }
+  Row { id, name, unit, standing, stock, weeks_at_normal: outlook.runway.at_normal, percent }
 }
 
 view RationGauge(percent: Int?, standing: Standing) {

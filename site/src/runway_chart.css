@@ -1,0 +1,8 @@
+.runway { position: relative; display: grid; gap: .7rem; padding: 2rem 0 .75rem }
+.rate { position: relative }
+.rate p { margin: 0 0 .2rem }
+.length { height: .8rem; border-radius: 0 .4rem .4rem 0 }
+
+/* The shaded stretch ends where the ship arrives. */
+.wait { position: absolute; inset: 0 auto 0 0; border-right: 2px dashed var(--primary-text); background: linear-gradient(90deg, transparent, color-mix(in srgb, var(--primary-text) 14%, transparent)) }
+.wait span { position: absolute; top: .35rem; right: .5rem; display: flex; align-items: center; gap: .35rem; color: var(--primary-text); font-weight: 600; white-space: nowrap }
