@@ -2,7 +2,7 @@
 import calls
 import server/backend { Tx, User }
 import ./access
-import ./rows { Entry, Quantity }
+import ./rows { Quantity }
 import ./state { State }
 
 export mutation record(
@@ -21,7 +21,7 @@ export mutation record(
     )
   }
 
-  db.post(edit tx, db.new_entry(tx, supply_id, :draw, -quantity, department_id: department_id))
+  db.issue(edit tx, supply_id, department_id, :draw, quantity)
 }
 
 // Puts back a draw that was recorded by mistake. The ledger keeps both entries.
@@ -31,6 +31,6 @@ export mutation undo(_: User, edit db: State, edit tx: Tx, id: Text) {
     fail calls.forbidden(reason)
   }
 
-  Entry { supply_id, department_id, change, .. } = entry
-  db.post(edit tx, db.new_entry(tx, supply_id, :undo(id), -change, department_id: department_id))
+  department_id = entry.department_id else panic("a draw has a department")
+  db.issue(edit tx, entry.supply_id, department_id, :undo(id), entry.change)
 }

@@ -151,10 +151,7 @@ export mutation approve(_: Staff, edit db: State, edit tx: Tx, seen: Seen<Decisi
   seen.check_unchanged(Decision { id, effect: effect_of(db, request, db.date_at(tx.now)) })
 
   Request { supply_id, department_id, quantity, .. } = request
-  db.post(
-    edit tx,
-    db.new_entry(tx, supply_id, :approval(id), -quantity, department_id: department_id),
-  )
+  db.issue(edit tx, supply_id, department_id, :approval(id), quantity)
   db.requests.put(id, request.closed(:approved, tx.user_id))
 }
 

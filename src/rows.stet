@@ -39,13 +39,15 @@ pub fn same_but_for_stock(before: Supply?, after: Supply?) -> Bool {
     and a.needs == b.needs
 }
 
+pub type StockChange = Int where -1_000_000_000 <= it <= 1_000_000_000
+
 pub type Cause = delivery | count | draw | approval(request_id: Text) | undo(entry_id: Text)
 
 // A line of the ledger. `change` is what it adds to the stock, and `week` is that week's Monday.
 pub data Entry {
   supply_id: Text,
   cause: Cause,
-  change: Int,
+  change: StockChange,
   department_id: Text? = none,  // whose allowance it counts against
   week: Date,
   note: Note = "",

@@ -1,4 +1,4 @@
-// The tests behind `State.rules`. Each is asked about one row that a change has touched.
+// The tests behind `State.rules` and `State.invariants`.
 part of state
 
 // Whether the person who is making the change may add this kind of entry to the ledger.
@@ -50,4 +50,26 @@ fn may_change_request(before: State, tx: saved_state.Tx, was: Request?, now: Req
   }
 
   may_close and earlier.status is :waiting and request == earlier.closed(request.status, tx.user_id)
+}
+
+fn stock_adds_up(before: State, after: State) -> Bool {
+  after.ledger.totals_match(
+    before.ledger,
+    key: entry => entry.supply_id,
+    amount: entry => entry.change,
+    totals: after.supplies,
+    totals_before: before.supplies,
+    total: supply => supply.stock,
+  )
+}
+
+fn draws_add_up(before: State, after: State) -> Bool {
+  after.ledger.totals_match(
+    before.ledger,
+    key: entry => (entry.supply_id, entry.department_id else "", entry.week),
+    amount: entry => if entry.department_id is none { 0 } else { entry.change },
+    totals: after.drawn,
+    totals_before: before.drawn,
+    total: total => -total,
+  )
 }

@@ -4,6 +4,7 @@ import time { Date }
 import server/backend { Now, Staff, Tx, User }
 import ./account
 import ./calendar
+import ./rationing { Units }
 import ./rows { Forecast, Note }
 import ./state { State }
 
@@ -59,6 +60,35 @@ export mutation set_date(
   }
 
   announce(edit db, edit tx, due, note, previous: copy db.ship_due)
+}
+
+pub data Cargo { key supply_id: Text, quantity: Units }
+
+// What the form for the cargo begins with.
+export query empty_hold(_: Staff, db: State) -> List<Cargo> {
+  db.supplies.all().keys().map(supply_id => Cargo { supply_id, quantity: 0 })
+}
+
+// The cargo and the next date are saved together, or a year's stock could go to one week. The date
+// has to change, which is what stops a second planner from unloading the same ship.
+export mutation unload(
+  _: Staff,
+  edit db: State,
+  edit tx: Tx,
+  seen: Seen<Date?>,
+  hold: List<Cargo>,
+  due: Date,
+) {
+  seen.check_unchanged(db.ship_due)
+  if db.ship_due == due {
+    fail calls.invalid("That's the date of the ship that has come in.", field: "due")
+  }
+
+  announce(edit db, edit tx, due, "Set when the last ship came in")
+  for cargo in hold {
+    if cargo.quantity == 0 { continue }
+    db.restock(edit tx, cargo.supply_id, :delivery, cargo.quantity, "By ship")
+  }
 }
 
 fn announce(edit db: State, edit tx: Tx, due: Date, note: Note, previous: Date? = none) {

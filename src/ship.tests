@@ -80,3 +80,20 @@ test "a slip is previewed first, and reaches a head's open screen once it's set"
     expect tab.texts(css(".fly-in li")) == ["Diesel: 400 drums"]
   })
 }
+
+test "the ship's cargo is added once, and a new season begins" with test_tabs {
+  play(() => {
+    mine = small_mine()
+    office = mine.planner.open_tab("/ship")
+    office.click("The ship is in")
+    office.type("Diesel landed (drums)", "4980")
+    office.type("The next ship's expected date", "2028-02-28")
+    office.click("Add the cargo")
+    expect office.texts(css(".facts p")) == ["52 weeks to cover, counting this one"]
+
+    hold = [Cargo { supply_id: mine.diesel, quantity: 4_980 }]
+    again = Server.ship.unload(Seen.of(some(on("2027-05-10"))), hold, on("2028-03-01"))
+    expect mine.planner.send(again) fails e and e.code == "changed_elsewhere"
+    expect mine.outlook().stock == 5_980 and mine.allowances() == [40, 75]
+  })
+}

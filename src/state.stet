@@ -132,26 +132,14 @@ pub State is saved_state.Stored {
 
   // These run after every change too, and a new release tests them on the rows that it starts with.
   fn invariants(before: State, after: State, edit checks: saved_state.Checks) {
-    stock_adds_up = after.ledger.totals_match(
-      before.ledger,
-      key: entry => entry.supply_id,
-      amount: entry => entry.change,
-      totals: after.supplies,
-      totals_before: before.supplies,
-      total: supply => supply.stock,
-    )
-    kept_stock = checks.keeps_rule("the stock is what the ledger adds up to", stock_adds_up)
+    kept_stock =
+      checks.keeps_rule("the stock is what the ledger adds up to", stock_adds_up(before, after))
     proved require kept_stock
 
-    draws_add_up = after.ledger.totals_match(
-      before.ledger,
-      key: entry => (entry.supply_id, entry.department_id else "", entry.week),
-      amount: entry => if entry.department_id is none { 0 } else { -entry.change },
-      totals: after.drawn,
-      totals_before: before.drawn,
-      total: total => total,
+    kept_draws = checks.keeps_rule(
+      "a week's draws are what the ledger adds up to",
+      draws_add_up(before, after),
     )
-    kept_draws = checks.keeps_rule("a week's draws are what the ledger adds up to", draws_add_up)
     proved require kept_draws
   }
 }

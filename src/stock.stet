@@ -39,31 +39,49 @@ pub fn State.left_to_draw(self, supply_id: Str, department_id: Str, today: Date)
 
 // ## The ledger
 
-pub fn State.new_entry(
-  self,
-  tx: saved_state.Tx,
+// Records a delivery or a count, which is no department's.
+pub fn State.restock(
+  edit self,
+  edit tx: saved_state.Tx,
   supply_id: Str,
   cause: Cause,
   change: Int,
-  department_id: Text? = none,
-  note: Note = "",
-) -> Entry {
+  note: Note,
+) {
   week = @week_at(tx.now)
-  Entry { supply_id, cause, change, department_id, week, note, author_id: tx.user_id, at: tx.now }
+  @post(edit tx, Entry { supply_id, cause, change, week, note, author_id: tx.user_id, at: tx.now })
 }
 
-pub fn State.post(edit self, edit tx: saved_state.Tx, entry: Entry) {
+// Takes `quantity` out of the stock for a department. A negative one is put back.
+pub fn State.issue(
+  edit self,
+  edit tx: saved_state.Tx,
+  supply_id: Str,
+  department_id: Str,
+  cause: Cause,
+  quantity: Int,
+) {
+  week = @week_at(tx.now)
+  @post(edit tx, Entry {
+    supply_id,
+    cause,
+    change: -quantity,
+    department_id,
+    week,
+    author_id: tx.user_id,
+    at: tx.now,
+  })
+
+  total = @drawn_in(supply_id, department_id, week) + quantity
+  @drawn.put((supply_id, department_id, week), total)
+}
+
+fn State.post(edit self, edit tx: saved_state.Tx, entry: Entry) {
   var supply = access.supply(self, entry.supply_id)
   supply.check_has(-entry.change)
   supply.stock = Units.of(supply.stock + entry.change)
     else fail calls.invalid("The stock can't be over a billion. Count it in a larger unit.")
   @supplies.put(entry.supply_id, supply)
-
-  if entry.department_id is some(department_id) {
-    total = @drawn_in(entry.supply_id, department_id, entry.week) - entry.change
-    @drawn.put((entry.supply_id, department_id, entry.week), total)
-  }
-
   @ledger.insert(tx.new_id(), entry)
 }
 

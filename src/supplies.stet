@@ -32,7 +32,7 @@ export query details(_: Staff, db: State, id: Text) -> Details {
 export mutation add(_: Staff, edit db: State, edit tx: Tx, entered: Details, stock: Units) -> Text {
   id = tx.new_id()
   db.supplies.insert(id, checked(db, id, entered))
-  db.post(edit tx, db.new_entry(tx, id, :count, stock, note: "Opening stock"))
+  db.restock(edit tx, id, :count, stock, "Opening stock")
   id
 }
 
@@ -63,7 +63,7 @@ export mutation receive(
   quantity: Quantity,
   note: Note,
 ) {
-  db.post(edit tx, db.new_entry(tx, id, :delivery, quantity, note: note))
+  db.restock(edit tx, id, :delivery, quantity, note)
 }
 
 // A count is refused if the stock has moved since the planner saw it, since it would wipe that out.
@@ -78,5 +78,5 @@ export mutation recount(
 ) {
   stock = access.supply(db, id).stock
   seen_stock.check_unchanged(stock)
-  db.post(edit tx, db.new_entry(tx, id, :count, counted - stock, note: note))
+  db.restock(edit tx, id, :count, counted - stock, note)
 }

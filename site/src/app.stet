@@ -5,6 +5,7 @@ import site
 import ./layout { Layout }
 import ./account_screen
 import ./home_screen
+import ./landing_screen
 import ./ledger_screen
 import ./mine_screen
 import ./people_screen

@@ -14,7 +14,12 @@ view ShipScreen() at "/ship" in Shell {
   live is_planner = await Server.account.is_planner()
 
   <title>"The ship"</title>
-  <header><h1>"The ship"</h1></header>
+  <header>
+    <h1>"The ship"</h1>
+    if @is_planner and @voyage is not none {
+      <a class="button" href="/ship/landing">"The ship is in"</a>
+    }
+  </header>
   if @voyage is some(voyage) {
     <ShipBanner voyage={voyage}/>
   } else {
