@@ -21,7 +21,7 @@ nav .badge { padding-inline: .45rem; border-radius: 1rem; background: #ffc266; c
 .form-dialog > h2 { margin-bottom: 1rem }
 
 /* A form on one line. Its button lines up with the fields, and stays put when one gets a message. */
-.inline-form { display: flex; flex-flow: row wrap; align-items: start; gap: .75rem; max-width: none }
+.inline-form { display: flex; flex-flow: row wrap; align-items: start; gap: .75rem }
 .inline-form > div { flex: 1 1 11rem }
 .inline-form > div + div { flex-grow: 3 }
 .inline-form > button { margin-top: calc(1lh + .3rem) }

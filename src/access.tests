@@ -93,7 +93,8 @@ fn set_up_users(name: Str) -> Customer {
     staff_only: [
       "/_calls/people/*", "/_calls/departments/*", "/_calls/sheet/if_ship_due",
       "/_calls/ship/empty_hold", "/_calls/ship/unload", "/_calls/ship/set_date",
-      "/_calls/supplies/*", "/_calls/requests/approve", "/_calls/requests/decline",
+      "/_calls/supplies/*", "/_calls/time_zone/*", "/_calls/requests/approve",
+      "/_calls/requests/decline",
     ],
     refused: [(signed_out, "/_calls/account/my_name"), (clerk, only_for_admins)],
     leavers: [(leaver, admin.new_call(Server.people.set_disabled(leaver_id, true)))],

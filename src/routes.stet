@@ -13,6 +13,7 @@ import ./sheet
 import ./ship
 import ./state { database }
 import ./supplies
+import ./time_zone
 
 // To keep one user from filling the server, add `calls_per_tenant` (`stet doc OVERLOAD`).
 pub fn config() -> http.Config {
@@ -33,6 +34,7 @@ pub fn add(edit router: backend.Router) {
   sheet.add_routes(edit router)
   ship.add_routes(edit router)
   supplies.add_routes(edit router)
+  time_zone.add_routes(edit router)
   backend.add_sign_out(edit router, database)
   router.background(() => account_mail.send_codes(database))
   router.background(() => account_mail.send_links(database))

@@ -6,10 +6,13 @@ import widgets/combobox { Option }
 import ../../src/departments { Details, Listed }
 import ../../src/people { Person }
 import ./layout { Field, FormButtons, FormDialog, Shell }
+import ./time_zone_form { TimeZoneForm }
+import ../../src/time_zone
 
 view MineScreen() at "/mine" in Shell {
   live listed = await Server.departments.list()
   live everyone = await Server.people.list()
+  live time_zone = await Server.time_zone.current()
   var is_adding = false
 
   <title>"The mine"</title>
@@ -31,6 +34,7 @@ view MineScreen() at "/mine" in Shell {
       <DepartmentRow department={department} everyone={@everyone}/>
     }
   </ul>
+  <TimeZoneForm current={@time_zone}/>
   if @is_adding {
     <NewDepartment everyone={@everyone} on.close={@is_adding = false}/>
   }

@@ -1,0 +1,31 @@
+import test_tabs { css }
+import server/scenarios { day, move_clock }
+import ./account { signed_in }
+import ./main { play }
+import ./mine { small_mine }
+
+with scenarios
+
+test "the week turns at the mine's own midnight" with test_tabs {
+  play(() => {
+    mine = small_mine()
+    office = mine.planner.open_tab("/mine")
+    office.type("Nearest city", "iqal")
+    office.click(css("[role=option]", text: "America/Iqaluit"))
+    office.click("Set the time zone")
+    mine.ann.send(mine.draw(mine.mill, 30))
+
+    // It's now 04:00 on Monday in UTC, and 23:00 on Sunday in Iqaluit.
+    move_clock(day * 7 - 5h)
+    expect mine.outlook().shares[0].left == 0
+    move_clock(1h)
+    expect mine.outlook().shares[0].left == 35
+  })
+}
+
+test "an unknown time zone is refused" {
+  play(() => {
+    expect signed_in("admin").send(Server.time_zone.set(Seen.of(Text("UTC")), "North/Pole")) fails e
+      and e.message == "Choose a time zone from the list."
+  })
+}
