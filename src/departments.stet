@@ -29,6 +29,20 @@ export mutation update(_: Staff, edit db: State, id: Text, change: Edit<Details>
   details_of(department)
 }
 
+export mutation remove(_: Staff, edit db: State, id: Text) {
+  department = access.department(db, id)
+  if db.supplies.all().values().first_where(it => it.position_of(id) is not none) is some(supply) {
+    fail calls.invalid("{department.name} still uses {supply.name}. Set that use to 0 first.")
+  }
+
+  if db.requests.all_by(it => it.waiting).values().any(request => request.department_id == id) {
+    fail calls.invalid("A request from {department.name} is waiting. Answer that first.")
+  }
+
+  db.departments.remove(id)
+  db.removed_departments.put(id, department)
+}
+
 fn checked(db: State, id: Str, details: Details) -> Department {
   for row in db.departments.all() {
     if row.key() != id and unicode.name_key(row.value().name) == unicode.name_key(details.name) {

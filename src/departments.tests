@@ -1,8 +1,11 @@
+import calls { Seen }
 import test_tabs { css }
 import server/scenarios
 import ./account { signed_in }
 import ./main { play }
+import ./mine { small_mine }
 import ./people { invited }
+import ./supplies
 
 with scenarios
 
@@ -29,5 +32,34 @@ test "two departments can't share a name, however it's spelled" {
     _ = planner.send(Server.departments.add(Details { name: "Mill" }))
     expect planner.send(Server.departments.add(Details { name: " MILL " })) fails e
       and e.message == "There's already a department with that name."
+  })
+}
+
+test "someone who no longer heads a department can't draw for it" {
+  play(() => {
+    mine = small_mine()
+    saved = copy mine.planner.send(Server.departments.list())[0].details
+    _ = mine.planner.send(Server.departments.update(mine.mill, Edit.of(saved, Details {
+      name: "Mill",
+    })))
+
+    expect mine.ann.send(mine.draw(mine.mill, 1)) fails e and e.kind is :forbidden
+  })
+}
+
+test "a department is removed once it uses nothing, and stays in the ledger" with test_tabs {
+  play(() => {
+    mine = small_mine()
+    mine.ann.send(mine.draw(mine.mill, 1))
+    expect mine.planner.send(Server.departments.remove(mine.mill)) fails e
+      and e.message == "Mill still uses Diesel. Set that use to 0 first."
+    mine.planner.send(Server.supplies.remove(mine.diesel, Seen.of(999)))
+
+    tab = mine.planner.open_tab("/mine")
+    tab.click("Remove Mill")
+    tab.click("Remove it")
+    expect tab.texts(css(".departments strong")) == ["Camp"]
+    tab.visit("/ledger")
+    expect tab.is_visible(css("td", text: "Mill"))
   })
 }

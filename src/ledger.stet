@@ -43,7 +43,7 @@ export query page(user: User, db: State, now: Now, query: Query) -> ServerPage<L
 fn passes(chosen: [Text], id: Str) -> Bool { chosen.is_empty() or chosen.has(id) }
 
 fn line(db: State, user: User, week: Date, id: Str, entry: Entry) -> Line {
-  supply = db.supplies.get(entry.supply_id) else panic("a supply's row is never removed")
+  supply = db.supply_on_record(entry.supply_id)
   Line {
     id,
     day: db.date_at(entry.at),

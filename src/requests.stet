@@ -69,7 +69,7 @@ fn listed(db: State, user: User, id: Str, today: Date) -> Listed? {
     none
   }
 
-  supply = db.supplies.get(request.supply_id) else panic("a supply's row is never removed")
+  supply = db.supply_on_record(request.supply_id)
   Listed {
     id,
     supply_id: request.supply_id,

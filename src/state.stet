@@ -30,6 +30,10 @@ pub type State {
   pub supplies: store.Table<Text, Supply> = store.Table(),
   pub ledger: store.Table<Text, Entry, store.InMemory, EntryIndexes> = store.Table(),
 
+  // These are no longer on the sheet, but the ledger and old requests still name them.
+  pub removed_departments: store.Table<Text, Department> = store.Table(),
+  pub removed_supplies: store.Table<Text, Supply> = store.Table(),
+
   // How much has been drawn, by supply, department and week.
   pub drawn: store.Table<(Text, Text, Date), Size> = store.Table(),
   pub requests: store.Table<Text, Request, store.InMemory, RequestIndexes> = store.Table(),
@@ -43,7 +47,13 @@ pub fn State.date_at(self, moment: Moment) -> Date { calendar.date_in(@time_zone
 pub fn State.week_at(self, moment: Moment) -> Date { @date_at(moment).monday() }
 
 pub fn State.department_name(self, id: Str) -> Text {
-  @departments.get(id)?.name else panic("a department's row is never removed")
+  @departments.get(id)?.name
+    else @removed_departments.get(id)?.name
+    else panic("a removed department is kept")
+}
+
+pub fn State.supply_on_record(self, id: Str) -> Supply {
+  @supplies.get(id) else @removed_supplies.get(id) else panic("a removed supply is kept")
 }
 
 pub fn State.is_head(self, user_id: Str, department_id: Str) -> Bool {
@@ -85,6 +95,8 @@ pub State is saved_state.Stored {
       forecasts,
       supplies,
       ledger,
+      removed_departments,
+      removed_supplies,
       drawn: _,
       requests,
       reasons: _,
@@ -99,6 +111,8 @@ pub State is saved_state.Stored {
     same_plan = departments.all_changes(before.departments, (_, _, _) => false)
       and forecasts.all_changes(before.forecasts, (_, _, _) => false)
       and supplies.all_changes(before.supplies, (_, was, now) => rows.same_but_for_stock(was, now))
+      and removed_departments.all_changes(before.removed_departments, (_, _, _) => false)
+      and removed_supplies.all_changes(before.removed_supplies, (_, _, _) => false)
       and time_zone == before.time_zone
       and ship_due == before.ship_due
     kept_plan = tx.keeps_rule("only a planner changes the plan", is_planner or same_plan)

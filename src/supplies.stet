@@ -80,3 +80,16 @@ export mutation recount(
   seen_stock.check_unchanged(stock)
   db.restock(edit tx, id, :count, counted - stock, note)
 }
+
+// Whatever is left in stock is written off.
+export mutation remove(_: Staff, edit db: State, edit tx: Tx, id: Text, seen_stock: Seen<Int>) {
+  supply = access.supply(db, id)
+  seen_stock.check_unchanged(supply.stock)
+  if db.requests.all_by(it => it.waiting).values().any(request => request.supply_id == id) {
+    fail calls.invalid("A request for {supply.name} is waiting. Answer that first.")
+  }
+
+  db.restock(edit tx, id, :count, -supply.stock, "Removed from the sheet")
+  db.supplies.remove(id)
+  db.removed_supplies.put(id, supply)
+}

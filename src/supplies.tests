@@ -4,6 +4,7 @@ import ./account { signed_in }
 import ./main { play }
 import ./mine { add_supply, need, small_mine }
 import ./people { invited }
+import ./requests
 import ./ship { move_ship }
 
 with scenarios
@@ -91,5 +92,23 @@ test "a planner adds a supply, is told of a mistake, and edits it later" with te
     tab.type("Camp, essential", "8")
     tab.click("Save")
     expect tab.texts(css("td.key-figure")) == ["12", "8"]
+  })
+}
+
+test "a supply is removed once no request waits for it, and stays in the ledger" with test_tabs {
+  play(() => {
+    mine = small_mine()
+    request = mine.ask(40)
+    expect mine.planner.send(Server.supplies.remove(mine.diesel, Seen.of(1_000))) fails e
+      and e.message == "A request for Diesel is waiting. Answer that first."
+    mine.ann.send(Server.requests.withdraw(request))
+
+    tab = mine.planner.open_tab("/supplies/{mine.diesel}")
+    tab.click("Remove from the sheet")
+    tab.click("Remove it")
+    expect tab.address() == "/" and tab.is_visible("There are no supplies yet.")
+    tab.visit("/ledger")
+    expect tab.is_visible("−1,000 drums")
+    expect mine.ann.send(mine.draw(mine.mill, 1)) fails e and e.kind is :not_found
   })
 }

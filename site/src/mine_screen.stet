@@ -3,6 +3,7 @@ import editing { Draft }
 import icons { Icon }
 import text_search
 import widgets/combobox { Option }
+import widgets/dialog
 import ../../src/departments { Details, Listed }
 import ../../src/people { Person }
 import ./layout { Field, FormButtons, FormDialog, Shell }
@@ -45,6 +46,12 @@ view DepartmentRow(department: Listed, everyone: [Person]) {
   live heads = everyone.filter(person => department.details.head_ids.has(person.id))
   var is_editing = false
 
+  fn remove() {
+    if await dialog.confirm("Remove {@name}?", accept: "Remove it", is_destructive: true) {
+      await Server.departments.remove(department.id)
+    }
+  }
+
   <li>
     <div>
       <strong>{@name}</strong>
@@ -55,6 +62,7 @@ view DepartmentRow(department: Listed, everyone: [Person]) {
       }
     </div>
     <button aria-label="Edit {@name}" on.click={@is_editing = true}>"Edit"</button>
+    <button class="ghost" aria-label="Remove {@name}" on.click={await remove()}>"Remove"</button>
     if @is_editing {
       <DepartmentEditor department={department} everyone={everyone} on.close={@is_editing = false}/>
     }

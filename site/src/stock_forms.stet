@@ -1,5 +1,8 @@
-// What a planner does to a supply's stock: take in a delivery, or correct it by a count.
+// What a planner does to a supply's stock: take in a delivery, correct it by a count, or write it
+// off.
 import calls
+import router
+import widgets/dialog
 import ../../src/sheet { Outlook }
 import ../../src/supplies
 import ./layout { Field, FormButtons, FormDialog }
@@ -61,4 +64,24 @@ view CountForm(supply: Outlook, on.close) {
       <FormButtons accept="Save the count" on.cancel={on.close()}/>
     </form>
   </FormDialog>
+}
+
+pub view RemoveButton(supply: Outlook) {
+  live decision = calls.deciding_on(supply.stock)
+
+  fn remove() {
+    detail =
+      "Its {words.amount(supply.stock, supply.unit)} are written off. The ledger keeps its history."
+    if await dialog.confirm(
+      "Remove {supply.name}?",
+      detail: detail,
+      accept: "Remove it",
+      is_destructive: true,
+    ) {
+      await Server.supplies.remove(supply.id, @decision.seen)
+      router.push("/")
+    }
+  }
+
+  <button class="ghost end" on.click={await remove()}>"Remove from the sheet"</button>
 }

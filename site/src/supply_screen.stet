@@ -5,7 +5,7 @@ import ../../src/sheet { Outlook }
 import ../../src/ship
 import ./layout { Shell }
 import ./runway_chart { RunwayChart }
-import ./stock_forms { StockButtons }
+import ./stock_forms { RemoveButton, StockButtons }
 import ./supply_table { FlyInAlert, StandingBadge }
 
 view SupplyScreen(id: Text) at "/supplies/{id}" in Shell {
@@ -33,7 +33,10 @@ view SupplyScreen(id: Text) at "/supplies/{id}" in Shell {
   if @voyage is some(voyage) and not voyage.is_overdue and @supply.standing is not :unplanned {
     <RunwayChart runway={@supply.runway} weeks_to_cover={voyage.weeks}/>
   }
-  <p><a href="/ledger?filter=supply:{id}">"See its draws and deliveries in the ledger"</a></p>
+  <div class="row">
+    <a href="/ledger?filter=supply:{id}">"See its draws and deliveries in the ledger"</a>
+    if @is_planner { <RemoveButton supply={@supply}/> }
+  </div>
 }
 
 view Figure(label: Str, count: Int, unit: Str) {
