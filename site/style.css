@@ -22,6 +22,7 @@ nav .badge { padding-inline: .45rem; border-radius: 1rem; background: #ffc266; c
 
 /* A form on one line. Its button lines up with the fields, and stays put when one gets a message. */
 .inline-form { display: flex; flex-flow: row wrap; align-items: start; gap: .75rem }
+.inline-form:not(.short-form) { max-width: 46rem }
 .inline-form > div { flex: 1 1 11rem }
 .inline-form > div + div { flex-grow: 3 }
 .inline-form > button { margin-top: calc(1lh + .3rem) }
@@ -54,5 +55,6 @@ td.key-figure { font-weight: 650 }
 .effect dt { color: var(--muted-foreground); font-size: .9em }
 .effect dd { margin: 0; font-size: 1.15em; font-weight: 600 }
 
+small.warning { color: light-dark(#8a5400, #f0b458) }
 .note { display: block; overflow-wrap: anywhere }
 .undone { color: var(--muted-foreground); text-decoration: line-through }

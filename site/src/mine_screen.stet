@@ -117,10 +117,11 @@ view DepartmentFields(edit details: Draft<Details>, everyone: [Person]) {
       aria-label="Heads"
       chosen={@options.filter(option => @head_ids.has(option.value))}
       options={@options.filter(option => text_search.contains(option.label, @search))}
-      no_options="Nobody has that name. Invite them under People."
+      no_options="Nobody has that name."
       on.search={@search = value}
       on.change={@details.head_ids.set(value.map(option => option.value))}
     />
+    <small>"To add someone new, invite them under People first."</small>
   </label>
 }
 

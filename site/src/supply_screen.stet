@@ -1,7 +1,7 @@
 // One supply: how it stands, and how it's divided.
 import extra/data_table
 import ../../src/account
-import ../../src/sheet { Outlook }
+import ../../src/sheet { Outlook, Share }
 import ../../src/ship
 import ./layout { Shell }
 import ./runway_chart { RunwayChart }
@@ -67,5 +67,24 @@ view ShareTable(supply: Outlook) {
   live table =
     data_table.table(supply.shares, share => share.department_id, @columns, is_paged: false)
 
-  <data_table.Table table={@table} label="Shares" class="shares" empty="No department uses this."/>
+  <data_table.Table
+    table={@table}
+    label="Shares"
+    class="shares"
+    empty="No department uses this."
+    cell={ShareCell}
+  />
+}
+
+view ShareCell(share: Share, field: Text) {
+  match field {
+    "department" => "{share.department}"
+    "essential" => "{share.essential.with_commas()}"
+    "normal" => "{share.normal.with_commas()}"
+    "allowance" => "{share.allowance.with_commas()}"
+    "drawn" => <span class.warning={share.drawn > share.allowance}>
+      {share.drawn.with_commas()}
+    </span>
+    else => "{share.left.with_commas()}"
+  }
 }
