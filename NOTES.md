@@ -46,3 +46,4 @@ The brief is silent on these. Each says what the app does until the owner decide
 - A stock or a weekly use is at most a billion units. Renaming a unit converts no figures.
 - No two supplies, and no two departments, have the same name.
 - Removing a supply writes off its stock. A department can be removed once it uses nothing. Neither can while a request for it is waiting, and both stay in the ledger.
+- People can change their own names, and the ledger shows the current one.
