@@ -37,7 +37,7 @@ fn play_with_ship(scene: fn()) {
 test "only planners can tell what someone's email address is" with scenarios {
   set_time_limit(5m)
   two_worlds.run(play, worlds => {
-    (admin, (bo, _)) = (signed_in("admin"), invited("bo"))
+    Mine { planner: admin, bo, .. } = small_mine()
     _ = worlds.secretly_either(
       owner: admin,
       outsiders: [bo, anonymous()],
