@@ -1,3 +1,4 @@
+import calls { Seen }
 import server/access_test { Customer }
 import server/scenarios { Reply, anonymous }
 import server/two_worlds
@@ -10,6 +11,7 @@ import ./requests
 import ./rows { Note, Reason }
 import ./ship { move_ship }
 import ./draws
+import ./time_zone
 
 // This fails if a user can see or change what's another's, or use what's only for staff. It finds
 // each export by itself. What the whole mine is meant to see is listed here.
@@ -38,6 +40,7 @@ test "only planners can tell what someone's email address is" with scenarios {
   set_time_limit(5m)
   two_worlds.run(play, worlds => {
     Mine { planner: admin, bo, .. } = small_mine()
+    admin.send(Server.time_zone.set(Seen.of(Text("UTC")), "UTC"))  // so that outsiders try it too
     _ = worlds.secretly_either(
       owner: admin,
       outsiders: [bo, anonymous()],

@@ -59,13 +59,18 @@ pub fn divide(stock: Size, demands: [Demand], horizon: Horizon) -> Ration {
     }
   }
 
+  // Nobody gets more than essentials while the ship is overdue.
+  claim if horizon.is_overdue {
+    every i in 0..demands.size { result.allowances[i] <= demands[i].weekly.essential }
+  }
+
   // Nobody is rationed when there's enough for everyone.
   spec everything = demands.sum(it => still_to_draw(it, it.weekly.normal, horizon.weeks))
   claim if everything <= stock and not horizon.is_overdue {
     every i in 0..demands.size { result.allowances[i] == demands[i].weekly.normal }
   }
 
-  // No more could be handed out without breaking one of those rules.
+  // The dial can't be turned any further, and it sets every allowance.
   claim is_highest(result.level, stock, demands, horizon)
   claim every i in 0..demands.size {
     result.allowances[i] == share(demands[i].weekly, result.level)

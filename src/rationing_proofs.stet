@@ -54,7 +54,7 @@ spec fn still_to_draw(demand: Demand, allowance: Int, weeks: Int) -> Int {
   allowance * weeks - min(allowance, demand.drawn)
 }
 
-spec fn used_by(allowances: [Int], demands: [Demand], weeks: Int) -> Int {
+pub spec fn used_by(allowances: [Int], demands: [Demand], weeks: Int) -> Int {
   range_list(0, demands.size).sum(i => still_to_draw(demands[i], allowances[i], weeks))
 }
 

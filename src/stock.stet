@@ -9,6 +9,12 @@ pub fn State.drawn_in(self, supply_id: Str, department_id: Str, week: Date) -> S
 }
 
 pub fn State.demands(self, supply_id: Str, supply: Supply, today: Date) -> List<Demand> {
+  claim result.size == supply.needs.size
+  claim every i, need in supply.needs {
+    result[i].weekly == need.weekly
+      and result[i].drawn == (@drawn.row((supply_id, need.department_id, today.monday())) else 0)
+  }
+
   supply.needs.map(need => Demand {
     weekly: need.weekly,
     drawn: @drawn_in(supply_id, need.department_id, today.monday()),
@@ -21,11 +27,21 @@ pub fn State.ration(self, supply_id: Str, supply: Supply, today: Date, due: Date
     0 <= result.allowances[i] <= supply.needs[i].weekly.normal
   }
 
+  // It's this supply's stock that lasts, and until this date.
+  spec weeks = calendar.horizon(today, due).weeks
+  claim rationing.used_by(result.allowances, @demands(supply_id, supply, today), weeks)
+    <= supply.stock
+
   rationing.divide(supply.stock, @demands(supply_id, supply, today), calendar.horizon(today, due))
 }
 
 // This is 0 until the ship has a date, and for a department that doesn't use the supply.
 pub fn State.allowance(self, supply_id: Str, department_id: Str, today: Date) -> Int {
+  claim result == 0
+    or (@supplies.row(supply_id) is some(saved) and any need in saved.needs {
+      need.department_id == department_id and 0 < result <= need.weekly.normal
+    })
+
   supply = @supplies.get(supply_id) else return 0
   due = @ship_due else return 0
   position = supply.position_of(department_id) else return 0
