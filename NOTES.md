@@ -25,7 +25,7 @@ The brief is silent on these. Each says what the app does until the owner decide
 - What remains is shared in proportion to further need, which is normal use less essential use.
 - If the essentials won't last, the amount to fly in is just what would make them last.
 - A draw within an allowance changes nobody's allowance that week.
-- Having more weeks to cover never raises an allowance.
+- Less stock or a later ship never raises an allowance, except that a new date lifts an overdue ship's hold.
 
 ### Stock
 - Nobody goes over an allowance without a planner's approval.

@@ -13,7 +13,8 @@ pub fn after_bad_news(
   horizon: Horizon,
   later: Horizon,
 ) -> (Ration, Ration) {
-  require less_stock <= stock and later.weeks >= horizon.weeks and not horizon.is_overdue
+  require less_stock <= stock and later.weeks >= horizon.weeks
+  require later.is_overdue or not horizon.is_overdue  // A new date lifts the hold to essentials.
   claim every i in 0..demands.size { result.1.allowances[i] <= result.0.allowances[i] }
 
   (before, after) = (divide(stock, demands, horizon), divide(less_stock, demands, later))
