@@ -3,7 +3,7 @@ import test_tabs { css }
 import server/scenarios { day, move_clock }
 import ./draws
 import ./main { play }
-import ./mine { Mine, small_mine }
+import ./mine { Mine, add_supply, small_mine }
 import ./sheet { rows_of }
 import ./supplies
 
@@ -65,5 +65,14 @@ test "the second page starts where the first ends" {
     for quantity in 1..=11 { mine.bo.send(mine.draw(mine.camp, quantity)) }
     second = mine.bo.send(Server.ledger.page(Query { page: 2, page_size: 10 }))
     expect second.total == 12 and second.rows.map(it => it.change) == [-1, 1_000]
+  })
+}
+
+test "a supply's screen links to just its own entries" with test_tabs {
+  play(() => {
+    mine = small_mine()
+    tab = mine.ann.open_tab("/supplies/{add_supply(mine.planner, "Rope", "coils", 7, [])}")
+    tab.click("See its draws and deliveries in the ledger")
+    expect tab.texts(css(".ledger .success")) == ["+7 coils"]
   })
 }

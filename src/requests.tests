@@ -1,7 +1,7 @@
 import test_tabs { css }
 import server/scenarios { becomes_true }
 import ./main { play }
-import ./mine { small_mine }
+import ./mine { add_supply, need, small_mine }
 import ./ship { move_ship }
 import ./supplies
 
@@ -122,5 +122,18 @@ test "a head reads why a request was declined, and withdraws another" with test_
     tab.click("Withdraw Diesel for Mill")
     expect tab.texts(css(".closed .badge")) == ["Withdrawn", "Declined"]
     expect mine.outlook().stock == 1_000
+  })
+}
+
+test "a card counts earlier draws, and shows only its own request" with test_tabs {
+  play(() => {
+    mine = small_mine()
+    _ = add_supply(mine.planner, "Lime", "bags", 200, [need(mine.mill, 5, 9)])
+    mine.ann.send(mine.draw(mine.mill, 25))
+    _ = mine.ask(6)
+    tab = mine.ann.open_tab("/")
+    expect tab.texts(css(".allowance .status")) == ["Waiting for approval: 6 drums"]
+    tab.type("How much Diesel for Mill", "8")
+    expect tab.has_text(css("main"), "That's 3 over the allowance")
   })
 }

@@ -57,6 +57,10 @@ test "the sheet has every department's allowance, and what's left of it or how f
       "Diesel drums | 10 300 over | 60 40 left | 70 40 left",
       "Flour sacks | – | 4 4 left | 4 4 left",
     ]
+    expect tab.texts(css(".ration-sheet .danger")) == ["4"]
+
+    // What the mill took beyond a week's use doesn't make the stock last any longer.
+    expect mine.outlook().runway == Runway { at_normal: 5, at_allowance: 10, at_essential: 10 }
   })
 }
 

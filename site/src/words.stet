@@ -12,6 +12,8 @@ pub fn moved_by(day_count: Int) -> Text {
   "{days(day_count.abs())} {if day_count < 0 { "earlier" } else { "later" }}"
 }
 
+expect moved_by(-1) == "1 day earlier" and moved_by(9) == "9 days later"
+
 pub fn amount(count: Int, unit: Str) -> Text { "{count.with_commas()} {unit}" }
 
 pub fn week_of(day: Date) -> Text {
