@@ -9,7 +9,7 @@ pub view FirstSteps(has_date: Bool, has_supplies: Bool) {
     <h2>"Three steps to the first allowances"</h2>
     <ol class="list steps">
       <Step is_done={@listed?.is_empty() == false}>
-        <a href="/mine">"Add the departments and their heads"</a>
+        <a href="/mine">"Add the departments and their heads, and set the time zone"</a>
       </Step>
       <Step is_done={has_date}><a href="/ship">"Set the ship's expected date"</a></Step>
       <Step is_done={has_supplies}>

@@ -10,7 +10,7 @@ pub view SupplyTable(outlooks: List<Outlook>) {
     data_table.column("name", "Supply"),
     data_table.column("standing", "Standing", cell_class: "card-top"),
     data_table.column("stock", "In stock"),
-    data_table.column("weeks_at_normal", "Normal use would last"),
+    data_table.column("weeks_at_normal", "At normal use"),
     data_table.column("percent", "Allowed, of normal"),
   ]
   live table = data_table.table(
