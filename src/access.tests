@@ -1,14 +1,18 @@
 import calls { Seen }
+import extra/data_table
 import server/access_test { Customer }
 import server/scenarios { Reply, anonymous }
 import server/two_worlds
 import ./account { joined, signed_in }
+import ./calendar { on }
 import ./departments
+import ./ledger
 import ./main { play }
 import ./mine { Mine, add_supply, need, small_mine }
 import ./people { invited }
 import ./requests
 import ./rows { Note, Reason }
+import ./sheet
 import ./ship { move_ship }
 import ./draws
 import ./time_zone
@@ -69,6 +73,24 @@ fn ask_and_decline(mine: Mine, reason: Reason, reply: Note) -> Reply {
   asking = Server.requests.ask(mine.diesel, mine.mill, 40, reason)
   mine.planner.send(Server.requests.decline(mine.ann.send(asking), reply))
   mine.ann.post_call(asking)
+}
+
+test "what the whole mine shares is still closed to visitors, and the preview to heads"
+    with scenarios {
+  play(() => {
+    (mine, visitor) = (small_mine(), anonymous())
+    replies = [
+      visitor.post_call(Server.sheet.all()),
+      visitor.post_call(Server.sheet.one(mine.diesel)),
+      visitor.post_call(Server.sheet.departments()),
+      visitor.post_call(Server.ship.voyage()),
+      visitor.post_call(Server.ship.history()),
+      visitor.post_call(Server.ledger.page(data_table.Query {})),
+    ]
+    expect replies.all(reply => reply.status() == 401)
+    expect mine.ann.send(Server.sheet.if_ship_due(on("2027-06-01"))) fails e
+      and e.kind is :forbidden
+  })
 }
 
 // List what a lower role may use after `except`, so that a route that's added later is refused too.

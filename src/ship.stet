@@ -80,6 +80,10 @@ export mutation unload(
   due: Date,
 ) {
   seen.check_unchanged(db.ship_due)
+  if db.ship_due is none {
+    fail calls.invalid("No ship is expected yet. Set its date first.")
+  }
+
   if db.ship_due == due {
     fail calls.invalid("That's the date of the ship that has come in.", field: "due")
   }

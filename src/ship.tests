@@ -46,6 +46,13 @@ test "a date that has passed, or is years away, is refused" {
   })
 }
 
+test "a ship that was never expected can't be unloaded" {
+  play(() => {
+    unloading = Server.ship.unload(Seen.of<Date?>(none), [], on("2028-03-01"))
+    expect signed_in("admin").send(unloading) fails e and e.message.contains("No ship is expected")
+  })
+}
+
 test "a planner whose screen is behind doesn't undo another's date" {
   play(() => {
     planner = signed_in("admin")
