@@ -21,6 +21,13 @@ pub data Department { name: Name, head_ids: List<Text> = [] }
 pub data Need { key department_id: Text, weekly: WeeklyUse }
 pub data Supply { name: Name, unit: Name, needs: List<Need>, stock: Units = 0 }
 
+// A department with two lines would be shown two allowances, and could draw only the first.
+pub fn has_one_line_each(needs: [Need]) -> Bool {
+  every i in 0..needs.size {
+    every j in 0..i { needs[i].department_id != needs[j].department_id }
+  }
+}
+
 pub fn Supply.amount(self, count: Int) -> Text { "{count.with_commas()} {@unit}" }
 
 pub fn Supply.position_of(self, department_id: Str) -> Size? {

@@ -155,5 +155,13 @@ pub State is saved_state.Stored {
       draws_add_up(before, after),
     )
     proved require kept_draws
+
+    has_one_line = after.supplies.all_new_values(
+      before.supplies,
+      it => it.needs,
+      it => rows.has_one_line_each(it),
+    )
+    kept_lines = checks.keeps_rule("a department has one line under a supply", has_one_line)
+    proved require kept_lines
   }
 }

@@ -94,6 +94,14 @@ test "a head can't raise their own weekly use" {
   expect broken == "only a planner changes the plan"
 }
 
+test "not even a planner can give a department two lines under a supply" {
+  broken = broken_by("pat", db => {
+    _ = db.supplies.update("diesel", supply => { supply.needs.push(need("mill", 1, 2)) })
+  })
+
+  expect broken == "a department has one line under a supply"
+}
+
 test "the ledger is only added to, in one's own name" {
   rule = "the ledger is only added to, in one's own name"
   expect broken_by("pat", db => force(edit db, "new", entry_by("pat", :delivery, 5))) is none

@@ -42,6 +42,17 @@ pub fn State.allowance(self, supply_id: Str, department_id: Str, today: Date) ->
       need.department_id == department_id and 0 < result <= need.weekly.normal
     })
 
+  // It's the department's own line of the division, for the saved supply and the ship's date.
+  claim if @supplies.row(supply_id) is some(saved) and @ship_due is some(due) {
+    every i, need in saved.needs {
+      if need.department_id == department_id and rows.has_one_line_each(saved.needs) {
+        result == @ration(supply_id, saved, today, due).allowances[i]
+      }
+    }
+  } else {
+    result == 0
+  }
+
   supply = @supplies.get(supply_id) else return 0
   due = @ship_due else return 0
   position = supply.position_of(department_id) else return 0

@@ -5,6 +5,7 @@ import ./main { play }
 import ./mine { add_supply, need, small_mine }
 import ./people { invited }
 import ./requests
+import ./sheet
 import ./ship { move_ship }
 
 with scenarios
@@ -36,6 +37,15 @@ test "a department whose use is set to nothing leaves the supply to the others" 
     edited = Details { ..saved, needs: [need(mine.mill, 0, 0), need(mine.camp, 60, 200)] }
     _ = mine.planner.send(Server.supplies.update(mine.diesel, Edit.of(saved, edited)))
     expect mine.allowances() == [100] and mine.outlook().stock == 1_000
+  })
+}
+
+test "a department that's sent twice gets one line, and one allowance" {
+  play(() => {
+    mine = small_mine()
+    twice = [need(mine.mill, 5, 9), need(mine.mill, 1, 2)]
+    lime = add_supply(mine.planner, "Lime", "bags", 200, twice)
+    expect mine.ann.send(Server.sheet.one(lime)).shares.map(share => share.allowance) == [9]
   })
 }
 
