@@ -51,7 +51,7 @@ pub fn after_a_draw(
 // ## Definitions
 
 // What a department takes from now on, if it uses all of this allowance every week.
-spec fn still_to_draw(demand: Demand, allowance: Int, weeks: Int) -> Int {
+pub spec fn still_to_draw(demand: Demand, allowance: Int, weeks: Int) -> Int {
   allowance * weeks - min(allowance, demand.drawn)
 }
 
@@ -60,7 +60,7 @@ pub spec fn used_by(allowances: [Int], demands: [Demand], weeks: Int) -> Int {
 }
 
 // Whether two allowances meet the same fraction of further need, give or take half a unit each.
-spec fn in_proportion(allowance_a: Int, a: WeeklyUse, allowance_b: Int, b: WeeklyUse) -> Bool {
+pub spec fn in_proportion(allowance_a: Int, a: WeeklyUse, allowance_b: Int, b: WeeklyUse) -> Bool {
   (further_a, further_b) = (a.normal - a.essential, b.normal - b.essential)
   gap = (allowance_a - a.essential) * further_b - (allowance_b - b.essential) * further_a
   2 * max(gap, -gap) <= further_a + further_b

@@ -21,16 +21,41 @@ pub fn State.demands(self, supply_id: Str, supply: Supply, today: Date) -> List<
   })
 }
 
+// These are `divide`'s promises, made of this supply's stock and uses, this week's draws and this
+// date. They'd notice if any of those were swapped for another on the way.
 pub fn State.ration(self, supply_id: Str, supply: Supply, today: Date, due: Date) -> Ration {
-  claim result.allowances.size == supply.needs.size
-  claim every i in 0..supply.needs.size {
-    0 <= result.allowances[i] <= supply.needs[i].weekly.normal
+  spec needs = supply.needs
+  spec demands = @demands(supply_id, supply, today)
+  spec weeks = calendar.horizon(today, due).weeks
+  spec is_overdue = today.day_number() > due.day_number()
+  claim result.allowances.size == needs.size
+  claim every i, need in needs { 0 <= result.allowances[i] <= need.weekly.normal }
+  claim rationing.used_by(result.allowances, demands, weeks) <= supply.stock
+
+  // Essentials come first, and what's flown in is just what they lack.
+  spec essentials = demands.sum(it => rationing.still_to_draw(it, it.weekly.essential, weeks))
+  claim result.to_fly_in == max(0, essentials - supply.stock)
+  claim if essentials <= supply.stock {
+    every i, need in needs { result.allowances[i] >= need.weekly.essential }
   }
 
-  // It's this supply's stock that lasts, and until this date.
-  spec weeks = calendar.horizon(today, due).weeks
-  claim rationing.used_by(result.allowances, @demands(supply_id, supply, today), weeks)
-    <= supply.stock
+  claim if essentials > supply.stock or is_overdue {
+    every i, need in needs { result.allowances[i] <= need.weekly.essential }
+  }
+
+  // The remainder goes by further need, and nobody is rationed while there's enough.
+  claim if essentials <= supply.stock {
+    every i, a in needs {
+      every j, b in needs {
+        rationing.in_proportion(result.allowances[i], a.weekly, result.allowances[j], b.weekly)
+      }
+    }
+  }
+
+  spec everything = demands.sum(it => rationing.still_to_draw(it, it.weekly.normal, weeks))
+  claim if everything <= supply.stock and not is_overdue {
+    every i, need in needs { result.allowances[i] == need.weekly.normal }
+  }
 
   rationing.divide(supply.stock, @demands(supply_id, supply, today), calendar.horizon(today, due))
 }
