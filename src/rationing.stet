@@ -59,6 +59,24 @@ pub fn divide(stock: Size, demands: [Demand], horizon: Horizon) -> Ration {
     }
   }
 
+  // While essentials are short, everyone gets the same fraction of theirs.
+  claim if essentials > stock {
+    every i, a in demands {
+      every j, b in demands {
+        equally_short(result.allowances[i], a.weekly, result.allowances[j], b.weekly)
+      }
+    }
+  }
+
+  // Nobody goes without while the store has another unit a week for everyone.
+  claim if used_by(result.allowances, demands, horizon.weeks) + demands.size * horizon.weeks
+      <= stock {
+    every i, it in demands {
+      result.allowances[i]
+        == if horizon.is_overdue { it.weekly.essential } else { it.weekly.normal }
+    }
+  }
+
   // Nobody gets more than essentials while the ship is overdue.
   claim if horizon.is_overdue {
     every i in 0..demands.size { result.allowances[i] <= demands[i].weekly.essential }
@@ -90,11 +108,19 @@ pub fn divide(stock: Size, demands: [Demand], horizon: Horizon) -> Ration {
     if level >= half { shares_are_in_proportion(a.weekly, b.weekly, level) }
   }
 
-  Ration {
-    allowances: demands.map(demand => demand.weekly.at(level)),
-    to_fly_in: max(0, needed_at(half, demands, horizon.weeks) - stock),
-    level,
+  prove every a in demands {
+    every b in demands {
+      level > half
+        or equally_short(share(a.weekly, level), a.weekly, share(b.weekly, level), b.weekly)
+    }
+  } by {
+    if level <= half { shares_are_equally_short(a.weekly, b.weekly, level) }
   }
+
+  allowances = demands.map(demand => demand.weekly.at(level))
+  prove used_by(allowances, demands, horizon.weeks) == need(level, demands, horizon.weeks)
+  proof a_notch_adds_little(demands, level, horizon.weeks)
+  Ration { allowances, to_fly_in: max(0, needed_at(half, demands, horizon.weeks) - stock), level }
 }
 
 fn WeeklyUse.at(self, level: Level) -> Int {

@@ -66,6 +66,12 @@ pub spec fn in_proportion(allowance_a: Int, a: WeeklyUse, allowance_b: Int, b: W
   2 * max(gap, -gap) <= further_a + further_b
 }
 
+// Whether two allowances meet the same fraction of essential use, give or take half a unit each.
+pub spec fn equally_short(allowance_a: Int, a: WeeklyUse, allowance_b: Int, b: WeeklyUse) -> Bool {
+  gap = allowance_a * b.essential - allowance_b * a.essential
+  2 * max(gap, -gap) <= a.essential + b.essential
+}
+
 // A department's allowance when the dial is at `level`.
 spec fn share(weekly: WeeklyUse, level: Int) -> Int {
   if level <= half { return (weekly.essential * level + half / 2) / half }
@@ -106,6 +112,23 @@ proof fn need_rises(demands: [Demand], low: Int, high: Int, weeks: Int, more_wee
     it => still_to_draw(it, share(it.weekly, low), weeks),
     it => still_to_draw(it, share(it.weekly, high), more_weeks),
   )
+}
+
+proof fn a_notch_adds_little(demands: [Demand], level: Int, weeks: Int) {
+  require 0 <= level and 1 <= weeks
+  claim need(level + 1, demands, weeks) <= need(level, demands, weeks) + demands.size * weeks
+
+  if demands.size > 0 {
+    a_notch_adds_little(demands[..demands.size - 1], level, weeks)
+    spec last = demands[demands.size - 1]
+    a_notch_adds_a_unit(last.weekly, level)
+    prove share(last.weekly, level + 1) * weeks <= (share(last.weekly, level) + 1) * weeks
+  }
+}
+
+proof fn a_notch_adds_a_unit(weekly: WeeklyUse, level: Int) {
+  require 0 <= level
+  claim share(weekly, level) <= share(weekly, level + 1) <= share(weekly, level) + 1
 }
 
 proof fn fits_up_to(highest: Int, level: Int, stock: Int, demands: [Demand], horizon: Horizon) {
@@ -149,6 +172,14 @@ proof fn shares_are_in_proportion(a: WeeklyUse, b: WeeklyUse, level: Int) {
   (extra_a, extra_b) = (share(a, level) - a.essential, share(b, level) - b.essential)
   rounding_is_fair(extra_a, further_a, extra_b, further_b, level - half)
   rounding_is_fair(extra_b, further_b, extra_a, further_a, level - half)
+}
+
+proof fn shares_are_equally_short(a: WeeklyUse, b: WeeklyUse, level: Int) {
+  require 0 <= level <= half
+  claim equally_short(share(a, level), a, share(b, level), b)
+
+  rounding_is_fair(share(a, level), a.essential, share(b, level), b.essential, level)
+  rounding_is_fair(share(b, level), b.essential, share(a, level), a.essential, level)
 }
 
 proof fn rounding_is_fair(

@@ -43,6 +43,14 @@ pub fn State.ration(self, supply_id: Str, supply: Supply, today: Date, due: Date
     every i, need in needs { result.allowances[i] <= need.weekly.essential }
   }
 
+  claim if essentials > supply.stock {
+    every i, a in needs {
+      every j, b in needs {
+        rationing.equally_short(result.allowances[i], a.weekly, result.allowances[j], b.weekly)
+      }
+    }
+  }
+
   // The remainder goes by further need, and nobody is rationed while there's enough.
   claim if essentials <= supply.stock {
     every i, a in needs {
@@ -55,6 +63,14 @@ pub fn State.ration(self, supply_id: Str, supply: Supply, today: Date, due: Date
   spec everything = demands.sum(it => rationing.still_to_draw(it, it.weekly.normal, weeks))
   claim if everything <= supply.stock and not is_overdue {
     every i, need in needs { result.allowances[i] == need.weekly.normal }
+  }
+
+  // Nobody goes without while the store has another unit a week for everyone.
+  claim if rationing.used_by(result.allowances, demands, weeks) + needs.size * weeks
+      <= supply.stock {
+    every i, need in needs {
+      result.allowances[i] == if is_overdue { need.weekly.essential } else { need.weekly.normal }
+    }
   }
 
   rationing.divide(supply.stock, @demands(supply_id, supply, today), calendar.horizon(today, due))
