@@ -73,3 +73,12 @@ fn draws_add_up(before: State, after: State) -> Bool {
     total: total => -total,
   )
 }
+
+// What the claims about queries take for granted. `State.invariants` proves that it always holds.
+pub spec fn State.is_valid(self) -> Bool {
+  every id: Text {
+    if @supplies.row(id) is some(supply) { rows.has_one_line_each(supply.needs) }
+  }
+}
+
+pub proof fn new_state_is_valid() { claim State {}.is_valid() }

@@ -54,6 +54,17 @@ export query departments(user: User, db: State) -> List<DepartmentName> {
 }
 
 export query all(_: User, db: State, now: Now) -> List<Outlook> {
+  claim succeeds
+  claim if succeeds and db.is_valid() {
+    every shown in result { is_true_to(db, db.date_at(now), shown) }
+  }
+
+  claim every id: Text {
+    if succeeds and db.supplies.row(id) is not none {
+      any shown in result { shown.id == id }
+    }
+  }
+
   outlooks(db, db.date_at(now), db.ship_due)
 }
 
@@ -63,14 +74,52 @@ export query if_ship_due(_: Staff, db: State, now: Now, due: Date) -> List<Outlo
 }
 
 export query one(_: User, db: State, now: Now, id: Text) -> Outlook {
+  claim succeeds == (db.supplies.row(id) is not none)
+  claim if succeeds and db.is_valid() {
+    result.id == id and is_true_to(db, db.date_at(now), result)
+  }
+
   outlook(db, id, access.supply(db, id), db.date_at(now), db.ship_due)
 }
 
+// Whether a supply's figures are the saved ones, and each department is shown just what the server
+// would let it draw.
+spec fn is_true_to(db: State, today: Date, shown: Outlook) -> Bool {
+  supply = db.supplies.row(shown.id) else return false
+  to_fly_in = if db.ship_due is some(due) {
+    db.ration(shown.id, supply, today, due).to_fly_in
+  } else {
+    0
+  }
+
+  shown.stock == supply.stock
+    and shown.to_fly_in == to_fly_in
+    and shown.shares.size == supply.needs.size
+    and every i, share in shown.shares {
+      share.department_id == supply.needs[i].department_id
+        and share.essential == supply.needs[i].weekly.essential
+        and share.normal == supply.needs[i].weekly.normal
+        and share.allowance == db.allowance(shown.id, share.department_id, today)
+        and share.drawn == db.drawn_in(shown.id, share.department_id, today.monday())
+        and share.left == db.left_to_draw(shown.id, share.department_id, today)
+    }
+}
+
 fn outlooks(db: State, today: Date, due: Date?) -> List<Outlook> {
-  db.supplies.all().map(row => outlook(db, row.key(), row.value(), today, due))
+  db.supplies.all().to_list().map(((id, supply)) => outlook(db, id, supply, today, due))
 }
 
 fn shares_of(db: State, id: Str, supply: Supply, today: Date, ration: Ration?) -> List<Share> {
+  claim result.size == supply.needs.size
+  claim every i, need in supply.needs {
+    result[i].department_id == need.department_id
+      and result[i].essential == need.weekly.essential
+      and result[i].normal == need.weekly.normal
+      and result[i].allowance == (if ration is some(it) { it.allowances[i] } else { 0 })
+      and result[i].drawn == db.drawn_in(id, need.department_id, today.monday())
+      and result[i].left == max(0, result[i].allowance - result[i].drawn)
+  }
+
   var shares = List<Share>()
   for i, need in supply.needs {
     allowance = ration.map(it => it.allowances[i]) else 0
@@ -90,6 +139,11 @@ fn shares_of(db: State, id: Str, supply: Supply, today: Date, ration: Ration?) -
 }
 
 fn outlook(db: State, id: Str, supply: Supply, today: Date, due: Date?) -> Outlook {
+  claim result.id == id
+  claim if db.is_valid() and identical(db.supplies.row(id), some(supply)) and due == db.ship_due {
+    is_true_to(db, today, result)
+  }
+
   ration = due.map(date => db.ration(id, supply, today, date))
   shares = shares_of(db, id, supply, today, ration)
   Outlook {

@@ -163,5 +163,7 @@ pub State is saved_state.Stored {
     )
     kept_lines = checks.keeps_rule("a department has one line under a supply", has_one_line)
     proved require kept_lines
+
+    proved require if before.is_valid() and checks.have_passed() { after.is_valid() }
   }
 }

@@ -5,6 +5,8 @@ part of state
 // They're never saved, so they can't fall behind the stock, the calendar or the ship.
 
 pub fn State.drawn_in(self, supply_id: Str, department_id: Str, week: Date) -> Size {
+  claim result == (@drawn.row((supply_id, department_id, week)) else 0)
+
   @drawn.get((supply_id, department_id, week)) else 0
 }
 
@@ -101,6 +103,9 @@ pub fn State.allowance(self, supply_id: Str, department_id: Str, today: Date) ->
 }
 
 pub fn State.left_to_draw(self, supply_id: Str, department_id: Str, today: Date) -> Int {
+  spec taken = @drawn.row((supply_id, department_id, today.monday())) else 0
+  claim result == max(0, @allowance(supply_id, department_id, today) - taken)
+
   drawn = @drawn_in(supply_id, department_id, today.monday())
   max(0, @allowance(supply_id, department_id, today) - drawn)
 }
