@@ -16,8 +16,17 @@ pub fn supply(db: State, id: Str) -> Supply {
   db.supplies.get(id) else fail calls.not_found("That supply isn't on the sheet.")
 }
 
+pub spec fn may_draw(db: State, user_id: Str, supply_id: Str, department_id: Str) -> Bool {
+  db.is_head(user_id, department_id)
+    and db.ship_due is not none
+    and db.supplies.row(supply_id) is some(saved)
+    and any need in saved.needs { need.department_id == department_id }
+}
+
 // Returns the supply if this user may draw it, or ask for it, for this department.
 pub fn supply_to_draw(db: State, user_id: Str, supply_id: Str, department_id: Str) -> Supply {
+  claim succeeds == may_draw(db, user_id, supply_id, department_id)
+
   name = department(db, department_id).name
   if not db.is_head(user_id, department_id) {
     fail calls.forbidden("Only a head of {name} can draw for it.")

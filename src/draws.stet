@@ -13,6 +13,15 @@ export mutation record(
   department_id: Text,
   quantity: Quantity,
 ) {
+  // A head can draw all that the sheet says is left, and no more.
+  spec today = (old db).date_at((old tx).now)
+  claim succeeds
+    == (access.may_draw(old db, (old tx).user_id, supply_id, department_id)
+      and quantity <= (old db).left_to_draw(supply_id, department_id, today))
+  claim if succeeds {
+    db.has_issued(old db, supply_id, department_id, today.monday(), quantity)
+  }
+
   supply = access.supply_to_draw(db, tx.user_id, supply_id, department_id)
   left = db.left_to_draw(supply_id, department_id, db.date_at(tx.now))
   if quantity > left {

@@ -34,6 +34,9 @@ pub fn divide(stock: Size, demands: [Demand], horizon: Horizon) -> Ration {
   // The stock lasts, even if everyone takes all that they're allowed in every week.
   claim used_by(result.allowances, demands, horizon.weeks) <= stock
 
+  // So the store has what's left of any one allowance.
+  claim every i, it in demands { result.allowances[i] - it.drawn <= stock }
+
   // What's flown in is just what the essentials lack, and they come first.
   spec essentials = demands.sum(it => still_to_draw(it, it.weekly.essential, horizon.weeks))
   claim result.to_fly_in == max(0, essentials - stock)
@@ -120,6 +123,7 @@ pub fn divide(stock: Size, demands: [Demand], horizon: Horizon) -> Ration {
   allowances = demands.map(demand => demand.weekly.at(level))
   prove used_by(allowances, demands, horizon.weeks) == need(level, demands, horizon.weeks)
   proof a_notch_adds_little(demands, level, horizon.weeks)
+  proof need_covers_each(demands, level, horizon.weeks)
   Ration { allowances, to_fly_in: max(0, needed_at(half, demands, horizon.weeks) - stock), level }
 }
 

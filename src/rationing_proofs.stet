@@ -114,6 +114,16 @@ proof fn need_rises(demands: [Demand], low: Int, high: Int, weeks: Int, more_wee
   )
 }
 
+proof fn need_covers_each(demands: [Demand], level: Int, weeks: Int) {
+  require 0 <= level and 1 <= weeks
+  claim need(level, demands, weeks) >= 0
+  claim every it in demands {
+    share(it.weekly, level) - it.drawn <= need(level, demands, weeks)
+  }
+
+  if demands.size > 0 { need_covers_each(demands[..demands.size - 1], level, weeks) }
+}
+
 proof fn a_notch_adds_little(demands: [Demand], level: Int, weeks: Int) {
   require 0 <= level and 1 <= weeks
   claim need(level + 1, demands, weeks) <= need(level, demands, weeks) + demands.size * weeks

@@ -106,11 +106,42 @@ pub fn State.left_to_draw(self, supply_id: Str, department_id: Str, today: Date)
   spec taken = @drawn.row((supply_id, department_id, today.monday())) else 0
   claim result == max(0, @allowance(supply_id, department_id, today) - taken)
 
+  // The store always has what a head is told is left.
+  claim result <= @stock_of(supply_id)
+
   drawn = @drawn_in(supply_id, department_id, today.monday())
   max(0, @allowance(supply_id, department_id, today) - drawn)
 }
 
 // ## The ledger
+
+pub spec fn State.stock_of(self, supply_id: Str) -> Int { @supplies.row(supply_id)?.stock else 0 }
+
+// Whether the supply is on the sheet, and its stock would still be from 0 to a billion.
+pub spec fn State.can_move(self, supply_id: Str, change: Int) -> Bool {
+  @supplies.row(supply_id) is some(supply) and 0 <= supply.stock + change <= 1_000_000_000
+}
+
+// Whether this supply's stock has moved by just this much since `was`, and no other has.
+pub spec fn State.has_moved(self, was: State, supply_id: Str, change: Int) -> Bool {
+  @stock_of(supply_id) == was.stock_of(supply_id) + change
+    and @supplies.differs_only_at(was.supplies, supply_id)
+}
+
+// Whether just this much has left the stock since `was`, and counts against this department's week.
+pub spec fn State.has_issued(
+  self,
+  was: State,
+  supply_id: Str,
+  department_id: Str,
+  week: Date,
+  quantity: Int,
+) -> Bool {
+  @has_moved(was, supply_id, -quantity)
+    and @drawn_in(supply_id, department_id, week)
+      == was.drawn_in(supply_id, department_id, week) + quantity
+    and @drawn.differs_only_at(was.drawn, (supply_id, department_id, week))
+}
 
 // Records a delivery or a count, which is no department's.
 pub fn State.restock(
@@ -121,6 +152,9 @@ pub fn State.restock(
   change: Int,
   note: Note,
 ) {
+  claim succeeds == (old self).can_move(supply_id, change)
+  claim if succeeds { @has_moved(old self, supply_id, change) }
+
   week = @week_at(tx.now)
   @post(edit tx, Entry { supply_id, cause, change, week, note, author_id: tx.user_id, at: tx.now })
 }
@@ -134,6 +168,12 @@ pub fn State.issue(
   cause: Cause,
   quantity: Int,
 ) {
+  spec this_week = (old self).week_at((old tx).now)
+  claim succeeds == (old self).can_move(supply_id, -quantity)
+  claim if succeeds {
+    @has_issued(old self, supply_id, department_id, this_week, quantity)
+  }
+
   week = @week_at(tx.now)
   @post(edit tx, Entry {
     supply_id,

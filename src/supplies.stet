@@ -63,6 +63,9 @@ export mutation receive(
   quantity: Quantity,
   note: Note,
 ) {
+  claim succeeds == (old db).can_move(id, quantity)
+  claim if succeeds { db.has_moved(old db, id, quantity) }
+
   db.restock(edit tx, id, :delivery, quantity, note)
 }
 
@@ -76,6 +79,9 @@ export mutation recount(
   counted: Units,
   note: Note,
 ) {
+  claim if succeeds { seen_stock.value == (old db).stock_of(id) }
+  claim if succeeds { db.has_moved(old db, id, counted - (old db).stock_of(id)) }
+
   stock = access.supply(db, id).stock
   seen_stock.check_unchanged(stock)
   db.restock(edit tx, id, :count, counted - stock, note)
