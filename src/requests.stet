@@ -115,6 +115,19 @@ export mutation ask(
   quantity: Quantity,
   reason: Reason,
 ) -> Text {
+  // A head can ask for anything between what's left of the allowance and what's in stock.
+  spec was = old db
+  spec left = was.left_to_draw(supply_id, department_id, was.date_at((old tx).now))
+  claim succeeds
+    == (access.may_draw(was, (old tx).user_id, supply_id, department_id)
+      and left < quantity <= was.stock_of(supply_id)
+      and was.requests.rows_with(it => it.waiting, (supply_id, department_id)).size() == 0)
+  claim if succeeds {
+    db.requests.row(result) is some(saved)
+      and (saved.supply_id, saved.department_id, saved.quantity)
+        == (supply_id, department_id, quantity)
+  }
+
   access.supply_to_draw(db, tx.user_id, supply_id, department_id).check_has(quantity)
   if quantity <= db.left_to_draw(supply_id, department_id, db.date_at(tx.now)) {
     fail calls.invalid("That's within this week's allowance, so you can just draw it.")
@@ -145,6 +158,18 @@ export mutation withdraw(_: User, edit db: State, edit tx: Tx, id: Text) {
 
 // Approving records the draw, so that stock which has been promised is never shared out again.
 export mutation approve(_: Staff, edit db: State, edit tx: Tx, seen: Seen<Decision>) {
+  // A request that's waiting can be approved if the store has it, and its cost is as it was shown.
+  spec today = (old db).date_at((old tx).now)
+  spec asked = (old db).requests.row(seen.value.id)
+  claim succeeds
+    == (asked is some(it)
+      and it.status is :waiting
+      and it.quantity <= (old db).stock_of(it.supply_id)
+      and seen.value.effect == effect_of(old db, it, today))
+  claim if succeeds and asked is some(it) {
+    db.has_issued(old db, it.supply_id, it.department_id, today.monday(), it.quantity)
+  }
+
   id = seen.value.id
   request = access.request(db, id)
   request.check_is_waiting()
