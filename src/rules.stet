@@ -74,6 +74,17 @@ fn draws_add_up(before: State, after: State) -> Bool {
   )
 }
 
+fn approvals_add_up(before: State, after: State) -> Bool {
+  after.ledger.totals_match(
+    before.ledger,
+    key: entry => if entry.cause is :approval(id) { id } else { "" },
+    amount: entry => if entry.cause is :approval(_) { entry.change } else { 0 },
+    totals: after.requests,
+    totals_before: before.requests,
+    total: request => if request.status is :approved { -request.quantity } else { 0 },
+  )
+}
+
 // What the claims about queries take for granted. `State.invariants` proves that it always holds.
 pub spec fn State.is_valid(self) -> Bool {
   every id: Text {

@@ -156,6 +156,12 @@ pub State is saved_state.Stored {
     )
     proved require kept_draws
 
+    kept_approvals = checks.keeps_rule(
+      "an approved request has been drawn in full, and no other has",
+      approvals_add_up(before, after),
+    )
+    proved require kept_approvals
+
     has_one_line = after.supplies.all_new_values(
       before.supplies,
       it => it.needs,

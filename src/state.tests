@@ -164,6 +164,15 @@ test "an approval is a planner's, closes its request, and draws just what was as
     == rule
 }
 
+test "a request can't be marked approved with nothing drawn, even beside another entry" {
+  rule = "an approved request has been drawn in full, and no other has"
+  expect broken_by("pat", db => close_request(edit db, :approved, "pat")) == rule
+  expect broken_by("pat", db => {
+    close_request(edit db, :approved, "pat")
+    force(edit db, "new", entry_by("pat", :count, -40))
+  }) == rule
+}
+
 test "a head asks, and a planner answers" {
   rule = "a head asks, and a planner answers once"
   expect broken_by("ann", db => close_request(edit db, :withdrawn, "ann")) is none
