@@ -76,6 +76,14 @@ pub fn undo_refusal(
   id: Str,
   entry: Entry,
 ) -> Text? {
+  claim (result is none)
+    == (entry.cause is :draw | :approval(_)
+      and (rank >= roles.Role.planner.rank()
+        or (entry.department_id is some(owner) and db.is_head(user_id, owner)))
+      and entry.week == week
+      and not db.is_undone(id)
+      and not db.is_counted_since(entry.supply_id, id))
+
   if entry.cause is not :draw | :approval(_) { return "Only a draw can be undone." }
   if not roles.is_planner(rank) and not db.is_head(user_id, entry.department_id else "") {
     return "Only its department's head or a planner can undo a draw."

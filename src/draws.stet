@@ -35,6 +35,16 @@ export mutation record(
 
 // Puts back a draw that was recorded by mistake. The ledger keeps both entries.
 export mutation undo(_: User, edit db: State, edit tx: Tx, id: Text) {
+  spec week = (old db).week_at((old tx).now)
+  spec mistake = (old db).ledger.row(id)
+  claim succeeds
+    == (mistake is some(it)
+      and access.undo_refusal(old db, (old tx).user_id, (old tx).role, week, id, it) is none
+      and (old db).can_move(it.supply_id, -it.change))
+  claim if succeeds and mistake is some(it) {
+    db.has_issued(old db, it.supply_id, it.department_id else "", week, it.change)
+  }
+
   entry = db.ledger.get(id) else fail calls.not_found("That isn't in the ledger.")
   if access.undo_refusal(db, tx.user_id, tx.role, db.week_at(tx.now), id, entry) is some(reason) {
     fail calls.forbidden(reason)

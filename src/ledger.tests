@@ -59,6 +59,16 @@ test "a draw can't be undone after a count, or after its week" {
   })
 }
 
+test "a count of another supply doesn't stop an undo" {
+  play(() => {
+    mine = small_mine()
+    undo = mistaken_draw(mine)
+    _ = add_supply(mine.planner, "Rope", "coils", 7, [])
+    mine.ann.send(undo)
+    expect mine.outlook().stock == 1_000
+  })
+}
+
 test "the second page starts where the first ends" {
   play(() => {
     mine = small_mine()

@@ -136,6 +136,16 @@ pub State is saved_state.Stored {
     kept_allowances = tx.keeps_rule("going over an allowance takes approval", is_allowed)
     proved require kept_allowances
 
+    is_uncounted = ledger.all_new_values(
+      before.ledger,
+      it => it,
+      it => {
+        it.cause is not :undo(id) or not after.is_counted_since(it.supply_id, id)
+      },
+    )
+    kept_counts = tx.keeps_rule("a draw isn't undone after a count", is_uncounted)
+    proved require kept_counts
+
     in_turn = requests.all_changes(
       before.requests,
       (_, was, now) => may_change_request(before, tx, was, now),

@@ -59,7 +59,10 @@ fn force(edit db: State, id: Str, entry: Entry) {
 
 // Returns the rule that this edit breaks, if any. Pat is the planner.
 fn broken_by(user_id: Str, make_edit: fn(edit State)) -> Text? {
-  before = sample_state()
+  broken_in(sample_state(), user_id, make_edit)
+}
+
+fn broken_in(before: State, user_id: Str, make_edit: fn(edit State)) -> Text? {
   role = if user_id == "pat" { Role.planner } else { Role.head }
   var after = copy before, tx = saved_state.fake_tx(user_id, Moment.epoch(), role.rank())
   make_edit(edit after)
@@ -187,4 +190,20 @@ test "a head asks, and a planner answers" {
 test "an undo can't be used to take more" {
   broken = broken_by("ann", db => force(edit db, "new", entry_by("ann", :undo("opening"), -300)))
   expect broken == "going over an allowance takes approval"
+}
+
+test "a draw isn't undone after a count, whether that was earlier or in the same change" {
+  rule = "a draw isn't undone after a count"
+  (count, undo) = (entry_by("pat", :count, 20), entry_by("pat", :undo("step 1"), 20))
+  var before = sample_state()
+  force(edit before, "step 1", entry_by("ann", :draw, -20))
+  force(edit before, "step 2", entry_by("pat", :delivery, 5))
+  expect broken_in(before, "pat", db => force(edit db, "step 4", undo)) is none
+  expect broken_in(before, "pat", db => {
+    force(edit db, "step 3", count)
+    force(edit db, "step 4", undo)
+  }) == rule
+
+  force(edit before, "step 3", count)
+  expect broken_in(before, "pat", db => force(edit db, "step 4", undo)) == rule
 }

@@ -199,10 +199,23 @@ fn State.post(edit self, edit tx: saved_state.Tx, entry: Entry) {
 }
 
 pub fn State.is_undone(self, entry_id: Str) -> Bool {
+  claim result == any id: Text {
+    @ledger.row(id)?.cause is some(:undo(source) | :approval(source)) and source == entry_id
+  }
+
   @ledger.count_by(it => it.source, entry_id) > 0
 }
 
 // A later entry's id sorts after an earlier one's.
 pub fn State.is_counted_since(self, supply_id: Str, entry_id: Str) -> Bool {
-  @ledger.all_with_key(it => it.counted_supply, supply_id).after(entry_id).count() > 0
+  // The rule and the mutation both call this, so only this claim would notice a mistake in it.
+  claim result == any id: Text {
+    id > entry_id
+      and @ledger.row(id) is some(entry)
+      and entry.cause is :count
+      and entry.supply_id == supply_id
+  }
+
+  newest = @ledger.all_with_key(it => it.counted_supply, supply_id).reversed().limit(1).keys()
+  newest.any(id => id > entry_id)
 }
