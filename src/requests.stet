@@ -184,5 +184,5 @@ export mutation decline(_: Staff, edit db: State, edit tx: Tx, id: Text, reply: 
   request = access.request(db, id)
   request.check_is_waiting()
   db.requests.put(id, request.closed(:declined, tx.user_id))
-  db.replies.put(id, Private<Text>(request.department_id, reply))
+  db.replies.insert(id, Private<Text>(request.department_id, reply))
 }

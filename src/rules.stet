@@ -85,11 +85,38 @@ fn approvals_add_up(before: State, after: State) -> Bool {
   )
 }
 
+// Whoever heads the department that owns one of these texts can read it.
+fn State.is_reason_filed(self, id: Str) -> Bool {
+  @reasons.get(id)?.owner == @requests.get(id)?.department_id
+}
+
+fn State.is_reply_filed(self, id: Str) -> Bool {
+  @replies.get(id) is not some(reply) or @requests.get(id)?.department_id == reply.owner
+}
+
+fn texts_are_filed(before: State, after: State) -> Bool {
+  after.reasons.all_changes(before.reasons, (id, _, _) => after.is_reason_filed(id))
+    and after.replies.all_changes(before.replies, (id, _, _) => after.is_reply_filed(id))
+    and after.requests.all_changes(before.requests, (id, was, now) => {
+      if was is some(it) {
+        now?.department_id == it.department_id
+      } else {
+        after.is_reason_filed(id)
+      }
+    })
+}
+
 // What the claims about queries take for granted. `State.invariants` proves that it always holds.
-pub spec fn State.is_valid(self) -> Bool {
+pub spec fn State.is_valid(self) -> Bool { @has_single_lines() and @has_filed_texts() }
+
+spec fn State.has_single_lines(self) -> Bool {
   every id: Text {
     if @supplies.row(id) is some(supply) { rows.has_one_line_each(supply.needs) }
   }
+}
+
+spec fn State.has_filed_texts(self) -> Bool {
+  every id: Text { @is_reason_filed(id) and @is_reply_filed(id) }
 }
 
 pub proof fn new_state_is_valid() { claim State {}.is_valid() }

@@ -99,8 +99,8 @@ pub State is saved_state.Stored {
       removed_supplies,
       drawn: _,
       requests,
-      reasons: _,
-      replies: _,
+      reasons,
+      replies,
     } = after
 
     is_planner = roles.is_planner(tx.role)
@@ -152,6 +152,23 @@ pub State is saved_state.Stored {
     )
     kept_requests = tx.keeps_rule("a head asks, and a planner answers once", in_turn)
     proved require kept_requests
+
+    // The rule above then says who wrote each: the head who asked, or the planner who declined.
+    with_request = reasons.all_changes(before.reasons, (id, was, _) => {
+      was is none and not before.requests.has(id) and requests.has(id)
+    })
+
+    kept_reasons = tx.keeps_rule("a reason is written once, with its request", with_request)
+    proved require kept_reasons
+
+    with_answer = replies.all_changes(before.replies, (id, was, _) => {
+      was is none
+        and before.requests.get(id)?.status == :waiting
+        and requests.get(id)?.status == :declined
+    })
+
+    kept_replies = tx.keeps_rule("a reply is written once, as its request is declined", with_answer)
+    proved require kept_replies
   }
 
   // These run after every change too, and a new release tests them on the rows that it starts with.
@@ -172,6 +189,12 @@ pub State is saved_state.Stored {
     )
     proved require kept_approvals
 
+    kept_owners = checks.keeps_rule(
+      "a request has a reason, and both that and any reply belong to its department",
+      texts_are_filed(before, after),
+    )
+    proved require kept_owners
+
     has_one_line = after.supplies.all_new_values(
       before.supplies,
       it => it.needs,
@@ -180,6 +203,11 @@ pub State is saved_state.Stored {
     kept_lines = checks.keeps_rule("a department has one line under a supply", has_one_line)
     proved require kept_lines
 
-    proved require if before.is_valid() and checks.have_passed() { after.is_valid() }
+    // These are the two halves of `is_valid`, which are easier to prove apart.
+    proved require if before.has_single_lines() and checks.have_passed() {
+      after.has_single_lines()
+    }
+
+    proved require if before.has_filed_texts() and checks.have_passed() { after.has_filed_texts() }
   }
 }

@@ -18,6 +18,7 @@ fn sample_state() -> State {
 
   force(edit sample, "opening", entry_by("pat", :count, 300))
   sample.requests.insert("asked", anns_request())
+  sample.reasons.insert("asked", Private<Text>("mill", "A pipe has frozen"))
   sample
 }
 
@@ -206,4 +207,63 @@ test "a draw isn't undone after a count, whether that was earlier or in the same
 
   force(edit before, "step 3", count)
   expect broken_in(before, "pat", db => force(edit db, "step 4", undo)) == rule
+}
+
+// ## Reasons and replies
+
+const misfiled = "a request has a reason, and both that and any reply belong to its department"
+
+// Has Ann withdraw her request and make another.
+fn ask_again(edit db: State, reason: Private<Text>?) {
+  close_request(edit db, :withdrawn, "ann")
+  db.requests.insert("again", anns_request())
+  if reason is some(text) { db.reasons.insert("again", copy text) }
+}
+
+test "a new request has a reason, which is its own department's" {
+  expect broken_by("ann", db => ask_again(edit db, Private<Text>("mill", "A leak"))) is none
+  expect broken_by("ann", db => ask_again(edit db, Private<Text>("camp", "A leak"))) == misfiled
+  expect broken_by("ann", db => ask_again(edit db, none)) == misfiled
+}
+
+test "nobody rewrites a reason, moves it to another department, removes it or adds a stray one" {
+  (rule, user) = ("a reason is written once, with its request", each("ann", "pat"))
+  for (id, owner, text) in [
+    ("asked", "mill", "A party"),
+    ("asked", "camp", "A pipe has frozen"),
+    ("stray", "mill", "A party"),
+  ] {
+    expect broken_by(user, db => db.reasons.put(id, Private<Text>(owner, text))) == rule
+  }
+
+  expect broken_by(user, db => db.reasons.remove("asked")) == rule
+}
+
+fn reply(edit db: State, owner: Str, text: Str) {
+  db.replies.put("asked", Private<Text>(owner, text))
+}
+
+fn decline(edit db: State, owner: Str) {
+  close_request(edit db, :declined, "pat")
+  reply(edit db, owner, "Use the steamer")
+}
+
+test "a reply comes only with a planner's refusal, and is for the department that asked" {
+  rule = "a reply is written once, as its request is declined"
+  expect broken_by("pat", db => decline(edit db, "mill")) is none
+  expect broken_by("pat", db => decline(edit db, "camp")) == misfiled
+  expect broken_by(each("ann", "pat"), db => reply(edit db, "mill", "Go ahead")) == rule
+  expect broken_by("ann", db => {
+    close_request(edit db, :withdrawn, "ann")
+    reply(edit db, "mill", "Go ahead")
+  }) == rule
+}
+
+test "not even a planner rewrites a reply, moves it or removes it" {
+  rule = "a reply is written once, as its request is declined"
+  var declined = sample_state()
+  decline(edit declined, "mill")
+  expect broken_in(declined, "pat", db => reply(edit db, "mill", "Go ahead")) == rule
+  expect broken_in(declined, "pat", db => reply(edit db, "camp", "Use the steamer")) == rule
+  expect broken_in(declined, "pat", db => db.replies.remove("asked")) == rule
 }
