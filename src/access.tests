@@ -25,7 +25,9 @@ test "each route keeps users apart" with scenarios {
     :shared("/_calls/account/join"),
     :shared("/_calls/reset/*"),
     :shared("/_calls/ledger/page"),
-    :shared("/_calls/sheet/*"),
+    :shared("/_calls/sheet/all"),
+    :shared("/_calls/sheet/one"),
+    :shared("/_calls/sheet/departments"),
     :shared("/_calls/ship/voyage"),
     :shared("/_calls/ship/history"),
   ])
@@ -62,16 +64,19 @@ test "another department's head can't tell why more was asked for, or what the r
     _ = worlds.secretly_either(
       owner: mine.ann,
       outsiders: [copy mine.bo, anonymous()],
-      () => ask_and_decline(mine, "A spill", "Clean it up"),
-      () => ask_and_decline(mine, "A theft", "Buy a padlock"),
+      () => ask_four_times(mine, "A spill", "Clean it up"),
+      () => ask_four_times(mine, "A theft", "Buy a padlock"),
     )
   })
 }
 
-// This leaves one request declined and one waiting.
-fn ask_and_decline(mine: Mine, reason: Reason, reply: Note) -> Reply {
+// This leaves one request declined, one withdrawn, one approved and one waiting.
+fn ask_four_times(mine: Mine, reason: Reason, reply: Note) -> Reply {
   asking = Server.requests.ask(mine.diesel, mine.mill, 40, reason)
   mine.planner.send(Server.requests.decline(mine.ann.send(asking), reply))
+  mine.ann.send(Server.requests.withdraw(mine.ann.send(asking)))
+  _ = mine.ann.send(asking)
+  mine.planner.send(mine.approval())
   mine.ann.post_call(asking)
 }
 

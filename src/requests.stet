@@ -7,6 +7,7 @@ import ./access
 import ./account
 import ./calendar
 import ./rationing
+import ./roles
 import ./rows { Note, Quantity, Reason, Request, Status }
 import ./state { State }
 
@@ -43,11 +44,19 @@ const max_closed_listed = 100
 
 // The oldest comes first, since it has waited longest.
 export query waiting(user: User, db: State, now: Now) -> List<Listed> {
+  claim if succeeds and db.is_valid() {
+    every shown in result { may_read(db, user, shown.id) }
+  }
+
   found = db.requests.all_by(it => it.waiting).keys().sorted()
   found.filter_map(id => listed(db, user, id, db.date_at(now)))
 }
 
 export query closed(user: User, db: State, now: Now) -> List<Listed> {
+  claim if succeeds and db.is_valid() {
+    every shown in result { may_read(db, user, shown.id) }
+  }
+
   today = db.date_at(now)
   var newest = List<Listed>()
   for row in db.requests.all().reversed() {
@@ -59,8 +68,16 @@ export query closed(user: User, db: State, now: Now) -> List<Listed> {
   newest
 }
 
+spec fn may_read(db: State, user: User, id: Str) -> Bool {
+  db.requests.row(id) is some(request)
+    and (user.role >= roles.Role.planner.rank() or db.is_head(user.id, request.department_id))
+}
+
 // Returns none if the request isn't for this user's eyes.
 fn listed(db: State, user: User, id: Str, today: Date) -> Listed? {
+  claim if db.is_valid() { (result is not none) == may_read(db, user, id) }
+  claim if result is some(shown) { shown.id == id }
+
   request = try db.requests.get(id)
   reason = try access.private_text(db, user, try db.reasons.get(id))
   reply = if db.replies.get(id) is some(stored) {

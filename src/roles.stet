@@ -11,7 +11,13 @@ pub table Role.rank(self) -> Int {
   :admin   => 5
 }
 
-pub fn is_planner(rank: Int) -> Bool { rank >= Role.planner.rank() }
+pub fn is_planner(rank: Int) -> Bool {
+  // Every rule about planners calls this, so they would all share a mistake in it.
+  claim if rank == Role.head.rank() { not result }
+  claim if rank == Role.planner.rank() or rank == Role.admin.rank() { result }
+
+  rank >= Role.planner.rank()
+}
 
 pub fn with_rank(rank: Int) -> Role {
   Role.all.filter(role => role.rank() <= rank).max_by(role => role.rank()) else :head
