@@ -52,6 +52,17 @@ fn may_change_request(before: State, tx: saved_state.Tx, was: Request?, now: Req
   may_close and earlier.status is :waiting and request == earlier.closed(request.status, tx.user_id)
 }
 
+// The ledger and old requests couldn't be listed if a supply or a department were lost.
+fn stays_on_record(before: State, after: State) -> Bool {
+  State { supplies, departments, removed_supplies, removed_departments, .. } = after
+  supplies.all_changes(before.supplies, (id, _, _) => supplies.has(id) or removed_supplies.has(id))
+    and departments.all_changes(before.departments, (id, _, _) => {
+      departments.has(id) or removed_departments.has(id)
+    })
+    and removed_supplies.all_changes(before.removed_supplies, (_, _, now) => now is not none)
+    and removed_departments.all_changes(before.removed_departments, (_, _, now) => now is not none)
+}
+
 fn stock_adds_up(before: State, after: State) -> Bool {
   after.ledger.totals_match(
     before.ledger,

@@ -118,6 +118,10 @@ pub State is saved_state.Stored {
     kept_plan = tx.keeps_rule("only a planner changes the plan", is_planner or same_plan)
     proved require kept_plan
 
+    kept_record =
+      tx.keeps_rule("what's removed from the sheet stays on record", stays_on_record(before, after))
+    proved require kept_record
+
     is_honest = ledger.all_changes(before.ledger, (_, old_entry, entry) => {
       old_entry is none and entry?.author_id == tx.user_id
     })

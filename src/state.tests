@@ -106,6 +106,18 @@ test "not even a planner can give a department two lines under a supply" {
   expect broken == "a department has one line under a supply"
 }
 
+test "what's removed from the sheet stays on record" {
+  rule = "what's removed from the sheet stays on record"
+  expect broken_by("pat", db => db.departments.remove("mill")) == rule
+  expect broken_by("pat", db => db.supplies.remove("diesel")) == rule
+
+  var before = sample_state()
+  before.removed_departments.insert("lab", Department { name: "Lab" })
+  before.removed_supplies.insert("lime", Supply { name: "Lime", unit: "bags", needs: [] })
+  expect broken_in(before, "pat", db => db.removed_departments.remove("lab")) == rule
+  expect broken_in(before, "pat", db => db.removed_supplies.remove("lime")) == rule
+}
+
 test "the ledger is only added to, in one's own name" {
   rule = "the ledger is only added to, in one's own name"
   expect broken_by("pat", db => force(edit db, "new", entry_by("pat", :delivery, 5))) is none
