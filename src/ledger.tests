@@ -10,7 +10,7 @@ import ./supplies
 with scenarios
 
 // Has Ann draw 25 drums, and returns the call that undoes it.
-fn mistaken_draw(mine: Mine) -> ExportCall<()> {
+pub fn mistaken_draw(mine: Mine) -> ExportCall<()> {
   mine.ann.send(mine.draw(mine.mill, 25))
   Server.draws.undo(mine.ann.send(Server.ledger.page(Query {})).rows[0].id)
 }

@@ -5,6 +5,7 @@ import tasks
 import test_tabs { css }
 import server/scenarios { becomes_true, day, move_clock, power_loss, start, wait }
 import ./account { signed_in }
+import ./ledger { mistaken_draw }
 import ./mine { small_mine }
 import ./requests
 import ./ship { move_ship }
@@ -46,6 +47,22 @@ test "of two approvals and a withdrawal at once, just one counts" with scenarios
 
       expect replies.count(reply => reply.status() == 200) == 1
       expect mine.outlook().stock == (if replies[0].status() == 200 { 1_000 } else { 960 })
+    })
+  })
+}
+
+test "of two undos and a count at once, just one counts" with scenarios {
+  play(() => {
+    mine = small_mine()
+    undo = mistaken_draw(mine)
+    count = Server.supplies.recount(mine.diesel, Seen.of(975), 990, "")
+    simulate(only: [], () => {
+      replies = tasks.map_index(3, i => {
+        if i == 0 { mine.planner.post_call(count) } else { mine.ann.post_call(undo) }
+      })
+
+      expect replies.count(reply => reply.status() == 200) == 1
+      expect mine.outlook().stock == (if replies[0].status() == 200 { 990 } else { 1_000 })
     })
   })
 }

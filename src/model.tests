@@ -2,7 +2,6 @@
 // NOTES.md and shares no code with it. After each step, they have to agree on the whole sheet.
 import calls { Seen }
 import random { Rng }
-import time
 import extra/data_table { Query }
 import server/scenarios { Reply, TestClient, day, move_clock, power_loss, start }
 import ./account { signed_in }
