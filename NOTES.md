@@ -40,7 +40,7 @@ The brief is silent on these. Each says what the app does until the owner decide
 - An unused allowance isn't carried over. It stays in stock, and is shared out again.
 - Shares are rounded to the nearest unit, and equal needs get equal allowances. An odd unit that can't be shared fairly stays in stock for later weeks.
 - A request is for the whole draw, and not just the part that's over. Approving it records that draw in the week of the approval. It waits until it's answered or withdrawn, and a department can have one waiting for each supply. The newest 100 closed requests are listed.
-- A department can draw or ask for a supply only if it has a weekly use of it, and the ship has a date.
+- A department can draw or ask for a supply only if it has a weekly use of it, and the ship has a date. A request that was already waiting can still be approved after that use is set to 0.
 - Its head or a planner can undo a draw during that week, unless the stock has been counted since. Any other mistake in the stock is put right by a count.
 - The ship's date can be from today to two years ahead. When the ship is in, the planner enters its cargo and the next date together.
 - A stock or a weekly use is at most a billion units. Renaming a unit converts no figures.

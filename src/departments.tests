@@ -1,9 +1,9 @@
-import calls { Seen }
+import calls { Edit, Seen }
 import test_tabs { css }
 import server/scenarios
 import ./account { signed_in }
 import ./main { play }
-import ./mine { small_mine }
+import ./mine { need, small_mine }
 import ./people { invited }
 import ./supplies
 
@@ -61,5 +61,23 @@ test "a department is removed once it uses nothing, and stays in the ledger" wit
     expect tab.texts(css(".departments strong")) == ["Camp"]
     tab.visit("/ledger")
     expect tab.is_visible(css("td", text: "Mill"))
+  })
+}
+
+test "a department that uses nothing can't draw, but stays until its request is answered" {
+  play(() => {
+    mine = small_mine()
+    _ = mine.ask(40)
+    saved = mine.planner.send(Server.supplies.details(mine.diesel))
+    edited = supplies.Details { ..saved, needs: [need(mine.mill, 0, 0), need(mine.camp, 60, 80)] }
+    _ = mine.planner.send(Server.supplies.update(mine.diesel, Edit.of(saved, edited)))
+    expect mine.ann.send(mine.draw(mine.mill, 1)) fails e and e.message.contains("no weekly use")
+
+    removal = Server.departments.remove(mine.mill)
+    expect mine.planner.send(removal) fails e
+      and e.message == "A request from Mill is waiting. Answer that first."
+    mine.planner.send(mine.approval())
+    mine.planner.send(removal)
+    expect mine.outlook().stock == 960
   })
 }
