@@ -13,13 +13,14 @@ The brief is silent on these. Each says what the app does until the owner decide
 ### Who may see and do what
 - Only people who've been invited can sign in. A visitor sees nothing.
 - Everyone who is signed in sees the ship's date, the stock, every department's allowances and the ledger.
-- Why a department asked for more, and the planner's reply, are seen only by its heads and the planners.
+- Why a department asked for more, and the planner's reply, are seen only by its heads and the planners. Neither is ever changed.
 - Only a planner sets the ship's date, the supplies, the departments, their heads and their weekly use, or records a delivery or a count.
 - Heads draw, and ask for more, only for their own departments. That goes for a planner too.
 - An admin is a planner who also gives out roles. Only planners see email addresses.
 
 ### Allowances
 - An allowance is a whole number of units, and is never more than the department's normal use.
+- What a head is shown as left is just what they can draw.
 - Together, the allowances never need more than the stock before the ship arrives.
 - Nobody gets more than their essential use until everybody's is covered.
 - What remains is shared in proportion to further need, which is normal use less essential use.
@@ -30,6 +31,7 @@ The brief is silent on these. Each says what the app does until the owner decide
 ### Stock
 - Nobody goes over an allowance without a planner's approval.
 - A request is answered once, and approving it draws just what was asked for.
+- An undo never adds back what a count has already found.
 - Nobody draws more than is in stock, even with approval.
 - The stock, and what each department has drawn in a week, are what the ledger adds up to.
 - Nothing in the ledger is ever changed or removed, and each entry names who made it.
