@@ -1,5 +1,5 @@
 import test_tabs { css }
-import server/scenarios { TestClient, becomes_true, day, move_clock }
+import server/scenarios { TestClient, becomes_true, day, move_clock, wait }
 import ./account { signed_in }
 import ./calendar { on }
 import ./main { play }
@@ -102,5 +102,30 @@ test "the ship's cargo is added once, and a new season begins" with test_tabs {
     again = Server.ship.unload(Seen.of(some(on("2027-05-10"))), hold, on("2028-03-01"))
     expect mine.planner.send(again) fails e and e.code == "changed_elsewhere"
     expect mine.outlook().stock == 5_980 and mine.allowances() == [40, 75]
+  })
+}
+
+// Opens the form for the ship's cargo, and fills it in with 4,980 drums.
+fn cargo_form(planner: TestClient, next_due: Str) -> test_tabs.BrowserTab {
+  tab = planner.open_tab("/ship")
+  tab.click("The ship is in")
+  tab.type("Diesel landed (drums)", "4980")
+  tab.type("The next ship's expected date", next_due)
+  tab
+}
+
+// Presses the form's button if it's offered, as someone does who is told to try again.
+fn insist(tab: test_tabs.BrowserTab) {
+  wait(2s)
+  if tab.is_visible("Add the cargo") { tab.click("Add the cargo") }
+}
+
+test "a second planner who presses again doesn't add the same cargo" with test_tabs {
+  play(() => {
+    mine = small_mine()
+    second = cargo_form(invited("cy", :planner).0, "2028-03-01")
+    cargo_form(mine.planner, "2028-02-28").click("Add the cargo")
+    for _ in 0..2 { insist(second) }
+    expect mine.outlook().stock == 5_980
   })
 }
