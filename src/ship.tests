@@ -129,3 +129,41 @@ test "a second planner who presses again doesn't add the same cargo" with test_t
     expect mine.outlook().stock == 5_980
   })
 }
+
+type Retry = press | reload | leave_and_return | change_the_date | go_offline
+
+test "a ship's cargo is added once, whatever is done with a form that was open as it came in" (
+  is_same_planner: Bool,
+  has_slipped: Bool,
+  retries: [Retry; 3],
+) with test_tabs {
+  set_time_limit(2m)
+  play(() => {
+    mine = small_mine()
+    other = if is_same_planner { copy mine.planner } else { invited("cy", :planner).0 }
+    (first, second) = (cargo_form(mine.planner, "2028-02-28"), cargo_form(other, "2028-03-01"))
+    if has_slipped { move_ship(mine.planner, "2027-05-12") }
+    for _ in 0..2 { insist(first) }
+    expect mine.outlook().stock == 5_980
+
+    for retry in retries {
+      match retry {
+        :press => {}
+        :reload => second.reload()
+        :leave_and_return => {
+          second.visit("/requests")
+          second.back()
+        }
+        :change_the_date => if second.is_visible("Add the cargo") {
+          second.type("The next ship's expected date", "2028-03-06")
+        }
+        :go_offline => second.set_network(:offline)
+      }
+
+      insist(second)
+      second.set_network(:ok)
+      wait(1m)
+      expect mine.outlook().stock == 5_980
+    }
+  })
+}
