@@ -44,7 +44,7 @@ The brief is silent on these. Each says what the app does until the owner decide
 - A request is for the whole draw, and not just the part that's over. Approving it records that draw in the week of the approval. It waits until it's answered or withdrawn, and a department can have one waiting for each supply. The newest 100 closed requests are listed.
 - A department can draw or ask for a supply only if it has a weekly use of it, and the ship has a date. A request that was already waiting can still be approved after that use is set to 0.
 - Its head or a planner can undo a draw during that week, unless the stock has been counted since. Any other mistake in the stock is put right by a count.
-- The ship's date can be from today to two years ahead. When the ship is in, the planner enters its cargo and the next date together.
+- The ship's date can be from today to two years ahead. When the ship is in, the planner enters its cargo and the next date together. A ship is unloaded once, and any other form that was open for it is refused.
 - A stock or a weekly use is at most a billion units. Renaming a unit converts no figures.
 - No two supplies, and no two departments, have the same name.
 - Removing a supply writes off its stock. A department can be removed once it uses nothing. Neither can while a request for it is waiting, and both stay in the ledger.

@@ -5,10 +5,11 @@ import tasks
 import test_tabs { css }
 import server/scenarios { becomes_true, day, move_clock, power_loss, start, wait }
 import ./account { signed_in }
+import ./calendar { on }
 import ./ledger { mistaken_draw }
 import ./mine { small_mine }
 import ./requests
-import ./ship { move_ship }
+import ./ship { Cargo, move_ship }
 import ./supplies
 
 // Starts the server and runs a scene. Put any settings that the server needs here, as in "LIMIT=5".
@@ -64,6 +65,23 @@ test "of two undos and a count at once, just one counts" with scenarios {
       expect replies.count(reply => reply.status() == 200) == 1
       expect mine.outlook().stock == (if replies[0].status() == 200 { 990 } else { 1_000 })
     })
+  })
+}
+
+test "of three unloadings of a ship at once, just one counts" with scenarios {
+  play(() => {
+    mine = small_mine()
+    voyage = mine.planner.send(Server.ship.voyage()) else panic("a ship is expected")
+    hold = [Cargo { supply_id: mine.diesel, quantity: 500 }]
+    simulate(only: [], () => {
+      replies = tasks.map_index(3, i => {
+        mine.planner.post_call(Server.ship.unload(voyage.id, hold, on("2028-07-1{i}")))
+      })
+
+      expect replies.count(reply => reply.status() == 200) == 1
+    })
+
+    expect mine.outlook().stock == 1_500
   })
 }
 

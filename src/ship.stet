@@ -8,8 +8,8 @@ import ./rationing { Units }
 import ./rows { Forecast, Note }
 import ./state { State }
 
-// `first_due` is this ship's date before any slips.
-pub data Voyage { today: Date, due: Date, first_due: Date, weeks: Int, is_overdue: Bool }
+// `id` stays the same until this ship is unloaded. `first_due` is its date before any slips.
+pub data Voyage { id: Text, today: Date, due: Date, first_due: Date, weeks: Int, is_overdue: Bool }
 
 // `days_moved` is none for a ship's first date, and negative for one that was brought forward.
 pub data DateChange {
@@ -28,8 +28,20 @@ const max_days_ahead = 2 * 366
 export query voyage(_: User, db: State, now: Now) -> Voyage? {
   (today, due) = (db.date_at(now), try db.ship_due)
   horizon = calendar.horizon(today, due)
-  first_due = db.forecasts.all().values().last_where(it => it.previous is none)?.due else due
-  Voyage { today, due, first_due, weeks: horizon.weeks, is_overdue: horizon.is_overdue }
+  (id, first) = first_forecast(db) else panic("every date has its forecast")
+  Voyage {
+    id,
+    today,
+    due,
+    first_due: first.due,
+    weeks: horizon.weeks,
+    is_overdue: horizon.is_overdue,
+  }
+}
+
+// The forecast that began the wait for the ship that's now expected. Its key is the voyage's id.
+fn first_forecast(db: State) -> (Text, Forecast)? {
+  db.forecasts.all().to_list().last_where(((_, forecast)) => forecast.previous is none)
 }
 
 export query history(_: User, db: State) -> List<DateChange> {
@@ -69,20 +81,19 @@ export query empty_hold(_: Staff, db: State) -> List<Cargo> {
   db.supplies.all().keys().map(supply_id => Cargo { supply_id, quantity: 0 })
 }
 
-// The cargo and the next date are saved together, or a year's stock could go to one week. The date
-// has to change, which is what stops a second planner from unloading the same ship.
+// The cargo and the next date are saved together, or a year's stock could go to one week. That
+// begins a new voyage, so a second form for the same ship is refused however often it's sent.
 export mutation unload(
   _: Staff,
   edit db: State,
   edit tx: Tx,
-  seen: Seen<Date?>,
+  voyage_id: Text,
   hold: List<Cargo>,
   due: Date,
 ) {
-  seen.check_unchanged(db.ship_due)
-  if db.ship_due is none {
-    fail calls.invalid("No ship is expected yet. Set its date first.")
-  }
+  (expected_id, _) =
+    first_forecast(db) else fail calls.invalid("No ship is expected yet. Set its date first.")
+  if voyage_id != expected_id { fail calls.invalid("That ship has already been unloaded.") }
 
   if db.ship_due == due {
     fail calls.invalid("That's the date of the ship that has come in.", field: "due")

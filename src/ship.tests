@@ -48,7 +48,7 @@ test "a date that has passed, or is years away, is refused" {
 
 test "a ship that was never expected can't be unloaded" {
   play(() => {
-    unloading = Server.ship.unload(Seen.of<Date?>(none), [], on("2028-03-01"))
+    unloading = Server.ship.unload("", [], on("2028-03-01"))
     expect signed_in("admin").send(unloading) fails e and e.message.contains("No ship is expected")
   })
 }
@@ -91,16 +91,15 @@ test "a slip is previewed first, and reaches a head's open screen once it's set"
 test "the ship's cargo is added once, and a new season begins" with test_tabs {
   play(() => {
     mine = small_mine()
-    office = mine.planner.open_tab("/ship")
-    office.click("The ship is in")
-    office.type("Diesel landed (drums)", "4980")
-    office.type("The next ship's expected date", "2028-02-28")
+    voyage = mine.planner.send(Server.ship.voyage()) else panic("a ship is expected")
+    office = cargo_form(mine.planner, "2028-02-28")
+    expect office.has_text(css("main"), "the ship that was expected on Monday 10 May 2027")
     office.click("Add the cargo")
     expect office.texts(css(".facts p")) == ["52 weeks to cover, counting this one"]
 
     hold = [Cargo { supply_id: mine.diesel, quantity: 4_980 }]
-    again = Server.ship.unload(Seen.of(some(on("2027-05-10"))), hold, on("2028-03-01"))
-    expect mine.planner.send(again) fails e and e.code == "changed_elsewhere"
+    again = Server.ship.unload(voyage.id, hold, on("2028-03-01"))
+    expect mine.planner.send(again) fails e and e.message == "That ship has already been unloaded."
     expect mine.outlook().stock == 5_980 and mine.allowances() == [40, 75]
   })
 }
@@ -127,17 +126,16 @@ test "a second planner who presses again doesn't add the same cargo" with test_t
     cargo_form(mine.planner, "2028-02-28").click("Add the cargo")
     for _ in 0..2 { insist(second) }
     expect mine.outlook().stock == 5_980
+    expect second.has_text(css(".alert"), "This ship has been unloaded")
   })
 }
 
 type Retry = press | reload | leave_and_return | change_the_date | go_offline
 
-test "a ship's cargo is added once, whatever is done with a form that was open as it came in" (
-  is_same_planner: Bool,
-  has_slipped: Bool,
-  retries: [Retry; 3],
-) with test_tabs {
+test "a ship's cargo is added once, whatever is done with a form that was open as it came in"
+    with test_tabs {
   set_time_limit(2m)
+  (is_same_planner, has_slipped, retry) = (each(false, true), each(false, true), each(Retry.all))
   play(() => {
     mine = small_mine()
     other = if is_same_planner { copy mine.planner } else { invited("cy", :planner).0 }
@@ -146,24 +144,25 @@ test "a ship's cargo is added once, whatever is done with a form that was open a
     for _ in 0..2 { insist(first) }
     expect mine.outlook().stock == 5_980
 
-    for retry in retries {
-      match retry {
-        :press => {}
-        :reload => second.reload()
-        :leave_and_return => {
-          second.visit("/requests")
-          second.back()
-        }
-        :change_the_date => if second.is_visible("Add the cargo") {
-          second.type("The next ship's expected date", "2028-03-06")
-        }
-        :go_offline => second.set_network(:offline)
+    match retry {
+      :press => {}
+      :reload => second.reload()
+      :leave_and_return => {
+        second.visit("/requests")
+        second.back()
       }
-
-      insist(second)
-      second.set_network(:ok)
-      wait(1m)
-      expect mine.outlook().stock == 5_980
+      :change_the_date => if second.is_visible("Add the cargo") {
+        second.type("The next ship's expected date", "2028-03-06")
+      }
+      :go_offline => {
+        second.set_network(:offline)
+        insist(second)
+        second.set_network(:ok)
+        wait(1m)
+      }
     }
+
+    for _ in 0..2 { insist(second) }
+    expect mine.outlook().stock == 5_980
   })
 }

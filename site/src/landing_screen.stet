@@ -1,29 +1,36 @@
 // The end of a season: the planner enters the ship's cargo, and when the next ship is expected.
-import calls
 import editing { Draft }
 import router
 import ../../src/sheet
 import ../../src/ship { Cargo }
 import ./layout { Field, FormButtons, Shell }
+import ./words
 
-view LandingScreen() at "/ship/landing" in Shell {
+// The voyage's id is in the address, so the form is still that ship's after a reload or Back.
+view LandingScreen(id: Text) at "/ship/{id}/landing" in Shell {
   live voyage = await Server.ship.voyage()
   live supplies = await Server.sheet.all()
   live empty_hold = await Server.ship.empty_hold()
-  live decision = calls.deciding_on(@voyage?.due)
   var hold = Draft<List<Cargo>>.blank().preset((edit new) => new.set(@empty_hold))
 
   <title>"The ship is in"</title>
-  <hgroup>
-    <h1>"The ship is in"</h1>
-    <p>"Its cargo is added to the stock, and rationed until the next ship."</p>
-  </hgroup>
+  <h1>"The ship is in"</h1>
+  if @voyage is some(voyage) and voyage.id == id {
+    <p class="muted">
+      "This is the ship that was expected on {words.long_date(voyage.due)}. Its cargo is added to the stock, and rationed until the next ship."
+    </p>
+  } else {
+    <p class="alert warning">
+      "This ship has been unloaded, and its cargo is in " <a href="/ledger">"the ledger"</a> "."
+    </p>
+    return
+  }
   <form
     class="card short-form"
     edits={edit @hold}
     key={1}
     on.submit={
-      await Server.ship.unload(@decision.seen, form)
+      await Server.ship.unload(id, form)
       router.push("/")
     }
   >

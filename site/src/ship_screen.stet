@@ -16,8 +16,8 @@ view ShipScreen() at "/ship" in Shell {
   <title>"The ship"</title>
   <header>
     <h1>"The ship"</h1>
-    if @is_planner and @voyage is not none {
-      <a class="button" href="/ship/landing">"The ship is in"</a>
+    if @is_planner and @voyage is some(voyage) {
+      <a class="button" href="/ship/{voyage.id}/landing">"The ship is in"</a>
     }
   </header>
   if @voyage is some(voyage) {
