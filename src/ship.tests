@@ -6,6 +6,7 @@ import ./main { play }
 import ./mine { small_mine }
 import ./people { invited }
 import ./sheet { rows_of }
+import ./supplies
 
 with scenarios
 
@@ -164,5 +165,22 @@ test "a ship's cargo is added once, whatever is done with a form that was open a
 
     for _ in 0..2 { insist(second) }
     expect mine.outlook().stock == 5_980
+  })
+}
+
+test "nothing has to be flown in on the Monday that the ship is due" with test_tabs {
+  play(() => {
+    mine = small_mine()
+    move_ship(mine.planner, "2027-03-08")
+    mine.planner.send(Server.supplies.recount(mine.diesel, Seen.of(1_000), 100, ""))
+    mine.ann.send(mine.draw(mine.mill, 30))
+    mine.bo.send(mine.draw(mine.camp, 70))
+    move_clock(day * 7)
+    tab = signed_in("admin").open_tab("/")
+    expect tab.is_visible("The ship is due today") and tab.texts(css(".fly-in li")) == []
+
+    // If it doesn't come, the week is the stock's to cover after all.
+    move_clock(day)
+    expect becomes_true(5s, () => tab.texts(css(".fly-in li")) == ["Diesel: 70 drums"])
   })
 }
