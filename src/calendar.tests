@@ -1,3 +1,5 @@
+import ./rationing { Demand, WeeklyUse }
+
 pub fn on(date: Str) -> Date { Date.parse(date) else panic("that isn't a date") }
 
 // March 1 is a Monday.
@@ -13,6 +15,33 @@ test "a ship is overdue from the day after its date" {
   expect horizon(due, due) == Horizon { weeks: 1 }
   expect horizon(on(each("2027-03-04", "2031-01-01")), due)
     == Horizon { weeks: 1, is_overdue: true }
+}
+
+test "once the essentials will last, keeping to the allowances never calls for a flight" (
+  days_to_wait: u8,
+  spare: u8,
+  uses: List<(u8, u8)>,
+) {
+  first_day = on("2027-03-01")
+  due = first_day.plus_days(days_to_wait) else panic("that's within a year")
+  var demands = uses.map(((essential, further)) => Demand {
+    weekly: WeeklyUse { essential, normal: Int(essential) + further },
+  })
+
+  var stock = Int(spare) + rationing.divide(0, demands, horizon(first_day, due)).to_fly_in
+  for days in 0..=Int(days_to_wait) {
+    today = first_day.plus_days(days) else panic("that's within a year")
+    if today == today.monday() {
+      for edit demand in demands { demand.drawn = 0 }
+    }
+
+    ration = rationing.divide(stock, demands, horizon(today, due))
+    expect ration.to_fly_in == 0
+    for i, allowance in ration.allowances {
+      stock -= allowance - demands[i].drawn
+      demands[i].drawn = allowance
+    }
+  }
 }
 
 test "it's still Sunday in Alaska when Monday begins in UTC" {

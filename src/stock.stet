@@ -41,6 +41,13 @@ pub fn State.ration(self, supply_id: Str, supply: Supply, today: Date, due: Date
     every i, need in needs { result.allowances[i] >= need.weekly.essential }
   }
 
+  // Unless the ship is overdue, nothing is flown in for a week that doesn't begin before it's due.
+  // This counts from the dates, so that it doesn't share a mistake with `horizon`.
+  spec weeks_before_ship = (due.day_number() - today.monday().day_number() + 6) / 7
+  spec needed_before_ship =
+    demands.sum(it => rationing.still_to_draw(it, it.weekly.essential, weeks_before_ship))
+  claim is_overdue or result.to_fly_in == max(0, needed_before_ship - supply.stock)
+
   claim if essentials > supply.stock or is_overdue {
     every i, need in needs { result.allowances[i] <= need.weekly.essential }
   }
