@@ -41,6 +41,11 @@ fn Model.needed(self, weekly: [Int]) -> Int {
   total
 }
 
+// A week doesn't count if the ship is due on its Monday.
+fn Model.to_fly_in(self) -> Int {
+  if @today == @due and @due % 7 == 0 { 0 } else { max(0, @needed(essential) - @stock) }
+}
+
 // Lowers everyone's use together until it lasts. 240 steps are fine enough for these figures.
 fn Model.allowances(self) -> List<Int> {
   var step = if @today > @due { 240 } else { 480 }
@@ -178,7 +183,7 @@ test "the server agrees with a plain model of the mine" (seed: u64) with scenari
       model.take_step(edit mine, edit rng)
       shown = mine.outlook()
       expect shown.stock == model.stock
-      expect shown.to_fly_in == max(0, model.needed(essential) - model.stock)
+      expect shown.to_fly_in == model.to_fly_in()
       expect shown.shares.map(it => (it.allowance, it.drawn, it.left))
         == [0, 1].map(who => (model.allowances()[who], model.drawn[who], model.left(who)))
       expect mine.planner.send(Server.requests.waiting()).map(it => it.id)

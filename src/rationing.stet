@@ -16,8 +16,9 @@ pub data Demand { weekly: WeeklyUse, drawn: Size = 0 }
 pub type Weeks = Int where 1 <= it <= 2_000_000
 
 // How long the stock has to last, counting this week. Once the ship is overdue, that isn't known,
-// so nobody gets more than their essential use.
-pub data Horizon { weeks: Weeks, is_overdue: Bool = false }
+// so nobody gets more than their essential use. A ship that's due as this week begins covers it, so
+// nothing has to be flown in, though what's in store is still divided.
+pub data Horizon { weeks: Weeks, is_overdue: Bool = false, is_covered_by_ship: Bool = false }
 
 // The allowances are in the order of the demands.
 pub type Ration { pub readonly allowances: List<Int>, pub readonly to_fly_in: Int, level: Level }
@@ -39,7 +40,7 @@ pub fn divide(stock: Size, demands: [Demand], horizon: Horizon) -> Ration {
 
   // What's flown in is just what the essentials lack, and they come first.
   spec essentials = demands.sum(it => still_to_draw(it, it.weekly.essential, horizon.weeks))
-  claim result.to_fly_in == max(0, essentials - stock)
+  claim result.to_fly_in == if horizon.is_covered_by_ship { 0 } else { max(0, essentials - stock) }
   claim every i in 0..demands.size {
     if essentials <= stock {
       result.allowances[i] >= demands[i].weekly.essential
@@ -124,7 +125,8 @@ pub fn divide(stock: Size, demands: [Demand], horizon: Horizon) -> Ration {
   prove used_by(allowances, demands, horizon.weeks) == need(level, demands, horizon.weeks)
   proof a_notch_adds_little(demands, level, horizon.weeks)
   proof need_covers_each(demands, level, horizon.weeks)
-  Ration { allowances, to_fly_in: max(0, needed_at(half, demands, horizon.weeks) - stock), level }
+  shortfall = max(0, needed_at(half, demands, horizon.weeks) - stock)
+  Ration { allowances, to_fly_in: if horizon.is_covered_by_ship { 0 } else { shortfall }, level }
 }
 
 fn WeeklyUse.at(self, level: Level) -> Int {

@@ -21,7 +21,8 @@ pub data Share {
 pub Share is fields.Fields
 
 // These are in order of urgency. A supply is `unplanned` until it has a use, and the ship a date.
-pub type Standing = short | essentials_only | rationed | plenty | unplanned
+// It's `short` if some must be flown in, and `awaiting_ship` if today's ship will make up the lack.
+pub type Standing = short | awaiting_ship | essentials_only | rationed | plenty | unplanned
 
 // How many whole weeks the stock covers, counting this one. It's none at a rate of nothing.
 pub data Runway { at_normal: Int?, at_allowance: Int?, at_essential: Int? }
@@ -155,7 +156,7 @@ fn outlook(db: State, id: Str, supply: Supply, today: Date, due: Date?) -> Outlo
     normal: shares.sum(share => share.normal),
     allowed: shares.sum(share => share.allowance),
     to_fly_in: ration?.to_fly_in else 0,
-    standing: if due is none { :unplanned } else { standing_of(shares) },
+    standing: if ration is some(it) { standing_of(shares, it) } else { :unplanned },
     runway: Runway {
       at_normal: weeks_covered(supply.stock, shares, share => share.normal),
       at_allowance: weeks_covered(supply.stock, shares, share => share.allowance),
@@ -165,9 +166,10 @@ fn outlook(db: State, id: Str, supply: Supply, today: Date, due: Date?) -> Outlo
   }
 }
 
-fn standing_of(shares: [Share]) -> Standing {
+fn standing_of(shares: [Share], ration: Ration) -> Standing {
   if shares.is_empty() { return :unplanned }
-  if shares.any(share => share.allowance < share.essential) { return :short }
+  if ration.to_fly_in > 0 { return :short }
+  if shares.any(share => share.allowance < share.essential) { return :awaiting_ship }
   if shares.all(share => share.allowance == share.normal) { return :plenty }
   if shares.all(share => share.allowance == share.essential) { :essentials_only } else { :rationed }
 }

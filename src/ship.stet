@@ -34,7 +34,7 @@ export query voyage(_: User, db: State, now: Now) -> Voyage? {
     today,
     due,
     first_due: first.due,
-    weeks: horizon.weeks,
+    weeks: if horizon.is_covered_by_ship { 0 } else { horizon.weeks },
     is_overdue: horizon.is_overdue,
   }
 }

@@ -178,6 +178,10 @@ test "nothing has to be flown in on the Monday that the ship is due" with test_t
     move_clock(day * 7)
     tab = signed_in("admin").open_tab("/")
     expect tab.is_visible("The ship is due today") and tab.texts(css(".fly-in li")) == []
+    expect tab.texts(css(".supplies .badge")) == ["Awaiting the ship"]
+      and not tab.has_text(css(".banner"), "to cover")
+    tab.click("Diesel")
+    expect tab.texts(css(".figure")) == ["0", "70", "0", "130"] and tab.count(css(".runway")) == 0
 
     // If it doesn't come, the week is the stock's to cover after all.
     move_clock(day)

@@ -34,19 +34,24 @@ pub fn State.ration(self, supply_id: Str, supply: Supply, today: Date, due: Date
   claim every i, need in needs { 0 <= result.allowances[i] <= need.weekly.normal }
   claim rationing.used_by(result.allowances, demands, weeks) <= supply.stock
 
-  // Essentials come first, and what's flown in is just what they lack.
+  // What's flown in is just what the essentials lack in the weeks that begin before the ship, or in
+  // this one if it's overdue. They're counted from the dates, so as not to share `horizon`'s
+  // mistakes.
+  spec weeks_to_cover = if is_overdue {
+    1
+  } else {
+    (due.day_number() - today.monday().day_number() + 6) / 7
+  }
+
+  spec to_cover =
+    demands.sum(it => rationing.still_to_draw(it, it.weekly.essential, weeks_to_cover))
+  claim result.to_fly_in == max(0, to_cover - supply.stock)
+
+  // Essentials come first.
   spec essentials = demands.sum(it => rationing.still_to_draw(it, it.weekly.essential, weeks))
-  claim result.to_fly_in == max(0, essentials - supply.stock)
   claim if essentials <= supply.stock {
     every i, need in needs { result.allowances[i] >= need.weekly.essential }
   }
-
-  // Unless the ship is overdue, nothing is flown in for a week that doesn't begin before it's due.
-  // This counts from the dates, so that it doesn't share a mistake with `horizon`.
-  spec weeks_before_ship = (due.day_number() - today.monday().day_number() + 6) / 7
-  spec needed_before_ship =
-    demands.sum(it => rationing.still_to_draw(it, it.weekly.essential, weeks_before_ship))
-  claim is_overdue or result.to_fly_in == max(0, needed_before_ship - supply.stock)
 
   claim if essentials > supply.stock or is_overdue {
     every i, need in needs { result.allowances[i] <= need.weekly.essential }

@@ -33,7 +33,7 @@ view SheetScreen() at "/sheet" in Shell {
     cards={false}
     cell={Cell}
   />
-  if @outlooks.any(supply => supply.standing is :short) {
+  if @outlooks.any(supply => supply.standing is :short | :awaiting_ship) {
     <p class="muted">"An allowance in red is less than that department's essential use."</p>
   }
   <FlyInAlert outlooks={@outlooks}/>

@@ -16,7 +16,7 @@ pub view ShipBanner(voyage: Voyage) {
         <p class="due">"Expected {words.long_date(voyage.due)}"</p>
       </div>
       <div class="facts">
-        if not voyage.is_overdue {
+        if not voyage.is_overdue and voyage.weeks > 0 {
           <p>"{words.weeks(voyage.weeks)} to cover, counting this one"</p>
         }
         if @slip != 0 {

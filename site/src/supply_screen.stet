@@ -30,7 +30,10 @@ view SupplyScreen(id: Text) at "/supplies/{id}" in Shell {
     <p class="muted explanation">{explanation(@supply)}</p>
     <ShareTable supply={@supply}/>
   </section>
-  if @voyage is some(voyage) and not voyage.is_overdue and @supply.standing is not :unplanned {
+  if @voyage is some(voyage)
+      and not voyage.is_overdue
+      and voyage.weeks > 0
+      and @supply.standing is not :unplanned {
     <RunwayChart runway={@supply.runway} weeks_to_cover={voyage.weeks}/>
   }
   <div class="row">
@@ -46,7 +49,7 @@ view Figure(label: Str, count: Int, unit: Str) {
 fn explanation(supply: Outlook) -> Text {
   remainder = (supply.allowed - supply.essential).with_commas()
   match supply.standing {
-    :short =>
+    :short | :awaiting_ship =>
       "Until more is delivered, each department gets the same fraction of its essential use."
     :essentials_only => "Each department gets its essential use, and no more."
     :rationed => "Essential use is covered first. The other {remainder} a week are shared in proportion to further need."

@@ -78,6 +78,7 @@ pub view StandingBadge(standing: Standing) {
 
 table label(standing: Standing) -> Str {
   :short           => "Needs a flight"
+  :awaiting_ship   => "Awaiting the ship"
   :essentials_only => "Essentials only"
   :rationed        => "Rationed"
   :plenty          => "Enough"
@@ -86,6 +87,7 @@ table label(standing: Standing) -> Str {
 
 table tone(standing: Standing) -> Literal {
   :short           => "danger"
+  :awaiting_ship   => "warning"
   :essentials_only => "warning"
   :rationed        => "primary"
   :plenty          => "success"
