@@ -1,8 +1,9 @@
 // These read the sheet's figures back from the page.
 import test_tabs { css }
-import server/scenarios { becomes_true }
+import server/scenarios { becomes_true, day, move_clock }
 import ./main { play }
 import ./mine { add_supply, need, small_mine }
+import ./ship { move_ship }
 
 with scenarios, test_tabs
 
@@ -80,4 +81,20 @@ test "the chart shows how long the stock lasts at each rate, against the ship" {
 // Returns each row of a table as one text.
 pub fn rows_of(tab: test_tabs.BrowserTab, table: Str, column_count: Size) -> List<Text> {
   tab.texts(css("{table} tbody tr > *")).chunks(column_count).map(cells => cells.join(" | "))
+}
+
+test "no supply is said to last until a ship that's overdue" {
+  play(() => {
+    mine = small_mine()
+    lime = add_supply(mine.planner, "Lime", "bags", 10, [need(mine.mill, 10, 10)])
+    move_ship(mine.planner, "2027-03-02")
+    tab = mine.ann.open_tab("/supplies/{lime}")
+    expect tab.texts(css("h1 .badge")) == ["Enough"]
+
+    move_clock(day * 2)
+    tab.reload()
+    expect tab.texts(css("h1 .badge")) == ["Essentials only"]
+    expect tab.texts(css(".explanation"))
+      == ["Each department gets its essential use, and no more."]
+  })
 }
