@@ -3,6 +3,7 @@ import fields
 import time { Date }
 import server/backend { Now, Staff, User }
 import ./access
+import ./calendar
 import ./rationing { Ration }
 import ./rows { Supply }
 import ./state { State }
@@ -83,8 +84,8 @@ export query one(_: User, db: State, now: Now, id: Text) -> Outlook {
   outlook(db, id, access.supply(db, id), db.date_at(now), db.ship_due)
 }
 
-// Whether a supply's figures are the saved ones, and each department is shown just what the server
-// would let it draw.
+// Whether a supply's figures are the saved ones, it's called short or plentiful just when it is,
+// and each department is shown just what the server would let it draw.
 spec fn is_true_to(db: State, today: Date, shown: Outlook) -> Bool {
   supply = db.supplies.row(shown.id) else return false
   to_fly_in = if db.ship_due is some(due) {
@@ -95,6 +96,8 @@ spec fn is_true_to(db: State, today: Date, shown: Outlook) -> Bool {
 
   shown.stock == supply.stock
     and shown.to_fly_in == to_fly_in
+    and (shown.standing is :short) == (to_fly_in > 0)
+    and (shown.standing is :plenty) == lasts_at_normal_use(db, shown.id, supply, today)
     and shown.shares.size == supply.needs.size
     and every i, share in shown.shares {
       share.department_id == supply.needs[i].department_id
@@ -104,6 +107,18 @@ spec fn is_true_to(db: State, today: Date, shown: Outlook) -> Bool {
         and share.drawn == db.drawn_in(shown.id, share.department_id, today.monday())
         and share.left == db.left_to_draw(shown.id, share.department_id, today)
     }
+}
+
+// Whether the supply is in use, and would last until a ship that's still expected with no
+// rationing.
+spec fn lasts_at_normal_use(db: State, id: Str, supply: Supply, today: Date) -> Bool {
+  due = db.ship_due else return false
+  weeks = calendar.horizon(today, due).weeks
+  everything =
+    db.demands(id, supply, today).sum(it => rationing.still_to_draw(it, it.weekly.normal, weeks))
+  not supply.needs.is_empty()
+    and today.day_number() <= due.day_number()
+    and everything <= supply.stock
 }
 
 fn outlooks(db: State, today: Date, due: Date?) -> List<Outlook> {
