@@ -3,7 +3,7 @@
 ## Open questions
 The brief is silent on these. Each says what the app does until the owner decides.
 
-- **What if the ship's date passes and it hasn't come?** Nobody knows how long the stock has to last, so allowances are held to essential use, a week at a time, until the planner gives a new date.
+- **What if the ship's date passes and it hasn't come?** Nobody knows how long the stock has to last, so allowances are held to essential use, a week at a time, until the planner gives a new date. No supply is said to have enough, and the amount to fly in covers just the current week.
 - **What do departments get while essentials are short?** Each gets the same fraction of its essential use. No department outranks another, and a flight counts only once it's recorded as delivered.
 - **Does the ship's own week count?** Yes, in full, unless the ship is due on its Monday. On that Monday nothing has to be flown in, and whatever is in store is divided as for one week.
 - **May a planner who also heads a department approve their own request?** Yes, since a mine may have just one planner. The ledger names whoever approved.

@@ -86,10 +86,11 @@ pub fn divide(stock: Size, demands: [Demand], horizon: Horizon) -> Ration {
     every i in 0..demands.size { result.allowances[i] <= demands[i].weekly.essential }
   }
 
-  // Nobody is rationed when there's enough for everyone.
+  // Somebody is rationed just when there isn't enough for everyone.
   spec everything = demands.sum(it => still_to_draw(it, it.weekly.normal, horizon.weeks))
-  claim if everything <= stock and not horizon.is_overdue {
-    every i in 0..demands.size { result.allowances[i] == demands[i].weekly.normal }
+  claim if not horizon.is_overdue {
+    (everything <= stock)
+      == every i in 0..demands.size { result.allowances[i] == demands[i].weekly.normal }
   }
 
   // The dial can't be turned any further, and it sets every allowance.
@@ -123,6 +124,10 @@ pub fn divide(stock: Size, demands: [Demand], horizon: Horizon) -> Ration {
 
   allowances = demands.map(demand => demand.weekly.at(level))
   prove used_by(allowances, demands, horizon.weeks) == need(level, demands, horizon.weeks)
+  prove if every it in demands { share(it.weekly, level) == it.weekly.normal } {
+    need(level, demands, horizon.weeks) == everything
+  }
+
   proof a_notch_adds_little(demands, level, horizon.weeks)
   proof need_covers_each(demands, level, horizon.weeks)
   shortfall = max(0, needed_at(half, demands, horizon.weeks) - stock)

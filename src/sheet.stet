@@ -162,6 +162,7 @@ fn outlook(db: State, id: Str, supply: Supply, today: Date, due: Date?) -> Outlo
 
   ration = due.map(date => db.ration(id, supply, today, date))
   shares = shares_of(db, id, supply, today, ration)
+  is_overdue = due is some(date) and calendar.horizon(today, date).is_overdue
   Outlook {
     id,
     name: supply.name,
@@ -171,7 +172,7 @@ fn outlook(db: State, id: Str, supply: Supply, today: Date, due: Date?) -> Outlo
     normal: shares.sum(share => share.normal),
     allowed: shares.sum(share => share.allowance),
     to_fly_in: ration?.to_fly_in else 0,
-    standing: if ration is some(it) { standing_of(shares, it) } else { :unplanned },
+    standing: if ration is some(it) { standing_of(shares, it, is_overdue) } else { :unplanned },
     runway: Runway {
       at_normal: weeks_covered(supply.stock, shares, share => share.normal),
       at_allowance: weeks_covered(supply.stock, shares, share => share.allowance),
@@ -181,11 +182,11 @@ fn outlook(db: State, id: Str, supply: Supply, today: Date, due: Date?) -> Outlo
   }
 }
 
-fn standing_of(shares: [Share], ration: Ration) -> Standing {
+fn standing_of(shares: [Share], ration: Ration, is_overdue: Bool) -> Standing {
   if shares.is_empty() { return :unplanned }
   if ration.to_fly_in > 0 { return :short }
   if shares.any(share => share.allowance < share.essential) { return :awaiting_ship }
-  if shares.all(share => share.allowance == share.normal) { return :plenty }
+  if not is_overdue and shares.all(share => share.allowance == share.normal) { return :plenty }
   if shares.all(share => share.allowance == share.essential) { :essentials_only } else { :rationed }
 }
 

@@ -92,8 +92,7 @@ test "no supply is said to last until a ship that's overdue" {
     expect tab.texts(css("h1 .badge")) == ["Enough"]
 
     move_clock(day * 2)
-    tab.reload()
-    expect tab.texts(css("h1 .badge")) == ["Essentials only"]
+    expect becomes_true(5s, () => tab.texts(css("h1 .badge")) == ["Essentials only"])
     expect tab.texts(css(".explanation"))
       == ["Each department gets its essential use, and no more."]
   })

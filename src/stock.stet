@@ -65,7 +65,7 @@ pub fn State.ration(self, supply_id: Str, supply: Supply, today: Date, due: Date
     }
   }
 
-  // The remainder goes by further need, and nobody is rationed while there's enough.
+  // The remainder goes by further need, and somebody is rationed just when there isn't enough.
   claim if essentials <= supply.stock {
     every i, a in needs {
       every j, b in needs {
@@ -75,8 +75,9 @@ pub fn State.ration(self, supply_id: Str, supply: Supply, today: Date, due: Date
   }
 
   spec everything = demands.sum(it => rationing.still_to_draw(it, it.weekly.normal, weeks))
-  claim if everything <= supply.stock and not is_overdue {
-    every i, need in needs { result.allowances[i] == need.weekly.normal }
+  claim if not is_overdue {
+    (everything <= supply.stock)
+      == every i, need in needs { result.allowances[i] == need.weekly.normal }
   }
 
   // Nobody goes without while the store has another unit a week for everyone.
