@@ -81,3 +81,15 @@ test "a department that uses nothing can't draw, but stays until its request is 
     expect mine.outlook().stock == 960
   })
 }
+
+test "a planner can tell apart two people who have the same name" with test_tabs {
+  play(() => {
+    mine = small_mine()
+    _ = mine.bo.send(Server.account.rename(Edit.of<account.UserName>("bo", "ann")))
+    tab = mine.planner.open_tab("/mine")
+    tab.click("Add a department")
+    tab.type("Heads", "ann")
+    offered = tab.texts(css("[role=option]"))
+    expect offered.size == 2 and offered[0] != offered[1]
+  })
+}
