@@ -5,6 +5,7 @@ import ./account { signed_in }
 import ./main { play }
 import ./mine { need, small_mine }
 import ./people { invited }
+import ./sheet
 import ./supplies
 
 with scenarios
@@ -91,5 +92,27 @@ test "a planner can tell apart two people who have the same name" with test_tabs
     tab.type("Heads", "ann")
     offered = tab.texts(css("[role=option]"))
     expect offered.size == 2 and offered[0] != offered[1]
+  })
+}
+
+test "whatever others call themselves, the person with the address that's picked becomes the head"
+    with test_tabs {
+  // The third has a Cyrillic o.
+  disguise: account.UserName =
+    each("bo", "BO ", "b\u{43e}", "bo@example.com", "bo@example.com (bo)", "bo (bo@example.com)")
+  play(() => {
+    mine = small_mine()
+    _ = mine.ann.send(Server.account.rename(Edit.of<account.UserName>("ann", disguise)))
+    tab = mine.planner.open_tab("/mine")
+    tab.click("Add a department")
+    tab.type("Name", "Lab")
+    tab.type("Heads", "b")
+    at_address = tab.texts(css("[role=option]")).filter(it => it.starts_with("bo@example.com"))
+    expect at_address.size == 1
+    tab.click(css("[role=option]", text: at_address[0]))
+    tab.click("Add")
+    heads_the_lab =
+      [copy mine.ann, copy mine.bo].map(it => it.send(Server.sheet.departments())[2].is_mine)
+    expect heads_the_lab == [false, true]
   })
 }
