@@ -21,7 +21,7 @@ test "a planner adds a department, and then gives it a head" with test_tabs {
 
     tab.click("Edit Mill")
     tab.type("Heads", "an")
-    tab.click(css("[role=option]", text: "ann"))
+    tab.click(css("[role=option]", text: "ann@example.com · ann"))
     tab.click("Save")
     expect tab.texts(css(".departments small")) == ["ann"]
   })
@@ -99,7 +99,7 @@ test "whatever others call themselves, the person with the address that's picked
     with test_tabs {
   // The third has a Cyrillic o.
   disguise: account.UserName =
-    each("bo", "BO ", "b\u{43e}", "bo@example.com", "bo@example.com (bo)", "bo (bo@example.com)")
+    each("bo", "BO ", "b\u{43e}", "bo@example.com", "bo@example.com · bo", "bo (bo@example.com)")
   play(() => {
     mine = small_mine()
     _ = mine.ann.send(Server.account.rename(Edit.of<account.UserName>("ann", disguise)))

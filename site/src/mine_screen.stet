@@ -107,7 +107,10 @@ view DepartmentEditor(department: Listed, everyone: [Person], on.close) {
 
 view DepartmentFields(edit details: Draft<Details>, everyone: [Person]) {
   var search = ""
-  live options = everyone.map(person => Option { value: person.id, label: label_of(person) })
+
+  // People choose their own names, so the address comes first, where no name can imitate it.
+  live options =
+    everyone.map(person => Option { value: person.id, label: "{person.email} · {label_of(person)}" })
   live head_ids = @details.head_ids.value() else []
 
   <Field label="Name" value={edit @details.name} required autofocus/>
@@ -117,7 +120,7 @@ view DepartmentFields(edit details: Draft<Details>, everyone: [Person]) {
       aria-label="Heads"
       chosen={@options.filter(option => @head_ids.has(option.value))}
       options={@options.filter(option => text_search.contains(option.label, @search))}
-      no_options="Nobody has that name."
+      no_options="Nobody has that name or address."
       on.search={@search = value}
       on.change={@details.head_ids.set(value.map(option => option.value))}
     />
