@@ -1,8 +1,9 @@
 import test_tabs { css }
-import server/scenarios
+import server/scenarios { wait }
 import ./account { signed_in }
+import ./departments
 import ./main { play }
-import ./mine { add_supply, need, small_mine }
+import ./mine { Mine, add_supply, need, small_mine }
 import ./people { invited }
 import ./requests
 import ./sheet
@@ -121,4 +122,26 @@ test "a supply is removed once no request waits for it, and stays in the ledger"
     expect tab.is_visible("−1,000 drums")
     expect mine.ann.send(mine.draw(mine.mill, 1)) fails e and e.kind is :not_found
   })
+}
+
+test "a new supply can be added after a department is removed, with its form open" with test_tabs {
+  play(() => {
+    mine = small_mine()
+    lab = mine.planner.send(Server.departments.add(departments.Details { name: "Lab" }))
+    tab = lime_form(mine)
+    mine.planner.send(Server.departments.remove(lab))
+    wait(2s)
+    tab.click("Add the supply")
+    expect tab.texts(css("td.key-figure")) == ["12"]
+  })
+}
+
+// Fills in the form for a new supply, of which the mill uses 12 a week.
+fn lime_form(mine: Mine) -> test_tabs.BrowserTab {
+  tab = mine.planner.open_tab("/new-supply")
+  tab.type("Name", "Lime")
+  tab.type("Counted in", "bags")
+  tab.type("In stock now", "200")
+  tab.type("Mill, normal", "12")
+  tab
 }

@@ -109,8 +109,11 @@ view DepartmentFields(edit details: Draft<Details>, everyone: [Person]) {
   var search = ""
 
   // People choose their own names, so the address comes first, where no name can imitate it.
-  live options =
-    everyone.map(person => Option { value: person.id, label: "{person.email} · {label_of(person)}" })
+  live options = everyone.map(person => Option {
+    value: person.id,
+    label: "{person.email} · {label_of(person)}",
+  })
+
   live head_ids = @details.head_ids.value() else []
 
   <Field label="Name" value={edit @details.name} required autofocus/>
