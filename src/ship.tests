@@ -3,7 +3,7 @@ import server/scenarios { TestClient, becomes_true, day, move_clock, wait }
 import ./account { signed_in }
 import ./calendar { on }
 import ./main { play }
-import ./mine { small_mine }
+import ./mine { add_supply, small_mine }
 import ./people { invited }
 import ./sheet { rows_of }
 import ./supplies
@@ -186,5 +186,29 @@ test "nothing has to be flown in on the Monday that the ship is due" with test_t
     // If it doesn't come, the week is the stock's to cover after all.
     move_clock(day)
     expect becomes_true(5s, () => tab.texts(css(".fly-in li")) == ["Diesel: 70 drums"])
+  })
+}
+
+test "the cargo's form keeps what's typed, and has a field for just the supplies that there are"
+    with test_tabs {
+  set_time_limit(2m)
+  (is_removed, is_added) = (each(false, true), each(false, true))
+  play(() => {
+    mine = small_mine()
+    rope = add_supply(mine.planner, "Rope", "coils", 7, [])
+    tab = cargo_form(mine.planner, "2028-02-28")
+    tab.type("Rope landed (coils)", "5")
+    if is_removed { mine.planner.send(Server.supplies.remove(rope, Seen.of(7))) }
+    if is_added { _ = add_supply(mine.planner, "Lime", "bags", 1, []) }
+
+    wait(2s)
+    expect tab.count(css("input[inputmode]")) == mine.planner.send(Server.sheet.all()).size
+    if is_added { tab.type("Lime landed (bags)", "30") }
+    tab.click("Add the cargo")
+
+    var stocks: List<Int> = [5_980]
+    if not is_removed { stocks.push(12) }
+    if is_added { stocks.push(31) }
+    expect mine.planner.send(Server.sheet.all()).map(it => it.stock) == stocks
   })
 }

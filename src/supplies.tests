@@ -145,3 +145,30 @@ fn lime_form(mine: Mine) -> test_tabs.BrowserTab {
   tab.type("Mill, normal", "12")
   tab
 }
+
+test "a new supply's form keeps what's typed, and has a row for just the departments that there are"
+    with test_tabs {
+  set_time_limit(2m)
+  (is_removed, is_added) = (each(false, true), each(false, true))
+  play(() => {
+    mine = small_mine()
+    lab = mine.planner.send(Server.departments.add(departments.Details { name: "Lab" }))
+    tab = lime_form(mine)
+    tab.type("Lab, normal", "3")
+    if is_removed { mine.planner.send(Server.departments.remove(lab)) }
+    if is_added {
+      _ = mine.planner.send(Server.departments.add(departments.Details { name: "Port" }))
+    }
+
+    wait(2s)
+    names = mine.planner.send(Server.sheet.departments()).map(it => it.name)
+    expect tab.texts(css(".need:has(input) > span")) == names
+    if is_added { tab.type("Port, normal", "4") }
+    tab.click("Add the supply")
+
+    var uses: List<Text> = ["12"]
+    if not is_removed { uses.push("3") }
+    if is_added { uses.push("4") }
+    expect tab.texts(css("td.key-figure")) == uses
+  })
+}
