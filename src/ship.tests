@@ -203,7 +203,11 @@ test "the cargo's form keeps what's typed, and has a field for just the supplies
 
     wait(2s)
     expect tab.count(css("input[inputmode]")) == mine.planner.send(Server.sheet.all()).size
-    if is_added { tab.type("Lime landed (bags)", "30") }
+    if is_added {
+      tab.click("Lime landed (bags)")  // The field that had the focus may have gone.
+      tab.type("Lime landed (bags)", "30")
+    }
+
     tab.click("Add the cargo")
 
     var stocks: List<Int> = [5_980]

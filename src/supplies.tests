@@ -163,7 +163,11 @@ test "a new supply's form keeps what's typed, and has a row for just the departm
     wait(2s)
     names = mine.planner.send(Server.sheet.departments()).map(it => it.name)
     expect tab.texts(css(".need:has(input) > span")) == names
-    if is_added { tab.type("Port, normal", "4") }
+    if is_added {
+      tab.click("Port, normal")  // The field that had the focus may have gone.
+      tab.type("Port, normal", "4")
+    }
+
     tab.click("Add the supply")
 
     var uses: List<Text> = ["12"]

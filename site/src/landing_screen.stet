@@ -13,6 +13,17 @@ view LandingScreen(id: Text) at "/ship/{id}/landing" in Shell {
   live empty_hold = await Server.ship.empty_hold()
   var hold = Draft<List<Cargo>>.blank().preset((edit new) => new.set(@empty_hold))
 
+  // Once typing has begun, a new preset is ignored.
+  task follow_supplies {
+    restart on @empty_hold
+
+    @hold.retain(row => @empty_hold.any(it => row.supply_id.value() == it.supply_id))
+    for cargo in @empty_hold {
+      if @hold.any(row => row.supply_id.value() == cargo.supply_id) { continue }
+      @hold.push(Draft.of(cargo))
+    }
+  }
+
   <title>"The ship is in"</title>
   <h1>"The ship is in"</h1>
   if @voyage is some(voyage) and voyage.id == id {

@@ -10,6 +10,17 @@ view NewSupplyScreen() at "/new-supply" in Shell {
   live no_needs = await Server.supplies.no_needs()
   var draft = Draft<Details>.blank().preset((edit new) => new.needs.set(@no_needs))
 
+  // Once typing has begun, a new preset is ignored.
+  task follow_departments {
+    restart on @no_needs
+
+    @draft.needs.retain(row => @no_needs.any(it => row.department_id.value() == it.department_id))
+    for need in @no_needs {
+      if @draft.needs.any(row => row.department_id.value() == need.department_id) { continue }
+      @draft.needs.push(Draft.of(need))
+    }
+  }
+
   <title>"New supply"</title>
   <h1>"New supply"</h1>
   <form
