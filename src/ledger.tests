@@ -86,3 +86,17 @@ test "a supply's screen links to just its own entries" with test_tabs {
     expect tab.texts(css(".ledger .success")) == ["+7 coils"]
   })
 }
+
+test "a filter can name every supply and department, but not thousands more" {
+  play(() => {
+    mine = small_mine()
+    rope = add_supply(mine.planner, "Rope", "coils", 7, [])
+    mine.planner.send(Server.supplies.remove(rope, Seen.of(7)))
+    mine.bo.send(mine.draw(mine.camp, 7))
+    all: Text = "supply:{mine.diesel},supply:{rope},department:{mine.mill},department:{mine.camp}"
+    expect mine.bo.send(Server.ledger.page(Query { filter: all })).total == 1
+
+    filter = List.filled_by(5_000, i => "supply:{i}").join(",")
+    expect mine.bo.send(Server.ledger.page(Query { filter })) fails e and e.kind is :invalid
+  })
+}
