@@ -100,3 +100,18 @@ test "a filter can name every supply and department, but not thousands more" {
     expect mine.bo.send(Server.ledger.page(Query { filter })) fails e and e.kind is :invalid
   })
 }
+
+// A head can send any Query that fits in a request. If the work grew with the square of one of its
+// parts, this would run past the test's time limit.
+test "the ledger answers the largest queries quickly, whichever part of them is large" {
+  (prefix, separator) = (each("supply:", "department:", "", "-"), each(",", " "))
+  play(() => {
+    head = small_mine().bo
+    long = List.filled_by(50_000, i => "{prefix}{i}").join(separator)
+    queries = [Query { search: long }, Query { sort: long }, Query { filter: long }]
+    for query in queries {
+      statuses = List.filled_by(5, _ => head.post_call(Server.ledger.page(query)).status())
+      expect statuses.all(it => it == if query.filter.has(',') { 400 } else { 200 })
+    }
+  })
+}
