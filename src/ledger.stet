@@ -1,4 +1,5 @@
 // The record of everything that has gone into the store or out of it.
+import calls
 import fields
 import time { Date }
 import extra/data_table { Query, ServerPage }
@@ -26,6 +27,7 @@ pub Line is fields.Fields
 
 // The newest come first. The filters' values are ids.
 export query page(user: User, db: State, now: Now, query: Query) -> ServerPage<Line> {
+  check_filter(db, query.filter)
   (supplies, departments) = (query.filter_values("supply"), query.filter_values("department"))
   var ids = List<Text>()
   for row in db.ledger.all().reversed() {
@@ -38,6 +40,17 @@ export query page(user: User, db: State, now: Now, query: Query) -> ServerPage<L
   (shown, week) = (query.page_of(ids), db.week_at(now))
   lines = db.ledger.get_all(shown.rows).map(((id, entry)) => line(db, user, week, id, entry))
   ServerPage { rows: lines, total: shown.total, query: shown.query }
+}
+
+// Reading a filter takes time that grows with the square of its values, so they're counted first.
+fn check_filter(db: State, filter: Str) {
+  on_record = db.supplies.size()
+    + db.removed_supplies.size()
+    + db.departments.size()
+    + db.removed_departments.size()
+  if filter.bytes.count(byte => byte == ',') > on_record {
+    fail calls.invalid("That filter names more supplies and departments than there are.")
+  }
 }
 
 fn passes(chosen: [Text], id: Str) -> Bool { chosen.is_empty() or chosen.has(id) }
