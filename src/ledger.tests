@@ -1,6 +1,6 @@
 import calls { ExportCall, Seen }
 import test_tabs { css }
-import server/scenarios { day, move_clock }
+import server/scenarios { day, move_clock, power_loss, start }
 import ./draws
 import ./main { play }
 import ./mine { Mine, add_supply, small_mine }
@@ -56,6 +56,20 @@ test "a draw can't be undone after a count, or after its week" {
     last_week = mistaken_draw(mine)
     move_clock(day * 7)
     expect mine.ann.send(last_week) fails e and e.message.contains("That week is closed.")
+  })
+}
+
+// That the count came later is told from its id.
+test "a count stops an undo even if the clock was set back, and the server restarted, in between" {
+  play(() => {
+    mine = small_mine()
+    move_clock(day)
+    undo = mistaken_draw(mine)
+    power_loss()
+    move_clock(-3h)
+    start([])
+    mine.planner.send(Server.supplies.recount(mine.diesel, Seen.of(975), 1_000, ""))
+    expect mine.ann.send(undo) fails e and e.message.contains("counted since")
   })
 }
 
