@@ -1,36 +1,32 @@
 # Notes
 
 ## Open questions
-The brief is silent on these. Each says what the app does until the owner decides.
+The ticket on flights is silent on these. Each says what the app does until the owner decides.
 
-- **What if the ship's date passes and it hasn't come?** Nobody knows how long the stock has to last, so allowances are held to essential use, a week at a time, until the planner gives a new date. No supply is said to have enough, and the amount to fly in covers just the current week.
-- **What do departments get while essentials are short?** Each gets the same fraction of its essential use. No department outranks another, and a flight counts only once it's recorded as delivered.
-- **Should equal needs get equal allowances, even if that's nothing?** They do. With 19 filters for 10 weeks, two departments that each need 1 a week both get 0 this week, and 1 has to be flown in. The alternative is to break such ties, by turns or by a ranking.
-- **Does the ship's own week count?** Yes, in full, unless the ship is due on its Monday. On that Monday nothing has to be flown in, and whatever is in store is divided as for one week.
-- **May a planner who also heads a department approve their own request?** Yes, since a mine may have just one planner. The ledger names whoever approved.
-- **May a head undo their own draw with nobody's approval?** Yes, even an approved one, whose request stays marked approved. So a head could take the goods, undo the draw and draw again, and only the ledger or a count would show it. The alternative is that only a planner undoes.
-- **Is an approved draw taken from the store at once?** The app assumes so. If the stock is counted before the goods are collected, the count puts them back, and the stock is then too high. The alternative is that the head records the draw after the approval.
-- **Should a waiting request lapse?** It doesn't, in a new week or if its department's use is set to 0, and approving it still draws all of it. A draw for a department with no use is in the ledger, but has no line on the sheet.
-- **May people take any name?** Yes, even someone else's, and the ledger and requests show the current one. So a head can make their past entries read as another's. Planners pick people by email address. The alternative is that only planners set names.
-- **May a supply's unit be changed once it has entries?** Yes, and no figure is converted, so 40 drums in the ledger or in a waiting request then read as 40 litres. The alternative is to make it a new supply.
+- **May an overdue flight be changed without a new date?** Yes, and it stays overdue. So a planner can note why it's late without making up a date, which would have it count again.
+- **What if a flight brings a supply that wasn't booked on it?** The form for landing has just the booked supplies. The planner adds it to the flight first, or records an ordinary delivery.
+- **What if more than a billion has to be flown in?** A flight takes at most a billion of a supply, so the amount shown has to be booked as several flights.
 
 ## Rules that must always hold
 
 ### Who may see and do what
 - Only people who've been invited can sign in. A visitor sees nothing.
-- Everyone who is signed in sees the ship's date, the stock, every department's allowances and the ledger.
+- Everyone who is signed in sees the ship's date, the stock, every department's allowances, the flights and the ledger.
 - Why a department asked for more, and the planner's reply, are seen only by its heads and the planners. Neither is ever changed.
 - Only a planner sets the ship's date, the supplies, the departments, their heads and their weekly use, or records a delivery or a count.
+- Only a planner books, changes, cancels or lands a flight.
 - Heads draw, and ask for more, only for their own departments. That goes for a planner too.
 - An admin is a planner who also gives out roles. Only planners see email addresses.
 
 ### Allowances
 - An allowance is a whole number of units, and is never more than the department's normal use.
 - What a head is shown as left is just what they can draw.
-- Together, the allowances never need more than the stock before the ship arrives.
+- If flights land as booked, the store can meet the allowances in every week before the ship.
+- Nobody gets more than their essential use on the strength of a booking. If the stock alone covers the essentials until the ship, flights make no difference.
 - Nobody gets more than their essential use until everybody's is covered.
 - What remains is shared in proportion to further need, which is normal use less essential use.
-- If the essentials won't last, the amount to fly in is just what would make them last.
+- The amount to fly in is the most that full essential use would lack by the end of any week to be covered, given the flights that count by then.
+- Booking the amount shown, for the Sunday shown, gives everyone their essential use.
 - A draw within an allowance changes nobody's allowance that week.
 - Less stock or a later ship never raises an allowance, except that a new date lifts an overdue ship's hold.
 
@@ -39,19 +35,47 @@ The brief is silent on these. Each says what the app does until the owner decide
 - A request is answered once, and approving it draws just what was asked for.
 - An undo never adds back what a count has already found.
 - Nobody draws more than is in stock, even with approval.
+- A flight's cargo enters the stock only when it's landed, and just once.
+- A landed or cancelled flight stays listed, and is never changed.
+- A supply that's on a booked flight stays on the sheet.
 - The stock, and what each department has drawn in a week, are what the ledger adds up to.
 - Nothing in the ledger is ever changed or removed, and each entry records whose account made it.
 
 ## Other rules that a user would notice
+
+### Weeks and allowances
 - A week runs from Monday to Sunday in the mine's time zone, which is UTC until a planner sets it. A new zone applies at once, so around Sunday midnight it can reopen the week that has just ended, with what was left of its allowances.
+- The ship's own week is covered in full, unless it's due on the Monday. On that Monday nothing has to be flown in, and whatever is in store is divided as for one week.
+- While the ship is overdue, allowances are held to essential use, a week at a time, until the planner gives a new date. No supply is said to have enough, and the amount to fly in covers just the current week.
+- If the stock alone won't cover the essentials, each department gets the same fraction of its essential use, and none outranks another. It's the largest, up to all of it, at which no more is needed by the end of any week than the stock and the flights that count by then.
 - Allowances are worked out afresh whenever anything changes, even in the middle of a week. What's been drawn stays drawn, and the rest is divided.
 - An unused allowance isn't carried over. It stays in stock, and is shared out again.
-- Shares are rounded to the nearest unit, and equal needs get equal allowances. An odd unit that can't be shared fairly stays in stock for later weeks.
-- A request is for the whole draw, and not just the part that's over. Approving it records that draw in the week of the approval. It waits until it's answered or withdrawn, and a department can have one waiting for each supply. Of the closed requests, the 100 that were made last are listed.
+- Shares are rounded to the nearest unit, and equal needs get equal allowances, even if that's nothing. An odd unit that can't be shared fairly stays in stock for later weeks.
+
+### Flights
+- A flight has a date from today to two years ahead, an optional note, and from 1 to a billion of each of one or more supplies.
+- Before booking, changing or cancelling one, the planner sees each affected supply's total allowance and amount to fly in, now and afterwards.
+- A booked flight counts from the Monday after its date, so never for this week. Once its date has passed, it's shown as overdue, and counts for nothing until it's landed or given a new date. The previews of a ship's date and of an approval count flights in the same way.
+- The amount to fly in is needed by the Sunday before the first week that would lack anything, or now if that's this week. A booking that's started from "now" is for today, and helps this week only once it's landed.
+- A supply needs a flight just when that amount is above 0. It relies on a flight if the amount is 0 only thanks to booked ones.
+- Weeks of cover are those of the stock alone. The chart marks each booked flight where it begins to count.
+- A flight can be landed on any day, with more, less or none of each supply. What came goes into stock together, as deliveries that name the flight, and nothing more is expected from it. If any stock would go over a billion, none of it is saved.
+- The form for an ordinary delivery points out any booked flight with that supply, but doesn't refuse the delivery.
+- Unloading the ship leaves flights booked.
+
+### Draws and requests
+- A request is for the whole draw, and not just the part that's over. Approving it records that draw in the week of the approval. It waits until it's answered or withdrawn, even into a new week or if its department's use is set to 0, and a department can have one waiting for each supply. Of the closed requests, the 100 that were made last are listed.
+- A planner who also heads a department may approve their own request. The ledger names whoever approved.
+- A draw leaves the stock as it's recorded or approved. So the form for a count says to leave out goods that are drawn or approved but not yet collected.
+- A draw for a department with no use is in the ledger, but has no line on the sheet.
 - A department can draw or ask for a supply only if it has a weekly use of it, and the ship has a date.
-- Its head or a planner can undo a draw during that week, unless the stock has been counted since. Any other mistake in the stock is put right by a count.
+- Its head or a planner can undo a draw during that week, unless the stock has been counted since. That goes for an approved one too, whose request stays marked approved. Any other mistake in the stock is put right by a count.
+
+### The ship, supplies and people
 - The ship's date can be from today to two years ahead. When the ship is in, the planner enters its cargo and the next date together. A ship is unloaded once, and any other form that was open for it is refused.
 - A stock or a weekly use is at most a billion units.
 - No two supplies, and no two departments, have the same name.
+- People may take any name, even someone else's, and the ledger and requests show the current one. Planners pick people by email address.
+- A supply's unit can be changed at any time, and no figure is converted, whether in the ledger, a request or a flight.
 - Removing a supply writes off its stock. A department can be removed once it uses nothing. Neither can while a request for it is waiting, and both stay in the ledger.
 - The ledger refuses a filter that names more supplies and departments than are on record.
