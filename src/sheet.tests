@@ -39,6 +39,7 @@ test "a supply's screen follows a delivery and a count, which only a planner is 
       == ["Mill | 10 | 50 | 40 | 0 | 40", "Camp | 60 | 80 | 75 | 0 | 75"]
 
     office.click("Count the stock")
+    expect office.is_visible("Leave out goods that are drawn or approved but not yet collected.")
     office.type("Counted (drums)", "350")
     office.click("Save the count")
     expect office.texts(css(".fly-in li")) == ["Diesel: 350 drums"]

@@ -59,6 +59,7 @@ view CountForm(supply: Outlook, on.close) {
       }
     >
       <p class="muted">"By the ledger, the store has {words.amount(supply.stock, supply.unit)}."</p>
+      <p>"Leave out goods that are drawn or approved but not yet collected."</p>
       <Field label="Counted ({supply.unit})" name="counted" inputmode="numeric" required autofocus/>
       <Field label="Note (optional)" name="note" placeholder="Such as why it differs"/>
       <FormButtons accept="Save the count" on.cancel={on.close()}/>
