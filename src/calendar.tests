@@ -28,14 +28,14 @@ test "once the essentials will last, keeping to the allowances never calls for a
     weekly: WeeklyUse { essential, normal: Int(essential) + further },
   })
 
-  var stock = Int(spare) + rationing.divide(0, demands, horizon(first_day, due)).to_fly_in
+  var stock = Int(spare) + rationing.divide(0, demands, horizon(first_day, due), []).to_fly_in
   for days in 0..=Int(days_to_wait) {
     today = first_day.plus_days(days) else panic("that's within a year")
     if today == today.monday() {
       for edit demand in demands { demand.drawn = 0 }
     }
 
-    ration = rationing.divide(stock, demands, horizon(today, due))
+    ration = rationing.divide(stock, demands, horizon(today, due), [])
     expect ration.to_fly_in == 0
     for i, allowance in ration.allowances {
       stock -= allowance - demands[i].drawn

@@ -2,7 +2,8 @@
 //
 // Picture one dial for the whole mine. Over its first half, every allowance rises from nothing to
 // the department's essential use. Over its second half, every allowance rises from there to its
-// normal use. The dial is turned as far as the stock allows.
+// normal use. The dial is turned as far as the stock allows. Booked flights can help it through
+// the first half, and no further.
 part rationing_proofs
 
 pub type Units = Int where 0 <= it <= 1_000_000_000, "Enter a whole number from 0 to a billion."
@@ -20,33 +21,58 @@ pub type Weeks = Int where 1 <= it <= 2_000_000
 // nothing has to be flown in, though what's in store is still divided.
 pub data Horizon { weeks: Weeks, is_overdue: Bool = false, is_covered_by_ship: Bool = false }
 
-// The allowances are in the order of the demands.
-pub type Ration { pub readonly allowances: List<Int>, pub readonly to_fly_in: Int, level: Level }
+// Cargo on a booked flight, and the first week that it counts for. That's never this one, week 1.
+pub data Arrival { week: Int, quantity: Units } where week >= 2
+
+// The allowances are in the order of the demands. `first_short_week` is none unless some has to be
+// flown in, and `relies_on_flight` says that only the arrivals keep that at 0.
+pub type Ration {
+  pub readonly allowances: List<Int>,
+  pub readonly to_fly_in: Int,
+  pub readonly first_short_week: Int?,
+  pub readonly relies_on_flight: Bool,
+  level: Level,
+}
 
 // Each half of the dial has so many notches that one never adds more than a unit to an allowance.
 const half = 1_000_000_000
 
 type Level = Int where 0 <= it <= 2 * half
 
-pub fn divide(stock: Size, demands: [Demand], horizon: Horizon) -> Ration {
+pub fn divide(stock: Size, demands: [Demand], horizon: Horizon, arrivals: [Arrival]) -> Ration {
   claim result.allowances.size == demands.size
   claim every i in 0..demands.size { 0 <= result.allowances[i] <= demands[i].weekly.normal }
 
-  // The stock lasts, even if everyone takes all that they're allowed in every week.
-  claim used_by(result.allowances, demands, horizon.weeks) <= stock
+  // The store never runs out, even if everyone takes all that they're allowed in every week.
+  claim every week in 1..=horizon.weeks {
+    used_by(result.allowances, demands, week) <= in_hand(stock, arrivals, week)
+  }
+
+  // Nobody gets more than essentials unless the stock alone can bear it.
+  claim if any i in 0..demands.size { result.allowances[i] > demands[i].weekly.essential } {
+    used_by(result.allowances, demands, horizon.weeks) <= stock
+  }
 
   // So the store has what's left of any one allowance.
   claim every i, it in demands { result.allowances[i] - it.drawn <= stock }
 
-  // What's flown in is just what the essentials lack, and they come first.
+  // What's flown in is the most that the essentials lack, and is needed as soon as they lack any.
+  claim if horizon.is_covered_by_ship {
+    result.to_fly_in == 0 and result.first_short_week is none
+  } else {
+    is_shortfall(result.to_fly_in, result.first_short_week, stock, demands, horizon.weeks, arrivals)
+  }
+
+  // Essentials come first.
   spec essentials = demands.sum(it => still_to_draw(it, it.weekly.essential, horizon.weeks))
-  claim result.to_fly_in == if horizon.is_covered_by_ship { 0 } else { max(0, essentials - stock) }
-  claim every i in 0..demands.size {
-    if essentials <= stock {
-      result.allowances[i] >= demands[i].weekly.essential
-    } else {
-      result.allowances[i] <= demands[i].weekly.essential
-    }
+  spec are_covered = every week in 1..=horizon.weeks { lack(stock, demands, arrivals, week) <= 0 }
+  claim result.relies_on_flight == (are_covered and essentials > stock)
+  claim if are_covered or essentials <= stock {
+    every i in 0..demands.size { result.allowances[i] >= demands[i].weekly.essential }
+  }
+
+  claim if essentials > stock {
+    every i in 0..demands.size { result.allowances[i] <= demands[i].weekly.essential }
   }
 
   // The remainder is shared in proportion to further need.
@@ -63,7 +89,7 @@ pub fn divide(stock: Size, demands: [Demand], horizon: Horizon) -> Ration {
     }
   }
 
-  // While essentials are short, everyone gets the same fraction of theirs.
+  // While the stock alone is short of essentials, everyone gets the same fraction of theirs.
   claim if essentials > stock {
     every i, a in demands {
       every j, b in demands {
@@ -81,29 +107,38 @@ pub fn divide(stock: Size, demands: [Demand], horizon: Horizon) -> Ration {
     }
   }
 
+  // Nor does anyone go short of essentials while the flights would bring that much in time.
+  claim if every week in 1..=horizon.weeks {
+    used_by(result.allowances, demands, week) + demands.size * week
+      <= in_hand(stock, arrivals, week)
+  } {
+    every i, it in demands { result.allowances[i] >= it.weekly.essential }
+  }
+
   // Nobody gets more than essentials while the ship is overdue.
   claim if horizon.is_overdue {
     every i in 0..demands.size { result.allowances[i] <= demands[i].weekly.essential }
   }
 
-  // Somebody is rationed just when there isn't enough for everyone.
+  // Somebody is rationed just when there isn't enough for everyone. Flights make up for that only
+  // if all of the use is essential.
   spec everything = demands.sum(it => still_to_draw(it, it.weekly.normal, horizon.weeks))
   claim if not horizon.is_overdue {
-    (everything <= stock)
+    (everything <= stock or (are_covered and everything == essentials))
       == every i in 0..demands.size { result.allowances[i] == demands[i].weekly.normal }
   }
 
   // The dial can't be turned any further, and it sets every allowance.
-  claim is_highest(result.level, stock, demands, horizon)
+  claim is_highest(result.level, stock, demands, horizon, arrivals)
   claim every i in 0..demands.size {
     result.allowances[i] == share(demands[i].weekly, result.level)
   }
 
-  level = highest_level(stock, demands, horizon)
+  level = highest_level(stock, demands, horizon, arrivals)
   prove essentials == need(half, demands, horizon.weeks)
   prove everything == need(2 * half, demands, horizon.weeks)
-  proof fits_up_to(level, half, stock, demands, horizon)
-  proof fits_up_to(level, horizon.ceiling(), stock, demands, horizon)
+  proof fits_up_to(level, half, stock, demands, horizon, arrivals)
+  proof fits_up_to(level, horizon.ceiling(), stock, demands, horizon, arrivals)
   prove every a in demands {
     every b in demands {
       level < half
@@ -130,8 +165,39 @@ pub fn divide(stock: Size, demands: [Demand], horizon: Horizon) -> Ration {
 
   proof a_notch_adds_little(demands, level, horizon.weeks)
   proof need_covers_each(demands, level, horizon.weeks)
-  shortfall = max(0, needed_at(half, demands, horizon.weeks) - stock)
-  Ration { allowances, to_fly_in: if horizon.is_covered_by_ship { 0 } else { shortfall }, level }
+  on_hand = on_hand_by_week(stock, arrivals, horizon.weeks)
+  (shortfall, first_short_week) = shortfall_at(half, demands, on_hand)
+  Ration {
+    allowances,
+    to_fly_in: if horizon.is_covered_by_ship { 0 } else { shortfall },
+    first_short_week: if horizon.is_covered_by_ship { none } else { first_short_week },
+    relies_on_flight: shortfall == 0 and needed_at(half, demands, horizon.weeks) > stock,
+    level,
+  }
+}
+
+// The stock, plus the cargo that counts by then, for each week from this one on.
+fn on_hand_by_week(stock: Size, arrivals: [Arrival], weeks: Weeks) -> List<Int> {
+  claim result.size == weeks
+  claim every i in 0..weeks { result[i] == in_hand(stock, arrivals, i + 1) }
+
+  List.filled_by(
+    weeks,
+    i => stock + arrivals.sum(it => if it.week <= i + 1 { it.quantity } else { 0 }),
+  )
+}
+
+// Returns the most that would be lacking by the end of any week, and the first week with any lack.
+fn shortfall_at(level: Level, demands: [Demand], on_hand: [Int]) -> (Int, Int?) {
+  weekly = demands.sum(demand => demand.weekly.at(level))
+  var needed = needed_at(level, demands, 1), most = 0, first_week: Int? = none
+  for i, available in on_hand {
+    if needed > available and first_week is none { first_week = i + 1 }
+    most = max(most, needed - available)
+    needed += weekly
+  }
+
+  (most, first_week)
 }
 
 fn WeeklyUse.at(self, level: Level) -> Int {
@@ -163,16 +229,20 @@ fn Horizon.ceiling(self) -> Level {
   if @is_overdue { half } else { 2 * half }
 }
 
-fn highest_level(stock: Size, demands: [Demand], horizon: Horizon) -> Level {
-  claim is_highest(result, stock, demands, horizon)
+fn highest_level(stock: Size, demands: [Demand], horizon: Horizon, arrivals: [Arrival]) -> Level {
+  claim is_highest(result, stock, demands, horizon, arrivals)
 
+  on_hand = on_hand_by_week(stock, arrivals, horizon.weeks)
   var low: Level = 0, high: Level = horizon.ceiling()
   while low < high {
-    invariant low <= high <= horizon.ceiling() and need(low, demands, horizon.weeks) <= stock
-    invariant high == horizon.ceiling() or need(high + 1, demands, horizon.weeks) > stock
+    invariant low <= high <= horizon.ceiling()
+      and fits(low, stock, demands, horizon.weeks, arrivals)
+    invariant high == horizon.ceiling()
+      or not fits(high + 1, stock, demands, horizon.weeks, arrivals)
 
     middle = (low + high + 1) / 2
-    if needed_at(middle, demands, horizon.weeks) <= stock {
+    if needed_at(middle, demands, horizon.weeks) <= stock
+        or (middle <= half and shortfall_at(middle, demands, on_hand).0 == 0) {
       low = middle
     } else {
       high = middle - 1

@@ -12,14 +12,16 @@ pub fn after_bad_news(
   less_stock: Size,
   horizon: Horizon,
   later: Horizon,
+  arrivals: [Arrival],
 ) -> (Ration, Ration) {
   require less_stock <= stock and later.weeks >= horizon.weeks
   require later.is_overdue or not horizon.is_overdue  // A new date lifts the hold to essentials.
   claim every i in 0..demands.size { result.1.allowances[i] <= result.0.allowances[i] }
 
-  (before, after) = (divide(stock, demands, horizon), divide(less_stock, demands, later))
+  (before, after) =
+    (divide(stock, demands, horizon, arrivals), divide(less_stock, demands, later, arrivals))
   proof need_rises(demands, after.level, after.level, horizon.weeks, later.weeks)
-  proof fits_up_to(before.level, after.level, stock, demands, horizon)
+  proof fits_up_to(before.level, after.level, stock, demands, horizon, arrivals)
   proof shares_rise(demands, after.level, before.level)
   (before, after)
 }
@@ -30,6 +32,7 @@ pub fn after_a_draw(
   demands: [Demand],
   stock: Size,
   horizon: Horizon,
+  arrivals: [Arrival],
   drawer: Size,
   quantity: Size,
 ) -> (Ration, Ration) {
@@ -40,11 +43,14 @@ pub fn after_a_draw(
 
   var changed: List<Demand> = demands
   changed[drawer].drawn += quantity
-  (before, after) = (divide(stock, demands, horizon), divide(stock - quantity, changed, horizon))
+  (before, after) = (
+    divide(stock, demands, horizon, arrivals),
+    divide(stock - quantity, changed, horizon, arrivals),
+  )
   proof draw_lowers_need(demands, changed, drawer, before.level, horizon.weeks)
   proof draw_lowers_need(demands, changed, drawer, after.level, horizon.weeks)
-  proof fits_up_to(before.level, after.level, stock, demands, horizon)
-  proof fits_up_to(after.level, before.level, stock - quantity, changed, horizon)
+  proof fits_up_to(before.level, after.level, stock, demands, horizon, arrivals)
+  proof fits_up_to(after.level, before.level, stock - quantity, changed, horizon, arrivals)
   (before, after)
 }
 
@@ -57,6 +63,36 @@ pub spec fn still_to_draw(demand: Demand, allowance: Int, weeks: Int) -> Int {
 
 pub spec fn used_by(allowances: [Int], demands: [Demand], weeks: Int) -> Int {
   range_list(0, demands.size).sum(i => still_to_draw(demands[i], allowances[i], weeks))
+}
+
+// The stock, plus the cargo that counts by this week.
+pub spec fn in_hand(stock: Int, arrivals: [Arrival], week: Int) -> Int {
+  stock + arrivals.sum(it => if it.week <= week { it.quantity } else { 0 })
+}
+
+// What full essential use would lack by the end of this week. It's negative if some would be left.
+pub spec fn lack(stock: Int, demands: [Demand], arrivals: [Arrival], week: Int) -> Int {
+  demands.sum(it => still_to_draw(it, it.weekly.essential, week)) - in_hand(stock, arrivals, week)
+}
+
+// Whether `amount` is the most that any of the weeks would lack, and `first` the first to lack any.
+pub spec fn is_shortfall(
+  amount: Int,
+  first: Int?,
+  stock: Int,
+  demands: [Demand],
+  weeks: Int,
+  arrivals: [Arrival],
+) -> Bool {
+  every week in 1..=weeks { lack(stock, demands, arrivals, week) <= amount }
+    and if first is some(short) {
+      1 <= short <= weeks
+        and lack(stock, demands, arrivals, short) > 0
+        and every week in 1..short { lack(stock, demands, arrivals, week) <= 0 }
+        and any week in 1..=weeks { lack(stock, demands, arrivals, week) == amount }
+    } else {
+      amount == 0
+    }
 }
 
 // Whether two allowances meet the same fraction of further need, give or take half a unit each.
@@ -82,11 +118,23 @@ spec fn need(level: Int, demands: [Demand], weeks: Int) -> Int {
   demands.sum(demand => still_to_draw(demand, share(demand.weekly, level), weeks))
 }
 
+// Whether the stock lasts at this level. Up to essential use, it may do so with the flights' help.
+spec fn fits(level: Int, stock: Int, demands: [Demand], weeks: Int, arrivals: [Arrival]) -> Bool {
+  if level > half { return need(level, demands, weeks) <= stock }
+  every week in 1..=weeks { need(level, demands, week) <= in_hand(stock, arrivals, week) }
+}
+
 // Whether the stock lasts at this level, and wouldn't at the next.
-spec fn is_highest(level: Int, stock: Int, demands: [Demand], horizon: Horizon) -> Bool {
+spec fn is_highest(
+  level: Int,
+  stock: Int,
+  demands: [Demand],
+  horizon: Horizon,
+  arrivals: [Arrival],
+) -> Bool {
   0 <= level <= horizon.ceiling()
-    and need(level, demands, horizon.weeks) <= stock
-    and (level == horizon.ceiling() or need(level + 1, demands, horizon.weeks) > stock)
+    and fits(level, stock, demands, horizon.weeks, arrivals)
+    and (level == horizon.ceiling() or not fits(level + 1, stock, demands, horizon.weeks, arrivals))
 }
 
 // ## Lemmas
@@ -141,9 +189,16 @@ proof fn a_notch_adds_a_unit(weekly: WeeklyUse, level: Int) {
   claim share(weekly, level) <= share(weekly, level + 1) <= share(weekly, level) + 1
 }
 
-proof fn fits_up_to(highest: Int, level: Int, stock: Int, demands: [Demand], horizon: Horizon) {
-  require is_highest(highest, stock, demands, horizon) and 0 <= level <= horizon.ceiling()
-  claim (need(level, demands, horizon.weeks) <= stock) == (level <= highest)
+proof fn fits_up_to(
+  highest: Int,
+  level: Int,
+  stock: Int,
+  demands: [Demand],
+  horizon: Horizon,
+  arrivals: [Arrival],
+) {
+  require is_highest(highest, stock, demands, horizon, arrivals) and 0 <= level <= horizon.ceiling()
+  claim fits(level, stock, demands, horizon.weeks, arrivals) == (level <= highest)
 
   weeks = horizon.weeks
   if level <= highest {

@@ -88,7 +88,7 @@ pub fn State.ration(self, supply_id: Str, supply: Supply, today: Date, due: Date
     }
   }
 
-  rationing.divide(supply.stock, @demands(supply_id, supply, today), calendar.horizon(today, due))
+  rationing.divide(supply.stock, @demands(supply_id, supply, today), calendar.horizon(today, due), [])
 }
 
 // This is 0 until the ship has a date, and for a department that doesn't use the supply.
