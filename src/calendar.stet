@@ -23,3 +23,18 @@ pub fn horizon(today: Date, due: Date) -> Horizon {
     is_covered_by_ship: today == due and days == 0,
   }
 }
+
+// When cargo has to be here.
+pub type Deadline = now | sunday(Date)
+
+// Cargo is needed by the Sunday before the first week that would lack it. This week is week 1.
+pub fn deadline(today: Date, week: Int) -> Deadline {
+  require week >= 1
+  claim (result is :now) == (week == 1)
+  claim if result is :sunday(day) {
+    day.day_number() == today.monday().day_number() + 7 * week - 8
+  }
+
+  if week == 1 { return :now }
+  :sunday(today.monday().plus_days(7 * (week - 1) - 1) else panic("that's before the ship's date"))
+}

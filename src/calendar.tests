@@ -17,6 +17,13 @@ test "a ship is overdue from the day after its date" {
     == Horizon { weeks: 1, is_overdue: true }
 }
 
+test "cargo is needed by the Sunday before the week that would lack it, which may be today" {
+  today = on(each("2027-03-01", "2027-03-07"))
+  expect deadline(today, 1) == :now
+  expect deadline(today, 2) == :sunday(on("2027-03-07"))
+  expect deadline(today, 15) == :sunday(on("2027-06-06"))
+}
+
 test "once the essentials will last, keeping to the allowances never calls for a flight" (
   days_to_wait: u8,
   spare: u8,

@@ -5,7 +5,7 @@ import server/backend { Now, Staff, Tx, User }
 import server/private_rows { Private }
 import ./access
 import ./account
-import ./calendar
+import ./calendar { Deadline }
 import ./rationing
 import ./roles
 import ./rows { Note, Quantity, Reason, Request, Status }
@@ -18,6 +18,7 @@ pub data Effect {
   allowed_after: Int,
   to_fly_in_now: Int,
   to_fly_in_after: Int,
+  needed_by_after: Deadline?,
 }
 
 // All that a planner's decision depends on. `effect` is none unless the request can be approved.
@@ -120,6 +121,7 @@ fn effect_of(db: State, request: Request, today: Date) -> Effect? {
     allowed_after: after.allowances.sum(),
     to_fly_in_now: before.to_fly_in,
     to_fly_in_after: after.to_fly_in,
+    needed_by_after: after.first_short_week.map(week => calendar.deadline(today, week)),
   }
 }
 

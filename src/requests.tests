@@ -1,5 +1,6 @@
 import test_tabs { css }
 import server/scenarios { becomes_true }
+import ./calendar { on }
 import ./main { play }
 import ./mine { add_supply, need, small_mine }
 import ./ship { move_ship }
@@ -20,6 +21,7 @@ test "asking takes nothing, and approving does just what the planner was shown" 
       allowed_after: 66,
       to_fly_in_now: 0,
       to_fly_in_after: 35,
+      needed_by_after: :sunday(on("2027-05-02")),
     }
 
     mine.planner.send(mine.approval())
@@ -99,7 +101,7 @@ test "typing more than is left turns a draw into a request, which the planner ap
 
     office = mine.planner.open_tab("/requests")
     expect office.texts(css("nav .badge")) == ["1"] and office.is_visible("A pipe has frozen")
-    expect office.texts(css(".effect dd")) == ["315", "100 → 66", "0 → 35"]
+    expect office.texts(css(".effect dd")) == ["315", "100 → 66", "0 → 35, needed by Sunday 2 May"]
     office.click("Approve Diesel for Mill")
     expect office.texts(css(".closed .badge")) == ["Approved"]
     expect becomes_true(5s, () => tab.texts(css(".terms dd")) == ["9", "345", "50"])

@@ -3,7 +3,7 @@ import fields
 import time { Date }
 import server/backend { Now, Staff, User }
 import ./access
-import ./calendar
+import ./calendar { Deadline }
 import ./rationing { Ration }
 import ./rows { Supply }
 import ./state { State }
@@ -38,6 +38,7 @@ pub data Outlook {
   normal: Int,
   allowed: Int,
   to_fly_in: Int,
+  needed_by: Deadline?,
   standing: Standing,
   runway: Runway,
   shares: List<Share>,
@@ -172,6 +173,7 @@ fn outlook(db: State, id: Str, supply: Supply, today: Date, due: Date?) -> Outlo
     normal: shares.sum(share => share.normal),
     allowed: shares.sum(share => share.allowance),
     to_fly_in: ration?.to_fly_in else 0,
+    needed_by: ration?.first_short_week.map(week => calendar.deadline(today, week)),
     standing: if ration is some(it) { standing_of(shares, it, is_overdue) } else { :unplanned },
     runway: Runway {
       at_normal: weeks_covered(supply.stock, shares, share => share.normal),

@@ -80,12 +80,12 @@ test "a slip is previewed first, and reaches a head's open screen once it's set"
     (office, tab) = (mine.planner.open_tab("/ship"), mine.bo.open_tab("/"))
     office.type("Expected date", "2027-07-19")
     expect rows_of(office, ".preview", 4)
-      == ["Diesel (drums) | Needs a flight | 100 → 50 | 0 → 400"]
+      == ["Diesel (drums) | Needs a flight | 100 → 50 | 0 → 400, needed by Sunday 6 Jun"]
     expect mine.allowances() == [30, 70]
 
     office.click("Set the date")
     expect becomes_true(5s, () => tab.texts(css(".left")) == ["43 drums left"])
-    expect tab.texts(css(".fly-in li")) == ["Diesel: 400 drums"]
+    expect tab.texts(css(".fly-in li")) == ["Diesel: 400 drums, needed by Sunday 6 Jun"]
   })
 }
 
@@ -185,7 +185,7 @@ test "nothing has to be flown in on the Monday that the ship is due" with test_t
 
     // If it doesn't come, the week is the stock's to cover after all.
     move_clock(day)
-    expect becomes_true(5s, () => tab.texts(css(".fly-in li")) == ["Diesel: 70 drums"])
+    expect becomes_true(5s, () => tab.texts(css(".fly-in li")) == ["Diesel: 70 drums, needed now"])
   })
 }
 

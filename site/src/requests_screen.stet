@@ -90,6 +90,7 @@ view EffectList(effect: Effect) {
       <dt>"To be flown in"</dt>
       <dd class.danger={effect.to_fly_in_after > effect.to_fly_in_now}>
         {words.from_to(effect.to_fly_in_now, effect.to_fly_in_after)}
+        {words.needed(effect.needed_by_after)}
       </dd>
     </div>
   </dl>

@@ -54,7 +54,7 @@ fn compare(current: List<Outlook>?, proposed: List<Outlook>?) -> List<Row>? {
       name: "{after.name} ({after.unit})",
       standing: after.standing,
       allowed: words.from_to(before.allowed, after.allowed),
-      to_fly_in: words.from_to(before.to_fly_in, after.to_fly_in),
+      to_fly_in: words.from_to(before.to_fly_in, after.to_fly_in) + words.needed(after.needed_by),
     })
   })
 }

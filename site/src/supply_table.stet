@@ -106,6 +106,7 @@ pub view FlyInAlert(outlooks: [Outlook]) {
           for outlook in @short {
             <li>
               "{outlook.name}: " <strong>{words.amount(outlook.to_fly_in, outlook.unit)}</strong>
+              {words.needed(outlook.needed_by)}
             </li>
           }
         </ul>

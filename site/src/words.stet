@@ -1,6 +1,7 @@
 // How dates and amounts are written, so that every screen agrees.
 import time { Date }
 import zone
+import ../../src/calendar { Deadline }
 
 pub fn long_date(date: Date) -> Text { zone.format("%A %-d %B %Y", date.start_of_day()) }
 pub fn short_date(date: Date) -> Text { zone.format("%-d %b", date.start_of_day()) }
@@ -24,4 +25,13 @@ pub fn week_of(day: Date) -> Text {
 pub fn from_to(before: Int, after: Int) -> Text {
   if before != after { return "{before.with_commas()} → {after.with_commas()}" }
   if after == 0 { "None" } else { "Still {after.with_commas()}" }
+}
+
+// This follows an amount to fly in, and is empty if there's none.
+pub fn needed(deadline: Deadline?) -> Text {
+  match deadline {
+    none => ""
+    some(:now) => ", needed now"
+    some(:sunday(day)) => ", needed by Sunday {short_date(day)}"
+  }
 }
