@@ -6,6 +6,7 @@ import server/two_worlds
 import ./account { joined, signed_in }
 import ./calendar { on }
 import ./departments
+import ./flights
 import ./ledger
 import ./main { play }
 import ./mine { Mine, add_supply, need, small_mine }
@@ -24,6 +25,7 @@ test "each route keeps users apart" with scenarios {
   access_test.run(play_with_ship, set_up_users, [
     :shared("/_calls/account/join"),
     :shared("/_calls/reset/*"),
+    :shared("/_calls/flights/booked"),
     :shared("/_calls/ledger/page"),
     :shared("/_calls/sheet/all"),
     :shared("/_calls/sheet/one"),
@@ -90,6 +92,7 @@ test "what the whole mine shares is still closed to visitors, and the preview to
       visitor.post_call(Server.sheet.departments()),
       visitor.post_call(Server.ship.voyage()),
       visitor.post_call(Server.ship.history()),
+      visitor.post_call(Server.flights.booked(none)),
       visitor.post_call(Server.ledger.page(data_table.Query {})),
     ]
     expect replies.all(reply => reply.status() == 401)
@@ -116,6 +119,8 @@ fn set_up_users(name: Str) -> Customer {
   supply = add_supply(admin, "Fuel {name.size}", "drums", 900_000, [need(department, 1, 9_000)])
   user.send(Server.draws.record(supply, department, 1))
   _ = user.send(Server.requests.ask(supply, department, 9_500, "A secret of {name}'s"))
+  rope = add_supply(admin, "Rope {name.size}", "coils", 7, [])
+  _ = admin.send(Server.flights.book(flights.plan("2027-03-10", [(copy supply, 5), (rope, 1)])))
 
   Customer {
     people: [user],
@@ -124,7 +129,7 @@ fn set_up_users(name: Str) -> Customer {
       "/_calls/people/*", "/_calls/departments/*", "/_calls/sheet/if_ship_due",
       "/_calls/ship/empty_hold", "/_calls/ship/unload", "/_calls/ship/set_date",
       "/_calls/supplies/*", "/_calls/time_zone/*", "/_calls/requests/approve",
-      "/_calls/requests/decline",
+      "/_calls/requests/decline", "/_calls/flights/book",
     ],
     refused: [(signed_out, "/_calls/account/my_name"), (clerk, only_for_admins)],
     leavers: [(leaver, admin.new_call(Server.people.set_disabled(leaver_id, true)))],

@@ -1,4 +1,5 @@
 // The mine's days and weeks. A week runs from Monday to Sunday.
+import calls
 import time { Date }
 import tzdata
 import ./rationing { Horizon }
@@ -6,6 +7,18 @@ import ./rationing { Horizon }
 pub fn date_in(zone_name: Str, moment: Moment) -> Date {
   zone = tzdata.load(zone_name) else panic("only a known time zone is saved")
   zone.to_local(moment).date
+}
+
+// The ship comes every summer, so a date beyond this is a slip of the finger.
+const max_days_ahead = 2 * 366
+
+// Refuses a date for the ship or a flight unless it's from today to two years ahead.
+pub fn check_is_ahead(today: Date, date: Date, field: Str) {
+  days_ahead = time.days_between(today, date)
+  if days_ahead < 0 { fail calls.invalid("That date has already passed.", field: field) }
+  if days_ahead > max_days_ahead {
+    fail calls.invalid("That's more than two years away. Check the year.", field: field)
+  }
 }
 
 // The stock is divided over this week, and each later one that begins before the ship is due.
@@ -22,6 +35,11 @@ pub fn horizon(today: Date, due: Date) -> Horizon {
     is_overdue: time.days_between(today, due) < 0,
     is_covered_by_ship: today == due and days == 0,
   }
+}
+
+// A flight counts from the Monday after its date. This returns that week's number, where this is 1.
+pub fn first_week_after(today: Date, date: Date) -> Int {
+  time.days_between(today.monday(), date).floor_div(7) + 2
 }
 
 // When cargo has to be here.

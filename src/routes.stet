@@ -5,6 +5,7 @@ import ./account
 import ./account_mail
 import ./departments
 import ./draws
+import ./flights
 import ./ledger
 import ./people
 import ./requests
@@ -27,6 +28,7 @@ pub fn add(edit router: backend.Router) {
   account.add_routes(edit router)
   departments.add_routes(edit router)
   draws.add_routes(edit router)
+  flights.add_routes(edit router)
   ledger.add_routes(edit router)
   people.add_routes(edit router)
   requests.add_routes(edit router)

@@ -106,3 +106,28 @@ pub RequestIndexes is store.Indexes<Text, Request> {
     }
   }
 }
+
+pub type FlightStatus = booked | landed(day: Date) | cancelled
+
+// `cargo` is what was booked, by supply id. What really came is in the ledger.
+pub data Flight {
+  date: Date,
+  note: Note,
+  cargo: Map<Text, Quantity>,
+  status: FlightStatus = :booked,
+} where not cargo.is_empty()
+
+pub fn Flight.is_overdue(self, today: Date) -> Bool {
+  @status is :booked and time.days_between(today, @date) < 0
+}
+
+// These have just the flights that are still booked.
+pub data FlightIndexes { booked_date: store.Index<Date>, booked_supply: store.Index<Text> }
+
+pub FlightIndexes is store.Indexes<Text, Flight> {
+  fn add_keys(edit self, _id: Text, flight: Flight) {
+    if flight.status is not :booked { return }
+    @booked_date.add(flight.date)
+    for supply_id, _ in flight.cargo { @booked_supply.add(supply_id) }
+  }
+}

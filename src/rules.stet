@@ -63,6 +63,21 @@ fn stays_on_record(before: State, after: State) -> Bool {
     and removed_departments.all_changes(before.removed_departments, (_, _, now) => now is not none)
 }
 
+// Otherwise the flight couldn't be landed.
+fn cargo_is_on_sheet(before: State, after: State) -> Bool {
+  State { flights, supplies, .. } = after
+  flights.all_new_values(
+    before.flights,
+    it => it,
+    flight => {
+      flight.status is not :booked or flight.cargo.all((id, _) => supplies.has(id))
+    },
+  )
+    and supplies.all_changes(before.supplies, (id, _, now) => {
+      now is not none or flights.count_by(it => it.booked_supply, id) == 0
+    })
+}
+
 fn stock_adds_up(before: State, after: State) -> Bool {
   after.ledger.totals_match(
     before.ledger,

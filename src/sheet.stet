@@ -23,7 +23,8 @@ pub Share is fields.Fields
 
 // These are in order of urgency. A supply is `unplanned` until it has a use, and the ship a date.
 // It's `short` if some must be flown in, and `awaiting_ship` if today's ship will make up the lack.
-pub type Standing = short | awaiting_ship | essentials_only | rationed | plenty | unplanned
+// It `relies_on_flight` if some would have to be flown in, but for the flights that are booked.
+pub type Standing = short | relies_on_flight | awaiting_ship | essentials_only | rationed | plenty | unplanned
 
 // How many whole weeks the stock covers, counting this one. It's none at a rate of nothing.
 pub data Runway { at_normal: Int?, at_allowance: Int?, at_essential: Int? }
@@ -187,6 +188,7 @@ fn outlook(db: State, id: Str, supply: Supply, today: Date, due: Date?) -> Outlo
 fn standing_of(shares: [Share], ration: Ration, is_overdue: Bool) -> Standing {
   if shares.is_empty() { return :unplanned }
   if ration.to_fly_in > 0 { return :short }
+  if ration.relies_on_flight { return :relies_on_flight }
   if shares.any(share => share.allowance < share.essential) { return :awaiting_ship }
   if not is_overdue and shares.all(share => share.allowance == share.normal) { return :plenty }
   if shares.all(share => share.allowance == share.essential) { :essentials_only } else { :rationed }

@@ -21,9 +21,6 @@ pub data DateChange {
   day: Date,
 }
 
-// The ship comes every summer, so a date beyond this is a slip of the finger.
-const max_days_ahead = 2 * 366
-
 // This is none until a planner has set a date.
 export query voyage(_: User, db: State, now: Now) -> Voyage? {
   (today, due) = (db.date_at(now), try db.ship_due)
@@ -107,15 +104,7 @@ export mutation unload(
 }
 
 fn announce(edit db: State, edit tx: Tx, due: Date, note: Note, previous: Date? = none) {
-  days_ahead = time.days_between(db.date_at(tx.now), due)
-  if days_ahead < 0 {
-    fail calls.invalid("That date has already passed.", field: "due")
-  }
-
-  if days_ahead > max_days_ahead {
-    fail calls.invalid("That's more than two years away. Check the year.", field: "due")
-  }
-
+  calendar.check_is_ahead(db.date_at(tx.now), due, field: "due")
   db.ship_due = due
   db.forecasts.insert(tx.new_id(), Forecast {
     due,

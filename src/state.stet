@@ -11,10 +11,11 @@ import server/saved_state
 import server/store
 import ./access
 import ./calendar
-import ./rationing { Demand, Ration, Units }
+import ./rationing { Arrival, Demand, Ration, Units }
 import ./roles { Role }
 import ./rows {
-  Cause, Department, Entry, EntryIndexes, Forecast, Note, Request, RequestIndexes, Supply,
+  Cause, Department, Entry, EntryIndexes, Flight, FlightIndexes, Forecast, Note, Request,
+  RequestIndexes, Supply,
 }
 
 pub type UserName = Text
@@ -29,6 +30,7 @@ pub type State {
   pub forecasts: store.Table<Text, Forecast> = store.Table(),
   pub supplies: store.Table<Text, Supply> = store.Table(),
   pub ledger: store.Table<Text, Entry, store.InMemory, EntryIndexes> = store.Table(),
+  pub flights: store.Table<Text, Flight, store.InMemory, FlightIndexes> = store.Table(),
 
   // These are no longer on the sheet, but the ledger and old requests still name them.
   pub removed_departments: store.Table<Text, Department> = store.Table(),
@@ -95,6 +97,7 @@ pub State is saved_state.Stored {
       forecasts,
       supplies,
       ledger,
+      flights,
       removed_departments,
       removed_supplies,
       drawn: _,
@@ -110,6 +113,7 @@ pub State is saved_state.Stored {
 
     same_plan = departments.all_changes(before.departments, (_, _, _) => false)
       and forecasts.all_changes(before.forecasts, (_, _, _) => false)
+      and flights.all_changes(before.flights, (_, _, _) => false)
       and supplies.all_changes(before.supplies, (_, was, now) => rows.same_but_for_stock(was, now))
       and removed_departments.all_changes(before.removed_departments, (_, _, _) => false)
       and removed_supplies.all_changes(before.removed_supplies, (_, _, _) => false)
@@ -198,6 +202,12 @@ pub State is saved_state.Stored {
       texts_are_filed(before, after),
     )
     proved require kept_owners
+
+    kept_cargo = checks.keeps_rule(
+      "a supply that's on a booked flight is on the sheet",
+      cargo_is_on_sheet(before, after),
+    )
+    proved require kept_cargo
 
     has_one_line = after.supplies.all_new_values(
       before.supplies,

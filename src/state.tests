@@ -279,3 +279,42 @@ test "not even a planner rewrites a reply, moves it or removes it" {
   expect broken_in(declined, "pat", db => reply(edit db, "camp", "Use the steamer")) == rule
   expect broken_in(declined, "pat", db => db.replies.remove("asked")) == rule
 }
+
+// ## Flights
+
+fn diesel_flight(status: rows.FlightStatus = :booked) -> Flight {
+  Flight {
+    date: on("1970-01-20"),
+    note: "",
+    cargo: Map.of(["diesel"], id => (Text(id), 120)),
+    status,
+  }
+}
+
+fn with_flight(status: rows.FlightStatus = :booked) -> State {
+  var sample = sample_state()
+  sample.flights.insert("flight", diesel_flight(status))
+  sample
+}
+
+test "only a planner books a flight" {
+  expect broken_by("pat", db => db.flights.put("flight", diesel_flight())) is none
+  expect broken_by("ann", db => db.flights.put("flight", diesel_flight()))
+    == "only a planner changes the plan"
+}
+
+fn remove_diesel(edit db: State) {
+  force(edit db, "new", entry_by("pat", :count, -300))
+  db.removed_supplies.put("diesel", db.supply_on_record("diesel"))
+  db.supplies.remove("diesel")
+}
+
+test "a supply that's on a booked flight is on the sheet" {
+  rule = "a supply that's on a booked flight is on the sheet"
+  expect broken_in(with_flight(:cancelled), "pat", remove_diesel) is none
+  expect broken_in(with_flight(), "pat", remove_diesel) == rule
+
+  var without = sample_state()
+  remove_diesel(edit without)
+  expect broken_in(without, "pat", db => db.flights.put("flight", diesel_flight())) == rule
+}

@@ -23,19 +23,36 @@ pub fn State.demands(self, supply_id: Str, supply: Supply, today: Date) -> List<
   })
 }
 
-// These are `divide`'s promises, made of this supply's stock and uses, this week's draws and this
-// date. They'd notice if any of those were swapped for another on the way.
+// What booked flights will bring of a supply. One that's overdue counts for nothing.
+pub fn State.arrivals(self, supply_id: Str, today: Date) -> List<Arrival> {
+  @flights.all_with_key(it => it.booked_supply, supply_id).values().filter_map(flight => {
+    if flight.is_overdue(today) { return none }
+    week = calendar.first_week_after(today, flight.date)
+    some(Arrival { week, quantity: flight.cargo[supply_id] })
+  })
+}
+
+// These are `divide`'s promises, made of this supply's stock, uses and flights, this week's draws
+// and this date. They'd notice if any of those were swapped for another on the way.
 pub fn State.ration(self, supply_id: Str, supply: Supply, today: Date, due: Date) -> Ration {
   spec needs = supply.needs
   spec demands = @demands(supply_id, supply, today)
+  spec arrivals = @arrivals(supply_id, today)
   spec weeks = calendar.horizon(today, due).weeks
   spec is_overdue = today.day_number() > due.day_number()
   claim result.allowances.size == needs.size
   claim every i, need in needs { 0 <= result.allowances[i] <= need.weekly.normal }
-  claim rationing.used_by(result.allowances, demands, weeks) <= supply.stock
+  claim every week in 1..=weeks {
+    rationing.used_by(result.allowances, demands, week)
+      <= rationing.in_hand(supply.stock, arrivals, week)
+  }
 
-  // What's flown in is just what the essentials lack in the weeks that begin before the ship, or in
-  // this one if it's overdue. They're counted from the dates, so as not to share `horizon`'s
+  claim if any i, need in needs { result.allowances[i] > need.weekly.essential } {
+    rationing.used_by(result.allowances, demands, weeks) <= supply.stock
+  }
+
+  // What's flown in is the most that the essentials lack in the weeks that begin before the ship,
+  // or in this one if it's overdue. They're counted from the dates, so as not to share `horizon`'s
   // mistakes.
   spec weeks_to_cover = if is_overdue {
     1
@@ -43,13 +60,18 @@ pub fn State.ration(self, supply_id: Str, supply: Supply, today: Date, due: Date
     (due.day_number() - today.monday().day_number() + 6) / 7
   }
 
-  spec to_cover =
-    demands.sum(it => rationing.still_to_draw(it, it.weekly.essential, weeks_to_cover))
-  claim result.to_fly_in == max(0, to_cover - supply.stock)
+  claim rationing.is_shortfall(
+    result.to_fly_in, result.first_short_week, supply.stock, demands, weeks_to_cover, arrivals,
+  )
 
   // Essentials come first.
   spec essentials = demands.sum(it => rationing.still_to_draw(it, it.weekly.essential, weeks))
-  claim if essentials <= supply.stock {
+  spec are_covered = every week in 1..=weeks {
+    rationing.lack(supply.stock, demands, arrivals, week) <= 0
+  }
+
+  claim result.relies_on_flight == (are_covered and essentials > supply.stock)
+  claim if are_covered or essentials <= supply.stock {
     every i, need in needs { result.allowances[i] >= need.weekly.essential }
   }
 
@@ -76,7 +98,7 @@ pub fn State.ration(self, supply_id: Str, supply: Supply, today: Date, due: Date
 
   spec everything = demands.sum(it => rationing.still_to_draw(it, it.weekly.normal, weeks))
   claim if not is_overdue {
-    (everything <= supply.stock)
+    (everything <= supply.stock or (are_covered and everything == essentials))
       == every i, need in needs { result.allowances[i] == need.weekly.normal }
   }
 
@@ -88,7 +110,12 @@ pub fn State.ration(self, supply_id: Str, supply: Supply, today: Date, due: Date
     }
   }
 
-  rationing.divide(supply.stock, @demands(supply_id, supply, today), calendar.horizon(today, due), [])
+  rationing.divide(
+    supply.stock,
+    @demands(supply_id, supply, today),
+    calendar.horizon(today, due),
+    @arrivals(supply_id, today),
+  )
 }
 
 // This is 0 until the ship has a date, and for a department that doesn't use the supply.

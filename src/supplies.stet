@@ -95,6 +95,10 @@ export mutation remove(_: Staff, edit db: State, edit tx: Tx, id: Text, seen_sto
     fail calls.invalid("A request for {supply.name} is waiting. Answer that first.")
   }
 
+  if db.flights.count_by(it => it.booked_supply, id) > 0 {
+    fail calls.invalid("{supply.name} is on a booked flight. Land, change or cancel that first.")
+  }
+
   db.restock(edit tx, id, :count, -supply.stock, "Removed from the sheet")
   db.supplies.remove(id)
   db.removed_supplies.put(id, supply)

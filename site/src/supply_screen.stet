@@ -51,6 +51,7 @@ fn explanation(supply: Outlook) -> Text {
   match supply.standing {
     :short | :awaiting_ship =>
       "Until more is delivered, each department gets the same fraction of its essential use."
+    :relies_on_flight => "Each department gets its essential use, which relies on a flight landing as booked."
     :essentials_only => "Each department gets its essential use, and no more."
     :rationed => "Essential use is covered first. The other {remainder} a week are shared in proportion to further need."
     :plenty => "There's enough for every department's normal use until the ship arrives."

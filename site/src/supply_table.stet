@@ -78,6 +78,7 @@ pub view StandingBadge(standing: Standing) {
 
 table label(standing: Standing) -> Str {
   :short           => "Needs a flight"
+  :relies_on_flight => "Relies on a flight"
   :awaiting_ship   => "Awaiting the ship"
   :essentials_only => "Essentials only"
   :rationed        => "Rationed"
@@ -87,6 +88,7 @@ table label(standing: Standing) -> Str {
 
 table tone(standing: Standing) -> Literal {
   :short           => "danger"
+  :relies_on_flight => "warning"
   :awaiting_ship   => "warning"
   :essentials_only => "warning"
   :rationed        => "primary"

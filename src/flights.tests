@@ -1,0 +1,162 @@
+// The ticket's cases, and what's refused, as calls to the server. The screens have their own tests.
+import calls { Seen }
+import server/scenarios { day, move_clock }
+import ./calendar { Deadline, on }
+import ./main { play }
+import ./mine { Mine, add_supply, need, small_mine }
+import ./requests
+import ./sheet
+import ./ship { move_ship }
+import ./supplies
+
+with scenarios
+
+// The small mine, with its 1,000 drums having to last 16 weeks. The essentials take 1,120.
+pub fn short_mine() -> Mine {
+  mine = small_mine()
+  move_ship(mine.planner, "2027-06-21")
+  mine
+}
+
+pub fn plan(date: Str, cargo: [(Text, Quantity)], note: Note = "") -> Plan {
+  Plan {
+    date: on(date),
+    note,
+    cargo: cargo.map(((supply_id, quantity)) => Line { supply_id, quantity }),
+  }
+}
+
+// Returns the flight's id.
+pub fn book_diesel(mine: Mine, date: Str, quantity: Quantity, note: Note = "") -> Text {
+  mine.planner.send(Server.flights.book(plan(date, [(mine.diesel, quantity)], note)))
+}
+
+// Returns the allowances, the amount to fly in, and when that's needed by.
+pub fn figures(shown: sheet.Outlook) -> Text {
+  allowances = shown.shares.map(it => "{it.allowance}").join(" and ")
+  match shown.needed_by {
+    none => "{allowances}, {shown.to_fly_in}"
+    some(:now) => "{allowances}, {shown.to_fly_in} now"
+    some(:sunday(date)) => "{allowances}, {shown.to_fly_in} by {date}"
+  }
+}
+
+test "booking the amount shown, for the Sunday shown, covers the essentials and adds no stock" {
+  play(() => {
+    mine = short_mine()
+    expect figures(mine.outlook()) == "9 and 53, 120 by 2027-06-06"
+    _ = book_diesel(mine, "2027-06-06", 120)
+    expect figures(mine.outlook()) == "10 and 60, 0"
+    expect mine.outlook().stock == 1_000 and mine.outlook().standing is :relies_on_flight
+
+    mine.bo.send(mine.draw(mine.camp, 60))
+    expect figures(mine.outlook()) == "10 and 60, 0"
+  })
+}
+
+test "a flight counts from the Monday after its date" {
+  (date, expected) = each(
+    ("2027-06-07", "9 and 57, 50 by 2027-06-06"),
+    ("2027-06-13", "9 and 57, 50 by 2027-06-06"),
+    ("2027-06-14", "9 and 53, 120 by 2027-06-06"),
+  )
+  play(() => {
+    mine = short_mine()
+    _ = book_diesel(mine, date, 120)
+    expect figures(mine.outlook()) == expected and mine.outlook().standing is :short
+  })
+}
+
+test "a flight gives nobody more than essentials, and is ignored if the stock covers those" {
+  play(() => {
+    mine = short_mine()
+    _ = book_diesel(mine, "2027-03-10", 2_000)
+    expect mine.allowances() == [10, 60]
+    move_ship(mine.planner, "2027-05-10")
+    expect mine.allowances() == [30, 70] and mine.outlook().standing is :rationed
+  })
+}
+
+test "a supply whose use is all essential isn't called enough on the strength of a flight" {
+  play(() => {
+    mine = short_mine()
+    lime = add_supply(mine.planner, "Lime", "bags", 20, [need(mine.mill, 10, 10)])
+    _ = mine.planner.send(Server.flights.book(plan("2027-03-10", [(lime, 500)])))
+    expect mine.ann.send(Server.sheet.one(lime)).standing is :relies_on_flight
+    expect figures(mine.outlook()) == "9 and 53, 120 by 2027-06-06"
+  })
+}
+
+test "a flight counts until the end of its day, and is then overdue" {
+  play(() => {
+    mine = short_mine()
+    _ = book_diesel(mine, "2027-03-03", 120)
+    move_clock(day * 2)
+    expect mine.allowances() == [10, 60]
+    expect mine.bo.send(Server.flights.booked(none))[0].stage is :booked
+    move_clock(day)
+    expect figures(mine.outlook()) == "9 and 53, 120 by 2027-06-06"
+    expect mine.bo.send(Server.flights.booked(none))[0].stage is :overdue
+  })
+}
+
+test "the previews of a ship's date and of an approval count the flights" {
+  play(() => {
+    mine = short_mine()
+    _ = book_diesel(mine, "2027-06-06", 120)
+    slipped = copy mine.planner.send(Server.sheet.if_ship_due(on("2027-06-28")))[0]
+    expect figures(slipped) == "9 and 56, 70 by 2027-06-20"
+
+    _ = mine.ask(80)
+    expect mine.planner.send(Server.requests.waiting())[0].effect == requests.Effect {
+      over_by: 70,
+      allowed_now: 70,
+      allowed_after: 65,
+      to_fly_in_now: 0,
+      to_fly_in_after: 70,
+      needed_by_after: :sunday(on("2027-05-30")),
+    }
+
+    mine.planner.send(mine.approval())
+    expect figures(mine.outlook()) == "9 and 56, 70 by 2027-05-30"
+  })
+}
+
+test "a flight needs a date within two years, and some of a supply that's on the sheet" {
+  play(() => {
+    mine = short_mine()
+    for (refused, message) in [
+      (plan("2027-02-28", [(mine.diesel, 1)]), "That date has already passed."),
+      (plan("2029-03-03", [(mine.diesel, 1)]), "That's more than two years away. Check the year."),
+      (plan("2027-03-10", []), "Enter an amount for at least one supply."),
+      (plan("2027-03-10", [("gold", 1)]), "That supply isn't on the sheet."),
+      (plan("2027-03-10", [(mine.diesel, 1), (mine.diesel, 2)]), "Diesel is on the flight twice."),
+    ] {
+      expect mine.planner.send(Server.flights.book(refused)) fails e and e.message == message
+    }
+
+    ids = ["2029-03-01", "2027-03-01"].map(date => book_diesel(mine, date, 1_000_000_000))
+    expect mine.ann.send(Server.flights.booked(mine.diesel)).map(it => it.id) == ids.reversed()
+  })
+}
+
+test "a supply on a booked flight can't be removed, even once that's overdue" {
+  play(() => {
+    mine = short_mine()
+    _ = book_diesel(mine, "2027-03-01", 120)
+    move_clock(day * each(0, 1))
+    expect mine.planner.send(Server.supplies.remove(mine.diesel, Seen.of(1_000))) fails e
+      and e.message.contains("Diesel is on a booked flight")
+  })
+}
+
+test "unloading the ship leaves a flight booked, and it counts in the new season" {
+  play(() => {
+    mine = small_mine()
+    id = book_diesel(mine, "2027-06-06", 120)
+    voyage = mine.planner.send(Server.ship.voyage()) else panic("a ship is expected")
+    mine.planner.send(Server.ship.unload(voyage.id, [], on("2027-06-21")))
+    expect mine.ann.send(Server.flights.booked(none)).map(it => it.id) == [id]
+    expect figures(mine.outlook()) == "10 and 60, 0"
+  })
+}
