@@ -5,7 +5,7 @@ import time { Date }
 import server/backend { User }
 import server/private_rows { Private }
 import ./roles
-import ./rows { Department, Entry, Request, Supply }
+import ./rows { Department, Entry, Flight, Request, Supply }
 import ./state { State }
 
 pub fn department(db: State, id: Str) -> Department {
@@ -14,6 +14,10 @@ pub fn department(db: State, id: Str) -> Department {
 
 pub fn supply(db: State, id: Str) -> Supply {
   db.supplies.get(id) else fail calls.not_found("That supply isn't on the sheet.")
+}
+
+pub fn flight(db: State, id: Str) -> Flight {
+  db.flights.get(id) else fail calls.not_found("There's no such flight.")
 }
 
 pub spec fn may_draw(db: State, user_id: Str, supply_id: Str, department_id: Str) -> Bool {

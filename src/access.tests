@@ -26,6 +26,8 @@ test "each route keeps users apart" with scenarios {
     :shared("/_calls/account/join"),
     :shared("/_calls/reset/*"),
     :shared("/_calls/flights/booked"),
+    :shared("/_calls/flights/closed"),
+    :shared("/_calls/flights/one"),
     :shared("/_calls/ledger/page"),
     :shared("/_calls/sheet/all"),
     :shared("/_calls/sheet/one"),
@@ -93,6 +95,8 @@ test "what the whole mine shares is still closed to visitors, and the preview to
       visitor.post_call(Server.ship.voyage()),
       visitor.post_call(Server.ship.history()),
       visitor.post_call(Server.flights.booked(none)),
+      visitor.post_call(Server.flights.closed(none)),
+      visitor.post_call(Server.flights.one(flights.book_diesel(mine, "2027-03-10", 5))),
       visitor.post_call(Server.ledger.page(data_table.Query {})),
     ]
     expect replies.all(reply => reply.status() == 401)
@@ -129,7 +133,8 @@ fn set_up_users(name: Str) -> Customer {
       "/_calls/people/*", "/_calls/departments/*", "/_calls/sheet/if_ship_due",
       "/_calls/ship/empty_hold", "/_calls/ship/unload", "/_calls/ship/set_date",
       "/_calls/supplies/*", "/_calls/time_zone/*", "/_calls/requests/approve",
-      "/_calls/requests/decline", "/_calls/flights/book",
+      "/_calls/requests/decline", "/_calls/flights/book", "/_calls/flights/details",
+      "/_calls/flights/update", "/_calls/flights/cancel",
     ],
     refused: [(signed_out, "/_calls/account/my_name"), (clerk, only_for_admins)],
     leavers: [(leaver, admin.new_call(Server.people.set_disabled(leaver_id, true)))],

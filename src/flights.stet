@@ -1,5 +1,5 @@
 // Flights that bring supplies before the ship does. Everyone sees them, and planners do the rest.
-import calls
+import calls { Edit, Seen }
 import time { Date }
 import server/backend { Now, Staff, Tx, User }
 import ./access
@@ -12,7 +12,7 @@ pub data Line { key supply_id: Text, quantity: Quantity? }
 pub data Plan { date: Date, note: Note, cargo: List<Line> }
 
 pub data Load { key supply_id: Text, supply: Text, unit: Text, booked: Int }
-pub type Stage = booked | overdue
+pub type Stage = booked | overdue | landed(day: Date) | cancelled
 pub data Listed { key id: Text, date: Date, note: Text, stage: Stage, loads: List<Load> }
 
 // The flights that are still expected, with the soonest first. A supply's id narrows them to its
@@ -28,12 +28,33 @@ export query booked(_: User, db: State, now: Now, supply_id: Text?) -> List<List
   found.map(((id, flight)) => listed(db, id, flight, today)).sorted_by(it => it.date)
 }
 
+// The flights that have been landed or cancelled, with the latest first.
+export query closed(_: User, db: State, now: Now, supply_id: Text?) -> List<Listed> {
+  today = db.date_at(now)
+  var found = List<Listed>()
+  for row in db.flights.all() {
+    flight = row.value()
+    if flight.status is :booked or (supply_id is some(id) and not flight.cargo.has(id)) { continue }
+    found.push(listed(db, row.key(), flight, today))
+  }
+
+  found.sorted_by(it => it.date).reversed()
+}
+
+export query one(_: User, db: State, now: Now, id: Text) -> Listed {
+  listed(db, id, access.flight(db, id), db.date_at(now))
+}
+
 fn listed(db: State, id: Str, flight: Flight, today: Date) -> Listed {
   Listed {
     id,
     date: flight.date,
     note: flight.note,
-    stage: if flight.is_overdue(today) { :overdue } else { :booked },
+    stage: match flight.status {
+      :booked => if flight.is_overdue(today) { :overdue } else { :booked }
+      :landed(day) => :landed(day)
+      :cancelled => :cancelled
+    },
     loads: flight.cargo.map((supply_id, quantity) => {
       supply = db.supply_on_record(supply_id)
       Load { supply_id, supply: supply.name, unit: supply.unit, booked: quantity }
@@ -41,11 +62,55 @@ fn listed(db: State, id: Str, flight: Flight, today: Date) -> Listed {
   }
 }
 
+// What the form for changing a flight begins with. It has a line for every supply.
+export query details(_: Staff, db: State, id: Text) -> Plan { plan_of(db, access.flight(db, id)) }
+
+fn plan_of(db: State, flight: Flight) -> Plan {
+  cargo = db.supplies.all()
+    .keys()
+    .map(supply_id => Line { supply_id, quantity: flight.cargo.get(supply_id) })
+  Plan { date: flight.date, note: flight.note, cargo }
+}
+
 export mutation book(_: Staff, edit db: State, edit tx: Tx, plan: Plan) -> Text {
   calendar.check_is_ahead(db.date_at(tx.now), plan.date, field: "date")
   id = tx.new_id()
   db.flights.insert(id, checked(db, plan))
   id
+}
+
+export mutation update(
+  _: Staff,
+  edit db: State,
+  edit tx: Tx,
+  id: Text,
+  change: Edit<Plan>,
+) -> Plan {
+  saved = access.flight(db, id)
+  saved.check_is_booked()
+  plan = change.over(plan_of(db, saved))
+
+  // An overdue flight may keep its date, since one that was made up would have it count again.
+  if plan.date != saved.date {
+    calendar.check_is_ahead(db.date_at(tx.now), plan.date, field: "date")
+  }
+
+  edited = checked(db, plan)
+  db.flights.put(id, edited)
+  plan_of(db, edited)
+}
+
+export mutation cancel(_: Staff, edit db: State, edit tx: Tx, seen: Seen<Listed>) {
+  flight = still_booked(db, seen, db.date_at(tx.now))
+  db.flights.put(seen.value.id, Flight { ..flight, status: :cancelled })
+}
+
+// Returns the flight that a planner is deciding on, if it's booked and is as they saw it.
+fn still_booked(db: State, seen: Seen<Listed>, today: Date) -> Flight {
+  flight = access.flight(db, seen.value.id)
+  flight.check_is_booked()
+  seen.check_unchanged(listed(db, seen.value.id, flight, today))
+  flight
 }
 
 fn checked(db: State, plan: Plan) -> Flight {

@@ -1,5 +1,5 @@
 // The ticket's cases, and what's refused, as calls to the server. The screens have their own tests.
-import calls { Seen }
+import calls { Edit, ExportCall, Seen }
 import server/scenarios { day, move_clock }
 import ./calendar { Deadline, on }
 import ./main { play }
@@ -29,6 +29,15 @@ pub fn plan(date: Str, cargo: [(Text, Quantity)], note: Note = "") -> Plan {
 // Returns the flight's id.
 pub fn book_diesel(mine: Mine, date: Str, quantity: Quantity, note: Note = "") -> Text {
   mine.planner.send(Server.flights.book(plan(date, [(mine.diesel, quantity)], note)))
+}
+
+// The calls that change or cancel a flight, as the planner sees it now.
+pub fn change(mine: Mine, id: Str, wanted: Plan) -> ExportCall<Plan> {
+  Server.flights.update(id, Edit.of(mine.planner.send(Server.flights.details(id)), wanted))
+}
+
+pub fn cancellation(mine: Mine, id: Str) -> ExportCall<()> {
+  Server.flights.cancel(Seen.of(mine.planner.send(Server.flights.one(id))))
 }
 
 // Returns the allowances, the amount to fly in, and when that's needed by.
@@ -158,5 +167,76 @@ test "unloading the ship leaves a flight booked, and it counts in the new season
     mine.planner.send(Server.ship.unload(voyage.id, [], on("2027-06-21")))
     expect mine.ann.send(Server.flights.booked(none)).map(it => it.id) == [id]
     expect figures(mine.outlook()) == "10 and 60, 0"
+  })
+}
+
+// ## Changing and cancelling
+
+test "a flight can be moved, but not to a day that has passed" {
+  play(() => {
+    mine = short_mine()
+    id = book_diesel(mine, "2027-06-07", 120)
+    _ = mine.planner.send(change(mine, id, plan("2027-06-14", [(mine.diesel, 120)])))
+    expect figures(mine.outlook()) == "9 and 53, 120 by 2027-06-06"
+    expect mine.planner.send(change(mine, id, plan("2027-02-28", [(mine.diesel, 120)]))) fails e
+      and e.message == "That date has already passed."
+  })
+}
+
+test "an overdue flight counts again only once it has a new date" {
+  play(() => {
+    mine = short_mine()
+    id = book_diesel(mine, "2027-03-01", 120)
+    move_clock(day)
+    _ = mine.planner.send(change(mine, id, plan("2027-03-01", [(mine.diesel, 120)], "Fog")))
+    expect mine.allowances() == [9, 53]
+    _ = mine.planner.send(change(mine, id, plan("2027-03-02", [(mine.diesel, 120)])))
+    expect mine.allowances() == [10, 60]
+  })
+}
+
+test "two flights add up, and one that's cancelled stays listed and can't be changed" {
+  play(() => {
+    mine = short_mine()
+    first = book_diesel(mine, "2027-03-10", 60)
+    expect figures(mine.outlook()) == "9 and 57, 60 by 2027-06-13"
+    second = book_diesel(mine, "2027-06-13", 60)
+    expect figures(mine.outlook()) == "10 and 60, 0"
+    mine.planner.send(cancellation(mine, first))
+    expect figures(mine.outlook()) == "9 and 57, 60 by 2027-06-06"
+
+    expect mine.ann.send(Server.flights.booked(none)).map(it => it.id) == [second]
+    expect mine.ann.send(Server.flights.closed(none)).map(it => (it.id, it.stage))
+      == [(first, :cancelled)]
+    expect mine.planner.send(change(mine, first, plan("2027-03-11", [(mine.diesel, 60)]))) fails e
+      and e.message == "That flight has been cancelled."
+  })
+}
+
+test "a planner whose screen is behind doesn't undo another's change, or cancel it unseen" {
+  play(() => {
+    mine = short_mine()
+    id = book_diesel(mine, "2027-03-10", 60)
+    (late_change, late_cancellation) =
+      (change(mine, id, plan("2027-03-11", [(mine.diesel, 60)])), cancellation(mine, id))
+    _ = mine.planner.send(change(mine, id, plan("2027-03-10", [(mine.diesel, 120)])))
+    expect mine.planner.send(late_change) fails e and e.code == "changed_elsewhere"
+    expect mine.planner.send(late_cancellation) fails e and e.code == "changed_elsewhere"
+    expect mine.allowances() == [10, 60]
+  })
+}
+
+test "a supply can be removed once it's off every booked flight, and a cancelled one still names it" {
+  play(() => {
+    mine = short_mine()
+    rope = add_supply(mine.planner, "Rope", "coils", 7, [])
+    ids = [1, 2].map(_ => mine.planner.send(Server.flights.book(plan("2027-03-10", [(rope, 5)]))))
+    removal = Server.supplies.remove(rope, Seen.of(7))
+    mine.planner.send(cancellation(mine, ids[0]))
+    expect mine.planner.send(removal) fails e and e.message.contains("on a booked flight")
+    _ = mine.planner.send(change(mine, ids[1], plan("2027-03-10", [(mine.diesel, 5)])))
+    mine.planner.send(removal)
+    expect mine.ann.send(Server.flights.closed(none))[0].loads.map(it => it.supply) == ["Rope"]
+    expect mine.ann.send(Server.flights.closed(mine.diesel)) == []
   })
 }

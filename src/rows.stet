@@ -121,6 +121,14 @@ pub fn Flight.is_overdue(self, today: Date) -> Bool {
   @status is :booked and time.days_between(today, @date) < 0
 }
 
+pub fn Flight.check_is_booked(self) {
+  match @status {
+    :booked => {}
+    :landed(_) => fail calls.invalid("That flight has already been landed.")
+    :cancelled => fail calls.invalid("That flight has been cancelled.")
+  }
+}
+
 // These have just the flights that are still booked.
 pub data FlightIndexes { booked_date: store.Index<Date>, booked_supply: store.Index<Text> }
 

@@ -52,6 +52,11 @@ fn may_change_request(before: State, tx: saved_state.Tx, was: Request?, now: Req
   may_close and earlier.status is :waiting and request == earlier.closed(request.status, tx.user_id)
 }
 
+fn may_change_flight(was: Flight?, now: Flight?) -> Bool {
+  flight = now else return false
+  if was is some(earlier) { earlier.status is :booked } else { flight.status is :booked }
+}
+
 // The ledger and old requests couldn't be listed if a supply or a department were lost.
 fn stays_on_record(before: State, after: State) -> Bool {
   State { supplies, departments, removed_supplies, removed_departments, .. } = after

@@ -154,6 +154,11 @@ pub State is saved_state.Stored {
     kept_counts = tx.keeps_rule("a draw isn't undone after a count", is_uncounted)
     proved require kept_counts
 
+    stays_closed = flights.all_changes(before.flights, (_, was, now) => may_change_flight(was, now))
+    kept_flights =
+      tx.keeps_rule("a flight is booked, and then landed or cancelled for good", stays_closed)
+    proved require kept_flights
+
     in_turn = requests.all_changes(
       before.requests,
       (_, was, now) => may_change_request(before, tx, was, now),

@@ -303,6 +303,18 @@ test "only a planner books a flight" {
     == "only a planner changes the plan"
 }
 
+test "a flight stays listed, and isn't changed once it's landed or cancelled" {
+  rule = "a flight is booked, and then landed or cancelled for good"
+  expect broken_in(with_flight(), "pat", db => db.flights.put("flight", diesel_flight(:cancelled)))
+    is none
+  expect broken_in(with_flight(), "pat", db => db.flights.remove("flight")) == rule
+
+  status = each(rows.FlightStatus.cancelled, :landed(on("1970-01-01")))
+  expect broken_by("pat", db => db.flights.put("flight", diesel_flight(status))) == rule
+  expect broken_in(with_flight(status), "pat", db => db.flights.put("flight", diesel_flight()))
+    == rule
+}
+
 fn remove_diesel(edit db: State) {
   force(edit db, "new", entry_by("pat", :count, -300))
   db.removed_supplies.put("diesel", db.supply_on_record("diesel"))
