@@ -5,13 +5,16 @@ import server/backend { Now, Staff, Tx, User }
 import ./access
 import ./calendar
 import ./rows { Flight, Note, Quantity }
+import ./ship { Cargo }
 import ./state { State }
 
 // A line of the form for a flight. `quantity` is none for a supply that isn't on it.
 pub data Line { key supply_id: Text, quantity: Quantity? }
 pub data Plan { date: Date, note: Note, cargo: List<Line> }
 
-pub data Load { key supply_id: Text, supply: Text, unit: Text, booked: Int }
+// `came` is 0 unless the flight has been landed.
+pub data Load { key supply_id: Text, supply: Text, unit: Text, booked: Quantity, came: Int }
+
 pub type Stage = booked | overdue | landed(day: Date) | cancelled
 pub data Listed { key id: Text, date: Date, note: Text, stage: Stage, loads: List<Load> }
 
@@ -57,7 +60,9 @@ fn listed(db: State, id: Str, flight: Flight, today: Date) -> Listed {
     },
     loads: flight.cargo.map((supply_id, quantity) => {
       supply = db.supply_on_record(supply_id)
-      Load { supply_id, supply: supply.name, unit: supply.unit, booked: quantity }
+      came =
+        db.ledger.find(it => it.landed, (id, supply_id)).map(((_, entry)) => entry.change) else 0
+      Load { supply_id, supply: supply.name, unit: supply.unit, booked: quantity, came }
     }),
   }
 }
@@ -103,6 +108,23 @@ export mutation update(
 export mutation cancel(_: Staff, edit db: State, edit tx: Tx, seen: Seen<Listed>) {
   flight = still_booked(db, seen, db.date_at(tx.now))
   db.flights.put(seen.value.id, Flight { ..flight, status: :cancelled })
+}
+
+// `hold` is what really came of each supply that was booked, which may be nothing.
+export mutation land(_: Staff, edit db: State, edit tx: Tx, seen: Seen<Listed>, hold: List<Cargo>) {
+  (id, today) = (seen.value.id, db.date_at(tx.now))
+  flight = still_booked(db, seen, today)
+  came = Map.of(hold, cargo => (cargo.supply_id, cargo.quantity))
+  if hold.size != flight.cargo.size or not flight.cargo.all((supply_id, _) => came.has(supply_id)) {
+    fail calls.invalid("Enter what came of each supply on the flight, and of no other.")
+  }
+
+  for supply_id, _ in flight.cargo {
+    if came[supply_id] == 0 { continue }
+    db.restock(edit tx, supply_id, :landing(id), came[supply_id], "")
+  }
+
+  db.flights.put(id, Flight { ..flight, status: :landed(today) })
 }
 
 // Returns the flight that a planner is deciding on, if it's booked and is as they saw it.

@@ -1,9 +1,12 @@
 // The ticket's cases, and what's refused, as calls to the server. The screens have their own tests.
 import calls { Edit, ExportCall, Seen }
+import extra/data_table { Query }
 import server/scenarios { day, move_clock }
 import ./calendar { Deadline, on }
+import ./ledger
 import ./main { play }
 import ./mine { Mine, add_supply, need, small_mine }
+import ./rationing { Units }
 import ./requests
 import ./sheet
 import ./ship { move_ship }
@@ -31,13 +34,18 @@ pub fn book_diesel(mine: Mine, date: Str, quantity: Quantity, note: Note = "") -
   mine.planner.send(Server.flights.book(plan(date, [(mine.diesel, quantity)], note)))
 }
 
-// The calls that change or cancel a flight, as the planner sees it now.
+// The calls that change, cancel or land a flight, as the planner sees it now.
 pub fn change(mine: Mine, id: Str, wanted: Plan) -> ExportCall<Plan> {
   Server.flights.update(id, Edit.of(mine.planner.send(Server.flights.details(id)), wanted))
 }
 
 pub fn cancellation(mine: Mine, id: Str) -> ExportCall<()> {
   Server.flights.cancel(Seen.of(mine.planner.send(Server.flights.one(id))))
+}
+
+pub fn landing(mine: Mine, id: Str, came: [(Text, Units)]) -> ExportCall<()> {
+  hold = came.map(((supply_id, quantity)) => Cargo { supply_id, quantity })
+  Server.flights.land(Seen.of(mine.planner.send(Server.flights.one(id))), hold)
 }
 
 // Returns the allowances, the amount to fly in, and when that's needed by.
@@ -195,7 +203,7 @@ test "an overdue flight counts again only once it has a new date" {
   })
 }
 
-test "two flights add up, and one that's cancelled stays listed and can't be changed" {
+test "two flights add up, and one that's cancelled stays listed and can't be changed or landed" {
   play(() => {
     mine = short_mine()
     first = book_diesel(mine, "2027-03-10", 60)
@@ -209,6 +217,8 @@ test "two flights add up, and one that's cancelled stays listed and can't be cha
     expect mine.ann.send(Server.flights.closed(none)).map(it => (it.id, it.stage))
       == [(first, :cancelled)]
     expect mine.planner.send(change(mine, first, plan("2027-03-11", [(mine.diesel, 60)]))) fails e
+      and e.message == "That flight has been cancelled."
+    expect mine.planner.send(landing(mine, first, [(mine.diesel, 60)])) fails e
       and e.message == "That flight has been cancelled."
   })
 }
@@ -238,5 +248,113 @@ test "a supply can be removed once it's off every booked flight, and a cancelled
     mine.planner.send(removal)
     expect mine.ann.send(Server.flights.closed(none))[0].loads.map(it => it.supply) == ["Rope"]
     expect mine.ann.send(Server.flights.closed(mine.diesel)) == []
+  })
+}
+
+// ## Landing
+
+// The deliveries in the ledger, with the newest first.
+fn deliveries(mine: Mine) -> List<Text> {
+  lines = mine.ann.send(Server.ledger.page(Query {})).rows.filter(line => line.event == "Delivery")
+  lines.map(line => "{line.change} {line.unit}. {line.note}")
+}
+
+test "an overdue flight is landed short, once, and nothing more is expected from it" {
+  play(() => {
+    mine = short_mine()
+    id = book_diesel(mine, "2027-03-03", 120, "AK 12")
+    move_clock(day * 3)
+    land = landing(mine, id, [(mine.diesel, 100)])
+    mine.planner.send(land)
+    for again in [land, landing(mine, id, [(mine.diesel, 20)]), cancellation(mine, id)] {
+      expect mine.planner.send(again) fails e
+        and e.message == "That flight has already been landed."
+    }
+
+    expect mine.planner.send(change(mine, id, plan("2027-03-10", [(mine.diesel, 20)]))) fails e
+      and e.message == "That flight has already been landed."
+    expect mine.outlook().stock == 1_100
+      and figures(mine.outlook()) == "10 and 58, 20 by 2027-06-13"
+    expect deliveries(mine) == ["100 drums. By the flight of 3 Mar 2027: AK 12"]
+  })
+}
+
+test "a flight that's booked for today helps this week only once it's landed" {
+  play(() => {
+    mine = short_mine()
+    mine.planner.send(Server.supplies.recount(mine.diesel, Seen.of(1_000), 35, ""))
+    id = book_diesel(mine, "2027-03-01", 2_000)
+    expect figures(mine.outlook()) == "5 and 30, 35 now"
+    mine.planner.send(landing(mine, id, [(mine.diesel, 2_000)]))
+    expect mine.outlook().stock == 2_035 and mine.allowances() == [48, 79]
+  })
+}
+
+test "a flight of two supplies is landed early, with none of one of them" {
+  play(() => {
+    mine = short_mine()
+    filters = add_supply(mine.planner, "Filters", "boxes", 31, [
+      need(mine.mill, 1, 1),
+      need(mine.camp, 1, 1),
+    ])
+    sheet_now = Server.sheet.all()
+    expect mine.ann.send(sheet_now).map(figures)[1] == "0 and 0, 1 by 2027-06-13"
+    id = mine.planner.send(Server.flights.book(plan("2027-03-10", [
+      (mine.diesel, 120),
+      (filters, 1),
+    ])))
+    expect mine.ann.send(sheet_now).map(figures) == ["10 and 60, 0", "1 and 1, 0"]
+
+    mine.planner.send(landing(mine, id, [(filters, 0), (mine.diesel, 120)]))
+    expect mine.ann.send(sheet_now).map(figures) == ["10 and 60, 0", "0 and 0, 1 by 2027-06-13"]
+    expect mine.outlook().stock == 1_120 and mine.outlook().standing is :essentials_only
+    expect deliveries(mine) == ["120 drums. By the flight of 10 Mar 2027"]
+
+    shown = mine.ann.send(Server.flights.one(id))
+    expect shown.stage == :landed(on("2027-03-01"))
+    expect shown.loads.map(it => (Int(it.booked), it.came)) == [(120, 120), (1, 0)]
+  })
+}
+
+test "a landing has a line for just the flight's supplies, and is saved whole or not at all" {
+  play(() => {
+    mine = short_mine()
+    (diesel, rope) = (copy mine.diesel, add_supply(mine.planner, "Rope", "coils", 7, []))
+    id = mine.planner.send(
+      Server.flights.book(plan("2027-03-10", [(diesel, 120), (rope, 5)], "é".repeat(300)))
+    )
+    expect mine.planner.send(landing(mine, id, [(diesel, 1)])) fails e
+      and e.message.contains("each supply")
+    for other in [copy diesel, "gold"] {
+      expect mine.planner.send(landing(mine, id, [(diesel, 1), (other, 1)])) fails e
+        and e.message.contains("each supply")
+      expect mine.planner.send(landing(mine, id, [(diesel, 1), (rope, 1), (other, 1)])) fails e
+        and e.message.contains("each supply")
+    }
+
+    expect mine.planner.send(landing(mine, id, [(diesel, 120), (rope, 1_000_000_000)])) fails e
+      and e.message.contains("over a billion")
+    expect deliveries(mine) == [] and mine.outlook().standing is :relies_on_flight
+
+    mine.planner.send(landing(mine, id, [(diesel, 150), (rope, 6)]))
+    expect mine.ann.send(Server.sheet.all()).map(it => it.stock) == [1_150, 13]
+    expect deliveries(mine).count(it => it.ends_with("é".repeat(300))) == 2
+  })
+}
+
+test "a head can't book, change, cancel or land a flight" {
+  play(() => {
+    mine = short_mine()
+    (id, wanted) = (book_diesel(mine, "2027-06-06", 120), plan("2027-03-10", [(mine.diesel, 5)]))
+    for head in [copy mine.ann, copy mine.bo] {
+      replies = [
+        head.post_call(Server.flights.book(wanted)),
+        head.post_call(change(mine, id, wanted)),
+        head.post_call(cancellation(mine, id)),
+        head.post_call(landing(mine, id, [(mine.diesel, 120)])),
+      ]
+      expect replies.all(reply => reply.status() == 403)
+      expect head.send(Server.flights.booked(none)).map(it => it.id) == [id]
+    }
   })
 }

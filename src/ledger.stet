@@ -2,6 +2,7 @@
 import calls
 import fields
 import time { Date }
+import zone
 import extra/data_table { Query, ServerPage }
 import server/backend { Now, User }
 import ./access
@@ -66,14 +67,22 @@ fn line(db: State, user: User, week: Date, id: Str, entry: Entry) -> Line {
     change: entry.change,
     unit: supply.unit,
     author: account.name_of(db, entry.author_id),
-    note: entry.note,
+    note: if entry.cause is :landing(flight_id) { flight_note(db, flight_id) } else { entry.note },
     is_undone: db.is_undone(id),
     may_undo: access.undo_refusal(db, user.id, user.role, week, id, entry) is none,
   }
 }
 
+// A flight is known by its date, and its note if it has one.
+fn flight_note(db: State, id: Str) -> Text {
+  flight = db.flights.get(id) else panic("a flight stays listed")
+  name = "By the flight of {zone.format("%-d %b %Y", flight.date.start_of_day())}"
+  if flight.note.is_blank() { name } else { "{name}: {flight.note}" }
+}
+
 table describe(cause: Cause) -> Str {
   :delivery    => "Delivery"
+  :landing(_) => "Delivery"
   :count       => "Count"
   :draw        => "Draw"
   :approval(_) => "Approved draw"

@@ -6,9 +6,11 @@ import test_tabs { css }
 import server/scenarios { becomes_true, day, move_clock, power_loss, start, wait }
 import ./account { signed_in }
 import ./calendar { on }
+import ./flights { book_diesel, cancellation, landing }
 import ./ledger { mistaken_draw }
-import ./mine { small_mine }
+import ./mine { add_supply, small_mine }
 import ./requests
+import ./sheet
 import ./ship { Cargo, move_ship }
 import ./supplies
 
@@ -85,6 +87,23 @@ test "of three unloadings of a ship at once, just one counts" with scenarios {
   })
 }
 
+test "of two landings of a flight and its cancellation at once, just one counts" with scenarios {
+  play(() => {
+    mine = small_mine()
+    id = book_diesel(mine, "2027-03-10", 120)
+    decisions = [
+      cancellation(mine, id),
+      landing(mine, id, [(mine.diesel, 100)]),
+      landing(mine, id, [(mine.diesel, 100)]),
+    ]
+    simulate(only: [], () => {
+      replies = tasks.map_index(3, i => mine.planner.post_call(decisions[i]))
+      expect replies.count(reply => reply.status() == 200) == 1
+      expect mine.outlook().stock == (if replies[0].status() == 200 { 1_000 } else { 1_100 })
+    })
+  })
+}
+
 test "a draw that a slip overtakes is refused, and the head is told why" with scenarios, test_tabs {
   play(() => {
     mine = small_mine()
@@ -119,6 +138,23 @@ test "a draw is recorded once, even if the server crashes or its disk fails" wit
     _ = simulate(() => same_call.post_call(mine.draw(mine.mill, 10)))
     same_call.send(mine.draw(mine.mill, 10))
     expect mine.outlook().stock == 990 and mine.outlook().shares[0].left == 20
+  })
+}
+
+test "a flight is landed whole and once, even if the server crashes or its disk fails"
+    with scenarios {
+  set_time_limit(5m)
+  play(() => {
+    mine = small_mine()
+    rope = add_supply(mine.planner, "Rope", "coils", 7, [])
+    id = mine.planner.send(Server.flights.book(flights.plan("2027-03-10", [
+      (mine.diesel, 120),
+      (rope, 5),
+    ])))
+    land = landing(mine, id, [(mine.diesel, 100), (rope, 5)])
+    _ = simulate(() => mine.planner.post_call(land))
+    _ = mine.planner.post_call(land)
+    expect mine.planner.send(Server.sheet.all()).map(it => it.stock) == [1_100, 12]
   })
 }
 

@@ -48,7 +48,7 @@ pub fn same_but_for_stock(before: Supply?, after: Supply?) -> Bool {
 
 pub type StockChange = Int where -1_000_000_000 <= it <= 1_000_000_000
 
-pub type Cause = delivery | count | draw | approval(request_id: Text) | undo(entry_id: Text)
+pub type Cause = delivery | count | draw | approval(request_id: Text) | undo(entry_id: Text) | landing(flight_id: Text)
 
 // A line of the ledger. `change` is what it adds to the stock, and `week` is that week's Monday.
 pub data Entry {
@@ -60,15 +60,17 @@ pub data Entry {
   note: Note = "",
   author_id: Text,
   at: Moment,
-} where (department_id is none) == (cause is :delivery | :count)
+} where (department_id is none) == (cause is :delivery | :count | :landing(_))
 
-// `source` is unique, so a request is drawn only once, and a draw is undone only once.
-pub data EntryIndexes { source: store.Index<Text>, counted_supply: store.Index<Text> }
+// `source` is unique, so a request is drawn only once, and a draw is undone only once. So is
+// `landed`, so each supply comes off a flight only once.
+pub data EntryIndexes { source: store.Index<Text>, counted_supply: store.Index<Text>, landed: store.Index<(Text, Text)> }
 
 pub EntryIndexes is store.Indexes<Text, Entry> {
   fn add_keys(edit self, _id: Text, entry: Entry) {
     if entry.cause is :approval(id) | :undo(id) { @source.add_unique(id) }
     if entry.cause is :count { @counted_supply.add(entry.supply_id) }
+    if entry.cause is :landing(id) { @landed.add_unique((id, entry.supply_id)) }
   }
 }
 

@@ -7,7 +7,7 @@ fn may_enter(before: State, tx: saved_state.Tx, entry: Entry) -> Bool {
   match entry.cause {
     :draw => is_head
     :undo(_) => is_head or roles.is_planner(tx.role)
-    :delivery | :count | :approval(_) => roles.is_planner(tx.role)
+    :delivery | :count | :approval(_) | :landing(_) => roles.is_planner(tx.role)
   }
 }
 
@@ -55,6 +55,16 @@ fn may_change_request(before: State, tx: saved_state.Tx, was: Request?, now: Req
 fn may_change_flight(was: Flight?, now: Flight?) -> Bool {
   flight = now else return false
   if was is some(earlier) { earlier.status is :booked } else { flight.status is :booked }
+}
+
+// Whether an entry that names a flight adds some of its cargo, in the change that lands it.
+fn comes_with_landing(before: State, after: State, entry: Entry) -> Bool {
+  :landing(id) = entry.cause else return true
+  before.flights.get(id) is some(flight)
+    and flight.status is :booked
+    and flight.cargo.has(entry.supply_id)
+    and after.flights.get(id)?.status is some(:landed(_))
+    and entry.change > 0
 }
 
 // The ledger and old requests couldn't be listed if a supply or a department were lost.

@@ -159,6 +159,12 @@ pub State is saved_state.Stored {
       tx.keeps_rule("a flight is booked, and then landed or cancelled for good", stays_closed)
     proved require kept_flights
 
+    is_landed =
+      ledger.all_new_values(before.ledger, it => it, it => comes_with_landing(before, after, it))
+    kept_landings =
+      tx.keeps_rule("a flight's cargo enters the stock only as it's landed", is_landed)
+    proved require kept_landings
+
     in_turn = requests.all_changes(
       before.requests,
       (_, was, now) => may_change_request(before, tx, was, now),

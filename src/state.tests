@@ -34,7 +34,7 @@ fn anns_request() -> Request {
 
 fn entry_by(author_id: Str, cause: Cause, change: Int) -> Entry {
   at = Moment.epoch()
-  department_id: Text? = if cause is :delivery | :count { none } else { "mill" }
+  department_id: Text? = if cause is :delivery | :count | :landing(_) { none } else { "mill" }
   Entry {
     supply_id: "diesel",
     cause,
@@ -313,6 +313,22 @@ test "a flight stays listed, and isn't changed once it's landed or cancelled" {
   expect broken_by("pat", db => db.flights.put("flight", diesel_flight(status))) == rule
   expect broken_in(with_flight(status), "pat", db => db.flights.put("flight", diesel_flight()))
     == rule
+}
+
+// Puts the flight's diesel into stock, and leaves the flight with this status.
+fn unload(edit db: State, quantity: Int, status: rows.FlightStatus) {
+  force(edit db, "new", entry_by("pat", :landing("flight"), quantity))
+  if db.flights.get("flight")?.status != status { db.flights.put("flight", diesel_flight(status)) }
+}
+
+test "a flight's cargo enters the stock only as it's landed, and not before or again" {
+  rule = "a flight's cargo enters the stock only as it's landed"
+  landed = rows.FlightStatus.landed(on("1970-01-01"))
+  expect broken_in(with_flight(), "pat", db => unload(edit db, 100, landed)) is none
+  expect broken_in(with_flight(), "pat", db => unload(edit db, -100, landed)) == rule
+  expect broken_in(with_flight(), "pat", db => unload(edit db, 100, each(:booked, :cancelled)))
+    == rule
+  expect broken_in(with_flight(landed), "pat", db => unload(edit db, 100, landed)) == rule
 }
 
 fn remove_diesel(edit db: State) {

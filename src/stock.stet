@@ -183,7 +183,7 @@ pub spec fn State.has_issued(
     and @drawn.differs_only_at(was.drawn, (supply_id, department_id, week))
 }
 
-// Records a delivery or a count, which is no department's.
+// Records a delivery, a flight's cargo or a count, which is no department's.
 pub fn State.restock(
   edit self,
   edit tx: saved_state.Tx,
