@@ -4,6 +4,7 @@ import calls { CallError }
 import site
 import ./layout { Layout }
 import ./account_screen
+import ./flights_screen
 import ./home_screen
 import ./landing_screen
 import ./ledger_screen

@@ -1,9 +1,11 @@
 // The first screen: what each person needs to know this week.
 import ../../src/account
+import ../../src/flights
 import ../../src/sheet
 import ../../src/ship
 import ./allowance_cards { DepartmentAllowances }
 import ./first_steps { FirstSteps }
+import ./flight_list { OverdueAlert }
 import ./layout { Shell }
 import ./ship_banner { ShipBanner }
 import ./supply_table { FlyInAlert, SupplyTable }
@@ -12,6 +14,7 @@ import ./words
 view HomeScreen() at "/" in Shell {
   live voyage = await Server.ship.voyage()
   live outlooks = await Server.sheet.all()
+  live booked = await Server.flights.booked(none)
   live is_planner = await Server.account.is_planner()
   live departments = await Server.sheet.departments()
   live headed = @departments.filter(department => department.is_mine)
@@ -25,6 +28,7 @@ view HomeScreen() at "/" in Shell {
   if @is_planner and (@voyage is none or @outlooks.is_empty()) {
     <FirstSteps has_date={@voyage is not none} has_supplies={not @outlooks.is_empty()}/>
   }
+  <OverdueAlert flights={@booked}/>
   <FlyInAlert outlooks={@outlooks}/>
   for department in @headed {
     <DepartmentAllowances department={department} outlooks={@outlooks}/>

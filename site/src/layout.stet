@@ -42,6 +42,7 @@ pub view Shell(children: view()) in Layout {
           if not @waiting.is_empty() { <span class="badge warning">"{@waiting.size}"</span> }
         </NavLink>
         <NavLink to="ship"><Icon name={icons.ship}/>"Ship"</NavLink>
+        <NavLink to="flights"><Icon name={icons.plane}/>"Flights"</NavLink>
         <NavLink to="ledger"><Icon name={icons.book_open}/>"Ledger"</NavLink>
         if @is_planner {
           <NavLink to="mine"><Icon name={icons.pickaxe}/>"Mine"</NavLink>

@@ -1,9 +1,11 @@
 // The whole week's sheet, with a row for each supply and a column for each department. It's made to
 // be printed, and pinned up at the store.
 import extra/data_table
+import ../../src/flights
 import ../../src/sheet { DepartmentName, Outlook }
 import ../../src/ship
 import ./allowance_cards { share_of }
+import ./flight_list { OverdueAlert }
 import ./layout { Shell }
 import ./supply_table { FlyInAlert }
 import ./words
@@ -11,6 +13,7 @@ import ./words
 view SheetScreen() at "/sheet" in Shell {
   live voyage = await Server.ship.voyage()
   live outlooks = await Server.sheet.all()
+  live booked = await Server.flights.booked(none)
   live departments = await Server.sheet.departments()
   live columns = columns_for(@departments)
   live table =
@@ -36,6 +39,7 @@ view SheetScreen() at "/sheet" in Shell {
   if @outlooks.any(supply => supply.standing is :short | :awaiting_ship) {
     <p class="muted">"An allowance in red is less than that department's essential use."</p>
   }
+  <OverdueAlert flights={@booked}/>
   <FlyInAlert outlooks={@outlooks}/>
 }
 

@@ -3,14 +3,17 @@
 import calls
 import router
 import widgets/dialog
+import ../../src/flights { Listed }
 import ../../src/sheet { Outlook }
 import ../../src/supplies
+import ./flight_list { booked_on }
 import ./layout { Field, FormButtons, FormDialog }
 import ./words
 
 type OpenForm = delivery | count
 
-pub view StockButtons(supply: Outlook) {
+// `flights` are the booked ones that have this supply.
+pub view StockButtons(supply: Outlook, flights: [Listed]) {
   var open_form: OpenForm? = none
 
   <div class="row">
@@ -19,14 +22,14 @@ pub view StockButtons(supply: Outlook) {
     <button class="primary" on.click={@open_form = :delivery}>"Record a delivery"</button>
   </div>
   if @open_form == :delivery {
-    <DeliveryForm supply={supply} on.close={@open_form = none}/>
+    <DeliveryForm supply={supply} flights={flights} on.close={@open_form = none}/>
   }
   if @open_form == :count {
     <CountForm supply={supply} on.close={@open_form = none}/>
   }
 }
 
-view DeliveryForm(supply: Outlook, on.close) {
+view DeliveryForm(supply: Outlook, flights: [Listed], on.close) {
   <FormDialog title="A delivery of {supply.name}" on.close={on.close()}>
     <form
       on.submit={
@@ -35,6 +38,21 @@ view DeliveryForm(supply: Outlook, on.close) {
       }
     >
       <p class="muted">"Record it once it has landed. It's shared out at once."</p>
+      if not flights.is_empty() {
+        <div class="alert warning">
+          <div>
+            <p>"If it came on a booked flight, land that instead, or it will be counted twice."</p>
+            <ul>
+              for flight in flights {
+                <li>
+                  <a href="/flights">"The flight of {words.short_date(flight.date)}"</a>
+                  ", with {words.amount(booked_on(flight, supply.id), supply.unit)}"
+                </li>
+              }
+            </ul>
+          </div>
+        </div>
+      }
       <Field
         label="Delivered ({supply.unit})"
         name="quantity"
@@ -42,7 +60,7 @@ view DeliveryForm(supply: Outlook, on.close) {
         required
         autofocus
       />
-      <Field label="Note (optional)" name="note" placeholder="Such as the flight's number"/>
+      <Field label="Note (optional)" name="note" placeholder="Such as how it came"/>
       <FormButtons accept="Add to stock" on.cancel={on.close()}/>
     </form>
   </FormDialog>

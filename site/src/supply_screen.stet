@@ -1,8 +1,10 @@
 // One supply: how it stands, and how it's divided.
 import extra/data_table
 import ../../src/account
+import ../../src/flights
 import ../../src/sheet { Outlook, Share }
 import ../../src/ship
+import ./flight_list { FlightList, OverdueAlert }
 import ./layout { Shell }
 import ./runway_chart { RunwayChart }
 import ./stock_forms { RemoveButton, StockButtons }
@@ -11,13 +13,16 @@ import ./supply_table { FlyInAlert, StandingBadge }
 view SupplyScreen(id: Text) at "/supplies/{id}" in Shell {
   live supply = await Server.sheet.one(id)
   live voyage = await Server.ship.voyage()
+  live booked = await Server.flights.booked(id)
+  live closed = await Server.flights.closed(id)
   live is_planner = await Server.account.is_planner()
 
   <title>{@supply.name}</title>
   <header>
     <h1>"{@supply.name} " <StandingBadge standing={@supply.standing}/></h1>
-    if @is_planner { <StockButtons supply={@supply}/> }
+    if @is_planner { <StockButtons supply={@supply} flights={@booked}/> }
   </header>
+  <OverdueAlert flights={@booked}/>
   <FlyInAlert outlooks={[@supply]}/>
   <dl class="stats">
     <Figure label="In stock" count={@supply.stock} unit={@supply.unit}/>
@@ -36,6 +41,12 @@ view SupplyScreen(id: Text) at "/supplies/{id}" in Shell {
       and @supply.standing is not :unplanned {
     <RunwayChart runway={@supply.runway} weeks_to_cover={voyage.weeks}/>
   }
+  if not @booked.is_empty() or not @closed.is_empty() {
+    <section>
+      <h2>"Its flights"</h2>
+      <FlightList flights={@booked + @closed}/>
+    </section>
+  }
   <div class="row">
     <a href="/ledger?filter=supply:{id}">"See its draws and deliveries in the ledger"</a>
     if @is_planner { <RemoveButton supply={@supply}/> }
@@ -50,7 +61,7 @@ fn explanation(supply: Outlook) -> Text {
   remainder = (supply.allowed - supply.essential).with_commas()
   match supply.standing {
     :short | :awaiting_ship =>
-      "Until more is delivered, each department gets the same fraction of its essential use."
+      "Until more is delivered or due in time, each department gets the same fraction of its essential use."
     :relies_on_flight => "Each department gets its essential use, which relies on a flight landing as booked."
     :essentials_only => "Each department gets its essential use, and no more."
     :rationed => "Essential use is covered first. The other {remainder} a week are shared in proportion to further need."

@@ -1,0 +1,54 @@
+// How flights are shown, on their own screen and on others.
+import icons { Icon }
+import ../../src/flights { Listed, Load, Stage }
+import ./words
+
+pub view FlightList(flights: [Listed]) {
+  <ul class="list flights">
+    for flight in flights { <FlightRow flight={flight}/> }
+  </ul>
+}
+
+view FlightRow(flight: Listed) {
+  <li>
+    <div class="flight">
+      <p><strong>{words.long_date(flight.date)}</strong> " " <StageBadge stage={flight.stage}/></p>
+      for load in flight.loads {
+        <p class="load">"{load.supply}: {amount_on(flight, load)}"</p>
+      }
+      if not flight.note.is_blank() { <small>{flight.note}</small> }
+    </div>
+  </li>
+}
+
+fn amount_on(flight: Listed, load: Load) -> Text {
+  booked = words.amount(load.booked, load.unit)
+  if flight.stage is not :landed(_) or load.came == load.booked { return booked }
+  "{words.amount(load.came, load.unit)} came, of {load.booked.with_commas()} booked"
+}
+
+view StageBadge(stage: Stage) {
+  match stage {
+    :booked => <span class="badge primary">"Booked"</span>
+    :overdue => <span class="badge danger">"Overdue"</span>
+    :landed(day) => <span class="badge success">"Landed {words.short_date(day)}"</span>
+    :cancelled => <span class="badge">"Cancelled"</span>
+  }
+}
+
+pub view OverdueAlert(flights: [Listed]) {
+  for flight in flights if flight.stage is :overdue {
+    <div class="alert warning overdue">
+      <Icon name={icons.plane}/>
+      <p>
+        <a href="/flights">"The flight of {words.short_date(flight.date)}"</a>
+        " is overdue. It counts for nothing until it's landed or given a new date."
+      </p>
+    </div>
+  }
+}
+
+// How much of a supply a flight was booked with.
+pub fn booked_on(flight: Listed, supply_id: Str) -> Int {
+  flight.loads.sum(load => if load.supply_id == supply_id { load.booked } else { 0 })
+}
