@@ -37,7 +37,13 @@ td.key-figure { font-weight: 650 }
 .fill-danger { background: var(--destructive) }
 .gauge { display: inline-grid; grid-template-columns: 6rem 2.6rem; align-items: center; gap: .4rem; text-align: end }
 
-.fly-in ul { display: flex; flex-wrap: wrap; gap: .1rem 1.75rem; margin: .25rem 0 0; padding: 0; list-style: none; font-size: 1.1em }
+.fly-in ul { display: grid; gap: .35rem; margin: .25rem 0 0; padding: 0; list-style: none }
+.fly-in li { display: flex; flex-wrap: wrap; align-items: center; gap: .1rem .75rem }
+.fly-in .lack { font-size: 1.1em }
+@media print { .fly-in .button { display: none } }
+
+.flight-form { max-width: 52rem }
+.cargo-fields { display: grid; grid-template-columns: repeat(auto-fill, minmax(11rem, 1fr)); align-items: start; gap: .75rem }
 
 .supply-form { max-width: 42rem }
 .side-by-side { display: grid; grid-template-columns: repeat(auto-fit, minmax(9rem, 1fr)); gap: .75rem }

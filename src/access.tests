@@ -134,7 +134,8 @@ fn set_up_users(name: Str) -> Customer {
       "/_calls/ship/empty_hold", "/_calls/ship/unload", "/_calls/ship/set_date",
       "/_calls/supplies/*", "/_calls/time_zone/*", "/_calls/requests/approve",
       "/_calls/requests/decline", "/_calls/flights/book", "/_calls/flights/details",
-      "/_calls/flights/update", "/_calls/flights/cancel", "/_calls/flights/land",
+      "/_calls/flights/update", "/_calls/flights/cancel", "/_calls/flights/empty_plan",
+      "/_calls/flights/preview", "/_calls/flights/land",
     ],
     refused: [(signed_out, "/_calls/account/my_name"), (clerk, only_for_admins)],
     leavers: [(leaver, admin.new_call(Server.people.set_disabled(leaver_id, true)))],

@@ -1,9 +1,12 @@
 // These read flights back from the page, and go through its forms.
+import calls { Seen }
 import test_tabs { css }
-import server/scenarios { becomes_true, day, move_clock }
-import ./flights { book_diesel, cancellation, landing, plan, short_mine }
+import server/scenarios { becomes_true, day, move_clock, wait }
+import ./flights { book_diesel, cancellation, figures, landing, plan, short_mine }
 import ./main { play }
-import ./mine { add_supply }
+import ./mine { add_supply, need }
+import ./sheet { rows_of }
+import ./supplies
 
 with scenarios, test_tabs
 
@@ -69,5 +72,98 @@ test "the form for a delivery points out each booked flight with that supply, ev
     office.visit("/supplies/{rope}")
     office.click("Record a delivery")
     expect office.count(css("dialog .alert")) == 0
+  })
+}
+
+// ## Booking and changing
+
+test "a planner starts a booking from what's needed, and sees what it would do first" {
+  play(() => {
+    mine = short_mine()
+    _ = add_supply(mine.planner, "Rope", "coils", 7, [])
+    (office, tab) = (mine.planner.open_tab("/"), mine.bo.open_tab("/"))
+    expect tab.texts(css(".fly-in li")) == ["Diesel: 120 drums, needed by Sunday 6 Jun"]
+
+    office.click("Book a flight of Diesel")
+    expect office.value("Date") == "2027-06-06" and office.value("Diesel (drums)") == "120"
+    expect rows_of(office, ".preview", 4)
+      == ["Diesel (drums) | Relies on a flight | 62 → 70 | 120 → 0"]
+    expect mine.allowances() == [9, 53]
+
+    office.click("Book the flight")
+    expect office.texts(css(".flight")) == ["Sunday 6 June 2027 Booked Diesel: 120 drums"]
+    expect becomes_true(5s, () => tab.texts(css(".left")) == ["60 drums left"])
+    tab.click("Flights")
+    expect tab.count(css(".flight")) == 1 and tab.count(css("main :is(a, button)")) == 0
+  })
+}
+
+test "a booking that's started from what's needed now is for today, and says what's still lacking" {
+  play(() => {
+    mine = short_mine()
+    mine.planner.send(Server.supplies.recount(mine.diesel, Seen.of(1_000), 35, ""))
+    move_clock(day * 2)
+    office = mine.planner.open_tab("/supplies/{mine.diesel}")
+    expect office.texts(css(".fly-in .lack")) == ["Diesel: 1,085 drums, needed now"]
+    office.click("Book a flight of Diesel")
+    expect office.value("Date") == "2027-03-03" and office.value("Diesel (drums)") == "1085"
+    expect rows_of(office, ".preview", 4)
+      == ["Diesel (drums) | Needs a flight | 2 → 35 | 1,085 → 35, needed now"]
+  })
+}
+
+test "the form for a booking refuses what doesn't fit, and follows the supplies that there are" {
+  play(() => {
+    mine = short_mine()
+    rope = add_supply(mine.planner, "Rope", "coils", 7, [])
+    office = mine.planner.open_tab("/flights")
+    office.click("Book a flight")
+    office.type("Date", "2027-03-10")
+    office.click("Book the flight")
+    expect office.has_text(css("form"), "Enter an amount for at least one supply.")
+    office.type("Diesel (drums)", each("0", "1.5", "1000000001"))
+    office.click("Book the flight")
+    expect office.has_text(css("form"), "whole number") and office.count(css(".preview")) == 0
+
+    office.type("Rope (coils)", "5")
+    office.type("Diesel (drums)", "120")
+    mine.planner.send(Server.supplies.remove(rope, Seen.of(7)))
+    _ = add_supply(mine.planner, "Lime", "bags", 1, [])
+    wait(2s)
+    office.type("Lime (bags)", "30")
+    office.click("Book the flight")
+    expect office.texts(css(".load")) == ["Diesel: 120 drums", "Lime: 30 bags"]
+  })
+}
+
+test "a change is previewed for each supply that's on the flight, before it or after" {
+  play(() => {
+    mine = short_mine()
+    _ = add_supply(mine.planner, "Filters", "boxes", 31, [
+      need(mine.mill, 1, 1),
+      need(mine.camp, 1, 1),
+    ])
+    _ = book_diesel(mine, "2027-06-07", 120)
+    office = mine.planner.open_tab("/flights")
+    office.click("Change the flight of 7 Jun")
+    office.type("Date", "2027-06-14")
+    expect rows_of(office, ".preview", 4)
+      == ["Diesel (drums) | Needs a flight | 66 → 62 | 50 → 120, needed by Sunday 6 Jun"]
+
+    office.type("Date", "2027-02-28")
+    office.click("Save")
+    expect office.has_text(css("form"), "That date has already passed.")
+
+    office.type("Date", "2027-06-13")
+    office.type("Diesel (drums)", "")
+    office.type("Filters (boxes)", "1")
+    expect rows_of(office, ".preview", 4) == [
+      "Diesel (drums) | Needs a flight | 66 → 62 | 50 → 120, needed by Sunday 6 Jun",
+      "Filters (boxes) | Relies on a flight | 0 → 2 | 1 → 0",
+    ]
+    office.click("Save")
+    expect office.texts(css(".flight")) == ["Sunday 13 June 2027 Booked Filters: 1 boxes"]
+    expect mine.ann.send(Server.sheet.all()).map(figures)
+      == ["9 and 53, 120 by 2027-06-06", "1 and 1, 0"]
   })
 }

@@ -5,6 +5,7 @@ import server/backend { Now, Staff, Tx, User }
 import ./access
 import ./calendar
 import ./rows { Flight, Note, Quantity }
+import ./sheet { Outlook }
 import ./ship { Cargo }
 import ./state { State }
 
@@ -67,14 +68,39 @@ fn listed(db: State, id: Str, flight: Flight, today: Date) -> Listed {
   }
 }
 
-// What the form for changing a flight begins with. It has a line for every supply.
+// What the forms for booking and for changing a flight begin with. Each has a line for every supply.
+export query empty_plan(_: Staff, db: State, now: Now) -> Plan {
+  Plan { date: db.date_at(now), note: "", cargo: for_every_supply(db, Map()) }
+}
+
 export query details(_: Staff, db: State, id: Text) -> Plan { plan_of(db, access.flight(db, id)) }
 
 fn plan_of(db: State, flight: Flight) -> Plan {
-  cargo = db.supplies.all()
-    .keys()
-    .map(supply_id => Line { supply_id, quantity: flight.cargo.get(supply_id) })
-  Plan { date: flight.date, note: flight.note, cargo }
+  Plan { date: flight.date, note: flight.note, cargo: for_every_supply(db, flight.cargo) }
+}
+
+fn for_every_supply(db: State, cargo: Map<Text, Quantity>) -> List<Line> {
+  db.supplies.all().keys().map(supply_id => Line { supply_id, quantity: cargo.get(supply_id) })
+}
+
+// The supplies that are on a flight, or would be, as they'd stand if it had this plan. With no `id`
+// it's a new flight, and with no `plan` it's cancelled.
+export query preview(_: Staff, db: State, now: Now, id: Text?, plan: Plan?) -> List<Outlook> {
+  var proposed = copy db, affected = Set<Text>()
+  if id is some(saved_id) {
+    for supply_id, _ in access.flight(db, saved_id).cargo { affected.add(supply_id) }
+    proposed.flights.remove(saved_id)
+  }
+
+  if plan is some(entered) {
+    flight = checked(db, entered)
+    for supply_id, _ in flight.cargo { affected.add(supply_id) }
+    proposed.flights.insert("proposed", flight)
+  }
+
+  today = db.date_at(now)
+  supplies = db.supplies.all().to_list().filter(((supply_id, _)) => affected.has(supply_id))
+  supplies.map(((supply_id, supply)) => sheet.outlook(proposed, supply_id, supply, today, db.ship_due))
 }
 
 export mutation book(_: Staff, edit db: State, edit tx: Tx, plan: Plan) -> Text {

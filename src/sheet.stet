@@ -24,7 +24,14 @@ pub Share is fields.Fields
 // These are in order of urgency. A supply is `unplanned` until it has a use, and the ship a date.
 // It's `short` if some must be flown in, and `awaiting_ship` if today's ship will make up the lack.
 // It `relies_on_flight` if some would have to be flown in, but for the flights that are booked.
-pub type Standing = short | relies_on_flight | awaiting_ship | essentials_only | rationed | plenty | unplanned
+pub type Standing =
+  | short
+  | relies_on_flight
+  | awaiting_ship
+  | essentials_only
+  | rationed
+  | plenty
+  | unplanned
 
 // How many whole weeks the stock covers, counting this one. It's none at a rate of nothing.
 pub data Runway { at_normal: Int?, at_allowance: Int?, at_essential: Int? }
@@ -156,7 +163,7 @@ fn shares_of(db: State, id: Str, supply: Supply, today: Date, ration: Ration?) -
   shares
 }
 
-fn outlook(db: State, id: Str, supply: Supply, today: Date, due: Date?) -> Outlook {
+pub fn outlook(db: State, id: Str, supply: Supply, today: Date, due: Date?) -> Outlook {
   claim result.id == id
   claim if db.is_valid() and identical(db.supplies.row(id), some(supply)) and due == db.ship_due {
     is_true_to(db, today, result)

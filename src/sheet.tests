@@ -13,7 +13,7 @@ test "the first screen lists the most urgent supply first, and what must be flow
     _ = add_supply(mine.planner, "Rope", "coils", 7, [])
     _ = add_supply(mine.planner, "Flour", "sacks", 45, [need(mine.camp, 6, 8)])
     tab = mine.ann.open_tab("/")
-    expect tab.texts(css(".fly-in li")) == ["Flour: 15 sacks, needed by Sunday 18 Apr"]
+    expect tab.texts(css(".fly-in .lack")) == ["Flour: 15 sacks, needed by Sunday 18 Apr"]
     expect rows_of(tab, ".supplies", 5) == [
       "Flour | Needs a flight | 45 sacks | 5 weeks | 50%",
       "Diesel | Rationed | 1,000 drums | 7 weeks | 76%",
@@ -42,7 +42,7 @@ test "a supply's screen follows a delivery and a count, which only a planner is 
     expect office.is_visible("Leave out goods that are drawn or approved but not yet collected.")
     office.type("Counted (drums)", "350")
     office.click("Save the count")
-    expect office.texts(css(".fly-in li")) == ["Diesel: 350 drums, needed by Sunday 4 Apr"]
+    expect office.texts(css(".fly-in .lack")) == ["Diesel: 350 drums, needed by Sunday 4 Apr"]
   })
 }
 

@@ -85,7 +85,7 @@ test "a slip is previewed first, and reaches a head's open screen once it's set"
 
     office.click("Set the date")
     expect becomes_true(5s, () => tab.texts(css(".left")) == ["43 drums left"])
-    expect tab.texts(css(".fly-in li")) == ["Diesel: 400 drums, needed by Sunday 6 Jun"]
+    expect tab.texts(css(".fly-in .lack")) == ["Diesel: 400 drums, needed by Sunday 6 Jun"]
   })
 }
 
@@ -177,7 +177,7 @@ test "nothing has to be flown in on the Monday that the ship is due" with test_t
     mine.bo.send(mine.draw(mine.camp, 70))
     move_clock(day * 7)
     tab = signed_in("admin").open_tab("/")
-    expect tab.is_visible("The ship is due today") and tab.texts(css(".fly-in li")) == []
+    expect tab.is_visible("The ship is due today") and tab.texts(css(".fly-in .lack")) == []
     expect tab.texts(css(".supplies .badge")) == ["Awaiting the ship"]
       and not tab.has_text(css(".banner"), "to cover")
     tab.click("Diesel")
@@ -185,7 +185,7 @@ test "nothing has to be flown in on the Monday that the ship is due" with test_t
 
     // If it doesn't come, the week is the stock's to cover after all.
     move_clock(day)
-    expect becomes_true(5s, () => tab.texts(css(".fly-in li")) == ["Diesel: 70 drums, needed now"])
+    expect becomes_true(5s, () => tab.texts(css(".fly-in .lack")) == ["Diesel: 70 drums, needed now"])
   })
 }
 

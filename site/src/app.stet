@@ -4,6 +4,7 @@ import calls { CallError }
 import site
 import ./layout { Layout }
 import ./account_screen
+import ./flight_forms
 import ./flights_screen
 import ./home_screen
 import ./landing_screen

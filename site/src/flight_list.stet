@@ -3,13 +3,13 @@ import icons { Icon }
 import ../../src/flights { Listed, Load, Stage }
 import ./words
 
-pub view FlightList(flights: [Listed]) {
+pub view FlightList(flights: [Listed], is_planner: Bool) {
   <ul class="list flights">
-    for flight in flights { <FlightRow flight={flight}/> }
+    for flight in flights { <FlightRow flight={flight} is_planner={is_planner}/> }
   </ul>
 }
 
-view FlightRow(flight: Listed) {
+view FlightRow(flight: Listed, is_planner: Bool) {
   <li>
     <div class="flight">
       <p><strong>{words.long_date(flight.date)}</strong> " " <StageBadge stage={flight.stage}/></p>
@@ -18,7 +18,16 @@ view FlightRow(flight: Listed) {
       }
       if not flight.note.is_blank() { <small>{flight.note}</small> }
     </div>
+    if is_planner and flight.stage is :booked | :overdue { <FlightButtons flight={flight}/> }
   </li>
+}
+
+view FlightButtons(flight: Listed) {
+  live subject = "the flight of {words.short_date(flight.date)}"
+
+  <div class="row">
+    <a class="button small" aria-label="Change {@subject}" href="/flights/{flight.id}/edit">"Change"</a>
+  </div>
 }
 
 fn amount_on(flight: Listed, load: Load) -> Text {

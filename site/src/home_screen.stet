@@ -29,7 +29,7 @@ view HomeScreen() at "/" in Shell {
     <FirstSteps has_date={@voyage is not none} has_supplies={not @outlooks.is_empty()}/>
   }
   <OverdueAlert flights={@booked}/>
-  <FlyInAlert outlooks={@outlooks}/>
+  <FlyInAlert outlooks={@outlooks} is_planner={@is_planner}/>
   for department in @headed {
     <DepartmentAllowances department={department} outlooks={@outlooks}/>
   }

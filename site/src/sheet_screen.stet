@@ -1,6 +1,7 @@
 // The whole week's sheet, with a row for each supply and a column for each department. It's made to
 // be printed, and pinned up at the store.
 import extra/data_table
+import ../../src/account
 import ../../src/flights
 import ../../src/sheet { DepartmentName, Outlook }
 import ../../src/ship
@@ -15,6 +16,7 @@ view SheetScreen() at "/sheet" in Shell {
   live outlooks = await Server.sheet.all()
   live booked = await Server.flights.booked(none)
   live departments = await Server.sheet.departments()
+  live is_planner = await Server.account.is_planner()
   live columns = columns_for(@departments)
   live table =
     data_table.table(@outlooks, it => it.id, @columns, default_sort: "name", is_paged: false)
@@ -40,7 +42,7 @@ view SheetScreen() at "/sheet" in Shell {
     <p class="muted">"An allowance in red is less than that department's essential use."</p>
   }
   <OverdueAlert flights={@booked}/>
-  <FlyInAlert outlooks={@outlooks}/>
+  <FlyInAlert outlooks={@outlooks} is_planner={@is_planner}/>
 }
 
 // A department's column is named by its id.

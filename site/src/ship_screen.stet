@@ -4,8 +4,8 @@ import time { Date }
 import ../../src/account
 import ../../src/ship { DateChange }
 import ./layout { Field, Shell }
+import ./previews { SlipPreview }
 import ./ship_banner { ShipBanner }
-import ./slip_preview { SlipPreview }
 import ./words
 
 view ShipScreen() at "/ship" in Shell {

@@ -23,7 +23,7 @@ view SupplyScreen(id: Text) at "/supplies/{id}" in Shell {
     if @is_planner { <StockButtons supply={@supply} flights={@booked}/> }
   </header>
   <OverdueAlert flights={@booked}/>
-  <FlyInAlert outlooks={[@supply]}/>
+  <FlyInAlert outlooks={[@supply]} is_planner={@is_planner}/>
   <dl class="stats">
     <Figure label="In stock" count={@supply.stock} unit={@supply.unit}/>
     <Figure label="Essential use" count={@supply.essential} unit="{@supply.unit} a week"/>
@@ -44,7 +44,7 @@ view SupplyScreen(id: Text) at "/supplies/{id}" in Shell {
   if not @booked.is_empty() or not @closed.is_empty() {
     <section>
       <h2>"Its flights"</h2>
-      <FlightList flights={@booked + @closed}/>
+      <FlightList flights={@booked + @closed} is_planner={@is_planner}/>
     </section>
   }
   <div class="row">

@@ -96,7 +96,7 @@ table tone(standing: Standing) -> Literal {
   :unplanned       => "muted"
 }
 
-pub view FlyInAlert(outlooks: [Outlook]) {
+pub view FlyInAlert(outlooks: [Outlook], is_planner: Bool) {
   live short = outlooks.filter(outlook => outlook.to_fly_in > 0)
 
   if not @short.is_empty() {
@@ -107,12 +107,27 @@ pub view FlyInAlert(outlooks: [Outlook]) {
         <ul>
           for outlook in @short {
             <li>
-              "{outlook.name}: " <strong>{words.amount(outlook.to_fly_in, outlook.unit)}</strong>
-              {words.needed(outlook.needed_by)}
+              <span class="lack">
+                "{outlook.name}: " <strong>{words.amount(outlook.to_fly_in, outlook.unit)}</strong>
+                {words.needed(outlook.needed_by)}
+              </span>
+              if is_planner { <BookingLink outlook={outlook}/> }
             </li>
           }
         </ul>
       </div>
     </div>
   }
+}
+
+view BookingLink(outlook: Outlook) {
+  live date = if outlook.needed_by is some(:sunday(day)) { "{day}" } else { "" }
+
+  <a
+    class="button small"
+    aria-label="Book a flight of {outlook.name}"
+    href="/new-flight?supply={outlook.id}&amount={outlook.to_fly_in}&date={@date}"
+  >
+    "Book a flight"
+  </a>
 }

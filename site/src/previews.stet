@@ -1,14 +1,29 @@
-// What a new date would do to each supply, before the planner commits to it.
+// What a new date for the ship, or a change to the flights, would do to each supply, before the
+// planner commits to it.
 import fields
 import time { Date }
 import extra/data_table
+import ../../src/flights { Plan }
 import ../../src/sheet { Outlook, Standing }
 import ./supply_table { StandingBadge }
 import ./words
 
 pub view SlipPreview(due: Date) {
-  live current = Server.sheet.all()
   live proposed = Server.sheet.if_ship_due(due)
+
+  <h3>"If the ship came on {words.long_date(due)}"</h3>
+  <PreviewTable proposed={@proposed}/>
+}
+
+// With no `id` the flight is a new one, and with no `plan` it's cancelled.
+pub view FlightPreview(id: Text?, plan: Plan?) {
+  live proposed = Server.flights.preview(id, plan)
+
+  <PreviewTable proposed={@proposed}/>
+}
+
+view PreviewTable(proposed: List<Outlook>?) {
+  live current = Server.sheet.all()
   live columns = [
     data_table.column("name", "Supply"),
     data_table.column("standing", "Would be", cell_class: "card-top"),
@@ -16,14 +31,13 @@ pub view SlipPreview(due: Date) {
     data_table.column("to_fly_in", "To be flown in", sortable: false, numeric: true),
   ]
   live table = data_table.table(
-    compare(@current, @proposed),
+    compare(@current, proposed),
     row => row.id,
     @columns,
     default_sort: "standing",
     is_paged: false,
   )
 
-  <h3>"If the ship came on {words.long_date(due)}"</h3>
   <data_table.Table
     table={@table}
     label="Preview"
