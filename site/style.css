@@ -18,6 +18,7 @@ fieldset[name=code] { display: contents }
 .account a { display: flex; align-items: center; gap: .5rem; color: inherit; text-decoration: none }
 nav .badge { padding-inline: .45rem; border-radius: 1rem; background: #ffc266; color: #3d2600; font-weight: 650 }
 .form-dialog { width: 30rem }
+.form-dialog:has(.preview) { width: 50rem }
 .form-dialog > h2 { margin-bottom: 1rem }
 
 /* A form on one line. Its button lines up with the fields, and stays put when one gets a message. */

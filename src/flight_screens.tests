@@ -2,9 +2,10 @@
 import calls { Seen }
 import test_tabs { css }
 import server/scenarios { becomes_true, day, move_clock, wait }
-import ./flights { book_diesel, cancellation, figures, landing, plan, short_mine }
+import ./flights { book_diesel, cancellation, change, figures, landing, plan, short_mine }
 import ./main { play }
 import ./mine { add_supply, need }
+import ./people { invited }
 import ./sheet { rows_of }
 import ./supplies
 
@@ -165,5 +166,84 @@ test "a change is previewed for each supply that's on the flight, before it or a
     expect office.texts(css(".flight")) == ["Sunday 13 June 2027 Booked Filters: 1 boxes"]
     expect mine.ann.send(Server.sheet.all()).map(figures)
       == ["9 and 53, 120 by 2027-06-06", "1 and 1, 0"]
+  })
+}
+
+// ## Cancelling and landing
+
+test "a planner sees what cancelling would cost, and the flight then stays listed" {
+  play(() => {
+    mine = short_mine()
+    first = book_diesel(mine, "2027-03-10", 60)
+    _ = book_diesel(mine, "2027-06-13", 60)
+    office = mine.planner.open_tab("/supplies/{mine.diesel}")
+    office.click("Cancel the flight of 10 Mar")
+    expect rows_of(office, ".preview", 4)
+      == ["Diesel (drums) | Needs a flight | 70 → 66 | 0 → 60, needed by Sunday 6 Jun"]
+    office.click("Keep it")
+    expect mine.allowances() == [10, 60]
+
+    office.click("Cancel the flight of 10 Mar")
+    office.click("Cancel the flight")
+    expect office.texts(css(".flights .badge")) == ["Booked", "Cancelled"]
+    expect office.count(css("dialog")) == 0 and not office.is_visible("Land the flight of 10 Mar")
+    office.visit("/flights/{first}/{each("landing", "edit")}")
+    expect office.is_visible("This flight has been cancelled.") and office.count(css("form")) == 0
+  })
+}
+
+// Presses the form's button if it's offered, as someone does who is told to try again.
+fn insist(tab: test_tabs.BrowserTab) {
+  wait(2s)
+  if tab.is_visible("Add the cargo") { tab.click("Add the cargo") }
+}
+
+test "a flight is landed with what came, and a second planner's open form adds nothing" {
+  set_time_limit(2m)
+  is_cut_off = each(false, true)
+  play(() => {
+    mine = short_mine()
+    id = book_diesel(mine, "2027-03-03", 120)
+    move_clock(day * 3)
+    second = invited("cy", :planner).0.open_tab("/flights/{id}/landing")
+    if is_cut_off { second.set_network(:offline) }
+
+    office = mine.planner.open_tab("/flights")
+    office.click("Land the flight of 3 Mar")
+    expect office.value("Diesel landed (drums)") == "120"
+    office.type("Diesel landed (drums)", "100")
+    office.click("Add the cargo")
+    expect office.texts(css(".flight"))
+      == ["Wednesday 3 March 2027 Landed 4 Mar Diesel: 100 drums came, of 120 booked"]
+
+    insist(second)
+    second.set_network(:ok)
+    wait(1m)
+    for _ in 0..3 { insist(second) }
+    expect second.has_text(css("main .alert"), "This flight has been landed")
+
+    office.click("Ledger")
+    expect rows_of(office, ".ledger", 7) == [
+      "Diesel | +100 drums | Delivery By the flight of 3 Mar 2027 |  | Admin | 4 Mar 2027 | ",
+      "Diesel | +1,000 drums | Count Opening stock |  | Admin | 1 Mar 2027 | ",
+    ]
+  })
+}
+
+test "a landing is stopped once if the booking changes under its form, which keeps what's typed" {
+  play(() => {
+    mine = short_mine()
+    (rope, lime) = (
+      add_supply(mine.planner, "Rope", "coils", 7, []),
+      add_supply(mine.planner, "Lime", "bags", 1, []),
+    )
+    id = mine.planner.send(Server.flights.book(plan("2027-03-10", [(mine.diesel, 120), (rope, 5)])))
+    office = mine.planner.open_tab("/flights/{id}/landing")
+    office.type("Diesel landed (drums)", "0")
+    _ = mine.planner.send(change(mine, id, plan("2027-03-10", [(mine.diesel, 120), (lime, 30)])))
+    insist(office)
+    expect mine.planner.send(Server.sheet.all()).map(it => it.stock) == [1_000, 7, 1]
+    insist(office)
+    expect mine.planner.send(Server.sheet.all()).map(it => it.stock) == [1_000, 7, 31]
   })
 }

@@ -1,11 +1,14 @@
-// The screens where a planner books a flight or changes one.
+// The screens where a planner books a flight, changes one or lands one.
+import calls
 import editing { Draft }
 import router
 import time { Date }
 import ../../src/flights { Line, Plan }
 import ../../src/sheet { Outlook }
+import ../../src/ship { Cargo }
 import ./layout { Field, FormButtons, Shell }
 import ./previews { FlightPreview }
+import ./words
 
 // A link can begin the form with an amount of one supply, and a date. With no date, that's today.
 view NewFlightScreen(supply: Text = "", amount: Text = "", date: Date? = none) at "/new-flight" in Shell {
@@ -69,6 +72,41 @@ view EditFlightScreen(id: Text) at "/flights/{id}/edit" in Shell {
   >
     <PlanFields id={id} plan={edit @draft} supplies={@supplies}/>
     <FormButtons accept="Save" on.cancel={router.push("/flights")}/>
+  </form>
+}
+
+view LandFlightScreen(id: Text) at "/flights/{id}/landing" in Shell {
+  live flight = await Server.flights.one(id)
+  live decision = calls.deciding_on(@flight)
+  live as_booked = @flight.loads.map(load => Cargo { supply_id: load.supply_id, quantity: load.booked })
+  var hold = Draft.of(@as_booked)
+
+  <title>"Land a flight"</title>
+  <hgroup>
+    <h1>"The flight of {words.long_date(@flight.date)}"</h1>
+    if not @flight.note.is_blank() { <p>{@flight.note}</p> }
+  </hgroup>
+  if @flight.stage is :landed(_) | :cancelled {
+    <ClosedAlert stage={@flight.stage}/>
+    return
+  }
+  <p class="muted">
+    "Enter what really came, or 0 for none. It goes into stock at once, and nothing more is expected from this flight."
+  </p>
+  <form
+    class="card short-form"
+    edits={edit @hold}
+    key={id}
+    on.submit={
+      await Server.flights.land(@decision.seen, form)
+      router.push("/flights")
+    }
+  >
+    for i, cargo in @hold {
+      load = @flight.loads.first_where(it => it.supply_id == cargo.supply_id.value()) else continue
+      <Field label="{load.supply} landed ({load.unit})" inputmode="numeric" value={edit @hold[i].quantity}/>
+    }
+    <FormButtons accept="Add the cargo" on.cancel={router.push("/flights")}/>
   </form>
 }
 

@@ -1,6 +1,9 @@
 // How flights are shown, on their own screen and on others.
+import calls
 import icons { Icon }
 import ../../src/flights { Listed, Load, Stage }
+import ./layout { FormDialog }
+import ./previews { FlightPreview }
 import ./words
 
 pub view FlightList(flights: [Listed], is_planner: Bool) {
@@ -24,10 +27,25 @@ view FlightRow(flight: Listed, is_planner: Bool) {
 
 view FlightButtons(flight: Listed) {
   live subject = "the flight of {words.short_date(flight.date)}"
+  live decision = calls.deciding_on(flight)
+  var is_cancelling = false
 
   <div class="row">
+    <a class="button small" aria-label="Land {@subject}" href="/flights/{flight.id}/landing">"Land"</a>
     <a class="button small" aria-label="Change {@subject}" href="/flights/{flight.id}/edit">"Change"</a>
+    <button class="small" aria-label="Cancel {@subject}" on.click={@is_cancelling = true}>"Cancel"</button>
   </div>
+  if @is_cancelling {
+    <FormDialog title="Cancel {@subject}?" on.close={@is_cancelling = false}>
+      <form on.submit={await Server.flights.cancel(@decision.seen)}>
+        <FlightPreview id={flight.id} plan={none}/>
+        <footer>
+          <button type="button" on.click={@is_cancelling = false}>"Keep it"</button>
+          <button class="danger">"Cancel the flight"</button>
+        </footer>
+      </form>
+    </FormDialog>
+  }
 }
 
 fn amount_on(flight: Listed, load: Load) -> Text {
