@@ -76,6 +76,35 @@ test "the form for a delivery points out each booked flight with that supply, ev
   })
 }
 
+test "the chart marks each booked flight where it begins to count" {
+  play(() => {
+    mine = short_mine()
+    for (date, quantity) in [
+      ("2027-06-06", 120), ("2028-01-01", 9), ("2027-03-01", 5), ("2027-03-07", 1),
+    ] {
+      _ = book_diesel(mine, date, quantity)
+    }
+
+    mine.planner.send(cancellation(mine, book_diesel(mine, "2027-03-09", 60)))
+    move_clock(day)
+    tab = mine.bo.open_tab("/supplies/{mine.diesel}")
+    expect tab.texts(css(".flight-mark")) == [
+      "Flight of 1 Mar: 5 drums, overdue",
+      "Flight of 7 Mar: 1 drums, counting after 1 week",
+      "Flight of 6 Jun: 120 drums, counting after 14 weeks",
+      "Flight of 1 Jan: 9 drums, counting after 44 weeks",
+    ]
+
+    // The chart is 20 weeks wide, so the stock runs out just as the big flight begins to count.
+    widths =
+      ["5%", "70%", "100%"].map(width => tab.count(css(".approach[style='width: {width};']")))
+    expect widths == [1, 1, 1] and tab.count(css(".approach")) == 3
+    expect tab.attribute(css(".rate:nth-of-type(4) .length"), "style") == "width: 70%;"
+    expect tab.texts(css(".leeway"))
+      == ["This is the stock alone, without its flights. The essentials are 2 weeks short."]
+  })
+}
+
 // ## Booking and changing
 
 test "a planner starts a booking from what's needed, and sees what it would do first" {

@@ -17,7 +17,8 @@ pub data Plan { date: Date, note: Note, cargo: List<Line> }
 pub data Load { key supply_id: Text, supply: Text, unit: Text, booked: Quantity, came: Int }
 
 pub type Stage = booked | overdue | landed(day: Date) | cancelled
-pub data Listed { key id: Text, date: Date, note: Text, stage: Stage, loads: List<Load> }
+// `first_week` is the one that it counts from, where this is week 1. It's none if it doesn't count.
+pub data Listed { key id: Text, date: Date, note: Text, stage: Stage, first_week: Int?, loads: List<Load> }
 
 // The flights that are still expected, with the soonest first. A supply's id narrows them to its
 // own.
@@ -50,15 +51,18 @@ export query one(_: User, db: State, now: Now, id: Text) -> Listed {
 }
 
 fn listed(db: State, id: Str, flight: Flight, today: Date) -> Listed {
+  stage: Stage = match flight.status {
+    :booked => if flight.is_overdue(today) { :overdue } else { :booked }
+    :landed(day) => :landed(day)
+    :cancelled => :cancelled
+  }
+
   Listed {
     id,
     date: flight.date,
     note: flight.note,
-    stage: match flight.status {
-      :booked => if flight.is_overdue(today) { :overdue } else { :booked }
-      :landed(day) => :landed(day)
-      :cancelled => :cancelled
-    },
+    stage,
+    first_week: if stage is :booked { calendar.first_week_after(today, flight.date) } else { none },
     loads: flight.cargo.map((supply_id, quantity) => {
       supply = db.supply_on_record(supply_id)
       came =

@@ -39,7 +39,7 @@ view SupplyScreen(id: Text) at "/supplies/{id}" in Shell {
       and not voyage.is_overdue
       and voyage.weeks > 0
       and @supply.standing is not :unplanned {
-    <RunwayChart runway={@supply.runway} weeks_to_cover={voyage.weeks}/>
+    <RunwayChart supply={@supply} flights={@booked} weeks_to_cover={voyage.weeks}/>
   }
   if not @booked.is_empty() or not @closed.is_empty() {
     <section>
