@@ -71,6 +71,10 @@ test "another department's head can't tell why more was asked for, or what the r
       () => ask_four_times(mine, "A spill", "Clean it up"),
       () => ask_four_times(mine, "A theft", "Buy a padlock"),
     )
+
+    // A flight's preview has too many inputs for the test to try them all.
+    preview = Server.flights.preview(none, flights.plan("2027-03-10", [(mine.diesel, 5)]))
+    expect mine.bo.post_call(preview).status() == 403
   })
 }
 
@@ -124,7 +128,8 @@ fn set_up_users(name: Str) -> Customer {
   user.send(Server.draws.record(supply, department, 1))
   _ = user.send(Server.requests.ask(supply, department, 9_500, "A secret of {name}'s"))
   rope = add_supply(admin, "Rope {name.size}", "coils", 7, [])
-  _ = admin.send(Server.flights.book(flights.plan("2027-03-10", [(copy supply, 5), (rope, 1)])))
+  plan = flights.plan("2027-03-10", [(copy supply, 5), (rope, 1)])
+  _ = admin.send(Server.flights.preview(admin.send(Server.flights.book(plan)), plan))
 
   Customer {
     people: [user],

@@ -2,11 +2,13 @@
 // NOTES.md and shares no code with it. After each step, they have to agree on the whole sheet.
 import calls { Seen }
 import random { Rng }
+import time { Date }
 import extra/data_table { Query }
 import server/scenarios { Reply, TestClient, day, move_clock, power_loss, start }
 import ./account { signed_in }
-import ./calendar { on }
+import ./calendar { Deadline, on }
 import ./draws
+import ./flights { cancellation, change, landing, plan }
 import ./ledger
 import ./main { play }
 import ./mine { Mine, small_mine }
@@ -17,6 +19,7 @@ import ./supplies
 // `who` is 0 for the mill and 1 for the camp.
 data Asked { id: Text, who: Size, quantity: Int }
 data Taken { id: Text, who: Size, quantity: Int, may_undo: Bool = true }
+data Flown { id: Text, day: Int, quantity: Int, is_booked: Bool = true }
 
 // Days are counted from Monday 1 March.
 data Model {
@@ -26,30 +29,55 @@ data Model {
   drawn: List<Int> = [0, 0],
   waiting: List<Asked> = [],
   taken: List<Taken> = [],
+  flights: List<Flown> = [],
 }
 
 const essential: List<Int> = [10, 60]
 const normal: List<Int> = [50, 80]
 
-// What the store has to hold for these weekly amounts, counted one Monday at a time.
-fn Model.needed(self, weekly: [Int]) -> Int {
-  var total = max(0, weekly[0] - @drawn[0]) + max(0, weekly[1] - @drawn[1])
+fn date_of(days: Int) -> Date {
+  on("2027-03-01").plus_days(days) else panic("that's within a few years")
+}
+
+// Lives through the weeks one Monday at a time, and returns what's left at the end of each.
+fn Model.balances(self, weekly: [Int], with_flights: Bool) -> List<Int> {
+  var balance = @stock - max(0, weekly[0] - @drawn[0]) - max(0, weekly[1] - @drawn[1])
+  var balances: List<Int> = [balance]
   for later in @today + 1..@due {
-    if later % 7 == 0 { total += weekly.sum() }
+    if later % 7 != 0 { continue }
+    for flight in @flights {
+      is_expected = with_flights and flight.is_booked and flight.day >= @today
+      if is_expected and later - 7 <= flight.day < later { balance += flight.quantity }
+    }
+
+    balance -= weekly.sum()
+    balances.push(balance)
   }
 
-  total
+  balances
+}
+
+fn Model.lasts(self, weekly: [Int], with_flights: Bool) -> Bool {
+  @balances(weekly, with_flights).all(balance => balance >= 0)
 }
 
 // A week doesn't count if the ship is due on its Monday.
-fn Model.to_fly_in(self) -> Int {
-  if @today == @due and @due % 7 == 0 { 0 } else { max(0, @needed(essential) - @stock) }
+fn Model.to_fly_in(self, with_flights: Bool = true) -> Int {
+  if @today == @due and @due % 7 == 0 { return 0 }
+  max(0, -(@balances(essential, with_flights).min() else panic("there's always this week")))
+}
+
+fn Model.needed_by(self) -> Deadline? {
+  if @to_fly_in() == 0 { return none }
+  weeks_from_now = try @balances(essential, true).find_where(balance => balance < 0)
+  if weeks_from_now == 0 { :now } else { :sunday(date_of((@today / 7 + weeks_from_now) * 7 - 1)) }
 }
 
 // Lowers everyone's use together until it lasts. 240 steps are fine enough for these figures.
 fn Model.allowances(self) -> List<Int> {
-  var step = if @today > @due { 240 } else { 480 }
-  while @needed(use_at(step)) > @stock { step -= 1 }
+  is_short = not @lasts(essential, false)
+  var step = if @today > @due or is_short { 240 } else { 480 }
+  while not @lasts(use_at(step), is_short) { step -= 1 }
   use_at(step)
 }
 
@@ -81,18 +109,44 @@ type Step =
   | count
   | deliver
   | slip
+  | book
+  | book_as_shown
+  | rebook
+  | cancel
+  | land
   | sleep
   | crash
 
 const steps: List<Step> = [
   :draw, :draw, :draw, :draw, :ask, :ask, :ask, :approve, :approve, :decline, :withdraw, :undo,
-  :undo, :undo, :count, :deliver, :slip, :sleep, :sleep, :crash,
+  :undo, :undo, :count, :deliver, :slip, :sleep, :sleep, :crash, :count, :slip, :book, :book,
+  :book_as_shown, :rebook, :cancel, :land,
 ]
 
 // Returns `is_fair`, once it has checked that the server thought the same.
 fn accepted(reply: Reply, is_fair: Bool) -> Bool {
   expect if is_fair { reply.status() == 200 } else { 400 <= reply.status() < 500 }
   is_fair
+}
+
+fn Model.flight_day(self, edit rng: Rng) -> Int {
+  @today + [-1, 0, 1, 6, 7, rng.below(80)][rng.below(6)]
+}
+
+fn Model.recent_flight(self, edit rng: Rng) -> Int? {
+  if @flights.is_empty() { none } else { max(0, @flights.size - 1 - rng.below(3)) }
+}
+
+fn Model.book(edit self, mine: Mine, on_day: Int, quantity: Int) {
+  wanted = plan("{date_of(on_day)}", [(mine.diesel, quantity)])
+  previewed = mine.planner.send(Server.flights.preview(none, wanted))
+  if on_day < @today {
+    expect mine.planner.send(Server.flights.book(wanted)) fails e and e.kind is :invalid
+    return
+  }
+
+  @flights.push(Flown { id: mine.planner.send(Server.flights.book(wanted)), day: on_day, quantity })
+  expect previewed == [mine.outlook()]
 }
 
 fn Model.take_step(edit self, edit mine: Mine, edit rng: Rng) {
@@ -153,9 +207,41 @@ fn Model.take_step(edit self, edit mine: Mine, edit rng: Rng) {
     }
     :slip => {
       due = @today + [0, 1, 7, 30, 70][rng.below(5)]
-      date = on("2027-03-01").plus_days(due) else panic("that's within a few years")
-      if due != @due { move_ship(mine.planner, "{date}") }
+      if due != @due { move_ship(mine.planner, "{date_of(due)}") }
       @due = due
+    }
+    :book => @book(mine, @flight_day(edit rng), 1 + rng.below(400))
+    :book_as_shown => if mine.outlook().needed_by is some(:sunday(date)) {
+      @book(mine, time.days_between(date_of(0), date), mine.outlook().to_fly_in)
+      expect mine.allowances() == essential
+    }
+    :rebook => if @recent_flight(edit rng) is some(i) {
+      moved = Flown { ..@flights[i], day: @flight_day(edit rng), quantity: 1 + rng.below(400) }
+      wanted = plan("{date_of(moved.day)}", [(mine.diesel, moved.quantity)])
+      previewed = mine.planner.send(Server.flights.preview(moved.id, wanted))
+      is_fair = moved.is_booked and (moved.day >= @today or moved.day == @flights[i].day)
+      if accepted(mine.planner.post_call(change(mine, moved.id, wanted)), is_fair) {
+        @flights[i] = moved
+        expect previewed == [mine.outlook()]
+      }
+    }
+    :cancel => if @recent_flight(edit rng) is some(i) {
+      previewed = mine.planner.send(Server.flights.preview(@flights[i].id, none))
+      if accepted(
+        mine.planner.post_call(cancellation(mine, @flights[i].id)),
+        @flights[i].is_booked,
+      ) {
+        @flights[i].is_booked = false
+        expect previewed == [mine.outlook()]
+      }
+    }
+    :land => if @recent_flight(edit rng) is some(i) {
+      came = [0, @flights[i].quantity, rng.below(500)][rng.below(3)]
+      reply = mine.planner.post_call(landing(mine, @flights[i].id, [(mine.diesel, came)]))
+      if accepted(reply, @flights[i].is_booked) {
+        @flights[i].is_booked = false
+        @stock += came
+      }
     }
     :sleep => {
       days = 1 + rng.below(6)
@@ -179,11 +265,19 @@ test "the server agrees with a plain model of the mine" (seed: u64) with scenari
   set_time_limit(5m)
   play(() => {
     var mine = small_mine(), model = Model {}, rng = random.new(seed)
-    for _ in 0..120 {
+    for _ in 0..170 {
       model.take_step(edit mine, edit rng)
       shown = mine.outlook()
       expect shown.stock == model.stock
-      expect shown.to_fly_in == model.to_fly_in()
+      expect shown.to_fly_in == model.to_fly_in() and shown.needed_by == model.needed_by()
+      expect (shown.standing is :short) == (model.to_fly_in() > 0)
+      expect (shown.standing is :relies_on_flight)
+        == (model.to_fly_in() == 0 and model.to_fly_in(with_flights: false) > 0)
+      expect mine.ann.send(Server.flights.booked(none)).map(it => (it.id, it.stage is :overdue))
+        == model.flights
+          .filter(it => it.is_booked)
+          .sorted_by(it => it.day)
+          .map(it => (it.id, it.day < model.today))
       expect shown.shares.map(it => (it.allowance, it.drawn, it.left))
         == [0, 1].map(who => (model.allowances()[who], model.drawn[who], model.left(who)))
       expect mine.planner.send(Server.requests.waiting()).map(it => it.id)
