@@ -15,7 +15,10 @@ const max_days_ahead = 2 * 366
 // Refuses a date for the ship or a flight unless it's from today to two years ahead.
 pub fn check_is_ahead(today: Date, date: Date, field: Str) {
   days_ahead = time.days_between(today, date)
-  if days_ahead < 0 { fail calls.invalid("That date has already passed.", field: field) }
+  if days_ahead < 0 {
+    fail calls.invalid("That date has already passed.", field: field)
+  }
+
   if days_ahead > max_days_ahead {
     fail calls.invalid("That's more than two years away. Check the year.", field: field)
   }

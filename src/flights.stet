@@ -17,8 +17,16 @@ pub data Plan { date: Date, note: Note, cargo: List<Line> }
 pub data Load { key supply_id: Text, supply: Text, unit: Text, booked: Quantity, came: Int }
 
 pub type Stage = booked | overdue | landed(day: Date) | cancelled
+
 // `first_week` is the one that it counts from, where this is week 1. It's none if it doesn't count.
-pub data Listed { key id: Text, date: Date, note: Text, stage: Stage, first_week: Int?, loads: List<Load> }
+pub data Listed {
+  key id: Text,
+  date: Date,
+  note: Text,
+  stage: Stage,
+  first_week: Int?,
+  loads: List<Load>,
+}
 
 // The flights that are still expected, with the soonest first. A supply's id narrows them to its
 // own.
@@ -72,7 +80,8 @@ fn listed(db: State, id: Str, flight: Flight, today: Date) -> Listed {
   }
 }
 
-// What the forms for booking and for changing a flight begin with. Each has a line for every supply.
+// What the forms for booking and for changing a flight begin with. Each has a line for every
+// supply.
 export query empty_plan(_: Staff, db: State, now: Now) -> Plan {
   Plan { date: db.date_at(now), note: "", cargo: for_every_supply(db, Map()) }
 }
@@ -93,6 +102,8 @@ export query preview(_: Staff, db: State, now: Now, id: Text?, plan: Plan?) -> L
   var proposed = copy db, affected = Set<Text>()
   if id is some(saved_id) {
     for supply_id, _ in access.flight(db, saved_id).cargo { affected.add(supply_id) }
+
+    // allow(lost-edit): A preview saves nothing.
     proposed.flights.remove(saved_id)
   }
 
@@ -104,7 +115,9 @@ export query preview(_: Staff, db: State, now: Now, id: Text?, plan: Plan?) -> L
 
   today = db.date_at(now)
   supplies = db.supplies.all().to_list().filter(((supply_id, _)) => affected.has(supply_id))
-  supplies.map(((supply_id, supply)) => sheet.outlook(proposed, supply_id, supply, today, db.ship_due))
+  supplies.map(
+    ((supply_id, supply)) => sheet.outlook(proposed, supply_id, supply, today, db.ship_due)
+  )
 }
 
 export mutation book(_: Staff, edit db: State, edit tx: Tx, plan: Plan) -> Text {

@@ -82,7 +82,7 @@ fn flight_note(db: State, id: Str) -> Text {
 
 table describe(cause: Cause) -> Str {
   :delivery    => "Delivery"
-  :landing(_) => "Delivery"
+  :landing(_)  => "Delivery"
   :count       => "Count"
   :draw        => "Draw"
   :approval(_) => "Approved draw"

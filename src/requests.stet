@@ -114,7 +114,12 @@ fn effect_of(db: State, request: Request, today: Date) -> Effect? {
   var demands = db.demands(supply_id, supply, today)
   if supply.position_of(department_id) is some(i) { demands[i].drawn += quantity }
   before = db.ration(supply_id, supply, today, due)
-  after = rationing.divide(supply.stock - quantity, demands, calendar.horizon(today, due), db.arrivals(supply_id, today))
+  after = rationing.divide(
+    supply.stock - quantity,
+    demands,
+    calendar.horizon(today, due),
+    db.arrivals(supply_id, today),
+  )
   Effect {
     over_by: max(0, quantity - db.left_to_draw(supply_id, department_id, today)),
     allowed_now: before.allowances.sum(),

@@ -48,7 +48,13 @@ pub fn same_but_for_stock(before: Supply?, after: Supply?) -> Bool {
 
 pub type StockChange = Int where -1_000_000_000 <= it <= 1_000_000_000
 
-pub type Cause = delivery | count | draw | approval(request_id: Text) | undo(entry_id: Text) | landing(flight_id: Text)
+pub type Cause =
+  | delivery
+  | count
+  | draw
+  | approval(request_id: Text)
+  | undo(entry_id: Text)
+  | landing(flight_id: Text)
 
 // A line of the ledger. `change` is what it adds to the stock, and `week` is that week's Monday.
 pub data Entry {
@@ -64,7 +70,11 @@ pub data Entry {
 
 // `source` is unique, so a request is drawn only once, and a draw is undone only once. So is
 // `landed`, so each supply comes off a flight only once.
-pub data EntryIndexes { source: store.Index<Text>, counted_supply: store.Index<Text>, landed: store.Index<(Text, Text)> }
+pub data EntryIndexes {
+  source: store.Index<Text>,
+  counted_supply: store.Index<Text>,
+  landed: store.Index<(Text, Text)>,
+}
 
 pub EntryIndexes is store.Indexes<Text, Entry> {
   fn add_keys(edit self, _id: Text, entry: Entry) {

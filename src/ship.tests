@@ -185,7 +185,10 @@ test "nothing has to be flown in on the Monday that the ship is due" with test_t
 
     // If it doesn't come, the week is the stock's to cover after all.
     move_clock(day)
-    expect becomes_true(5s, () => tab.texts(css(".fly-in .lack")) == ["Diesel: 70 drums, needed now"])
+    expect becomes_true(
+      5s,
+      () => tab.texts(css(".fly-in .lack")) == ["Diesel: 70 drums, needed now"],
+    )
   })
 }
 

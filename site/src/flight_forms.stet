@@ -11,7 +11,11 @@ import ./previews { FlightPreview }
 import ./words
 
 // A link can begin the form with an amount of one supply, and a date. With no date, that's today.
-view NewFlightScreen(supply: Text = "", amount: Text = "", date: Date? = none) at "/new-flight" in Shell {
+view NewFlightScreen(
+  supply: Text = "",
+  amount: Text = "",
+  date: Date? = none,
+) at "/new-flight" in Shell {
   live supplies = await Server.sheet.all()
   live empty = await Server.flights.empty_plan()
   var draft = Draft<Plan>.blank().preset((edit new) => {
@@ -78,7 +82,10 @@ view EditFlightScreen(id: Text) at "/flights/{id}/edit" in Shell {
 view LandFlightScreen(id: Text) at "/flights/{id}/landing" in Shell {
   live flight = await Server.flights.one(id)
   live decision = calls.deciding_on(@flight)
-  live as_booked = @flight.loads.map(load => Cargo { supply_id: load.supply_id, quantity: load.booked })
+  live as_booked =
+    @flight.loads.map(load => Cargo { supply_id: load.supply_id, quantity: load.booked })
+
+  // allow(unchecked-edit): The booking isn't overwritten, and `decision` notices a change to it.
   var hold = Draft.of(@as_booked)
 
   <title>"Land a flight"</title>
@@ -104,7 +111,11 @@ view LandFlightScreen(id: Text) at "/flights/{id}/landing" in Shell {
   >
     for i, cargo in @hold {
       load = @flight.loads.first_where(it => it.supply_id == cargo.supply_id.value()) else continue
-      <Field label="{load.supply} landed ({load.unit})" inputmode="numeric" value={edit @hold[i].quantity}/>
+      <Field
+        label="{load.supply} landed ({load.unit})"
+        inputmode="numeric"
+        value={edit @hold[i].quantity}
+      />
     }
     <FormButtons accept="Add the cargo" on.cancel={router.push("/flights")}/>
   </form>
@@ -136,7 +147,11 @@ view PlanFields(id: Text?, edit plan: Draft<Plan>, supplies: [Outlook]) {
   <div class="cargo-fields">
     for i, line in @plan.cargo {
       supply = supplies.first_where(it => it.id == line.supply_id.value()) else continue
-      <Field label="{supply.name} ({supply.unit})" inputmode="numeric" value={edit @plan.cargo[i].quantity}/>
+      <Field
+        label="{supply.name} ({supply.unit})"
+        inputmode="numeric"
+        value={edit @plan.cargo[i].quantity}
+      />
     }
   </div>
   if @proposed is some(proposed) {

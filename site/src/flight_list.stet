@@ -31,9 +31,15 @@ view FlightButtons(flight: Listed) {
   var is_cancelling = false
 
   <div class="row">
-    <a class="button small" aria-label="Land {@subject}" href="/flights/{flight.id}/landing">"Land"</a>
-    <a class="button small" aria-label="Change {@subject}" href="/flights/{flight.id}/edit">"Change"</a>
-    <button class="small" aria-label="Cancel {@subject}" on.click={@is_cancelling = true}>"Cancel"</button>
+    <a class="button small" aria-label="Land {@subject}" href="/flights/{flight.id}/landing">
+      "Land"
+    </a>
+    <a class="button small" aria-label="Change {@subject}" href="/flights/{flight.id}/edit">
+      "Change"
+    </a>
+    <button class="small" aria-label="Cancel {@subject}" on.click={@is_cancelling = true}>
+      "Cancel"
+    </button>
   </div>
   if @is_cancelling {
     <FormDialog title="Cancel {@subject}?" on.close={@is_cancelling = false}>

@@ -15,7 +15,9 @@ view FlightsScreen() at "/flights" in Shell {
       <h1>"Flights"</h1>
       <p>"A booked flight counts toward essentials, from the Monday after its date."</p>
     </hgroup>
-    if @is_planner { <a class="button primary" href="/new-flight">"Book a flight"</a> }
+    if @is_planner {
+      <a class="button primary" href="/new-flight">"Book a flight"</a>
+    }
   </header>
   <OverdueAlert flights={@booked}/>
   if @booked.is_empty() {

@@ -28,7 +28,13 @@ view PreviewTable(proposed: List<Outlook>?) {
     data_table.column("name", "Supply"),
     data_table.column("standing", "Would be", cell_class: "card-top"),
     data_table.column("allowed", "Allowed a week", sortable: false, numeric: true),
-    data_table.column("to_fly_in", "To be flown in", sortable: false, numeric: true),
+    data_table.column(
+      "to_fly_in",
+      "To be flown in",
+      sortable: false,
+      numeric: true,
+      cell_class: "wrap",
+    ),
   ]
   live table = data_table.table(
     compare(@current, proposed),

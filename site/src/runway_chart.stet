@@ -23,7 +23,12 @@ pub view RunwayChart(supply: Outlook, flights: [Listed], weeks_to_cover: Int) {
       <div class="wait" style.width="{100 * weeks_to_cover / @span}%">
         <span><Icon name={icons.ship}/>"{words.weeks(weeks_to_cover)} to cover"</span>
       </div>
-      <RateBar label="At normal use" weeks={@runway.at_normal} needed={weeks_to_cover} span={@span}/>
+      <RateBar
+        label="At normal use"
+        weeks={@runway.at_normal}
+        needed={weeks_to_cover}
+        span={@span}
+      />
       <RateBar
         label="On the allowances"
         weeks={@runway.at_allowance}
@@ -37,7 +42,11 @@ pub view RunwayChart(supply: Outlook, flights: [Listed], weeks_to_cover: Int) {
         span={@span}
       />
       for flight in flights {
-        <FlightMark flight={flight} amount={words.amount(booked_on(flight, supply.id), supply.unit)} span={@span}/>
+        <FlightMark
+          flight={flight}
+          amount={words.amount(booked_on(flight, supply.id), supply.unit)}
+          span={@span}
+        />
       }
     </div>
   </section>
@@ -60,10 +69,16 @@ view FlightMark(flight: Listed, amount: Str, span: Int) {
   <div class="flight-mark">
     <p>
       "Flight of {words.short_date(flight.date)}: " <strong>{amount}</strong>
-      if flight.first_week is some(week) { ", counting after {words.weeks(week - 1)}" } else { ", overdue" }
+      if flight.first_week is some(week) {
+        ", counting after {words.weeks(week - 1)}"
+      } else {
+        ", overdue"
+      }
     </p>
     if flight.first_week is some(week) {
-      <div class="approach" style.width="{min(100, 100 * (week - 1) / span)}%"><Icon name={icons.plane}/></div>
+      <div class="approach" style.width="{min(100, 100 * (week - 1) / span)}%">
+        <Icon name={icons.plane}/>
+      </div>
     }
   </div>
 }

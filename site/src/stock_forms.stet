@@ -45,7 +45,9 @@ view DeliveryForm(supply: Outlook, flights: [Listed], on.close) {
             <ul>
               for flight in flights {
                 <li>
-                  <a href="/flights/{flight.id}/landing">"The flight of {words.short_date(flight.date)}"</a>
+                  <a href="/flights/{flight.id}/landing">
+                    "The flight of {words.short_date(flight.date)}"
+                  </a>
                   ", with {words.amount(booked_on(flight, supply.id), supply.unit)}"
                 </li>
               }

@@ -60,9 +60,9 @@ view Figure(label: Str, count: Int, unit: Str) {
 fn explanation(supply: Outlook) -> Text {
   remainder = (supply.allowed - supply.essential).with_commas()
   match supply.standing {
-    :short | :awaiting_ship =>
-      "Until more is delivered or due in time, each department gets the same fraction of its essential use."
-    :relies_on_flight => "Each department gets its essential use, which relies on a flight landing as booked."
+    :short | :awaiting_ship => "Until more is delivered or due in time, each department gets the same fraction of its essential use."
+    :relies_on_flight =>
+      "Each department gets its essential use, which relies on a flight landing as booked."
     :essentials_only => "Each department gets its essential use, and no more."
     :rationed => "Essential use is covered first. The other {remainder} a week are shared in proportion to further need."
     :plenty => "There's enough for every department's normal use until the ship arrives."

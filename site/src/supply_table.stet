@@ -77,23 +77,23 @@ pub view StandingBadge(standing: Standing) {
 }
 
 table label(standing: Standing) -> Str {
-  :short           => "Needs a flight"
+  :short            => "Needs a flight"
   :relies_on_flight => "Relies on a flight"
-  :awaiting_ship   => "Awaiting the ship"
-  :essentials_only => "Essentials only"
-  :rationed        => "Rationed"
-  :plenty          => "Enough"
-  :unplanned       => "Not planned"
+  :awaiting_ship    => "Awaiting the ship"
+  :essentials_only  => "Essentials only"
+  :rationed         => "Rationed"
+  :plenty           => "Enough"
+  :unplanned        => "Not planned"
 }
 
 table tone(standing: Standing) -> Literal {
-  :short           => "danger"
+  :short            => "danger"
   :relies_on_flight => "warning"
-  :awaiting_ship   => "warning"
-  :essentials_only => "warning"
-  :rationed        => "primary"
-  :plenty          => "success"
-  :unplanned       => "muted"
+  :awaiting_ship    => "warning"
+  :essentials_only  => "warning"
+  :rationed         => "primary"
+  :plenty           => "success"
+  :unplanned        => "muted"
 }
 
 pub view FlyInAlert(outlooks: [Outlook], is_planner: Bool) {
@@ -103,7 +103,9 @@ pub view FlyInAlert(outlooks: [Outlook], is_planner: Bool) {
     <div class="alert danger fly-in">
       <Icon name={icons.plane}/>
       <div>
-        <p>"Even the essentials won't last until the ship. This much must be flown in:"</p>
+        <p>
+          "Even the essentials won't last until the ship. A flight has yet to be arranged for this much:"
+        </p>
         <ul>
           for outlook in @short {
             <li>
