@@ -135,7 +135,14 @@ pub fn divide(stock: Size, demands: [Demand], horizon: Horizon, arrivals: [Arriv
   }
 
   level = highest_level(stock, demands, horizon, arrivals)
+  proof essentials_are_half_way(stock, demands, horizon.weeks, arrivals)
   prove essentials == need(half, demands, horizon.weeks)
+  prove are_covered == fits(half, stock, demands, horizon.weeks, arrivals)
+  proof fits_each_week(half, stock, demands, horizon.weeks, arrivals)
+  proof fits_each_week(level, stock, demands, horizon.weeks, arrivals)
+  proof need_rises(demands, min(level, half), level, horizon.weeks, horizon.weeks)
+  prove if level > half { essentials <= stock }
+  proof need_rises(demands, half, 2 * half, horizon.weeks, horizon.weeks)
   prove everything == need(2 * half, demands, horizon.weeks)
   proof fits_up_to(level, half, stock, demands, horizon, arrivals)
   proof fits_up_to(level, horizon.ceiling(), stock, demands, horizon, arrivals)
@@ -158,13 +165,21 @@ pub fn divide(stock: Size, demands: [Demand], horizon: Horizon, arrivals: [Arriv
   }
 
   allowances = demands.map(demand => demand.weekly.at(level))
+  prove every week in 1..=horizon.weeks {
+    used_by(allowances, demands, week) == need(level, demands, week)
+  } by {
+    used_is_need(allowances, demands, level, week)
+  }
+
   prove used_by(allowances, demands, horizon.weeks) == need(level, demands, horizon.weeks)
   prove if every it in demands { share(it.weekly, level) == it.weekly.normal } {
     need(level, demands, horizon.weeks) == everything
   }
 
-  proof a_notch_adds_little(demands, level, horizon.weeks)
-  proof need_covers_each(demands, level, horizon.weeks)
+  proof no_room_for_a_notch(level, stock, demands, horizon, arrivals)
+  proof need_covers_each(demands, level, 1)
+  proof none_counts_this_week(stock, arrivals)
+  proof essentials_are_everything(demands, horizon.weeks)
   on_hand = on_hand_by_week(stock, arrivals, horizon.weeks)
   (shortfall, first_short_week) = shortfall_at(half, demands, on_hand)
   Ration {
@@ -179,7 +194,7 @@ pub fn divide(stock: Size, demands: [Demand], horizon: Horizon, arrivals: [Arriv
 // The stock, plus the cargo that counts by then, for each week from this one on.
 fn on_hand_by_week(stock: Size, arrivals: [Arrival], weeks: Weeks) -> List<Int> {
   claim result.size == weeks
-  claim every i in 0..weeks { result[i] == in_hand(stock, arrivals, i + 1) }
+  claim every week in 1..=weeks { result[week - 1] == in_hand(stock, arrivals, week) }
 
   List.filled_by(
     weeks,
@@ -189,9 +204,15 @@ fn on_hand_by_week(stock: Size, arrivals: [Arrival], weeks: Weeks) -> List<Int> 
 
 // Returns the most that would be lacking by the end of any week, and the first week with any lack.
 fn shortfall_at(level: Level, demands: [Demand], on_hand: [Int]) -> (Int, Int?) {
+  claim is_worst(result.0, result.1, level, demands, on_hand, on_hand.size)
+
   weekly = demands.sum(demand => demand.weekly.at(level))
   var needed = needed_at(level, demands, 1), most = 0, first_week: Int? = none
   for i, available in on_hand {
+    invariant needed == need(level, demands, i + 1)
+    invariant is_worst(most, first_week, level, demands, on_hand, i)
+
+    proof a_week_adds(demands, level, i + 1)
     if needed > available and first_week is none { first_week = i + 1 }
     most = max(most, needed - available)
     needed += weekly
@@ -233,6 +254,7 @@ fn highest_level(stock: Size, demands: [Demand], horizon: Horizon, arrivals: [Ar
   claim is_highest(result, stock, demands, horizon, arrivals)
 
   on_hand = on_hand_by_week(stock, arrivals, horizon.weeks)
+  proof fits_each_week(0, stock, demands, horizon.weeks, arrivals)
   var low: Level = 0, high: Level = horizon.ceiling()
   while low < high {
     invariant low <= high <= horizon.ceiling()
@@ -241,6 +263,7 @@ fn highest_level(stock: Size, demands: [Demand], horizon: Horizon, arrivals: [Ar
       or not fits(high + 1, stock, demands, horizon.weeks, arrivals)
 
     middle = (low + high + 1) / 2
+    proof fits_each_week(middle, stock, demands, horizon.weeks, arrivals)
     if needed_at(middle, demands, horizon.weeks) <= stock
         or (middle <= half and shortfall_at(middle, demands, on_hand).0 == 0) {
       low = middle

@@ -20,7 +20,9 @@ pub fn after_bad_news(
 
   (before, after) =
     (divide(stock, demands, horizon, arrivals), divide(less_stock, demands, later, arrivals))
-  proof need_rises(demands, after.level, after.level, horizon.weeks, later.weeks)
+  proof fits_with_more(
+    after.level, less_stock, stock, demands, later.weeks, horizon.weeks, arrivals,
+  )
   proof fits_up_to(before.level, after.level, stock, demands, horizon, arrivals)
   proof shares_rise(demands, after.level, before.level)
   (before, after)
@@ -47,11 +49,64 @@ pub fn after_a_draw(
     divide(stock, demands, horizon, arrivals),
     divide(stock - quantity, changed, horizon, arrivals),
   )
-  proof draw_lowers_need(demands, changed, drawer, before.level, horizon.weeks)
-  proof draw_lowers_need(demands, changed, drawer, after.level, horizon.weeks)
+  proof draw_keeps_fit(demands, changed, drawer, before.level, stock, horizon.weeks, arrivals)
+  proof draw_keeps_fit(demands, changed, drawer, after.level, stock, horizon.weeks, arrivals)
   proof fits_up_to(before.level, after.level, stock, demands, horizon, arrivals)
   proof fits_up_to(after.level, before.level, stock - quantity, changed, horizon, arrivals)
   (before, after)
+}
+
+// Booking the amount to fly in, for the first week that's short, gives everyone their essentials.
+pub fn after_a_booking(
+  demands: [Demand],
+  stock: Size,
+  horizon: Horizon,
+  arrivals: [Arrival],
+  booked: Arrival,
+) -> (Ration, Ration) {
+  claim if result.0.to_fly_in == booked.quantity and result.0.first_short_week == booked.week {
+    result.1.to_fly_in == 0
+      and every i, it in demands { result.1.allowances[i] == it.weekly.essential }
+  }
+
+  var more: List<Arrival> = arrivals
+  more.push(booked)
+  (before, after) =
+    (divide(stock, demands, horizon, arrivals), divide(stock, demands, horizon, more))
+  prove every week in 1..=horizon.weeks {
+    lack(stock, demands, more, week)
+      == lack(stock, demands, arrivals, week)
+        - (if booked.week <= week { booked.quantity } else { 0 })
+  }
+
+  proof essentials_are_half_way(stock, demands, horizon.weeks, arrivals)
+  proof fits_each_week(half, stock, demands, horizon.weeks, arrivals)
+  (before, after)
+}
+
+// Flights never lower an allowance, and change none if the stock alone covers the essentials.
+pub fn without_and_with_flights(
+  demands: [Demand],
+  stock: Size,
+  horizon: Horizon,
+  arrivals: [Arrival],
+) -> (Ration, Ration) {
+  claim every i in 0..demands.size { result.0.allowances[i] <= result.1.allowances[i] }
+  claim if lack(stock, demands, [], horizon.weeks) <= 0 {
+    result.0.allowances == result.1.allowances
+  }
+
+  (without, helped) =
+    (divide(stock, demands, horizon, []), divide(stock, demands, horizon, arrivals))
+  proof essentials_are_half_way(stock, demands, horizon.weeks, [])
+  prove need(without.level, demands, horizon.weeks) <= stock
+  proof fits_each_week(without.level, stock, demands, horizon.weeks, arrivals)
+  proof fits_each_week(half, stock, demands, horizon.weeks, [])
+  proof fits_up_to(without.level, half, stock, demands, horizon, [])
+  proof fits_up_to(helped.level, without.level, stock, demands, horizon, arrivals)
+  proof fits_up_to(without.level, helped.level, stock, demands, horizon, [])
+  proof shares_rise(demands, without.level, helped.level)
+  (without, helped)
 }
 
 // ## Definitions
@@ -137,6 +192,26 @@ spec fn is_highest(
     and (level == horizon.ceiling() or not fits(level + 1, stock, demands, horizon.weeks, arrivals))
 }
 
+// `is_shortfall` for any level, of the first so many weeks of `on_hand`.
+spec fn is_worst(
+  amount: Int,
+  first: Int?,
+  level: Int,
+  demands: [Demand],
+  on_hand: [Int],
+  weeks: Int,
+) -> Bool {
+  every week in 1..=weeks { need(level, demands, week) - on_hand[week - 1] <= amount }
+    and if first is some(short) {
+      1 <= short <= weeks
+        and need(level, demands, short) > on_hand[short - 1]
+        and every week in 1..short { need(level, demands, week) <= on_hand[week - 1] }
+        and any week in 1..=weeks { need(level, demands, week) - on_hand[week - 1] == amount }
+    } else {
+      amount == 0
+    }
+}
+
 // ## Lemmas
 
 proof fn share_rises(weekly: WeeklyUse, low: Int, high: Int) {
@@ -200,11 +275,141 @@ proof fn fits_up_to(
   require is_highest(highest, stock, demands, horizon, arrivals) and 0 <= level <= horizon.ceiling()
   claim fits(level, stock, demands, horizon.weeks, arrivals) == (level <= highest)
 
-  weeks = horizon.weeks
   if level <= highest {
-    need_rises(demands, level, highest, weeks, weeks)
+    lower_fits(level, highest, stock, demands, horizon.weeks, arrivals)
   } else {
-    need_rises(demands, highest + 1, level, weeks, weeks)
+    lower_fits(highest + 1, level, stock, demands, horizon.weeks, arrivals)
+  }
+}
+
+proof fn lower_fits(
+  low: Int,
+  high: Int,
+  stock: Int,
+  demands: [Demand],
+  weeks: Int,
+  arrivals: [Arrival],
+) {
+  require 0 <= low <= high <= 2 * half and 1 <= weeks
+  claim if fits(high, stock, demands, weeks, arrivals) {
+    fits(low, stock, demands, weeks, arrivals)
+  }
+
+  fits_each_week(high, stock, demands, weeks, arrivals)
+  prove every week in 1..=weeks { need(low, demands, week) <= need(high, demands, week) } by {
+    need_rises(demands, low, high, week, week)
+  }
+}
+
+// What the stock alone can bear fits, and what fits never runs the store out.
+proof fn fits_each_week(
+  level: Int,
+  stock: Int,
+  demands: [Demand],
+  weeks: Int,
+  arrivals: [Arrival],
+) {
+  require 0 <= level <= 2 * half and 1 <= weeks
+  claim if need(level, demands, weeks) <= stock { fits(level, stock, demands, weeks, arrivals) }
+  claim if fits(level, stock, demands, weeks, arrivals) {
+    every week in 1..=weeks { need(level, demands, week) <= in_hand(stock, arrivals, week) }
+  }
+
+  prove every week in 1..=weeks { need(level, demands, week) <= need(level, demands, weeks) } by {
+    need_rises(demands, level, level, week, weeks)
+  }
+
+  prove every week in 1..=weeks { stock <= in_hand(stock, arrivals, week) }
+}
+
+proof fn fits_with_more(
+  level: Int,
+  stock: Int,
+  more_stock: Int,
+  demands: [Demand],
+  weeks: Int,
+  fewer_weeks: Int,
+  arrivals: [Arrival],
+) {
+  require 0 <= level <= 2 * half and stock <= more_stock and 1 <= fewer_weeks <= weeks
+  claim if fits(level, stock, demands, weeks, arrivals) {
+    fits(level, more_stock, demands, fewer_weeks, arrivals)
+  }
+
+  need_rises(demands, level, level, fewer_weeks, weeks)
+}
+
+proof fn none_counts_this_week(stock: Int, arrivals: [Arrival]) {
+  claim in_hand(stock, arrivals, 1) == stock
+}
+
+proof fn a_week_adds(demands: [Demand], level: Int, weeks: Int) {
+  claim need(level, demands, weeks + 1)
+    == need(level, demands, weeks) + demands.sum(it => share(it.weekly, level))
+
+  if demands.size > 0 { a_week_adds(demands[..demands.size - 1], level, weeks) }
+}
+
+proof fn used_is_need(allowances: [Int], demands: [Demand], level: Int, weeks: Int) {
+  require allowances.size == demands.size
+  require every i in 0..demands.size { allowances[i] == share(demands[i].weekly, level) }
+  claim used_by(allowances, demands, weeks) == need(level, demands, weeks)
+}
+
+proof fn essentials_are_half_way(stock: Int, demands: [Demand], weeks: Int, arrivals: [Arrival]) {
+  claim every week in 1..=weeks {
+    lack(stock, demands, arrivals, week)
+      == need(half, demands, week) - in_hand(stock, arrivals, week)
+  }
+}
+
+// Normal use takes no more than essential use just when they're the same, if there's a later week.
+proof fn essentials_are_everything(demands: [Demand], weeks: Int) {
+  require 1 <= weeks
+  claim need(half, demands, weeks) <= need(2 * half, demands, weeks)
+  claim if weeks > 1 and need(half, demands, weeks) == need(2 * half, demands, weeks) {
+    every it in demands { it.weekly.essential == it.weekly.normal }
+  }
+
+  claim if every it in demands { it.weekly.essential == it.weekly.normal } {
+    need(half, demands, weeks) == need(2 * half, demands, weeks)
+  }
+
+  if demands.size > 0 {
+    essentials_are_everything(demands[..demands.size - 1], weeks)
+    spec last = demands[demands.size - 1]
+    prove share(last.weekly, half) == last.weekly.essential
+      and share(last.weekly, 2 * half) == last.weekly.normal
+  }
+}
+
+// If there's another unit a week for everyone, the dial has gone as far as that lets it.
+proof fn no_room_for_a_notch(
+  level: Int,
+  stock: Int,
+  demands: [Demand],
+  horizon: Horizon,
+  arrivals: [Arrival],
+) {
+  require is_highest(level, stock, demands, horizon, arrivals)
+  claim if need(level, demands, horizon.weeks) + demands.size * horizon.weeks <= stock {
+    level == horizon.ceiling()
+  }
+
+  claim if every week in 1..=horizon.weeks {
+    need(level, demands, week) + demands.size * week <= in_hand(stock, arrivals, week)
+  } {
+    level >= half
+  }
+
+  prove every week in 1..=horizon.weeks {
+    need(level + 1, demands, week) <= need(level, demands, week) + demands.size * week
+  } by {
+    a_notch_adds_little(demands, level, week)
+  }
+
+  if level < horizon.ceiling() {
+    fits_each_week(level + 1, stock, demands, horizon.weeks, arrivals)
   }
 }
 
@@ -227,6 +432,36 @@ proof fn draw_lowers_need(before: [Demand], after: [Demand], drawer: Int, level:
     == min(allowance, after[drawer].drawn) - min(allowance, before[drawer].drawn)
 
   prove after == before.with_item_at(drawer, after[drawer])
+}
+
+// A draw never makes a level fit, and one that's within that level's allowance leaves it fitting.
+proof fn draw_keeps_fit(
+  before: [Demand],
+  after: [Demand],
+  drawer: Int,
+  level: Int,
+  stock: Int,
+  weeks: Int,
+  arrivals: [Arrival],
+) {
+  require 0 <= drawer < before.size and after.size == before.size and 1 <= weeks
+  require every i in 0..before.size { i == drawer or identical(after[i], before[i]) }
+  require after[drawer].weekly == before[drawer].weekly
+    and after[drawer].drawn >= before[drawer].drawn
+
+  spec (allowance, left) =
+    (share(before[drawer].weekly, level), stock - (after[drawer].drawn - before[drawer].drawn))
+  claim if fits(level, left, after, weeks, arrivals) { fits(level, stock, before, weeks, arrivals) }
+  claim if after[drawer].drawn <= allowance and fits(level, stock, before, weeks, arrivals) {
+    fits(level, left, after, weeks, arrivals)
+  }
+
+  prove every week in 1..=weeks {
+    need(level, before, week) - need(level, after, week)
+      == min(allowance, after[drawer].drawn) - min(allowance, before[drawer].drawn)
+  } by {
+    draw_lowers_need(before, after, drawer, level, week)
+  }
 }
 
 proof fn shares_are_in_proportion(a: WeeklyUse, b: WeeklyUse, level: Int) {
