@@ -42,6 +42,9 @@ pub fn horizon(today: Date, due: Date) -> Horizon {
 
 // A flight counts from the Monday after its date. This returns that week's number, where this is 1.
 pub fn first_week_after(today: Date, date: Date) -> Int {
+  spec begins = today.monday().day_number() + 7 * (result - 1)
+  claim date.day_number() < begins <= date.day_number() + 7
+
   time.days_between(today.monday(), date).floor_div(7) + 2
 }
 
@@ -58,4 +61,12 @@ pub fn deadline(today: Date, week: Int) -> Deadline {
 
   if week == 1 { return :now }
   :sunday(today.monday().plus_days(7 * (week - 1) - 1) else panic("that's before the ship's date"))
+}
+
+// A flight can still be booked for the Sunday that's shown, and counts for the week that needs it.
+pub proof fn sunday_is_in_time(today: Date, week: Int) {
+  require week >= 2
+  claim if deadline(today, week) returns :sunday(day) {
+    day.day_number() >= today.day_number() and first_week_after(today, day) == week
+  }
 }

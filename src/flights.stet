@@ -121,6 +121,10 @@ export query preview(_: Staff, db: State, now: Now, id: Text?, plan: Plan?) -> L
 }
 
 export mutation book(_: Staff, edit db: State, edit tx: Tx, plan: Plan) -> Text {
+  claim if succeeds {
+    is_booked_as(db, result, plan) and changes_only(db, old db, result)
+  }
+
   calendar.check_is_ahead(db.date_at(tx.now), plan.date, field: "date")
   id = tx.new_id()
   db.flights.insert(id, checked(db, plan))
@@ -134,6 +138,8 @@ export mutation update(
   id: Text,
   change: Edit<Plan>,
 ) -> Plan {
+  claim if succeeds { changes_only(db, old db, id) }
+
   saved = access.flight(db, id)
   saved.check_is_booked()
   plan = change.over(plan_of(db, saved))
@@ -149,12 +155,33 @@ export mutation update(
 }
 
 export mutation cancel(_: Staff, edit db: State, edit tx: Tx, seen: Seen<Listed>) {
+  claim if succeeds {
+    db.flights.row(seen.value.id)?.status == :cancelled and changes_only(db, old db, seen.value.id)
+  }
+
   flight = still_booked(db, seen, db.date_at(tx.now))
   db.flights.put(seen.value.id, Flight { ..flight, status: :cancelled })
 }
 
 // `hold` is what really came of each supply that was booked, which may be nothing.
 export mutation land(_: Staff, edit db: State, edit tx: Tx, seen: Seen<Listed>, hold: List<Cargo>) {
+  // Each supply on the flight gains just what was entered for it, and no other stock moves.
+  claim if succeeds {
+    (old db).flights.row(seen.value.id) is some(it)
+      and it.status is :booked
+      and db.flights.row(seen.value.id)?.status is some(:landed(_))
+      and every supply_id: Text {
+        if it.cargo.has(supply_id) {
+          any cargo in hold {
+            cargo.supply_id == supply_id
+              and db.stock_of(supply_id) == (old db).stock_of(supply_id) + cargo.quantity
+          }
+        } else {
+          db.stock_of(supply_id) == (old db).stock_of(supply_id)
+        }
+      }
+  }
+
   (id, today) = (seen.value.id, db.date_at(tx.now))
   flight = still_booked(db, seen, today)
   came = Map.of(hold, cargo => (cargo.supply_id, cargo.quantity))
@@ -163,6 +190,17 @@ export mutation land(_: Staff, edit db: State, edit tx: Tx, seen: Seen<Listed>, 
   }
 
   for supply_id, _ in flight.cargo {
+    invariant every other: Text {
+      db.supplies.has(other) == (old db).supplies.has(other)
+        and db.stock_of(other)
+          == (old db).stock_of(other)
+            + (if flight.cargo.has(other) and not _rest.has(other) {
+              came.get(other) else 0
+            } else {
+              0
+            })
+    }
+
     if came[supply_id] == 0 { continue }
     db.restock(edit tx, supply_id, :landing(id), came[supply_id], "")
   }
@@ -179,8 +217,14 @@ fn still_booked(db: State, seen: Seen<Listed>, today: Date) -> Flight {
 }
 
 fn checked(db: State, plan: Plan) -> Flight {
+  claim if succeeds {
+    is_as_planned(result, plan) and every id, _ in result.cargo { db.supplies.has(id) }
+  }
+
   var cargo = Map<Text, Quantity>()
-  for line in plan.cargo {
+  for i, line in plan.cargo {
+    invariant is_cargo_of(cargo, plan.cargo[..i]) and every id, _ in cargo { db.supplies.has(id) }
+
     quantity = line.quantity else continue
     supply = access.supply(db, line.supply_id)
     if cargo.has(line.supply_id) { fail calls.invalid("{supply.name} is on the flight twice.") }
@@ -192,4 +236,29 @@ fn checked(db: State, plan: Plan) -> Flight {
   }
 
   Flight { date: plan.date, note: plan.note, cargo }
+}
+
+spec fn is_booked_as(db: State, id: Str, plan: Plan) -> Bool {
+  db.flights.row(id) is some(flight) and is_as_planned(flight, plan)
+}
+
+spec fn is_as_planned(flight: Flight, plan: Plan) -> Bool {
+  flight.status is :booked
+    and flight.date == plan.date
+    and flight.note == plan.note
+    and is_cargo_of(flight.cargo, plan.cargo)
+}
+
+spec fn is_cargo_of(cargo: Map<Text, Quantity>, lines: [Line]) -> Bool {
+  every line in lines {
+    line.quantity is none or cargo.get(line.supply_id) == line.quantity
+  }
+    and every id, _ in cargo {
+      any line in lines { line.supply_id == id and line.quantity is not none }
+    }
+}
+
+// Whether no other flight has changed since `was`, and nor has any stock.
+spec fn changes_only(db: State, was: State, id: Str) -> Bool {
+  db.flights.differs_only_at(was.flights, id) and identical(db.supplies, was.supplies)
 }

@@ -120,13 +120,14 @@ pub fn divide(stock: Size, demands: [Demand], horizon: Horizon, arrivals: [Arriv
     every i in 0..demands.size { result.allowances[i] <= demands[i].weekly.essential }
   }
 
-  // Somebody is rationed just when there isn't enough for everyone. Flights make up for that only
-  // if all of the use is essential.
+  // Somebody is rationed, or depends on a flight, just when there isn't enough for everyone.
   spec everything = demands.sum(it => still_to_draw(it, it.weekly.normal, horizon.weeks))
+  spec all_normal = every i in 0..demands.size { result.allowances[i] == demands[i].weekly.normal }
   claim if not horizon.is_overdue {
-    (everything <= stock or (are_covered and everything == essentials))
-      == every i in 0..demands.size { result.allowances[i] == demands[i].weekly.normal }
+    (everything <= stock) == (all_normal and not result.relies_on_flight)
   }
+
+  claim if everything <= stock { result.to_fly_in == 0 }
 
   // The dial can't be turned any further, and it sets every allowance.
   claim is_highest(result.level, stock, demands, horizon, arrivals)
@@ -179,7 +180,7 @@ pub fn divide(stock: Size, demands: [Demand], horizon: Horizon, arrivals: [Arriv
   proof no_room_for_a_notch(level, stock, demands, horizon, arrivals)
   proof need_covers_each(demands, level, 1)
   proof none_counts_this_week(stock, arrivals)
-  proof essentials_are_everything(demands, horizon.weeks)
+  proof normal_use_fits(level, stock, demands, horizon.weeks, arrivals)
   on_hand = on_hand_by_week(stock, arrivals, horizon.weeks)
   (shortfall, first_short_week) = shortfall_at(half, demands, on_hand)
   Ration {

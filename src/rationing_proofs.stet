@@ -363,23 +363,31 @@ proof fn essentials_are_half_way(stock: Int, demands: [Demand], weeks: Int, arri
   }
 }
 
-// Normal use takes no more than essential use just when they're the same, if there's a later week.
-proof fn essentials_are_everything(demands: [Demand], weeks: Int) {
-  require 1 <= weeks
-  claim need(half, demands, weeks) <= need(2 * half, demands, weeks)
-  claim if weeks > 1 and need(half, demands, weeks) == need(2 * half, demands, weeks) {
-    every it in demands { it.weekly.essential == it.weekly.normal }
+// If everyone has their normal use, either the stock alone bears it, or it's all essential.
+proof fn normal_use_fits(
+  level: Int,
+  stock: Int,
+  demands: [Demand],
+  weeks: Int,
+  arrivals: [Arrival],
+) {
+  require 0 <= level <= 2 * half and 1 <= weeks and fits(level, stock, demands, weeks, arrivals)
+
+  spec all_normal = every it in demands { share(it.weekly, level) == it.weekly.normal }
+  claim if all_normal and level <= half {
+    fits(half, stock, demands, weeks, arrivals)
+      and need(half, demands, weeks) == need(2 * half, demands, weeks)
   }
 
-  claim if every it in demands { it.weekly.essential == it.weekly.normal } {
-    need(half, demands, weeks) == need(2 * half, demands, weeks)
-  }
+  if all_normal and level <= half {
+    shares_rise(demands, level, half)
+    shares_rise(demands, half, 2 * half)
+    prove every it in demands {
+      share(it.weekly, half) == share(it.weekly, level)
+        and share(it.weekly, 2 * half) == share(it.weekly, level)
+    }
 
-  if demands.size > 0 {
-    essentials_are_everything(demands[..demands.size - 1], weeks)
-    spec last = demands[demands.size - 1]
-    prove share(last.weekly, half) == last.weekly.essential
-      and share(last.weekly, 2 * half) == last.weekly.normal
+    prove every week in 1..=weeks { need(half, demands, week) == need(level, demands, week) }
   }
 }
 

@@ -146,6 +146,11 @@ pub data FlightIndexes { booked_date: store.Index<Date>, booked_supply: store.In
 
 pub FlightIndexes is store.Indexes<Text, Flight> {
   fn add_keys(edit self, _id: Text, flight: Flight) {
+    claim every id: Text {
+      @booked_supply.has(id)
+        == ((old @booked_supply).has(id) or (flight.status is :booked and flight.cargo.has(id)))
+    }
+
     if flight.status is not :booked { return }
     @booked_date.add(flight.date)
     for supply_id, _ in flight.cargo { @booked_supply.add(supply_id) }

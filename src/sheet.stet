@@ -93,19 +93,28 @@ export query one(_: User, db: State, now: Now, id: Text) -> Outlook {
   outlook(db, id, access.supply(db, id), db.date_at(now), db.ship_due)
 }
 
-// Whether a supply's figures are the saved ones, it's called short or plentiful just when it is,
-// and each department is shown just what the server would let it draw.
+// Whether a supply's figures are the saved ones, it's called short, plentiful or reliant on a
+// flight just when it is, and each department is shown just what the server would let it draw.
 spec fn is_true_to(db: State, today: Date, shown: Outlook) -> Bool {
   supply = db.supplies.row(shown.id) else return false
-  to_fly_in = if db.ship_due is some(due) {
-    db.ration(shown.id, supply, today, due).to_fly_in
+  ration: Ration? = if db.ship_due is some(due) {
+    db.ration(shown.id, supply, today, due)
   } else {
-    0
+    none
+  }
+
+  to_fly_in = ration?.to_fly_in else 0
+  needed_by: Deadline? = if ration?.first_short_week is some(week) {
+    calendar.deadline(today, week)
+  } else {
+    none
   }
 
   shown.stock == supply.stock
     and shown.to_fly_in == to_fly_in
+    and shown.needed_by == needed_by
     and (shown.standing is :short) == (to_fly_in > 0)
+    and (shown.standing is :relies_on_flight) == (ration?.relies_on_flight == true)
     and (shown.standing is :plenty) == lasts_at_normal_use(db, shown.id, supply, today)
     and shown.shares.size == supply.needs.size
     and every i, share in shown.shares {

@@ -98,6 +98,8 @@ export mutation unload(
 
   announce(edit db, edit tx, due, "Set when the last ship came in")
   for cargo in hold {
+    invariant every id: Text { db.supplies.has(id) == (old db).supplies.has(id) }
+
     if cargo.quantity == 0 { continue }
     db.restock(edit tx, cargo.supply_id, :delivery, cargo.quantity, "By ship")
   }

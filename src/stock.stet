@@ -23,12 +23,44 @@ pub fn State.demands(self, supply_id: Str, supply: Supply, today: Date) -> List<
   })
 }
 
-// What booked flights will bring of a supply. One that's overdue counts for nothing.
+// The flights that count for a supply: each one that's booked with it, unless its date has passed.
+pub fn State.expected_flights(self, supply_id: Str, today: Date) -> List<(Text, Flight)> {
+  claim every (id, flight) in result {
+    identical(@flights.row(id), some(flight)) and is_expected(flight, supply_id, today)
+  }
+
+  claim every id: Text {
+    if @flights.row(id) is some(flight) and is_expected(flight, supply_id, today) {
+      any (found, _) in result { found == id }
+    }
+  }
+
+  claim every i in 0..result.size {
+    every j in 0..i { result[i].0 != result[j].0 }
+  }
+
+  booked = @flights.all_with_key(it => it.booked_supply, supply_id).to_list()
+  booked.filter(((_, flight)) => not flight.is_overdue(today))
+}
+
+spec fn is_expected(flight: Flight, supply_id: Str, today: Date) -> Bool {
+  flight.status is :booked
+    and flight.cargo.has(supply_id)
+    and flight.date.day_number() >= today.day_number()
+}
+
+// What those flights will bring, each from the Monday after its date.
 pub fn State.arrivals(self, supply_id: Str, today: Date) -> List<Arrival> {
-  @flights.all_with_key(it => it.booked_supply, supply_id).values().filter_map(flight => {
-    if flight.is_overdue(today) { return none }
-    week = calendar.first_week_after(today, flight.date)
-    some(Arrival { week, quantity: flight.cargo[supply_id] })
+  spec expected = @expected_flights(supply_id, today)
+  claim result.size == expected.size
+  claim every i, (_, flight) in expected {
+    flight.cargo.get(supply_id) == result[i].quantity
+      and result[i].week == calendar.first_week_after(today, flight.date)
+  }
+
+  @expected_flights(supply_id, today).map(((_, flight)) => Arrival {
+    week: calendar.first_week_after(today, flight.date),
+    quantity: flight.cargo[supply_id],
   })
 }
 
@@ -97,10 +129,12 @@ pub fn State.ration(self, supply_id: Str, supply: Supply, today: Date, due: Date
   }
 
   spec everything = demands.sum(it => rationing.still_to_draw(it, it.weekly.normal, weeks))
+  spec all_normal = every i, need in needs { result.allowances[i] == need.weekly.normal }
   claim if not is_overdue {
-    (everything <= supply.stock or (are_covered and everything == essentials))
-      == every i, need in needs { result.allowances[i] == need.weekly.normal }
+    (everything <= supply.stock) == (all_normal and not result.relies_on_flight)
   }
+
+  claim if everything <= supply.stock { result.to_fly_in == 0 }
 
   // Nobody goes without while the store has another unit a week for everyone.
   claim if rationing.used_by(result.allowances, demands, weeks) + needs.size * weeks
@@ -108,6 +142,14 @@ pub fn State.ration(self, supply_id: Str, supply: Supply, today: Date, due: Date
     every i, need in needs {
       result.allowances[i] == if is_overdue { need.weekly.essential } else { need.weekly.normal }
     }
+  }
+
+  // Nor does anyone go short of essentials while the flights would bring that much in time.
+  claim if every week in 1..=weeks {
+    rationing.used_by(result.allowances, demands, week) + needs.size * week
+      <= rationing.in_hand(supply.stock, arrivals, week)
+  } {
+    every i, need in needs { result.allowances[i] >= need.weekly.essential }
   }
 
   rationing.divide(
