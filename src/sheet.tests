@@ -79,6 +79,18 @@ test "the chart shows how long the stock lasts at each rate, against the ship" {
   })
 }
 
+test "each link in the menu leads to its screen, and is then marked as the current one" {
+  play(() => {
+    tab = small_mine().planner.open_tab("/")
+    for name in ["Sheet", "Requests", "Ship", "Flights", "Ledger", "Mine", "This week"] {
+      tab.click(css("nav a", text: name))
+      expect tab.texts(css(".shell > header [aria-current=page]")) == [name]
+    }
+
+    expect tab.texts(css("h1")) == ["This week"]
+  })
+}
+
 // Returns each row of a table as one text.
 pub fn rows_of(tab: test_tabs.BrowserTab, table: Str, column_count: Size) -> List<Text> {
   tab.texts(css("{table} tbody tr > *")).chunks(column_count).map(cells => cells.join(" | "))

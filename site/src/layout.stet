@@ -63,9 +63,14 @@ pub view Shell(children: view()) in Layout {
 }
 
 view NavLink(to: Str, children: view()) {
-  <a href="/{to}" aria-current={if (router.segments().first() else "") == to { "page" }}>
-    children()
-  </a>
+  live current = if (router.segments().first() else "") == to { some("page") } else { none }
+
+  // A hole in an address can't be empty.
+  if to.is_empty() {
+    <a href="/" aria-current={@current}>children()</a>
+  } else {
+    <a href="/{to}" aria-current={@current}>children()</a>
+  }
 }
 
 // An input and its label. If what's typed is refused, Stet puts the reason after the label, inside
