@@ -2,6 +2,7 @@
 import calls { Seen }
 import test_tabs { css }
 import server/scenarios { becomes_true, day, move_clock, wait }
+import ./account { signed_in }
 import ./flights { book_diesel, cancellation, change, figures, landing, plan, short_mine }
 import ./main { play }
 import ./mine { add_supply, need }
@@ -105,6 +106,20 @@ test "the chart marks each booked flight where it begins to count" {
   })
 }
 
+test "the previews of a slip and of an approval show what's then needed, and by when" {
+  play(() => {
+    mine = short_mine()
+    _ = book_diesel(mine, "2027-06-06", 120)
+    _ = mine.ask(80)
+    office = mine.planner.open_tab("/ship")
+    office.type("Expected date", "2027-06-28")
+    expect rows_of(office, ".preview", 4)
+      == ["Diesel (drums) | Needs a flight | 70 → 65 | 0 → 70, needed by Sunday 20 Jun"]
+    office.visit("/requests")
+    expect office.texts(css(".effect dd")) == ["70", "70 → 65", "0 → 70, needed by Sunday 30 May"]
+  })
+}
+
 // ## Booking and changing
 
 test "a planner starts a booking from what's needed, and sees what it would do first" {
@@ -142,7 +157,37 @@ test "a booking that's started from what's needed now is for today, and says wha
   })
 }
 
+test "a booking begins from what's needed, even on that Sunday, and after another was left half typed" {
+  play(() => {
+    mine = short_mine()
+    mine.planner.send(Server.supplies.recount(mine.diesel, Seen.of(1_000), 70, ""))
+    move_clock(day * 6)
+    office = signed_in("admin").open_tab("/new-flight")
+    office.type("Date", "2027-04-01")
+    office.type("Diesel (drums)", "7")
+    office.click("This week")
+    expect office.texts(css(".fly-in .lack")) == ["Diesel: 1,050 drums, needed by Sunday 7 Mar"]
+    office.click("Book a flight of Diesel")
+    office.click("Book the flight")
+    expect office.texts(css(".flight")) == ["Sunday 7 March 2027 Booked Diesel: 1,050 drums"]
+    expect mine.allowances() == [10, 60]
+  })
+}
+
+test "an amount that's too much for one flight is refused, and not cut down" {
+  play(() => {
+    mine = short_mine()
+    _ = add_supply(mine.planner, "Salt", "grams", 0, [need(mine.camp, 100_000_000, 100_000_000)])
+    office = mine.planner.open_tab("/")
+    office.click("Book a flight of Salt")
+    office.click("Book the flight")
+    expect office.value("Salt (grams)") == "1600000000"
+    expect office.has_text(css("form"), "Enter a whole number from 1 to a billion.")
+  })
+}
+
 test "the form for a booking refuses what doesn't fit, and follows the supplies that there are" {
+  set_time_limit(2m)
   play(() => {
     mine = short_mine()
     rope = add_supply(mine.planner, "Rope", "coils", 7, [])

@@ -117,6 +117,18 @@ test "a flight counts until the end of its day, and is then overdue" {
   })
 }
 
+test "no flight helps on the Monday that the ship is due, or while it's overdue" {
+  play(() => {
+    mine = short_mine()
+    move_ship(mine.planner, "2027-03-01")
+    mine.planner.send(Server.supplies.recount(mine.diesel, Seen.of(1_000), 35, ""))
+    _ = book_diesel(mine, "2027-03-02", 500)
+    expect figures(mine.outlook()) == "5 and 30, 0" and mine.outlook().standing is :awaiting_ship
+    move_clock(day)
+    expect figures(mine.outlook()) == "5 and 30, 35 now"
+  })
+}
+
 test "the previews of a ship's date and of an approval count the flights" {
   play(() => {
     mine = short_mine()
