@@ -53,13 +53,14 @@ The ticket on flights is silent on these. Each says what the app does until the 
 - Shares are rounded to the nearest unit, and equal needs get equal allowances, even if that's nothing. An odd unit that can't be shared fairly stays in stock for later weeks.
 
 ### Flights
-- A flight has a date from today to two years ahead, an optional note, and from 1 to a billion of each of one or more supplies.
+- A flight has a date from today to two years ahead (732 days, as for the ship), an optional note, and from 1 to a billion of each of one or more supplies.
 - Before booking, changing or cancelling one, the planner sees each affected supply's total allowance and amount to fly in, now and afterwards.
 - A booked flight counts from the Monday after its date, so never for this week. Once its date has passed, it's shown as overdue, and counts for nothing until it's landed or given a new date. The previews of a ship's date and of an approval count flights in the same way.
 - The amount to fly in is needed by the Sunday before the first week that would lack anything, or now if that's this week. A booking that's started from "now" is for today, and helps this week only once it's landed.
 - A supply needs a flight just when that amount is above 0. It relies on a flight if the amount is 0 only thanks to booked ones.
 - Weeks of cover are those of the stock alone. The chart marks each booked flight where it begins to count.
 - A flight can be landed on any day, with more, less or none of each supply. What came goes into stock together, as deliveries that name the flight, and nothing more is expected from it. If any stock would go over a billion, none of it is saved.
+- Cancelling or landing a flight is stopped once if it has changed since the planner was shown it.
 - The form for an ordinary delivery points out any booked flight with that supply, but doesn't refuse the delivery.
 - Unloading the ship leaves flights booked.
 
