@@ -265,8 +265,9 @@ fn highest_level(stock: Size, demands: [Demand], horizon: Horizon, arrivals: [Ar
 
     middle = (low + high + 1) / 2
     proof fits_each_week(middle, stock, demands, horizon.weeks, arrivals)
+    flights_may_help = middle <= half and not arrivals.is_empty()
     if needed_at(middle, demands, horizon.weeks) <= stock
-        or (middle <= half and shortfall_at(middle, demands, on_hand).0 == 0) {
+        or (flights_may_help and shortfall_at(middle, demands, on_hand).0 == 0) {
       low = middle
     } else {
       high = middle - 1

@@ -39,8 +39,9 @@ pub fn State.expected_flights(self, supply_id: Str, today: Date) -> List<(Text, 
     every j in 0..i { result[i].0 != result[j].0 }
   }
 
-  booked = @flights.all_with_key(it => it.booked_supply, supply_id).to_list()
-  booked.filter(((_, flight)) => not flight.is_overdue(today))
+  var booked = @flights.all_with_key(it => it.booked_supply, supply_id).to_list()
+  booked.retain(((_, flight)) => not flight.is_overdue(today))
+  booked
 }
 
 spec fn is_expected(flight: Flight, supply_id: Str, today: Date) -> Bool {
