@@ -228,6 +228,15 @@ pub State is saved_state.Stored {
     kept_lines = checks.keeps_rule("a department has one line under a supply", has_one_line)
     proved require kept_lines
 
+    // This spells out that last test. Without it, no proof is found for a start's rows.
+    proved require if checks.have_passed() {
+      every id: Text {
+        if after.supplies.row(id) is some(it) {
+          before.supplies.row(id)?.needs == it.needs or rows.has_one_line_each(it.needs)
+        }
+      }
+    }
+
     // These are the two halves of `is_valid`, which are easier to prove apart.
     proved require if before.has_single_lines() and checks.have_passed() {
       after.has_single_lines()
