@@ -1,18 +1,14 @@
 # Notes
 
 ## Open questions
-The ticket on flights is silent on these. Each says what the app does until the owner decides.
-
-- **May an overdue flight be changed without a new date?** Yes, and it stays overdue. So a planner can note why it's late without making up a date, which would have it count again.
-- **What if a flight brings a supply that wasn't booked on it?** The form for landing has just the booked supplies. The planner adds it to the flight first, or records an ordinary delivery.
-- **What if more than a billion has to be flown in?** A flight takes at most a billion of a supply, so the amount shown has to be booked as several flights.
+- **Should everyone see an approved draw's reason in the ledger?** The ticket on the ledger doesn't say who sees it. Everyone sees the ledger, but a reason has always been just for its department's heads and the planners, and was written on that footing. So until the owner decides, other heads see the line without its reason, and their searches don't look in it.
 
 ## Rules that must always hold
 
 ### Who may see and do what
 - Only people who've been invited can sign in. A visitor sees nothing.
 - Everyone who is signed in sees the ship's date, the stock, every department's allowances, the flights and the ledger.
-- Why a department asked for more, and the planner's reply, are seen only by its heads and the planners. Neither is ever changed.
+- Why a department asked for more, and the planner's reply, are seen only by its heads and the planners, in the ledger too. Nobody else can learn of them by searching. Neither is ever changed.
 - Only a planner sets the ship's date, the supplies, the departments, their heads and their weekly use, or records a delivery or a count.
 - Only a planner books, changes, cancels or lands a flight.
 - Heads draw, and ask for more, only for their own departments. That goes for a planner too.
@@ -41,6 +37,11 @@ The ticket on flights is silent on these. Each says what the app does until the 
 - The stock, and what each department has drawn in a week, are what the ledger adds up to.
 - Nothing in the ledger is ever changed or removed, and each entry records whose account made it.
 
+### The ledger's lines
+- A reason on a line is the one that was given for that very draw, word for word.
+- A search leaves out no line that passes the filters and shows what was typed in its supply, department, kind of entry, recorder's name, note or reason.
+- With no search, the ledger has every entry that passes the filters, with the newest first.
+
 ## Other rules that a user would notice
 
 ### Weeks and allowances
@@ -53,13 +54,15 @@ The ticket on flights is silent on these. Each says what the app does until the 
 - Shares are rounded to the nearest unit, and equal needs get equal allowances, even if that's nothing. An odd unit that can't be shared fairly stays in stock for later weeks.
 
 ### Flights
-- A flight has a date from today to two years ahead (732 days, as for the ship), an optional note, and from 1 to a billion of each of one or more supplies.
+- A flight has a date from today to two years ahead (732 days, as for the ship), an optional note, and from 1 to a billion of each of one or more supplies. More than a billion has to be booked as several flights.
 - Before booking, changing or cancelling one, the planner sees each affected supply's total allowance and amount to fly in, now and afterwards.
 - A booked flight counts from the Monday after its date, so never for this week. Once its date has passed, it's shown as overdue, and counts for nothing until it's landed or given a new date. The previews of a ship's date and of an approval count flights in the same way.
+- An overdue flight can be changed without a new date, and then stays overdue.
 - The amount to fly in is needed by the Sunday before the first week that would lack anything, or now if that's this week. A booking that's started from "now" is for today, and helps this week only once it's landed.
 - A supply needs a flight just when that amount is above 0. It relies on a flight if the amount is 0 only thanks to booked ones.
-- Weeks of cover are those of the stock alone. The chart marks each booked flight where it begins to count.
+- Weeks of cover are those of the stock alone. The chart marks each booked flight where it begins to count, and gives that Monday's date.
 - A flight can be landed on any day, with more, less or none of each supply. What came goes into stock together, as deliveries that name the flight, and nothing more is expected from it. If any stock would go over a billion, none of it is saved.
+- A landing takes only the supplies that were booked. For any other, the planner adds it to the flight first, or records an ordinary delivery.
 - Cancelling or landing a flight is stopped once if it has changed since the planner was shown it.
 - The form for an ordinary delivery points out any booked flight with that supply, but doesn't refuse the delivery.
 - Unloading the ship leaves flights booked.
@@ -79,4 +82,10 @@ The ticket on flights is silent on these. Each says what the app does until the 
 - People may take any name, even someone else's, and the ledger and requests show the current one. Planners pick people by email address.
 - A supply's unit can be changed at any time, and no figure is converted, whether in the ledger, a request or a flight.
 - Removing a supply writes off its stock. A department can be removed once it uses nothing. Neither can while a request for it is waiting, and both stay in the ledger.
+
+### Reading the ledger
+- An approved draw shows its reason where a delivery shows its note, however old it is, and even once it's undone. The undo's own line has none.
+- A search is for one phrase, within one of a line's supply, department, kind of entry, recorder's name, note or reason. It goes by the words that the person is shown, so it finds current names, and "By the flight of 3 Mar 2027" on a flight's delivery.
+- Upper and lower case count as the same, and spaces at either end of a search are ignored. Accents count, so "etage" doesn't find "étage". No character has a special meaning, and an empty search finds every line.
+- A search covers the whole ledger, together with the two filters. The count and the pages are those of the lines found, and a new search starts on the first page. If it finds nothing, the page says that, and not that nothing has been recorded.
 - The ledger refuses a filter that names more supplies and departments than are on record.
