@@ -91,9 +91,9 @@ test "the chart marks each booked flight where it begins to count" {
     tab = mine.bo.open_tab("/supplies/{mine.diesel}")
     expect tab.texts(css(".flight-mark")) == [
       "Flight of 1 Mar: 5 drums, overdue",
-      "Flight of 7 Mar: 1 drums, counting after 1 week",
-      "Flight of 6 Jun: 120 drums, counting after 14 weeks",
-      "Flight of 1 Jan: 9 drums, counting after 44 weeks",
+      "Flight of 7 Mar: 1 drums, counting from Monday 8 Mar",
+      "Flight of 6 Jun: 120 drums, counting from Monday 7 Jun",
+      "Flight of 1 Jan: 9 drums, counting from Monday 3 Jan",
     ]
 
     // The chart is 20 weeks wide, so the stock runs out just as the big flight begins to count.
@@ -103,6 +103,24 @@ test "the chart marks each booked flight where it begins to count" {
     expect tab.attribute(css(".rate:nth-of-type(4) .length"), "style") == "width: 70%;"
     expect tab.texts(css(".leeway"))
       == ["This is the stock alone, without its flights. The essentials are 2 weeks short."]
+  })
+}
+
+test "the chart gives the Monday after a flight's date, even if that date is a Monday" {
+  play(() => {
+    mine = short_mine()
+    for date in ["2027-03-03", "2027-05-30"] { _ = book_diesel(mine, date, 60) }
+    tab = mine.planner.open_tab("/supplies/{mine.diesel}")
+    expect tab.texts(css(".flight-mark")) == [
+      "Flight of 3 Mar: 60 drums, counting from Monday 8 Mar",
+      "Flight of 30 May: 60 drums, counting from Monday 31 May",
+    ]
+    expect mine.allowances() == [10, 60]
+
+    _ = book_diesel(mine, "2027-03-08", 5)
+    tab.reload()
+    expect tab.texts(css(".flight-mark"))[1]
+      == "Flight of 8 Mar: 5 drums, counting from Monday 15 Mar"
   })
 }
 

@@ -69,8 +69,8 @@ view FlightMark(flight: Listed, amount: Str, span: Int) {
   <div class="flight-mark">
     <p>
       "Flight of {words.short_date(flight.date)}: " <strong>{amount}</strong>
-      if flight.first_week is some(week) {
-        ", counting after {words.weeks(week - 1)}"
+      if flight.first_week is not none {
+        ", counting from {words.monday_after(flight.date)}"
       } else {
         ", overdue"
       }

@@ -22,6 +22,10 @@ pub fn week_of(day: Date) -> Text {
   "Monday {short_date(day.monday())} to Sunday {short_date(sunday)}"
 }
 
+pub fn monday_after(day: Date) -> Text {
+  "Monday {short_date(day.monday().plus_days(7) else panic("the year 9999 is far off"))}"
+}
+
 pub fn from_to(before: Int, after: Int) -> Text {
   if before != after { return "{before.with_commas()} → {after.with_commas()}" }
   if after == 0 { "None" } else { "Still {after.with_commas()}" }
