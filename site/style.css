@@ -63,5 +63,5 @@ td.key-figure { font-weight: 650 }
 .effect dd { margin: 0; font-size: 1.15em; font-weight: 600 }
 
 small.warning { color: light-dark(#8a5400, #f0b458) }
-.note { display: block; overflow-wrap: anywhere }
+.note { display: block; overflow-wrap: anywhere; white-space: pre-wrap }
 .undone { color: var(--muted-foreground); text-decoration: line-through }

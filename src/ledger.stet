@@ -10,6 +10,7 @@ import ./account
 import ./rows { Cause, Entry }
 import ./state { State }
 
+// An approved draw's `note` is its reason, for those who may read that.
 pub data Line {
   id: Text,
   day: Date,
@@ -67,9 +68,21 @@ fn line(db: State, user: User, week: Date, id: Str, entry: Entry) -> Line {
     change: entry.change,
     unit: supply.unit,
     author: account.name_of(db, entry.author_id),
-    note: if entry.cause is :landing(flight_id) { flight_note(db, flight_id) } else { entry.note },
+    note: note_on(db, user, entry),
     is_undone: db.is_undone(id),
     may_undo: access.undo_refusal(db, user.id, user.role, week, id, entry) is none,
+  }
+}
+
+// A reason is read from its request, and never copied into the ledger, which everyone can read.
+fn note_on(db: State, user: User, entry: Entry) -> Text {
+  match entry.cause {
+    :approval(request_id) => {
+      reason = db.reasons.get(request_id) else panic("a request has a reason")
+      access.private_text(db, user, reason) else ""
+    }
+    :landing(flight_id) => flight_note(db, flight_id)
+    :delivery | :count | :draw | :undo(_) => entry.note
   }
 }
 

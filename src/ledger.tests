@@ -1,9 +1,12 @@
-import calls { ExportCall, Seen }
+import calls { Edit, ExportCall, Seen }
 import test_tabs { css }
-import server/scenarios { day, move_clock, power_loss, start }
+import server/scenarios { TestClient, day, move_clock, power_loss, start }
+import ./departments { Details }
 import ./draws
 import ./main { play }
 import ./mine { Mine, add_supply, small_mine }
+import ./people { invited }
+import ./requests
 import ./sheet { rows_of }
 import ./supplies
 
@@ -80,6 +83,67 @@ test "a count of another supply doesn't stop an undo" {
     _ = add_supply(mine.planner, "Rope", "coils", 7, [])
     mine.ann.send(undo)
     expect mine.outlook().stock == 1_000
+  })
+}
+
+test "an approved draw shows its reason, even once it's undone, and the undo has none"
+    with test_tabs {
+  play(() => {
+    mine = small_mine()
+    mine.approved_draw(mine.mill, 45, "A pipe has frozen")
+    approved = "Diesel | −45 drums | Approved draw A pipe has frozen | Mill | Admin | 1 Mar 2027 | "
+    (office, tab) = (mine.planner.open_tab("/ledger"), mine.ann.open_tab("/ledger"))
+    expect rows_of(office, ".ledger", 7)[0] == "{approved}Undo"
+    expect rows_of(tab, ".ledger", 7)[0] == "{approved}Undo"
+
+    tab.click("Undo the draw of 45 drums of Diesel")
+    tab.click("Undo it")
+    expect rows_of(tab, ".ledger", 7)[..2]
+      == ["Diesel | +45 drums | Draw undone | Mill | ann | 1 Mar 2027 | ", approved]
+  })
+}
+
+fn notes_for(reader: TestClient) -> List<Text> {
+  reader.send(Server.ledger.page(Query {})).rows.map(line => line.note)
+}
+
+test "draws that look alike each have their own reason, for their own heads and the planners" {
+  play(() => {
+    mine = small_mine()
+    mine.approved_draw(mine.mill, 90, "First")
+    mine.planner.send(Server.requests.decline(mine.ask(90), "No"))
+    mine.approved_draw(mine.camp, 90, "Second")
+    mine.approved_draw(mine.mill, 90, " Third,  spaced out ")
+    expect notes_for(invited("pat", :planner).0)
+      == [" Third,  spaced out ", "Second", "First", "Opening stock"]
+    expect notes_for(mine.ann) == [" Third,  spaced out ", "", "First", "Opening stock"]
+    expect notes_for(mine.bo) == ["", "Second", "", "Opening stock"]
+  })
+}
+
+test "a reason passes to a department's new head, and is the planners' once that's removed" {
+  play(() => {
+    mine = small_mine()
+    mine.approved_draw(mine.mill, 45, "A pipe has frozen")
+    (cy, cy_id) = invited("cy")
+    was = copy mine.planner.send(Server.departments.list())[0].details
+    handover = Edit.of(was, Details { name: "Mill", head_ids: [cy_id] })
+    _ = mine.planner.send(Server.departments.update(mine.mill, handover))
+    expect notes_for(cy)[0] == "A pipe has frozen" and notes_for(mine.ann)[0] == ""
+
+    mine.planner.send(Server.supplies.remove(mine.diesel, Seen.of(955)))
+    mine.planner.send(Server.departments.remove(mine.mill))
+    expect notes_for(mine.planner)[1] == "A pipe has frozen" and notes_for(cy)[1] == ""
+  })
+}
+
+test "a draw keeps its reason after its request has dropped off the list of closed ones" {
+  play(() => {
+    mine = small_mine()
+    mine.approved_draw(mine.mill, 45, "Long ago")
+    for _ in 0..100 { mine.ann.send(Server.requests.withdraw(mine.ask(45))) }
+    expect mine.ann.send(Server.requests.closed()).all(it => it.status is :withdrawn)
+    expect notes_for(mine.ann) == ["Long ago", "Opening stock"]
   })
 }
 

@@ -7,7 +7,7 @@ import ./draws
 import ./people { invited }
 import ./rationing { Units, WeeklyUse }
 import ./requests
-import ./rows { Need, Quantity }
+import ./rows { Need, Quantity, Reason }
 import ./sheet
 import ./ship { move_ship }
 import ./supplies
@@ -62,4 +62,11 @@ pub fn Mine.ask(self, quantity: Quantity) -> Text {
 pub fn Mine.approval(self) -> ExportCall<()> {
   oldest = copy @planner.send(Server.requests.waiting())[0]
   Server.requests.approve(Seen.of(requests.Decision { id: oldest.id, effect: oldest.effect }))
+}
+
+// Has a department's head ask for diesel, and the planner approve it.
+pub fn Mine.approved_draw(self, department_id: Str, quantity: Quantity, reason: Reason) {
+  asking = Server.requests.ask(@diesel, department_id, quantity, reason)
+  _ = if department_id == @mill { @ann.send(asking) } else { @bo.send(asking) }
+  @planner.send(@approval())
 }
