@@ -2,6 +2,7 @@
 import calls
 import fields
 import time { Date }
+import unicode
 import zone
 import extra/data_table { Query, ServerPage }
 import server/backend { Now, User }
@@ -31,14 +32,7 @@ pub Line is fields.Fields
 export query page(user: User, db: State, now: Now, query: Query) -> ServerPage<Line> {
   check_filter(db, query.filter)
   (supplies, departments) = (query.filter_values("supply"), query.filter_values("department"))
-  var ids = List<Text>()
-  for row in db.ledger.all().reversed() {
-    entry = row.value()
-    if passes(supplies, entry.supply_id) and passes(departments, entry.department_id else "") {
-      ids.push(row.key())
-    }
-  }
-
+  ids = found_ids(db, user, supplies, departments, query.search)
   (shown, week) = (query.page_of(ids), db.week_at(now))
   lines = db.ledger.get_all(shown.rows).map(((id, entry)) => line(db, user, week, id, entry))
   ServerPage { rows: lines, total: shown.total, query: shown.query }
@@ -55,6 +49,39 @@ fn check_filter(db: State, filter: Str) {
   }
 }
 
+fn found_ids(
+  db: State,
+  user: User,
+  supplies: [Text],
+  departments: [Text],
+  search: Str,
+) -> List<Text> {
+  phrase = unicode.name_key(search)
+  var ids = List<Text>()
+  for row in db.ledger.all().reversed() {
+    entry = row.value()
+    if passes(supplies, entry.supply_id)
+        and passes(departments, entry.department_id else "")
+        and (phrase.is_empty() or mentions(db, user, entry, phrase)) {
+      ids.push(row.key())
+    }
+  }
+
+  ids
+}
+
+// This looks only at what the user is shown, or a search would let them guess at a private reason.
+fn mentions(db: State, user: User, entry: Entry, phrase: Str) -> Bool {
+  has_phrase(describe(entry.cause), phrase)
+    or has_phrase(db.supply_on_record(entry.supply_id).name, phrase)
+    or has_phrase(department_on(db, entry), phrase)
+    or has_phrase(account.name_of(db, entry.author_id), phrase)
+    or has_phrase(note_on(db, user, entry), phrase)
+}
+
+// A name's key leaves out its case and the spaces at its ends, but keeps its accents.
+fn has_phrase(text: Str, phrase: Str) -> Bool { unicode.name_key(text).contains(phrase) }
+
 fn passes(chosen: [Text], id: Str) -> Bool { chosen.is_empty() or chosen.has(id) }
 
 fn line(db: State, user: User, week: Date, id: Str, entry: Entry) -> Line {
@@ -64,7 +91,7 @@ fn line(db: State, user: User, week: Date, id: Str, entry: Entry) -> Line {
     day: db.date_at(entry.at),
     event: describe(entry.cause),
     supply: supply.name,
-    department: entry.department_id.map(it => db.department_name(it)) else "",
+    department: department_on(db, entry),
     change: entry.change,
     unit: supply.unit,
     author: account.name_of(db, entry.author_id),
@@ -72,6 +99,10 @@ fn line(db: State, user: User, week: Date, id: Str, entry: Entry) -> Line {
     is_undone: db.is_undone(id),
     may_undo: access.undo_refusal(db, user.id, user.role, week, id, entry) is none,
   }
+}
+
+fn department_on(db: State, entry: Entry) -> Text {
+  entry.department_id.map(it => db.department_name(it)) else ""
 }
 
 // A reason is read from its request, and never copied into the ledger, which everyone can read.
