@@ -86,6 +86,6 @@
 ### Reading the ledger
 - An approved draw shows its reason where a delivery shows its note, however old it is, and even once it's undone. The undo's own line has none.
 - A search is for one phrase, within one of a line's supply, department, kind of entry, recorder's name, note or reason. It goes by the words that the person is shown, so it finds current names, and "By the flight of 3 Mar 2027" on a flight's delivery.
-- Upper and lower case count as the same, and spaces at either end of a search are ignored. Accents count, so "etage" doesn't find "étage". No character has a special meaning, and an empty search finds every line.
+- Upper and lower case count as the same, and spaces at either end of a search are ignored. Accents count, so "etage" doesn't find "étage". So does each space within the phrase, and the ledger shows spaces as they were typed. No character has a special meaning, and an empty search finds every line.
 - A search covers the whole ledger, together with the two filters. The count and the pages are those of the lines found, and a new search starts on the first page. If it finds nothing, the page says that, and not that nothing has been recorded.
 - The ledger refuses a filter that names more supplies and departments than are on record.

@@ -63,5 +63,8 @@ td.key-figure { font-weight: 650 }
 .effect dd { margin: 0; font-size: 1.15em; font-weight: 600 }
 
 small.warning { color: light-dark(#8a5400, #f0b458) }
-.note { display: block; overflow-wrap: anywhere; white-space: pre-wrap }
+.note { display: block; overflow-wrap: anywhere }
+
+/* A search counts the spaces in a name or a note, so they're shown as they were typed. */
+.ledger tbody tr > * { white-space-collapse: preserve }
 .undone { color: var(--muted-foreground); text-decoration: line-through }

@@ -1,8 +1,9 @@
 // What a search of the ledger finds, and for whom.
 import calls { Edit, Seen }
+import test_tabs { BrowserTab, css }
 import extra/data_table { Query }
-import server/scenarios { TestClient }
-import ./account
+import server/scenarios { TestClient, wait }
+import ./account { signed_in }
 import ./draws
 import ./flights { book_diesel, landing }
 import ./ledger
@@ -107,7 +108,7 @@ test "no character is special, and accents count however they're typed" {
       expect found(mine.planner, search) == [-45]
     }
 
-    for search in ["5*", "p.mp", "p_mp", "p%p", "\"pump\"", "-pump", "\\", "etage"] {
+    for search in ["5*", "p.mp", "p_mp", "p%p", "\"pump\"", "-pump", "pump  at", "\\", "etage"] {
       expect found(mine.planner, search) == []
     }
 
@@ -131,5 +132,101 @@ test "the whole of the longest reason is searched for" {
     (mine, start) = (pats_mine(), "é ".repeat(149))
     mine.approved_draw(mine.mill, 45, "{start}ab")
     expect found(mine.ann, "{start}ab") == [-45] and found(mine.ann, "{start}ac") == []
+  })
+}
+
+fn search_for(tab: BrowserTab, text: Str) {
+  tab.type("Search", text)
+  wait(2s)
+}
+
+fn notes(tab: BrowserTab) -> List<Text> { tab.texts(css(".ledger .note")) }
+
+test "the box searches together with a filter, and says when nothing is found" with test_tabs {
+  play(() => {
+    mine = frozen_mine()
+    tab = mine.planner.open_tab("/ledger")
+    search_for(tab, " FROZEN ")
+    expect notes(tab) == ["Left frozen at the airstrip", "A pipe has frozen", "Frozen water main"]
+    tab.click("Filter by Department")
+    tab.click("Mill")
+    expect notes(tab) == ["A pipe has frozen"]
+    tab.click("Mill")
+    tab.press("escape")
+
+    search_for(tab, "approved")
+    tab.reload()
+    expect tab.value("Search") == "approved"
+    expect notes(tab) == ["A pipe has frozen", "Frozen water main"]
+    search_for(tab, "pipe frozen")
+    expect tab.has_text(css(".ledger"), "No results")
+    expect not tab.screen().contains("Nothing has been recorded")
+
+    // Nor does it say so while the whole ledger is on its way back.
+    tab.set_network(:late_reply(5s), only: "ledger/page")
+    search_for(tab, "")
+    expect not tab.screen().contains("Nothing has been recorded")
+    wait(10s)
+    expect tab.texts(css(".ledger tbody tr")).size == 4 and tab.is_visible("1–4 of 4")
+  })
+}
+
+test "an empty ledger says so, unless it's being searched" with test_tabs {
+  play(() => {
+    tab = signed_in("admin").open_tab("/ledger")
+    expect tab.has_text(css(".ledger"), "Nothing has been recorded yet.")
+    search_for(tab, "pipe")
+    expect tab.has_text(css(".ledger"), "No results")
+  })
+}
+
+test "a new search starts on the first page, and the pages are those of the lines found"
+    with test_tabs {
+  play(() => {
+    mine = pats_mine()
+    mine.approved_draw(mine.mill, 45, "A pipe has frozen")
+    for _ in 0..30 { mine.bo.send(mine.draw(mine.camp, 1)) }
+    (tab, lines) = (mine.planner.open_tab("/ledger"), css(".ledger tbody tr"))
+    tab.click("Next page")
+    expect tab.is_visible("26–32 of 32")
+    search_for(tab, "camp")
+    expect tab.is_visible("1–25 of 30") and tab.count(lines) == 25
+    tab.click("Next page")
+    expect tab.is_visible("26–30 of 30") and tab.count(lines) == 5
+    search_for(tab, "pipe")
+    expect tab.is_visible("1–1 of 1") and notes(tab) == ["A pipe has frozen"]
+  })
+}
+
+test "a reason is shown as it was typed, and any of it can be typed in the box" with test_tabs {
+  play(() => {
+    (mine, reason) = (pats_mine(), "Pump at 50% <b>duty</b>, étage 2")
+    mine.approved_draw(mine.mill, 45, reason)
+    tab = mine.planner.open_tab("/ledger")
+    expect notes(tab)[0] == reason and tab.count(css(".ledger b")) == 0
+    for search in ["50%", "<b>", "ÉTAGE", reason] {
+      search_for(tab, search)
+      expect notes(tab) == [reason]
+    }
+
+    for search in ["5*", "p.mp", "pump&page=1", "pump+at", "pump#"] {
+      search_for(tab, search)
+      expect tab.has_text(css(".ledger"), "No results")
+    }
+  })
+}
+
+test "what's typed in the box while a search is on its way isn't lost" with test_tabs {
+  play(() => {
+    tab = frozen_mine().planner.open_tab("/ledger")
+    tab.set_network(:late_reply(2s), only: "ledger/page")
+    tab.focus("Search")
+    for key in ["a", "space", "p", "i"] {
+      tab.press(key)
+      wait(700ms)
+    }
+
+    wait(10s)
+    expect tab.value("Search") == "a pi" and notes(tab) == ["A pipe has frozen"]
   })
 }

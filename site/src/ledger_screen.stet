@@ -8,15 +8,16 @@ import ./layout { Shell }
 import ./words
 
 view LedgerScreen(
+  edit search: Text = "",
   edit filter: Text = "",
   edit page: Int = 1,
   edit page_size: Int = 25,
 ) at "/ledger" in Shell {
   live found =
-    await Server.ledger.page(Query { filter: @filter, page: @page, page_size: @page_size })
+    await Server.ledger.page(Query { search: @search, filter: @filter, page: @page, page_size: @page_size })
   live supplies = await Server.sheet.all()
   live departments = await Server.sheet.departments()
-  live query = Query { filter: @filter, page: @page, page_size: @page_size }
+  live query = Query { search: @search, filter: @filter, page: @page, page_size: @page_size }
   live columns = columns_with(
     @supplies.map(it => FilterOption { value: it.id, label: it.name }),
     @departments.map(it => FilterOption { value: it.id, label: it.name }),
@@ -28,7 +29,7 @@ view LedgerScreen(
     @query,
     server_total: @found.total,
     is_loading: @found.query != @query,
-    on.query: (@filter, @page, @page_size) = (value.filter, value.page, value.page_size),
+    on.query: (@search, @filter, @page, @page_size) = (value.search, value.filter, value.page, value.page_size),
   )
 
   <title>"Ledger"</title>
@@ -39,9 +40,12 @@ view LedgerScreen(
         "All that has gone in or out of the store. A mistaken draw can be undone in its own week."
       </p>
     </hgroup>
+  </header>
+  <div class="row">
+    <data_table.Search table={@table}/>
     <data_table.Filter table={@table} field="supply"/>
     <data_table.Filter table={@table} field="department"/>
-  </header>
+  </div>
   <data_table.Table
     table={@table}
     label="Entries"
