@@ -72,6 +72,11 @@ test "another department's head can't tell why more was asked for, or what the r
       () => ask_four_times(mine, "A theft", "Buy a padlock"),
     )
 
+    // The test wouldn't think of searching the ledger for the secret itself.
+    for search in ["spill", "theft", "padlock"] {
+      expect mine.bo.send(Server.ledger.page(data_table.Query { search })).total == 0
+    }
+
     // A flight's preview has too many inputs for the test to try them all.
     preview = Server.flights.preview(none, flights.plan("2027-03-10", [(mine.diesel, 5)]))
     expect mine.bo.post_call(preview).status() == 403

@@ -1,8 +1,10 @@
 // Plays random weeks at `small_mine` on both the server and a plain model, which is written from
-// NOTES.md and shares no code with it. After each step, they have to agree on the whole sheet.
+// NOTES.md and shares no code with it. After each step, they have to agree on the whole sheet,
+// and on a search of the ledger.
 import calls { Seen }
 import random { Rng }
 import time { Date }
+import zone
 import extra/data_table { Query }
 import server/scenarios { Reply, TestClient, day, move_clock, power_loss, start }
 import ./account { signed_in }
@@ -17,9 +19,10 @@ import ./ship { move_ship }
 import ./supplies
 
 // `who` is 0 for the mill and 1 for the camp.
-data Asked { id: Text, who: Size, quantity: Int }
+data Asked { id: Text, who: Size, quantity: Int, reason: Text }
 data Taken { id: Text, who: Size, quantity: Int, may_undo: Bool = true }
 data Flown { id: Text, day: Int, quantity: Int, is_booked: Bool = true }
+data Entered { change: Int, kind: Text, author: Text, who: Size? = none, note: Text = "" }
 
 // Days are counted from Monday 1 March.
 data Model {
@@ -30,10 +33,15 @@ data Model {
   waiting: List<Asked> = [],
   taken: List<Taken> = [],
   flights: List<Flown> = [],
+  ledger: List<Entered> = [
+    Entered { change: 1_000, kind: "Count", author: "Admin", note: "Opening stock" },
+  ],
 }
 
 const essential: List<Int> = [10, 60]
 const normal: List<Int> = [50, 80]
+const head_names: List<Text> = ["ann", "bo"]
+const department_names: List<Text> = ["Mill", "Camp"]
 
 fn date_of(days: Int) -> Date {
   on("2027-03-01").plus_days(days) else panic("that's within a few years")
@@ -99,6 +107,49 @@ fn Model.take(edit self, mine: Mine, who: Size, quantity: Int) {
 
 fn Model.close_draws(edit self) { @taken = @taken.map(it => Taken { ..it, may_undo: false }) }
 
+fn Model.enter(edit self, change: Int, kind: Str, who: Size? = none, note: Str = "") {
+  author = if kind is "Draw" | "Draw undone" and who is some(head) {
+    head_names[head]
+  } else {
+    "Admin"
+  }
+
+  @ledger.push(Entered { change, kind, author, who, note })
+}
+
+// What a reader sees on a line. `reader` is none for the planner.
+fn Entered.words(self, reader: Size?) -> List<Text> {
+  is_hidden = @kind == "Approved draw" and reader is not none and reader != @who
+  department = @who.map(who => department_names[who]) else ""
+  ["Diesel", department, @kind, @author, if is_hidden { "" } else { @note }]
+}
+
+// Has someone search for a piece of one of the ledger's words, which they may not be able to see.
+fn Model.check_search(self, mine: Mine, edit rng: Rng) {
+  word = copy @ledger[rng.below(@ledger.size)].words(none)[[0, 1, 2, 3, 4, 4, 4][rng.below(7)]]
+  from = rng.below(word.size + 1)
+  piece = word[from..from + rng.below(word.size - from + 1)]
+  (reader, only) = (either_or_none(edit rng), either_or_none(edit rng))
+  wanted = @ledger.reversed()
+    .filter(it => only is none or it.who == only)
+    .map(it => (it.change, it.words(reader)))
+    .filter(((_, words)) => words.any(it => it.lower_ascii().contains(piece.trim().lower_ascii())))
+
+  number = 1 + rng.below(max(1, wanted.size.ceil_div(10)))
+  filter = only.map(who => "department:{if who == 0 { mine.mill } else { mine.camp }}") else ""
+  query = Query { search: " {piece.upper_ascii()}", filter, page: number, page_size: 10 }
+  client = if reader is none { mine.planner } else if reader == 0 { mine.ann } else { mine.bo }
+  shown = client.send(Server.ledger.page(query))
+  expect shown.total == wanted.size
+  expect shown.rows.map(
+    it => (it.change, [it.supply, it.department, it.event, it.author, it.note].list())
+  ) == wanted[10 * (number - 1)..min(10 * number, wanted.size)]
+}
+
+fn either_or_none(edit rng: Rng) -> Size? {
+  if rng.below(2) == 0 { none } else { rng.below(2) }
+}
+
 type Step =
   | draw
   | ask
@@ -163,19 +214,22 @@ fn Model.take_step(edit self, edit mine: Mine, edit rng: Rng) {
     :draw => if accepted(head.post_call(mine.draw(department, quantity)), quantity <= left) {
       before = @allowances()
       @take(mine, who, quantity)
+      @enter(-quantity, "Draw", who: who)
       expect mine.allowances() == before
     }
     :ask => {
-      reply = head.post_call(Server.requests.ask(mine.diesel, department, quantity, "A leak"))
+      reason: Text = "A leak in Pipe {rng.below(30)}"
+      reply = head.post_call(Server.requests.ask(mine.diesel, department, quantity, reason))
       if accepted(reply, left < quantity <= @stock and @waiting.all(it => it.who != who)) {
         id = copy head.send(Server.requests.waiting())[0].id
-        @waiting.push(Asked { id, who, quantity })
+        @waiting.push(Asked { id, who, quantity, reason })
       }
     }
     :approve => if copy @waiting.first() is some(oldest) {
       if accepted(mine.planner.post_call(mine.approval()), oldest.quantity <= @stock) {
         @waiting.remove(0)
         @take(mine, oldest.who, oldest.quantity)
+        @enter(-oldest.quantity, "Approved draw", who: oldest.who, note: oldest.reason)
       }
     }
     :decline => if @waiting.pop() is some(newest) {
@@ -192,18 +246,21 @@ fn Model.take_step(edit self, edit mine: Mine, edit rng: Rng) {
         @stock += draw.quantity
         @drawn[who] -= draw.quantity
         @taken[i].may_undo = false
+        @enter(draw.quantity, "Draw undone", who: who)
       }
     }
     :count => {
       counted = rng.below(1_500)
       mine.planner.send(Server.supplies.recount(mine.diesel, Seen.of(@stock), counted, ""))
+      @enter(counted - @stock, "Count")
       @stock = counted
       @close_draws()
     }
     :deliver => {
       delivered = 1 + rng.below(500)
-      mine.planner.send(Server.supplies.receive(mine.diesel, delivered, ""))
+      mine.planner.send(Server.supplies.receive(mine.diesel, delivered, "A pipe load"))
       @stock += delivered
+      @enter(delivered, "Delivery", note: "A pipe load")
     }
     :slip => {
       due = @today + [0, 1, 7, 30, 70][rng.below(5)]
@@ -241,6 +298,8 @@ fn Model.take_step(edit self, edit mine: Mine, edit rng: Rng) {
       if accepted(reply, @flights[i].is_booked) {
         @flights[i].is_booked = false
         @stock += came
+        date = zone.format("%-d %b %Y", date_of(@flights[i].day).start_of_day())
+        if came > 0 { @enter(came, "Delivery", note: "By the flight of {date}") }
       }
     }
     :sleep => {
@@ -282,6 +341,7 @@ test "the server agrees with a plain model of the mine" (seed: u64) with scenari
         == [0, 1].map(who => (model.allowances()[who], model.drawn[who], model.left(who)))
       expect mine.planner.send(Server.requests.waiting()).map(it => it.id)
         == model.waiting.map(it => it.id)
+      model.check_search(mine, edit rng)
     }
   })
 }
