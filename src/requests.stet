@@ -150,6 +150,7 @@ export mutation ask(
     db.requests.row(result) is some(saved)
       and (saved.supply_id, saved.department_id, saved.quantity)
         == (supply_id, department_id, quantity)
+      and db.reasons.row(result) == Private<Text>(department_id, reason)
   }
 
   access.supply_to_draw(db, tx.user_id, supply_id, department_id).check_has(quantity)

@@ -13,8 +13,13 @@ view LedgerScreen(
   edit page: Int = 1,
   edit page_size: Int = 25,
 ) at "/ledger" in Shell {
-  live found =
-    await Server.ledger.page(Query { search: @search, filter: @filter, page: @page, page_size: @page_size })
+  live found = await Server.ledger.page(Query {
+    search: @search,
+    filter: @filter,
+    page: @page,
+    page_size: @page_size,
+  })
+
   live supplies = await Server.sheet.all()
   live departments = await Server.sheet.departments()
   live query = Query { search: @search, filter: @filter, page: @page, page_size: @page_size }
@@ -29,7 +34,8 @@ view LedgerScreen(
     @query,
     server_total: @found.total,
     is_loading: @found.query != @query,
-    on.query: (@search, @filter, @page, @page_size) = (value.search, value.filter, value.page, value.page_size),
+    on.query: (@search, @filter, @page, @page_size) =
+      (value.search, value.filter, value.page, value.page_size),
   )
 
   <title>"Ledger"</title>
