@@ -1,0 +1,38 @@
+# Reviews
+
+## 9 January 2027, at 1f58082
+
+Three bugs, all on the page. I found no wrong allowance, stock or amount to fly in from the server, no lost data, and no way to see or change what's someone else's.
+
+### What I tried
+- **In scenes:** odd numbers, names, dates, searches and page numbers; a page left open into a new week; a lost reply, then a second press or a reload; forms for counts, supplies, flights and requests while someone else changed the record; demoting, disabling and re-inviting people; and signing in after someone who had left a reason half typed.
+- **On the built server:** 300 supplies, 30 departments, 100 flights and a ship two years off. Twelve callers made some 25,000 draws at once. I killed the server in the middle, and repeated the unanswered calls after a restart. Every total was right, and no allowance had moved. The sheet took 0.2 s, and a search 0.03 s. Visitors were refused, and so was a second server on the same data. With its saved file cut short, it said so and wouldn't start.
+- **In Chromium:** typing dates and searches, the pickers, a supply's screen at a phone's width, and printing.
+
+### Bugs, worst first
+
+**1. The printed ration sheet cuts figures short, and leaves out departments.**
+- Input: twelve departments, named Mill, Camp, Underground, Power plant, Maintenance, Assay lab, Port operations, Airstrip, Tailings, Medical, Exploration and Surface haulage. Each is allowed 28,846 litres of diesel and 200 bags of lime. Print /sheet from Chromium, on upright Letter paper with the default settings.
+- Right answer: every column, with 346,152 and 2,400 for the whole mine. The sheet is made to be printed and pinned up at the store, as site/src/sheet_screen.stet says, and paper can't be scrolled.
+- What it did: it printed "346,15" and "2,40". With Geology, Kitchen and Security added, upright A4 has none of those three departments' allowances, and no totals. A4 on its side still loses the totals. Nothing warns of it.
+
+**2. "Add the cargo" can do nothing, and not say why.**
+- Input: a flight is booked with 120 drums of diesel. A planner opens its landing form, and types 100. Meanwhile the flight is changed to carry 5 coils of rope as well, and the form gains a field for that. The planner then presses "Add the cargo".
+- Right answer: the landing is stopped once, as NOTES.md says, and the planner is told that nothing was saved. They are told so if they've typed nothing and the diesel's amount has changed.
+- What it did: nothing on the screen changed, and the flight stayed booked, both in a scene and in Chromium. A second press lands it. A planner who presses once and walks away leaves the cargo out of stock.
+
+**3. "Keep mine" leaves a flight's form unable to be saved.**
+- Input: as in 2, but the flight is changed to carry rope in place of diesel. The planner presses "Add the cargo", and is told “100” was removed while they were editing. They choose "Keep mine", and press again.
+- Right answer: a form that can be corrected and saved, or no such choice.
+- What it did: it refuses each time, with "Enter what came of each supply on the flight, and of no other." The only field is the rope's, which is filled in, so there's nothing to correct. Reloading, or cancelling and starting again, clears it. "Change a flight" sticks in the same way, with "That supply isn't on the sheet.", if an amount is typed for a supply that's then removed.
+
+### For the owner to decide
+These follow NOTES.md, so they aren't bugs, but each could hurt someone. I saw each happen.
+1. **Should a supply that's in stock ever give everyone nothing?** Twelve departments each need 1 coil of rope a week, and 300 coils have to last 26 weeks. That's just 12 short, yet every allowance is 0, while the alert says that nothing is needed until 27 June. With 10 coils, two such departments and 10 weeks, nobody gets any for the first five. Each coil then takes an approval.
+2. **Should the alert say that a flight "has yet to be arranged" once it's booked?** With 20 drums in stock and essentials of 70 a week, it asks for 680 now. After booking those for today, it asks for 50 now. After booking those too, it still asks for 50, with the same button. A planner could pay for flights that add nothing.
+3. **Should it ask for a flight on the day that the ship is due?** With those 20 drums on a Tuesday, one screen says both "The ship is due today" and that 50 drums must be flown in now.
+4. **Should an overdue ship stop a plentiful supply that isn't essential?** With 9,000 bars of soap, an essential use of 0 and a normal use of 20, the allowance is 0 from the day after the ship's date.
+5. **Should a new unit rewrite the past?** Changing diesel from drums to litres turns the ledger's "+1,000 drums" into "+1,000 litres", with no record of the change.
+6. **Should a head be able to take another's name?** Ann renames herself "bo", and the ledger then says that bo recorded her draw, even to a planner.
+7. **Should a new time zone reopen a week?** At 01:00 UTC on Monday, Ann draws all 37 drums of the new week's allowance. The planner sets the zone to Anchorage, and she has 27 more to draw, from the week before.
+8. **Should names that look alike count as the same?** `Jet fuel` is accepted again with two spaces in it, and the sheet shows two rows that can't be told apart.
