@@ -144,6 +144,14 @@ pub State is saved_state.Stored {
     kept_allowances = tx.keeps_rule("going over an allowance takes approval", is_allowed)
     proved require kept_allowances
 
+    kept_week = tx.keeps_rule(
+      "the mine never goes back from a week that has had a draw",
+      time_zone == before.time_zone
+        or after.week_at(tx.now) >= today.monday()
+        or not after.has_draw_in(today.monday()),
+    )
+    proved require kept_week
+
     is_uncounted = ledger.all_new_values(
       before.ledger,
       it => it,

@@ -63,9 +63,14 @@ fn broken_by(user_id: Str, make_edit: fn(edit State)) -> Text? {
   broken_in(sample_state(), user_id, make_edit)
 }
 
-fn broken_in(before: State, user_id: Str, make_edit: fn(edit State)) -> Text? {
+fn broken_in(
+  before: State,
+  user_id: Str,
+  make_edit: fn(edit State),
+  now: Moment = Moment.epoch(),
+) -> Text? {
   role = if user_id == "pat" { Role.planner } else { Role.head }
-  var after = copy before, tx = saved_state.fake_tx(user_id, Moment.epoch(), role.rank())
+  var after = copy before, tx = saved_state.fake_tx(user_id, now, role.rank())
   make_edit(edit after)
   saved_state.run_rules(before, after, edit tx)
   tx.broken_rule.map(rule => "{rule.text()}")
@@ -88,6 +93,17 @@ test "only a planner moves the ship's date, or the mine's clock" {
   rule = "only a planner changes the plan"
   expect broken_by("ann", db => db.ship_due = Date.of(1970, 6, 1)) == rule
   expect broken_by("ann", db => db.time_zone = "America/Nuuk") == rule
+}
+
+test "not even a planner takes the mine back from a week that has had a draw" {
+  monday = on("1969-12-29").start_of_day()
+  var before = sample_state()
+  expect broken_in(before, "pat", db => db.time_zone = "America/Nuuk", now: monday) is none
+
+  force(edit before, "drawn", entry_by("ann", :draw, -1))
+  expect broken_in(before, "pat", db => db.time_zone = "Europe/Oslo", now: monday) is none
+  expect broken_in(before, "pat", db => db.time_zone = "America/Nuuk", now: monday)
+    == "the mine never goes back from a week that has had a draw"
 }
 
 test "a head can't raise their own weekly use" {

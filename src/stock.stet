@@ -281,6 +281,16 @@ fn State.post(edit self, edit tx: saved_state.Tx, entry: Entry) {
   @ledger.insert(tx.new_id(), entry)
 }
 
+// An undo doesn't change the answer, and nor does removing the supply or the department.
+pub fn State.has_draw_in(self, week: Date) -> Bool {
+  // The rule and the mutation both call this, so only this claim would notice a mistake in it.
+  claim result == any id: Text {
+    @ledger.row(id) is some(entry) and entry.week == week and entry.cause is :draw | :approval(_)
+  }
+
+  @ledger.all().values().any(entry => entry.week == week and entry.cause is :draw | :approval(_))
+}
+
 pub fn State.is_undone(self, entry_id: Str) -> Bool {
   claim result == any id: Text {
     @ledger.row(id)?.cause is some(:undo(source) | :approval(source)) and source == entry_id
