@@ -25,6 +25,7 @@
 - Booking the amount shown, for the Sunday shown, gives everyone their essential use.
 - A draw within an allowance changes nobody's allowance that week.
 - Less stock or a later ship never raises an allowance, except that a new date lifts an overdue ship's hold.
+- A new time zone never takes the mine back from a week that has had a draw.
 
 ### Stock
 - Nobody goes over an allowance without a planner's approval.
@@ -45,7 +46,7 @@
 ## Other rules that a user would notice
 
 ### Weeks and allowances
-- A week runs from Monday to Sunday in the mine's time zone, which is UTC until a planner sets it. A new zone applies at once, so around Sunday midnight it can reopen the week that has just ended, with what was left of its allowances.
+- A week runs from Monday to Sunday in the mine's time zone, which is UTC until a planner sets it. A new zone applies at once. One that would take the mine back to an earlier week is refused if a draw has been recorded or approved in this one, even if it was undone, and the planner is told to try again once it's Monday there. With no such draw, it reopens the week that has just ended, with what was left of its allowances.
 - The ship's own week is covered in full, unless it's due on the Monday. On that Monday nothing has to be flown in, and whatever is in store is divided as for one week.
 - While the ship is overdue, allowances are held to essential use, a week at a time, until the planner gives a new date. No supply is said to have enough, and the amount to fly in covers just the current week.
 - If the stock alone won't cover the essentials, each department gets the same fraction of its essential use, and none outranks another. It's the largest, up to all of it, at which no more is needed by the end of any week than the stock and the flights that count by then.
