@@ -1,5 +1,5 @@
 import test_tabs { css }
-import server/scenarios { becomes_true }
+import server/scenarios { becomes_true, kill, start }
 import ./calendar { on }
 import ./main { play }
 import ./mine { add_supply, need, small_mine }
@@ -81,6 +81,34 @@ test "a request that's needless, impossible, a repeat or someone else's is refus
       and e.kind is :forbidden
     _ = mine.ask(31)
     expect mine.ask(32) fails e and e.message.contains("already waiting")
+  })
+}
+
+test "a request that's answered after 101 later ones is the first of the 100 that are listed"
+    with test_tabs {
+  set_time_limit(2m)
+  play(() => {
+    mine = small_mine()
+    oil = add_supply(mine.planner, "Oil", "drums", 100, [need(mine.mill, 1, 2)])
+    late = mine.ann.send(Server.requests.ask(oil, mine.mill, 5, "A gearbox has leaked"))
+    for _ in 0..101 { mine.ann.send(Server.requests.withdraw(mine.ask(45))) }
+    mine.planner.send(Server.requests.decline(late, "Use the old stock"))
+
+    for is_restarted in [false, true] {
+      if is_restarted {
+        kill()
+        start([])
+      }
+
+      for reader in [copy mine.ann, copy mine.planner] {
+        shown = reader.open_tab("/requests").texts(css(".closed li"))
+        expect shown.size == 100
+        expect shown[0]
+          == "5 drums of Oil for Mill ann, 1 Mar: A gearbox has leaked Admin: Use the old stock Declined"
+      }
+
+      expect mine.bo.send(Server.requests.closed()).is_empty()
+    }
   })
 }
 
