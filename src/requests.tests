@@ -1,5 +1,6 @@
+import random
 import test_tabs { css }
-import server/scenarios { becomes_true, kill, start }
+import server/scenarios { becomes_true, kill, move_clock, start }
 import ./calendar { on }
 import ./main { play }
 import ./mine { add_supply, need, small_mine }
@@ -108,6 +109,55 @@ test "a request that's answered after 101 later ones is the first of the 100 tha
       }
 
       expect mine.bo.send(Server.requests.closed()).is_empty()
+    }
+  })
+}
+
+// Most are the mill's, so Ann has more than 100, and Bo has some that are older than all of those.
+test "however requests are closed, each reader gets the last 100 of their own, latest first" (
+  seed: u64,
+) {
+  set_time_limit(3m)
+  play(() => {
+    mine = small_mine()
+    uses = [need(mine.mill, 1, 1), need(mine.camp, 1, 1)]
+    stocked = [1, 2, 3].map(n => add_supply(mine.planner, "Oil {n}", "drums", 9_000, uses))
+    var rng = random.new(seed), latest_first = List<(Text, Text)>()
+    while latest_first.size < 150 {
+      (head, department) = if rng.below(6) == 0 {
+        (copy mine.bo, copy mine.camp)
+      } else {
+        (copy mine.ann, copy mine.mill)
+      }
+
+      supply = stocked[rng.below(3)]
+      request = head.send(Server.requests.waiting())
+          .first_where(it => it.supply_id == supply) else {
+        _ = head.send(Server.requests.ask(supply, department, 2, "A leak"))
+        continue
+      }
+
+      if rng.below(20) == 0 { move_clock(-1m) }
+      match rng.below(3) {
+        0 => head.send(Server.requests.withdraw(request.id))
+        1 => mine.planner.send(Server.requests.decline(request.id, "No"))
+        else => mine.planner.send(Server.requests.approve(Seen.of(Decision {
+          id: request.id,
+          effect: request.effect,
+        })))
+      }
+
+      latest_first.insert(0, (request.id, department))
+    }
+
+    readers: [(scenarios.TestClient, Text?)] = [
+      (mine.planner, none),
+      (mine.ann, mine.mill),
+      (mine.bo, mine.camp),
+    ]
+    for (reader, only) in readers {
+      own = latest_first.filter(it => only is none or only == it.1).map(it => it.0)
+      expect reader.send(Server.requests.closed()).map(it => it.id) == own[..min(100, own.size)]
     }
   })
 }
