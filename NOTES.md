@@ -69,7 +69,7 @@
 - Unloading the ship leaves flights booked.
 
 ### Draws and requests
-- A request is for the whole draw, and not just the part that's over. Approving it records that draw in the week of the approval. It waits until it's answered or withdrawn, even into a new week or if its department's use is set to 0, and a department can have one waiting for each supply. Of the closed requests, the 100 that were made last are listed.
+- A request is for the whole draw, and not just the part that's over. Approving it records that draw in the week of the approval. It waits until it's answered or withdrawn, even into a new week or if its department's use is set to 0, and a department can have one waiting for each supply. Of the closed requests that someone may see, the 100 that were closed last are listed, with the latest first. Any that were closed before the app kept that order come below the rest, with the last to be made first.
 - A planner who also heads a department may approve their own request. The ledger names whoever approved.
 - A draw leaves the stock as it's recorded or approved. So the form for a count says to leave out goods that are drawn or approved but not yet collected.
 - A draw for a department with no use is in the ledger, but has no line on the sheet.

@@ -53,6 +53,7 @@ export query waiting(user: User, db: State, now: Now) -> List<Listed> {
   found.filter_map(id => listed(db, user, id, db.date_at(now)))
 }
 
+// The one that was closed last comes first, however long it had waited.
 export query closed(user: User, db: State, now: Now) -> List<Listed> {
   claim if succeeds and db.is_valid() {
     every shown in result { may_read(db, user, shown.id) }
@@ -60,9 +61,8 @@ export query closed(user: User, db: State, now: Now) -> List<Listed> {
 
   today = db.date_at(now)
   var newest = List<Listed>()
-  for row in db.requests.all().reversed() {
+  for row in db.requests.all_by(it => it.closed).reversed() {
     if newest.size == max_closed_listed { break }
-    if row.value().status is :waiting { continue }
     if listed(db, user, row.key(), today) is some(request) { newest.push(request) }
   }
 
@@ -178,7 +178,7 @@ export mutation ask(
 export mutation withdraw(_: User, edit db: State, edit tx: Tx, id: Text) {
   request = access.own_request(db, tx.user_id, id)
   request.check_is_waiting()
-  db.requests.put(id, request.closed(:withdrawn, tx.user_id))
+  close(edit db, edit tx, id, request, :withdrawn)
 }
 
 // Approving records the draw, so that stock which has been promised is never shared out again.
@@ -202,12 +202,17 @@ export mutation approve(_: Staff, edit db: State, edit tx: Tx, seen: Seen<Decisi
 
   Request { supply_id, department_id, quantity, .. } = request
   db.issue(edit tx, supply_id, department_id, :approval(id), quantity)
-  db.requests.put(id, request.closed(:approved, tx.user_id))
+  close(edit db, edit tx, id, request, :approved)
 }
 
 export mutation decline(_: Staff, edit db: State, edit tx: Tx, id: Text, reply: Note) {
   request = access.request(db, id)
   request.check_is_waiting()
-  db.requests.put(id, request.closed(:declined, tx.user_id))
+  close(edit db, edit tx, id, request, :declined)
   db.replies.insert(id, Private<Text>(request.department_id, reply))
+}
+
+fn close(edit db: State, edit tx: Tx, id: Str, request: Request, status: Status) {
+  closing_id = tx.new_id()
+  db.requests.put(id, request.closed(status, tx.user_id, closing_id))
 }

@@ -96,10 +96,14 @@ pub data Request {
   at: Moment,
   status: Status = :waiting,
   closer_id: Text? = none,
+
+  // A new id, made as it's closed, so a later one sorts after an earlier one. It's empty if an
+  // older release closed the request.
+  closing_id: Text = "",
 }
 
-pub fn Request.closed(self, status: Status, closer_id: Str) -> Request {
-  Request { ..self, status, closer_id }
+pub fn Request.closed(self, status: Status, closer_id: Str, closing_id: Str) -> Request {
+  Request { ..self, status, closer_id, closing_id }
 }
 
 pub fn Request.check_is_waiting(self) {
@@ -109,12 +113,14 @@ pub fn Request.check_is_waiting(self) {
 }
 
 // A department has at most one request waiting for each supply.
-pub data RequestIndexes { waiting: store.Index<(Text, Text)> }
+pub data RequestIndexes { waiting: store.Index<(Text, Text)>, closed: store.Index<Text> }
 
 pub RequestIndexes is store.Indexes<Text, Request> {
   fn add_keys(edit self, _id: Text, request: Request) {
     if request.status is :waiting {
       @waiting.add_unique((request.supply_id, request.department_id))
+    } else {
+      @closed.add(request.closing_id)
     }
   }
 }

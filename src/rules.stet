@@ -49,7 +49,9 @@ fn may_change_request(before: State, tx: saved_state.Tx, was: Request?, now: Req
     is_head
   }
 
-  may_close and earlier.status is :waiting and request == earlier.closed(request.status, tx.user_id)
+  may_close
+    and earlier.status is :waiting
+    and request == earlier.closed(request.status, tx.user_id, request.closing_id)
 }
 
 fn may_change_flight(was: Flight?, now: Flight?) -> Bool {

@@ -179,7 +179,7 @@ test "a week's draws are what the ledger adds up to" {
 }
 
 fn close_request(edit db: State, status: rows.Status, user_id: Str) {
-  db.requests.put("asked", anns_request().closed(status, user_id))
+  db.requests.put("asked", anns_request().closed(status, user_id, "closing"))
 }
 
 fn approve(edit db: State, user_id: Str, quantity: Int) {
@@ -214,6 +214,15 @@ test "a head asks, and a planner answers" {
 
   raised = Request { ..anns_request(), quantity: 200 }
   expect broken_by("ann", db => db.requests.put("asked", raised)) == rule
+}
+
+test "requests that an older release closed come below the rest, with the last to be made first" {
+  var db = sample_state()
+  for (id, closing_id) in [("1", "6"), ("2", ""), ("3", "5"), ("4", "")] {
+    db.requests.insert(id, anns_request().closed(:withdrawn, "ann", closing_id))
+  }
+
+  expect db.requests.all_by(it => it.closed).reversed().keys() == ["1", "3", "4", "2"]
 }
 
 test "an undo can't be used to take more" {
