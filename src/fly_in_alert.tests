@@ -1,11 +1,15 @@
 // What the alert tells a planner to book, when a supply is needed now.
 import calls { Seen }
+import random
 import test_tabs { css }
-import server/scenarios { wait }
-import ./flights { book_diesel, change, figures, landing, plan }
+import server/scenarios { day, move_clock, wait }
+import ./account { signed_in }
+import ./calendar { on }
+import ./flights { book_diesel, cancellation, change, figures, landing, plan }
 import ./main { play }
 import ./mine { Mine, add_supply, need, small_mine }
 import ./sheet
+import ./ship { move_ship }
 import ./supplies
 
 with scenarios, test_tabs
@@ -79,5 +83,61 @@ test "each supply is told of its own flights, and only one with none is said to 
       "The flight of 1 Mar, with 600 drums, helps this week only once it's landed.",
       "The flight of 7 Mar, with 80 drums, helps this week only once it's landed.",
     ]
+  })
+}
+
+// Days are counted from Monday 1 March.
+fn date_of(days: Int) -> Text {
+  "{on("2027-03-01").plus_days(days) else panic("that's this year")}"
+}
+
+// Books whatever the alert offers, and returns how much that was.
+fn book_as_offered(office: test_tabs.BrowserTab) -> Int {
+  office.visit("/")
+  if not office.is_visible("Book a flight of Diesel") { return 0 }
+  office.click("Book a flight of Diesel")
+  amount = office.value("Diesel (drums)").to_int() else panic("the link fills that in")
+  office.click("Book the flight")
+  amount
+}
+
+// The flights may be overdue, this week's or later ones, and the ship may be near, far or overdue.
+test "what's offered is just what lacks once this week's flights are landed, and is offered once" (
+  seed: u64,
+) {
+  set_time_limit(3m)
+  play(() => {
+    var mine = small_mine(), rng = random.new(seed)
+    today = rng.below(7)
+    move_ship(mine.planner, date_of([1, 7, 8, 40, 77][rng.below(5)]))
+    mine.ann.send(mine.draw(mine.mill, 1 + rng.below(15)))
+    stock = mine.outlook().stock
+    mine.planner.send(Server.supplies.recount(mine.diesel, Seen.of(stock), rng.below(60), ""))
+
+    var this_week = List<(Text, Int)>()
+    for days in [today + rng.below(7 - today), rng.below(9), rng.below(30)] {
+      quantity = 1 + rng.below([20, 300][rng.below(2)])
+      id = book_diesel(mine, date_of(days), quantity)
+      if today <= days <= 6 { this_week.push((id, quantity)) }
+    }
+
+    move_clock(day * today)
+    mine.planner = signed_in("admin")
+    office = mine.planner.open_tab("/")
+    named = office.texts(css(".fly-in li > span")).count(it => it.starts_with("The flight of"))
+    before = mine.planner.send(Server.flights.booked(none))
+    offered = book_as_offered(office)
+    expect book_as_offered(office) == 0
+    expect named == this_week.size
+
+    for flight in mine.planner.send(Server.flights.booked(none)) {
+      if not before.has(flight) { mine.planner.send(cancellation(mine, flight.id)) }
+    }
+
+    for (id, quantity) in this_week {
+      mine.planner.send(landing(mine, id, [(mine.diesel, quantity)]))
+    }
+
+    expect mine.outlook().to_fly_in == offered
   })
 }
