@@ -59,7 +59,8 @@
 - Before booking, changing or cancelling one, the planner sees each affected supply's total allowance and amount to fly in, now and afterwards.
 - A booked flight counts from the Monday after its date, so never for this week. Once its date has passed, it's shown as overdue, and counts for nothing until it's landed or given a new date. The previews of a ship's date and of an approval count flights in the same way.
 - An overdue flight can be changed without a new date, and then stays overdue.
-- The amount to fly in is needed by the Sunday before the first week that would lack anything, or now if that's this week. A booking that's started from "now" is for today, and helps this week only once it's landed.
+- The amount to fly in is needed by the Sunday before the first week that would lack anything, or now if that's this week.
+- If a supply is needed now, the alert names each flight that's booked with it from today to this Sunday, and says that it helps this week only once it's landed. Only what would still be lacking with those landed is yet to be arranged. A booking of just that is offered, for today, and none if it's 0. The allowances, the standing and the amount to fly in take no account of this.
 - A supply needs a flight just when that amount is above 0. It relies on a flight if the amount is 0 only thanks to booked ones.
 - Weeks of cover are those of the stock alone. The chart marks each booked flight where it begins to count, and gives that Monday's date.
 - A flight can be landed on any day, with more, less or none of each supply. What came goes into stock together, as deliveries that name the flight, and nothing more is expected from it. If any stock would go over a billion, none of it is saved.

@@ -40,6 +40,8 @@ td.key-figure { font-weight: 650 }
 
 .fly-in ul { display: grid; gap: .35rem; margin: .25rem 0 0; padding: 0; list-style: none }
 .fly-in li { display: flex; flex-wrap: wrap; align-items: center; gap: .1rem .75rem }
+.fly-in ul + p { margin-top: .75rem }
+.fly-in .awaited { flex-basis: 100% }
 .fly-in .lack { font-size: 1.1em }
 @media print { .fly-in .button { display: none } }
 

@@ -8,7 +8,6 @@ import ./calendar { on }
 import ./flights { book_diesel, cancellation, change, figures, landing, plan }
 import ./main { play }
 import ./mine { Mine, add_supply, need, small_mine }
-import ./sheet
 import ./ship { move_ship }
 import ./supplies
 

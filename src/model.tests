@@ -75,6 +75,20 @@ fn Model.to_fly_in(self, with_flights: Bool = true) -> Int {
   max(0, -(@balances(essential, with_flights).min() else panic("there's always this week")))
 }
 
+// If it's needed now, this lands the flights from today to Sunday, and asks again.
+fn Model.to_arrange(self) -> Int {
+  if @needed_by() is not some(:now) { return @to_fly_in() }
+  var landed = copy self
+  for edit flight in landed.flights {
+    if flight.is_booked and flight.day >= @today and flight.day / 7 == @today / 7 {
+      flight.is_booked = false
+      landed.stock += flight.quantity
+    }
+  }
+
+  landed.to_fly_in()
+}
+
 fn Model.needed_by(self) -> Deadline? {
   if @to_fly_in() == 0 { return none }
   weeks_from_now = try @balances(essential, true).find_where(balance => balance < 0)
@@ -329,6 +343,7 @@ test "the server agrees with a plain model of the mine" (seed: u64) with scenari
       shown = mine.outlook()
       expect shown.stock == model.stock
       expect shown.to_fly_in == model.to_fly_in() and shown.needed_by == model.needed_by()
+      expect shown.to_arrange == model.to_arrange()
       expect (shown.standing is :short) == (model.to_fly_in() > 0)
       expect (shown.standing is :relies_on_flight)
         == (model.to_fly_in() == 0 and model.to_fly_in(with_flights: false) > 0)

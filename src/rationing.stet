@@ -192,6 +192,17 @@ pub fn divide(stock: Size, demands: [Demand], horizon: Horizon, arrivals: [Arriv
   }
 }
 
+// What would still have to be flown in if this week's flights, which count from week 2, were
+// landed.
+pub fn to_arrange(stock: Size, demands: [Demand], weeks: Weeks, arrivals: [Arrival]) -> Int {
+  claim is_shortfall_once_landed(result, stock, demands, weeks, arrivals)
+
+  proof essentials_are_half_way(stock, demands, weeks, arrivals)
+  var on_hand = on_hand_by_week(stock, arrivals, weeks)
+  on_hand[0] = stock + arrivals.sum(it => if it.week <= 2 { it.quantity } else { 0 })
+  shortfall_at(half, demands, on_hand).0
+}
+
 // The stock, plus the cargo that counts by then, for each week from this one on.
 fn on_hand_by_week(stock: Size, arrivals: [Arrival], weeks: Weeks) -> List<Int> {
   claim result.size == weeks

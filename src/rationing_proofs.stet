@@ -150,6 +150,26 @@ pub spec fn is_shortfall(
     }
 }
 
+// Whether `amount` is the most that any of the weeks would lack, or 0, with this week's flights in
+// store from the start.
+pub spec fn is_shortfall_once_landed(
+  amount: Int,
+  stock: Int,
+  demands: [Demand],
+  weeks: Int,
+  arrivals: [Arrival],
+) -> Bool {
+  amount >= 0
+    and every week in 1..=weeks { lack_once_landed(stock, demands, arrivals, week) <= amount }
+    and (amount == 0
+      or any week in 1..=weeks { lack_once_landed(stock, demands, arrivals, week) == amount })
+}
+
+spec fn lack_once_landed(stock: Int, demands: [Demand], arrivals: [Arrival], week: Int) -> Int {
+  demands.sum(it => still_to_draw(it, it.weekly.essential, week))
+    - in_hand(stock, arrivals, max(2, week))
+}
+
 // Whether two allowances meet the same fraction of further need, give or take half a unit each.
 pub spec fn in_proportion(allowance_a: Int, a: WeeklyUse, allowance_b: Int, b: WeeklyUse) -> Bool {
   (further_a, further_b) = (a.normal - a.essential, b.normal - b.essential)

@@ -36,7 +36,9 @@ pub type Standing =
 // How many whole weeks the stock covers, counting this one. It's none at a rate of nothing.
 pub data Runway { at_normal: Int?, at_allowance: Int?, at_essential: Int? }
 
-// `essential`, `normal` and `allowed` are the whole mine's, for a week.
+// `essential`, `normal` and `allowed` are the whole mine's, for a week. `to_arrange` is the part of
+// `to_fly_in` that landing this week's flights wouldn't make up, so it's what a planner should
+// book.
 pub data Outlook {
   key id: Text,
   name: Text,
@@ -47,6 +49,7 @@ pub data Outlook {
   allowed: Int,
   to_fly_in: Int,
   needed_by: Deadline?,
+  to_arrange: Int,
   standing: Standing,
   runway: Runway,
   shares: List<Share>,
@@ -113,6 +116,17 @@ spec fn is_true_to(db: State, today: Date, shown: Outlook) -> Bool {
   shown.stock == supply.stock
     and shown.to_fly_in == to_fly_in
     and shown.needed_by == needed_by
+    and (if needed_by is some(:now) and db.ship_due is some(due) {
+      rationing.is_shortfall_once_landed(
+        shown.to_arrange,
+        supply.stock,
+        db.demands(shown.id, supply, today),
+        calendar.horizon(today, due).weeks,
+        db.arrivals(shown.id, today),
+      )
+    } else {
+      shown.to_arrange == to_fly_in
+    })
     and (shown.standing is :short) == (to_fly_in > 0)
     and (shown.standing is :relies_on_flight) == (ration?.relies_on_flight == true)
     and (shown.standing is :plenty) == lasts_at_normal_use(db, shown.id, supply, today)
@@ -181,6 +195,13 @@ pub fn outlook(db: State, id: Str, supply: Supply, today: Date, due: Date?) -> O
   ration = due.map(date => db.ration(id, supply, today, date))
   shares = shares_of(db, id, supply, today, ration)
   is_overdue = due is some(date) and calendar.horizon(today, date).is_overdue
+  to_arrange = if ration?.first_short_week == 1 and due is some(date) {
+    weeks = calendar.horizon(today, date).weeks
+    rationing.to_arrange(supply.stock, db.demands(id, supply, today), weeks, db.arrivals(id, today))
+  } else {
+    ration?.to_fly_in else 0
+  }
+
   Outlook {
     id,
     name: supply.name,
@@ -191,6 +212,7 @@ pub fn outlook(db: State, id: Str, supply: Supply, today: Date, due: Date?) -> O
     allowed: shares.sum(share => share.allowance),
     to_fly_in: ration?.to_fly_in else 0,
     needed_by: ration?.first_short_week.map(week => calendar.deadline(today, week)),
+    to_arrange,
     standing: if ration is some(it) { standing_of(shares, it, is_overdue) } else { :unplanned },
     runway: Runway {
       at_normal: weeks_covered(supply.stock, shares, share => share.normal),

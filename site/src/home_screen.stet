@@ -6,9 +6,10 @@ import ../../src/ship
 import ./allowance_cards { DepartmentAllowances }
 import ./first_steps { FirstSteps }
 import ./flight_list { OverdueAlert }
+import ./fly_in_alert { FlyInAlert }
 import ./layout { Shell }
 import ./ship_banner { ShipBanner }
-import ./supply_table { FlyInAlert, SupplyTable }
+import ./supply_table { SupplyTable }
 import ./words
 
 view HomeScreen() at "/" in Shell {
@@ -29,7 +30,7 @@ view HomeScreen() at "/" in Shell {
     <FirstSteps has_date={@voyage is not none} has_supplies={not @outlooks.is_empty()}/>
   }
   <OverdueAlert flights={@booked}/>
-  <FlyInAlert outlooks={@outlooks} is_planner={@is_planner}/>
+  <FlyInAlert outlooks={@outlooks} flights={@booked} is_planner={@is_planner}/>
   for department in @headed {
     <DepartmentAllowances department={department} outlooks={@outlooks}/>
   }

@@ -7,8 +7,8 @@ import ../../src/sheet { DepartmentName, Outlook }
 import ../../src/ship
 import ./allowance_cards { share_of }
 import ./flight_list { OverdueAlert }
+import ./fly_in_alert { FlyInAlert }
 import ./layout { Shell }
-import ./supply_table { FlyInAlert }
 import ./words
 
 view SheetScreen() at "/sheet" in Shell {
@@ -42,7 +42,7 @@ view SheetScreen() at "/sheet" in Shell {
     <p class="muted">"An allowance in red is less than that department's essential use."</p>
   }
   <OverdueAlert flights={@booked}/>
-  <FlyInAlert outlooks={@outlooks} is_planner={@is_planner}/>
+  <FlyInAlert outlooks={@outlooks} flights={@booked} is_planner={@is_planner}/>
 }
 
 // A department's column is named by its id.

@@ -5,10 +5,11 @@ import ../../src/flights
 import ../../src/sheet { Outlook, Share }
 import ../../src/ship
 import ./flight_list { FlightList, OverdueAlert }
+import ./fly_in_alert { FlyInAlert }
 import ./layout { Shell }
 import ./runway_chart { RunwayChart }
 import ./stock_forms { RemoveButton, StockButtons }
-import ./supply_table { FlyInAlert, StandingBadge }
+import ./supply_table { StandingBadge }
 
 view SupplyScreen(id: Text) at "/supplies/{id}" in Shell {
   live supply = await Server.sheet.one(id)
@@ -23,7 +24,7 @@ view SupplyScreen(id: Text) at "/supplies/{id}" in Shell {
     if @is_planner { <StockButtons supply={@supply} flights={@booked}/> }
   </header>
   <OverdueAlert flights={@booked}/>
-  <FlyInAlert outlooks={[@supply]} is_planner={@is_planner}/>
+  <FlyInAlert outlooks={[@supply]} flights={@booked} is_planner={@is_planner}/>
   <dl class="stats">
     <Figure label="In stock" count={@supply.stock} unit={@supply.unit}/>
     <Figure label="Essential use" count={@supply.essential} unit="{@supply.unit} a week"/>

@@ -1,6 +1,5 @@
 // Every supply at a glance, with the most urgent first.
 import fields
-import icons { Icon }
 import extra/data_table
 import ../../src/sheet { Outlook, Standing }
 import ./words
@@ -94,42 +93,4 @@ table tone(standing: Standing) -> Literal {
   :rationed         => "primary"
   :plenty           => "success"
   :unplanned        => "muted"
-}
-
-pub view FlyInAlert(outlooks: [Outlook], is_planner: Bool) {
-  live short = outlooks.filter(outlook => outlook.to_fly_in > 0)
-
-  if not @short.is_empty() {
-    <div class="alert danger fly-in">
-      <Icon name={icons.plane}/>
-      <div>
-        <p>
-          "Even the essentials won't last until the ship. A flight has yet to be arranged for this much:"
-        </p>
-        <ul>
-          for outlook in @short {
-            <li>
-              <span class="lack">
-                "{outlook.name}: " <strong>{words.amount(outlook.to_fly_in, outlook.unit)}</strong>
-                {words.needed(outlook.needed_by)}
-              </span>
-              if is_planner { <BookingLink outlook={outlook}/> }
-            </li>
-          }
-        </ul>
-      </div>
-    </div>
-  }
-}
-
-view BookingLink(outlook: Outlook) {
-  live date = if outlook.needed_by is some(:sunday(day)) { "{day}" } else { "" }
-
-  <a
-    class="button small"
-    aria-label="Book a flight of {outlook.name}"
-    href="/new-flight?supply={outlook.id}&amount={outlook.to_fly_in}&date={@date}"
-  >
-    "Book a flight"
-  </a>
 }
