@@ -43,6 +43,9 @@
 - A search leaves out no line that passes the filters and shows what was typed in its supply, department, kind of entry, recorder's name, note or reason.
 - With no search, the ledger has every entry that passes the filters, with the newest first.
 
+### The page
+- Pressing a form's button either saves or says why not, and a form that's refused over its contents can be corrected without starting again.
+
 ## Other rules that a user would notice
 
 ### Weeks and allowances
@@ -65,7 +68,7 @@
 - Weeks of cover are those of the stock alone. The chart marks each booked flight where it begins to count, and gives that Monday's date.
 - A flight can be landed on any day, with more, less or none of each supply. What came goes into stock together, as deliveries that name the flight, and nothing more is expected from it. If any stock would go over a billion, none of it is saved.
 - A landing takes only the supplies that were booked. For any other, the planner adds it to the flight first, or records an ordinary delivery.
-- Cancelling or landing a flight is stopped once if it has changed since the planner was shown it.
+- Cancelling or landing a flight is stopped once if it has changed since the planner was shown it. A landing then says that the flight has changed and that nothing was saved. It keeps the amounts that were typed, and the others follow the booking.
 - The form for an ordinary delivery points out any booked flight with that supply, but doesn't refuse the delivery.
 - Unloading the ship leaves flights booked.
 
@@ -84,6 +87,7 @@
 - People may take any name, even someone else's, and the ledger and requests show the current one. Planners pick people by email address.
 - A supply's unit can be changed at any time, and no figure is converted, whether in the ledger, a request or a flight.
 - Removing a supply writes off its stock. A department can be removed once it uses nothing. Neither can while a request for it is waiting, and both stay in the ledger.
+- If a supply or a department goes while a form is open, what was typed for it is dropped, and the rest is kept.
 
 ### Reading the ledger
 - An approved draw shows its reason where a delivery shows its note, however old it is, and even once it's undone. The undo's own line has none.

@@ -62,6 +62,34 @@ test "a landing drops what was typed for diesel that rope has replaced" {
   })
 }
 
+test "a landing's fields follow the booking until they're typed in, and outlast a reload" {
+  play(() => {
+    mine = small_mine()
+    rope = add_supply(mine.planner, "Rope", "coils", 7, [])
+    lime = add_supply(mine.planner, "Lime", "bags", 1, [])
+    id = mine.planner.send(Server.flights.book(plan("2027-03-03", [
+      (mine.diesel, 120),
+      (rope, 5),
+      (lime, 30),
+    ])))
+    tab = mine.planner.open_tab("/flights/{id}/landing")
+    tab.type("Rope landed (coils)", "4")
+    tab.reload()
+    _ = mine.planner.send(change(mine, id, plan("2027-03-03", [(rope, 6), (lime, 40)])))
+    wait(2s)
+    tab.click("Add the cargo")
+    expect tab.has_text(css("form"), flight_has_changed)
+    expect tab.value("Rope landed (coils)") == "4" and tab.value("Lime landed (bags)") == "40"
+
+    tab.type("Lime landed (bags)", "")
+    tab.click("Add the cargo")
+    expect tab.count(css("label + .field-error")) == 1 and mine.stocks() == [1_000, 7, 1]
+    tab.type("Lime landed (bags)", "39")
+    tab.click("Add the cargo")
+    expect mine.stocks() == [1_000, 11, 40]
+  })
+}
+
 test "a flight's change is saved after a supply whose amount was typed is removed" {
   play(() => {
     mine = small_mine()

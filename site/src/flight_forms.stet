@@ -59,6 +59,13 @@ view EditFlightScreen(id: Text) at "/flights/{id}/edit" in Shell {
   live saved = await Server.flights.details(id)
   var draft = Draft.of(@saved)
 
+  // A draft keeps a row that was typed in, though it has no field and would be refused.
+  task drop_removed_supplies {
+    restart on @draft.cargo, @saved.cargo
+
+    @draft.cargo.retain(row => @saved.cargo.any(it => row.supply_id.value() == it.supply_id))
+  }
+
   <title>"Change a flight"</title>
   <h1>"Change a flight"</h1>
   if @flight.stage is :landed(_) | :cancelled {
@@ -79,14 +86,20 @@ view EditFlightScreen(id: Text) at "/flights/{id}/edit" in Shell {
   </form>
 }
 
+// The fields are named ones, which follow the booking until they're typed in, and go when their
+// supply does. A draft of the booking would stop a press by itself, ahead of `decision`.
 view LandFlightScreen(id: Text) at "/flights/{id}/landing" in Shell {
   live flight = await Server.flights.one(id)
   live decision = calls.deciding_on(@flight)
-  live as_booked =
-    @flight.loads.map(load => Cargo { supply_id: load.supply_id, quantity: load.booked })
 
-  // allow(unchecked-edit): The booking isn't overwritten, and `decision` notices a change to it.
-  var hold = Draft.of(@as_booked)
+  fn land(hold: List<Cargo>) {
+    await Server.flights.land(@decision.seen, hold) catch e {
+      if e.code != "changed_elsewhere" { fail e }
+      fail calls.invalid("This flight has changed, so nothing was saved. Check the amounts, and press again.")
+    }
+
+    router.push("/flights")
+  }
 
   <title>"Land a flight"</title>
   <hgroup>
@@ -102,23 +115,26 @@ view LandFlightScreen(id: Text) at "/flights/{id}/landing" in Shell {
   </p>
   <form
     class="card short-form"
-    edits={edit @hold}
     key={id}
-    on.submit={
-      await Server.flights.land(@decision.seen, form)
-      router.push("/flights")
-    }
+    on.submit={await land(form)}
   >
-    for i, cargo in @hold {
-      load = @flight.loads.first_where(it => it.supply_id == cargo.supply_id.value()) else continue
+    for load in @flight.loads {
+      row = row_number(load.supply_id)
+      <input type="hidden" name="hold[{row}].supply_id" value={load.supply_id}/>
       <Field
         label="{load.supply} landed ({load.unit})"
+        name="hold[{row}].quantity"
         inputmode="numeric"
-        value={edit @hold[i].quantity}
+        value={load.booked}
       />
     }
     <FormButtons accept="Add the cargo" on.cancel={router.push("/flights")}/>
   </form>
+}
+
+// A row's fields are named by a number that stays with it. An id ends in random hex digits.
+fn row_number(id: Str) -> Int {
+  id[id.size - 12..].parse_digits(16) else panic("an id is in hex")
 }
 
 view ClosedAlert(stage: flights.Stage) {

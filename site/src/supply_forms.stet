@@ -46,6 +46,13 @@ view EditSupplyScreen(id: Text) at "/supplies/{id}/edit" in Shell {
   live saved = await Server.supplies.details(id)
   var draft = Draft.of(@saved)
 
+  // A draft keeps a row that was typed in, though it has no name and would be refused.
+  task drop_removed_departments {
+    restart on @draft.needs, @saved.needs
+
+    @draft.needs.retain(row => @saved.needs.any(it => row.department_id.value() == it.department_id))
+  }
+
   <title>"Edit {@saved.name}"</title>
   <h1>"Edit {@saved.name}"</h1>
   <form
