@@ -1,10 +1,15 @@
 // These measure the page in Chromium, to check that no name or figure is cut short.
+import calls { Edit }
 import test_tabs { BrowserTab, css }
 import server/scenarios { TestClient }
 import ./account { signed_in }
 import ./departments
+import ./draws
+import ./flights { plan }
 import ./main { play }
 import ./mine { add_supply, need }
+import ./people { invited }
+import ./requests
 import ./sheet { rows_of }
 import ./ship { move_ship }
 
@@ -96,5 +101,109 @@ test "two oils can be told apart on the sheet and in a slip's preview, which has
       "Hydraulic oil ISO 46 (drums) | Enough | Still 840 | None",
     ]
     expect not tab.overflows_horizontally(css("td"))
+  })
+}
+
+// ## Every screen
+
+// A text of just this length, in wide letters and with nowhere to break it.
+fn unbroken(start: Str, length: Size) -> Text { start.pad_end(length).replace(" ", "W") }
+
+// Has the longest names and the largest figures that are allowed. Returns a planner who heads every
+// department, and the ids of a supply and a flight.
+fn widest_mine() -> (TestClient, Text, Text) {
+  (planner, id) = invited("w".repeat(50), :planner)
+  _ = planner.send(
+    Server.account.rename(Edit.of<account.UserName>("w".repeat(50), unbroken("Pat", 100)))
+  )
+  move_ship(planner, "2027-05-10", unbroken("Ice", 300))
+  ids = List.filled_by(9, i => {
+    planner.send(Server.departments.add(departments.Details {
+      name: unbroken("{i}", 40),
+      head_ids: [id],
+    }))
+  })
+
+  most = 1_000_000_000
+  uses = ids.map(it => need(it, most, most))
+  supply = add_supply(planner, unbroken("Salt", 40), unbroken("grams", 40), most, uses)
+  _ = add_supply(planner, "Hydraulic oil ISO 32, in the large drums", "drums", most, uses)
+  flight =
+    planner.send(Server.flights.book(plan("2027-03-03", [(supply, most)], unbroken("AK", 300))))
+  planner.send(Server.draws.record(supply, ids[0], 1))
+  asking = Server.requests.ask(supply, ids[0], most - 1, unbroken("Why", 300))
+  planner.send(Server.requests.decline(planner.send(asking), unbroken("No", 300)))
+  _ = planner.send(asking)
+  (planner, supply, flight)
+}
+
+// Only a table's box may scroll sideways, and on paper not even that.
+fn expect_nothing_cut(tab: BrowserTab) {
+  holders = css(
+    "html, dialog, :is(h1, h2, h3, p, li, dd, th, td, a, button, label, small, span, output):not(.sr-only)"
+  )
+  for width in [360, 390, 820, 1_366] {
+    tab.resize(width, 800)
+    expect not tab.overflows_horizontally(holders)
+  }
+
+  print(tab)
+  expect not tab.overflows_horizontally(holders)
+  expect not tab.overflows_horizontally(css("html, .data-table"))
+  tab.set_printing(false)
+}
+
+test "no screen cuts the longest names or the largest figures, at any width or on paper" {
+  set_time_limit(5m)
+  play(() => {
+    (planner, supply, flight) = widest_mine()
+    voyage = planner.send(Server.ship.voyage()) else panic("a ship is expected")
+    tab = planner.open_tab("/")
+    for screen in [
+      "/",
+      "/sheet",
+      "/supplies/{supply}",
+      "/supplies/{supply}/edit",
+      "/new-supply",
+      "/requests",
+      "/ship/{voyage.id}/landing",
+      "/flights",
+      "/new-flight",
+      "/flights/{flight}/edit",
+      "/flights/{flight}/landing",
+      "/ledger",
+      "/ledger?filter=supply:{supply}",
+      "/mine",
+      "/people",
+      "/account",
+    ] {
+      tab.visit(screen)
+      expect_nothing_cut(tab)
+    }
+
+    tab.visit("/ship")
+    tab.type("Expected date", "2029-02-26")
+    expect_nothing_cut(tab)
+  })
+}
+
+test "no dialog cuts the longest names or the largest figures" {
+  set_time_limit(5m)
+  play(() => {
+    (planner, supply, _) = widest_mine()
+    tab = planner.open_tab("/")
+    for (screen, button) in [
+      ("/supplies/{supply}", "Record a delivery"),
+      ("/supplies/{supply}", "Count the stock"),
+      ("/supplies/{supply}", "Remove from the sheet"),
+      ("/requests", css("button", text: "Decline")),
+      ("/flights", "Cancel the flight of 3 Mar"),
+      ("/ledger", css("button", text: "Undo")),
+      ("/mine", "Edit {unbroken("0", 40)}"),
+    ] {
+      tab.visit(screen)
+      tab.click(button)
+      expect_nothing_cut(tab)
+    }
   })
 }
