@@ -95,7 +95,9 @@ view LandFlightScreen(id: Text) at "/flights/{id}/landing" in Shell {
   fn land(hold: List<Cargo>) {
     await Server.flights.land(@decision.seen, hold) catch e {
       if e.code != "changed_elsewhere" { fail e }
-      fail calls.invalid("This flight has changed, so nothing was saved. Check the amounts, and press again.")
+      fail calls.invalid(
+        "This flight has changed, so nothing was saved. Check the amounts, and press again."
+      )
     }
 
     router.push("/flights")
@@ -113,11 +115,9 @@ view LandFlightScreen(id: Text) at "/flights/{id}/landing" in Shell {
   <p class="muted">
     "Enter what really came, or 0 for none. It goes into stock at once, and nothing more is expected from this flight."
   </p>
-  <form
-    class="card short-form"
-    key={id}
-    on.submit={await land(form)}
-  >
+
+  // allow(unchecked-edit): The booking isn't overwritten, and `decision` notices a change to it.
+  <form class="card short-form" key={id} on.submit={await land(form)}>
     for load in @flight.loads {
       row = row_number(load.supply_id)
       <input type="hidden" name="hold[{row}].supply_id" value={load.supply_id}/>

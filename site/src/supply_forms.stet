@@ -50,7 +50,9 @@ view EditSupplyScreen(id: Text) at "/supplies/{id}/edit" in Shell {
   task drop_removed_departments {
     restart on @draft.needs, @saved.needs
 
-    @draft.needs.retain(row => @saved.needs.any(it => row.department_id.value() == it.department_id))
+    @draft.needs.retain(
+      row => @saved.needs.any(it => row.department_id.value() == it.department_id)
+    )
   }
 
   <title>"Edit {@saved.name}"</title>
