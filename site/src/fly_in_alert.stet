@@ -1,5 +1,6 @@
 // What has to be flown in, and how much of it a planner should book.
 import icons { Icon }
+import time { Date }
 import ../../src/flights { Listed }
 import ../../src/sheet { Outlook }
 import ./flight_list { booked_on }
@@ -27,11 +28,15 @@ pub view FlyInAlert(outlooks: [Outlook], flights: [Listed], is_planner: Bool) {
   }
 }
 
+data Awaited { key id: Text, date: Date, quantity: Int }
+
 // Those of this week's flights that would bring a supply that's needed now. They don't count for
 // this week, so its amount to fly in stays above 0 until they're landed.
-fn awaited_by(outlook: Outlook, this_week: [Listed]) -> List<Listed> {
+fn awaited_by(outlook: Outlook, this_week: [Listed]) -> List<Awaited> {
   if outlook.needed_by is not some(:now) { return [] }
-  this_week.filter(flight => booked_on(flight, outlook.id) > 0)
+  this_week
+    .map(flight => Awaited { id: flight.id, date: flight.date, quantity: booked_on(flight, outlook.id) })
+    .filter(flight => flight.quantity > 0)
 }
 
 view ShortList(outlooks: [Outlook], this_week: [Listed], is_planner: Bool, children: view()) {
@@ -48,7 +53,7 @@ view ShortList(outlooks: [Outlook], this_week: [Listed], is_planner: Bool, child
         for flight in awaited {
           <span class="awaited">
             <a href="/flights">"The flight of {words.short_date(flight.date)}"</a>
-            ", with {words.amount(booked_on(flight, outlook.id), outlook.unit)}, helps this week only once it's landed."
+            ", with {words.amount(flight.quantity, outlook.unit)}, helps this week only once it's landed."
           </span>
         }
         if outlook.to_arrange > 0 {
