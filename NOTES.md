@@ -44,6 +44,7 @@
 - With no search, the ledger has every entry that passes the filters, with the newest first.
 
 ### The page
+- No name or figure is cut short, on paper or on a screen from a phone's width up.
 - Pressing a form's button either saves or says why not, and a form that's refused over its contents can be corrected without starting again.
 
 ## Other rules that a user would notice
@@ -88,6 +89,10 @@
 - A supply's unit can be changed at any time, and no figure is converted, whether in the ledger, a request or a flight.
 - Removing a supply writes off its stock. A department can be removed once it uses nothing. Neither can while a request for it is waiting, and both stay in the ledger.
 - If a supply or a department goes while a form is open, what was typed for it is dropped, and the rest is kept.
+
+### The sheet on screen and on paper
+- A long name wraps, and a table that's too wide for the screen scrolls sideways.
+- The sheet is printed for upright A4 or Letter, with up to five columns of figures to a table. Each table has every supply, and each page has the departments' names. The whole mine's column comes last.
 
 ### Reading the ledger
 - An approved draw shows its reason where a delivery shows its note, however old it is, and even once it's undone. The undo's own line has none.

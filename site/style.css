@@ -15,10 +15,11 @@ fieldset[name=code] { display: contents }
 
 .doorway { display: grid; align-content: center; min-height: 100dvh; padding: 1rem; background: var(--polar-night) }
 .short-form { max-width: 30rem }
+.shell .account { flex-wrap: wrap }
 .account a { display: flex; align-items: center; gap: .5rem; color: inherit; text-decoration: none }
 nav .badge { padding-inline: .45rem; border-radius: 1rem; background: #ffc266; color: #3d2600; font-weight: 650 }
 .form-dialog { width: 30rem }
-.form-dialog:has(.preview) { width: 50rem }
+@media screen { .form-dialog:has(.preview) { width: 50rem } }
 .form-dialog > h2 { margin-bottom: 1rem }
 
 /* A form on one line. Its button lines up with the fields, and stays put when one gets a message. */
@@ -55,8 +56,12 @@ td.key-figure { font-weight: 650 }
 .need input { width: 100%; text-align: end }
 .need > :is(span, output):not(:first-child) { padding-inline: .75rem; text-align: end }
 .need.total { padding-top: .6rem; border-top: 1px solid var(--border); font-weight: 650 }
+@media (max-width: 34rem) {
+  .supply-form .side-by-side { grid-template-columns: none }
+  .need { grid-template-columns: repeat(2, minmax(0, 1fr)); row-gap: .25rem }
+  .need > :first-child { grid-column: 1 / -1 }
+}
 
-.request, .list small { overflow-wrap: anywhere }
 .request { max-width: 46rem }
 .request blockquote { margin: 0; border-inline-start: 3px solid var(--border); color: inherit }
 .effect { display: flex; flex-wrap: wrap; gap: .5rem 2.5rem; margin: 0 }
@@ -65,8 +70,30 @@ td.key-figure { font-weight: 650 }
 .effect dd { margin: 0; font-size: 1.15em; font-weight: 600 }
 
 small.warning { color: light-dark(#8a5400, #f0b458) }
-.note { display: block; overflow-wrap: anywhere }
+.note { display: block }
 
 /* A search counts the spaces in a name or a note, so they're shown as they were typed. */
 .ledger tbody tr > * { white-space-collapse: preserve }
 .undone { color: var(--muted-foreground); text-decoration: line-through }
+
+/* No name or figure is cut short. A word that's too long for its line is broken, and a figure is given room. */
+body { overflow-wrap: anywhere }
+.list small, .status, .account a { white-space: normal }
+.stats { display: flex; flex-wrap: wrap }
+.stats > div { flex: 1 1 9rem; min-width: min-content }
+.figure, output, .data-table .numeric { overflow-wrap: normal }
+.data-table td:has(> .amount) { min-width: 8em; overflow-wrap: anywhere }
+
+/* A table's columns are as wide as what's in them. On screen it scrolls if they don't fit, and on paper they wrap. */
+.data-table table { table-layout: auto; min-width: 0 }
+.ration-sheet th.numeric { min-width: 7.5em; white-space: normal; overflow-wrap: anywhere }
+.preview td.wrap { min-width: 7.5em }
+@media screen { .paper-only { display: none } }
+@media print {
+  .screen-only, .shell .account { display: none }
+  .data-table .numeric { white-space: normal }
+  .data-table td:not(.numeric) { min-width: 6em }
+  .ledger td.wrap { min-width: 9em }
+  .paper-only + .paper-only { margin-top: 2.5rem }
+  .ration-sheet th { color: inherit; font-weight: 650 }
+}

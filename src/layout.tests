@@ -79,6 +79,20 @@ test "the printed sheet has every department's allowance and the totals, all on 
   })
 }
 
+test "a printed sheet has every supply, and not just those that were in view" {
+  set_time_limit(2m)
+  play(() => {
+    (planner, ids) = large_mine(12)
+    for n in 1..=120 {
+      _ = add_supply(planner, "Part {n}", "boxes", 9_000, [need(ids[11], 0, n)])
+    }
+
+    tab = planner.open_tab("/sheet")
+    print(tab)
+    expect printed(tab, 121)[11..] == ["Surface haulage 120", "Whole mine 120"]
+  })
+}
+
 test "two oils can be told apart on the sheet and in a slip's preview, which has both its totals" {
   set_time_limit(2m)
   width = each(390, 820, 1_366)
@@ -137,10 +151,11 @@ fn widest_mine() -> (TestClient, Text, Text) {
   (planner, supply, flight)
 }
 
-// Only a table's box may scroll sideways, and on paper not even that.
+// Only a table's box may scroll sideways, and on paper not even that. The menu's badge and a sort
+// button's padding are meant to overhang, so there it's the text inside that's measured.
 fn expect_nothing_cut(tab: BrowserTab) {
   holders = css(
-    "html, dialog, :is(h1, h2, h3, p, li, dd, th, td, a, button, label, small, span, output):not(.sr-only)"
+    "html, dialog, :is(h1, h2, h3, p, li, dd, th, td, a, button, label, small, span, output):not(.sr-only, nav a, th:has(button), th button)"
   )
   for width in [360, 390, 820, 1_366] {
     tab.resize(width, 800)

@@ -7,7 +7,7 @@ h3 a:hover { text-decoration: underline }
 
 .left { color: var(--muted-foreground) }
 .left strong { color: var(--foreground); font-size: 1.9rem; letter-spacing: -.02em; line-height: 1.1 }
-.terms { display: flex; justify-content: space-between; gap: .75rem; font-size: .9em }
+.terms { display: flex; flex-wrap: wrap; justify-content: space-between; gap: .25rem .75rem; font-size: .9em }
 .terms div { display: block }
 .terms dt { color: var(--muted-foreground) }
 .terms dd { margin: 0; font-weight: 600 }

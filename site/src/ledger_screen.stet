@@ -77,7 +77,7 @@ fn columns_with(supplies: [FilterOption], departments: [FilterOption]) -> List<d
 view Cell(line: Line, field: Text) {
   match field {
     "supply" => "{line.supply}"
-    "change" => <span class.success={line.change > 0} class.undone={line.is_undone}>
+    "change" => <span class="amount" class.success={line.change > 0} class.undone={line.is_undone}>
       {signed(line)}
     </span>
     "event" => <div>{line.event} <small class="muted note">{line.note}</small></div>

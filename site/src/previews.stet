@@ -25,7 +25,7 @@ pub view FlightPreview(id: Text?, plan: Plan?) {
 view PreviewTable(proposed: List<Outlook>?) {
   live current = Server.sheet.all()
   live columns = [
-    data_table.column("name", "Supply"),
+    data_table.column("name", "Supply", cell_class: "wrap"),
     data_table.column("standing", "Would be", cell_class: "card-top"),
     data_table.column("allowed", "Allowed a week", sortable: false, numeric: true),
     data_table.column(

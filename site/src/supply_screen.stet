@@ -73,7 +73,7 @@ fn explanation(supply: Outlook) -> Text {
 
 view ShareTable(supply: Outlook) {
   live columns = [
-    data_table.column("department", "Department"),
+    data_table.column("department", "Department", cell_class: "wrap"),
     data_table.column("essential", "Essential"),
     data_table.column("normal", "Normal"),
     data_table.column("allowance", "Allowance", cell_class: "key-figure"),

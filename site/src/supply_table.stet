@@ -6,7 +6,7 @@ import ./words
 
 pub view SupplyTable(outlooks: List<Outlook>) {
   live columns = [
-    data_table.column("name", "Supply"),
+    data_table.column("name", "Supply", cell_class: "wrap"),
     data_table.column("standing", "Standing", cell_class: "card-top"),
     data_table.column("stock", "In stock"),
     data_table.column("weeks_at_normal", "At normal use"),
@@ -30,7 +30,7 @@ pub view SupplyTable(outlooks: List<Outlook>) {
       match field {
         "name" => <a class="row-link" href="/supplies/{row.id}">{row.name}</a>
         "standing" => <StandingBadge standing={row.standing}/>
-        "stock" => "{words.amount(row.stock, row.unit)}"
+        "stock" => <span class="amount">{words.amount(row.stock, row.unit)}</span>
         "weeks_at_normal" => if row.weeks_at_normal is some(count) {
           "{words.weeks(count)}"
         } else {
