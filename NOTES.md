@@ -1,7 +1,7 @@
 # Notes
 
 ## Open questions
-- **Should everyone see an approved draw's reason in the ledger?** The ticket on the ledger doesn't say who sees it. Everyone sees the ledger, but a reason has always been just for its department's heads and the planners, and was written on that footing. So until the owner decides, other heads see the line without its reason, and their searches don't look in it.
+None.
 
 ## Rules that must always hold
 

@@ -1,5 +1,7 @@
 # Reviews
 
+Every bug below has since been mended, apart from the second review's third, about the first steps. The owner has answered the first review's questions 2 and 7, as NOTES.md now says, and for all the others the app stays as it is.
+
 ## 9 January 2027, at 1f58082
 
 Three bugs, all on the page. I found no wrong allowance, stock or amount to fly in from the server, no lost data, and no way to see or change what's someone else's.
