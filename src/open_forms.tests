@@ -122,6 +122,19 @@ test "a weekly use is saved after a department whose use was typed is removed" {
   })
 }
 
+test "a form that nobody has typed in follows a removal, and then saves at the first press" {
+  play(() => {
+    mine = small_mine()
+    lab = mine.add_department("Lab")
+    tab = mine.planner.open_tab("/supplies/{mine.diesel}/edit")
+    mine.planner.send(Server.departments.remove(lab))
+    wait(2s)
+    tab.type("Mill, normal", "55")
+    tab.click("Save")
+    expect mine.outlook().shares.map(it => it.normal) == [55, 80]
+  })
+}
+
 // ## Every form
 
 // The press that has just been made either saved, or says why not, and then one more is enough.

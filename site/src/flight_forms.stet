@@ -63,6 +63,7 @@ view EditFlightScreen(id: Text) at "/flights/{id}/edit" in Shell {
   task drop_removed_supplies {
     restart on @draft.cargo, @saved.cargo
 
+    await next_draw()  // so that the form removes an untouched row itself, which isn't an edit
     @draft.cargo.retain(row => @saved.cargo.any(it => row.supply_id.value() == it.supply_id))
   }
 

@@ -50,6 +50,7 @@ view EditSupplyScreen(id: Text) at "/supplies/{id}/edit" in Shell {
   task drop_removed_departments {
     restart on @draft.needs, @saved.needs
 
+    await next_draw()  // so that the form removes an untouched row itself, which isn't an edit
     @draft.needs.retain(
       row => @saved.needs.any(it => row.department_id.value() == it.department_id)
     )
