@@ -35,7 +35,11 @@ data Awaited { key id: Text, date: Date, quantity: Int }
 fn awaited_by(outlook: Outlook, this_week: [Listed]) -> List<Awaited> {
   if outlook.needed_by is not some(:now) { return [] }
   this_week
-    .map(flight => Awaited { id: flight.id, date: flight.date, quantity: booked_on(flight, outlook.id) })
+    .map(flight => Awaited {
+      id: flight.id,
+      date: flight.date,
+      quantity: booked_on(flight, outlook.id),
+    })
     .filter(flight => flight.quantity > 0)
 }
 
