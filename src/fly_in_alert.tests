@@ -101,10 +101,9 @@ fn book_as_offered(office: test_tabs.BrowserTab) -> Int {
 }
 
 // The flights may be overdue, this week's or later ones, and the ship may be near, far or overdue.
-test "what's offered is just what lacks once this week's flights are landed, and is offered once" (
-  seed: u64,
-) {
+test "what's offered is just what lacks once this week's flights are landed, and is offered once" {
   set_time_limit(3m)
+  seed = u64(each(0..24))
   play(() => {
     var mine = small_mine(), rng = random.new(seed)
     today = rng.below(7)

@@ -114,10 +114,9 @@ test "a request that's answered after 101 later ones is the first of the 100 tha
 }
 
 // Most are the mill's, so Ann has more than 100, and Bo has some that are older than all of those.
-test "however requests are closed, each reader gets the last 100 of their own, latest first" (
-  seed: u64,
-) {
+test "however requests are closed, each reader gets the last 100 of their own, latest first" {
   set_time_limit(3m)
+  seed = u64(each(0..12))
   play(() => {
     mine = small_mine()
     uses = [need(mine.mill, 1, 1), need(mine.camp, 1, 1)]
