@@ -86,14 +86,17 @@ body { overflow-wrap: anywhere }
 
 /* A table's columns are as wide as what's in them. On screen it scrolls if they don't fit, and on paper they wrap. */
 .data-table table { table-layout: auto; min-width: 0 }
-.ration-sheet th.numeric { min-width: 7.5em; white-space: normal; overflow-wrap: anywhere }
+.ration-sheet th.numeric { white-space: normal }
 .preview td.wrap { min-width: 7.5em }
 @media screen { .paper-only { display: none } }
 @media print {
   .screen-only, .shell .account { display: none }
   .data-table .numeric { white-space: normal }
   .data-table td:not(.numeric) { min-width: 6em }
-  .ledger td.wrap { min-width: 9em }
+  .ledger table td:not(.numeric) { min-width: 7.4em }
+  .ledger table td.wrap { min-width: 9em }
+  .ledger tr > :nth-child(7) { display: none } /* the Undo buttons */
   .paper-only + .paper-only { margin-top: 2.5rem }
+  .ration-sheet th.numeric { max-width: 8.6em; overflow-wrap: break-word }
   .ration-sheet th { color: inherit; font-weight: 650 }
 }

@@ -107,6 +107,10 @@ test "two oils can be told apart on the sheet and in a slip's preview, which has
     expect tab.texts(css("td a")) == ["Diesel", "Hydraulic oil ISO 32", "Hydraulic oil ISO 46"]
     expect not tab.overflows_horizontally(css("td"))
 
+    // A word isn't broken just to make its column narrower.
+    heights = ["Mill", "Underground"].map(it => tab.bounding_box(css("th span", text: it)).height)
+    expect heights[0] == heights[1]
+
     tab.visit("/ship")
     tab.type("Expected date", "2027-06-14")
     expect rows_of(tab, ".preview", 4) == [
