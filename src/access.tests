@@ -3,19 +3,20 @@ import extra/data_table
 import server/access_test { Customer }
 import server/scenarios { Reply, anonymous }
 import server/two_worlds
-import ./account { joined, signed_in }
-import ./calendar { on }
 import ./departments
+import ./draws
 import ./flights
+import ./helpers/dates { on }
+import ./helpers/flight_calls { book_diesel, plan }
+import ./helpers/mine { Mine, add_supply, move_ship, need, small_mine }
+import ./helpers/users { invited, signed_in }
 import ./ledger
 import ./main { play }
-import ./mine { Mine, add_supply, need, small_mine }
-import ./people { invited }
+import ./people
 import ./requests
 import ./rows { Note, Reason }
 import ./sheet
-import ./ship { move_ship }
-import ./draws
+import ./ship
 import ./time_zone
 
 // This fails if a user can see or change what's another's, or use what's only for staff. It finds
@@ -78,7 +79,7 @@ test "another department's head can't tell why more was asked for, or what the r
     }
 
     // A flight's preview has too many inputs for the test to try them all.
-    preview = Server.flights.preview(none, flights.plan("2027-03-10", [(mine.diesel, 5)]))
+    preview = Server.flights.preview(none, plan("2027-03-10", [(mine.diesel, 5)]))
     expect mine.bo.post_call(preview).status() == 403
   })
 }
@@ -105,7 +106,7 @@ test "what the whole mine shares is still closed to visitors, and the preview to
       visitor.post_call(Server.ship.history()),
       visitor.post_call(Server.flights.booked(none)),
       visitor.post_call(Server.flights.closed(none)),
-      visitor.post_call(Server.flights.one(flights.book_diesel(mine, "2027-03-10", 5))),
+      visitor.post_call(Server.flights.one(book_diesel(mine, "2027-03-10", 5))),
       visitor.post_call(Server.ledger.page(data_table.Query {})),
     ]
     expect replies.all(reply => reply.status() == 401)
@@ -123,7 +124,8 @@ const only_for_admins = """
 // This is called for each of two users, on one server. If the test can't make an export work, it
 // prints a line to add here, and a release waits for that.
 fn set_up_users(name: Str) -> Customer {
-  ((user, user_id), signed_out, admin) = (invited(name), joined("old-{name}"), signed_in("admin"))
+  ((user, user_id), signed_out, admin) =
+    (invited(name), invited("old-{name}").0, signed_in("admin"))
   expect signed_out.post("/_calls/sign_out", "").status() == 204
   ((clerk, _), (leaver, leaver_id)) =
     (invited("clerk-{name}", :planner), invited("left-{name}", :planner))
@@ -133,8 +135,8 @@ fn set_up_users(name: Str) -> Customer {
   user.send(Server.draws.record(supply, department, 1))
   _ = user.send(Server.requests.ask(supply, department, 9_500, "A secret of {name}'s"))
   rope = add_supply(admin, "Rope {name.size}", "coils", 7, [])
-  plan = flights.plan("2027-03-10", [(copy supply, 5), (rope, 1)])
-  _ = admin.send(Server.flights.preview(admin.send(Server.flights.book(plan)), plan))
+  booking = plan("2027-03-10", [(copy supply, 5), (rope, 1)])
+  _ = admin.send(Server.flights.preview(admin.send(Server.flights.book(booking)), booking))
 
   Customer {
     people: [user],

@@ -1,6 +1,5 @@
+import ./helpers/dates { on }
 import ./rationing { Demand, WeeklyUse }
-
-pub fn on(date: Str) -> Date { Date.parse(date) else panic("that isn't a date") }
 
 // March 1 is a Monday.
 test "the ship's own week counts, unless it comes on the Monday" {

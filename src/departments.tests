@@ -1,10 +1,10 @@
 import calls { Edit, Seen }
 import test_tabs { css }
 import server/scenarios
-import ./account { signed_in }
+import ./account
+import ./helpers/mine { need, small_mine }
+import ./helpers/users { invited, signed_in }
 import ./main { play }
-import ./mine { need, small_mine }
-import ./people { invited }
 import ./sheet
 import ./supplies
 

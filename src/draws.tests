@@ -1,9 +1,8 @@
 import test_tabs { css }
 import server/scenarios { anonymous, day, move_clock }
+import ./helpers/mine { move_ship, small_mine }
+import ./helpers/tabs { rows_of }
 import ./main { play }
-import ./mine { small_mine }
-import ./sheet { rows_of }
-import ./ship { move_ship }
 
 with scenarios
 

@@ -2,12 +2,13 @@
 import calls { Seen }
 import test_tabs { css }
 import server/scenarios { becomes_true, day, move_clock, wait }
-import ./account { signed_in }
-import ./flights { book_diesel, cancellation, change, figures, landing, plan, short_mine }
+import ./flights
+import ./helpers/flight_calls { book_diesel, cancellation, change, landing, plan }
+import ./helpers/mine { add_supply, figures, need, short_mine }
+import ./helpers/tabs { insist, rows_of }
+import ./helpers/users { invited, signed_in }
 import ./main { play }
-import ./mine { add_supply, need }
-import ./people { invited }
-import ./sheet { rows_of }
+import ./sheet
 import ./supplies
 
 with scenarios, test_tabs
@@ -282,12 +283,6 @@ test "a planner sees what cancelling would cost, and the flight then stays liste
     office.visit("/flights/{first}/{each("landing", "edit")}")
     expect office.is_visible("This flight has been cancelled.") and office.count(css("form")) == 0
   })
-}
-
-// Presses the form's button if it's offered, as someone does who is told to try again.
-fn insist(tab: test_tabs.BrowserTab) {
-  wait(2s)
-  if tab.is_visible("Add the cargo") { tab.click("Add the cargo") }
 }
 
 test "a flight is landed with what came, and a second planner's open form adds nothing" {

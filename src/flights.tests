@@ -1,62 +1,18 @@
-// The ticket's cases, and what's refused, as calls to the server. The screens have their own tests.
-import calls { Edit, ExportCall, Seen }
+// What flights do to the figures, and what's refused. flight_screens.tests has the page's side.
+import calls { Seen }
 import extra/data_table { Query }
 import server/scenarios { day, move_clock }
-import ./calendar { Deadline, on }
+import ./helpers/dates { on }
+import ./helpers/flight_calls { book_diesel, cancellation, change, landing, plan }
+import ./helpers/mine { Mine, add_supply, figures, move_ship, need, short_mine, small_mine }
 import ./ledger
 import ./main { play }
-import ./mine { Mine, add_supply, need, small_mine }
-import ./rationing { Units }
 import ./requests
 import ./sheet
-import ./ship { move_ship }
+import ./ship
 import ./supplies
 
 with scenarios
-
-// The small mine, with its 1,000 drums having to last 16 weeks. The essentials take 1,120.
-pub fn short_mine() -> Mine {
-  mine = small_mine()
-  move_ship(mine.planner, "2027-06-21")
-  mine
-}
-
-pub fn plan(date: Str, cargo: [(Text, Quantity)], note: Note = "") -> Plan {
-  Plan {
-    date: on(date),
-    note,
-    cargo: cargo.map(((supply_id, quantity)) => Line { supply_id, quantity }),
-  }
-}
-
-// Returns the flight's id.
-pub fn book_diesel(mine: Mine, date: Str, quantity: Quantity, note: Note = "") -> Text {
-  mine.planner.send(Server.flights.book(plan(date, [(mine.diesel, quantity)], note)))
-}
-
-// The calls that change, cancel or land a flight, as the planner sees it now.
-pub fn change(mine: Mine, id: Str, wanted: Plan) -> ExportCall<Plan> {
-  Server.flights.update(id, Edit.of(mine.planner.send(Server.flights.details(id)), wanted))
-}
-
-pub fn cancellation(mine: Mine, id: Str) -> ExportCall<()> {
-  Server.flights.cancel(Seen.of(mine.planner.send(Server.flights.one(id))))
-}
-
-pub fn landing(mine: Mine, id: Str, came: [(Text, Units)]) -> ExportCall<()> {
-  hold = came.map(((supply_id, quantity)) => Cargo { supply_id, quantity })
-  Server.flights.land(Seen.of(mine.planner.send(Server.flights.one(id))), hold)
-}
-
-// Returns the allowances, the amount to fly in, and when that's needed by.
-pub fn figures(shown: sheet.Outlook) -> Text {
-  allowances = shown.shares.map(it => "{it.allowance}").join(" and ")
-  match shown.needed_by {
-    none => "{allowances}, {shown.to_fly_in}"
-    some(:now) => "{allowances}, {shown.to_fly_in} now"
-    some(:sunday(date)) => "{allowances}, {shown.to_fly_in} by {date}"
-  }
-}
 
 test "booking the amount shown, for the Sunday shown, covers the essentials and adds no stock" {
   play(() => {

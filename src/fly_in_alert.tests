@@ -3,12 +3,12 @@ import calls { Seen }
 import random
 import test_tabs { css }
 import server/scenarios { day, move_clock, wait }
-import ./account { signed_in }
-import ./calendar { on }
-import ./flights { book_diesel, cancellation, change, figures, landing, plan }
+import ./flights
+import ./helpers/dates { date_of }
+import ./helpers/flight_calls { book_diesel, cancellation, change, landing, plan }
+import ./helpers/mine { Mine, add_supply, figures, move_ship, need, small_mine }
+import ./helpers/users { signed_in }
 import ./main { play }
-import ./mine { Mine, add_supply, need, small_mine }
-import ./ship { move_ship }
 import ./supplies
 
 with scenarios, test_tabs
@@ -85,11 +85,6 @@ test "each supply is told of its own flights, and only one with none is said to 
   })
 }
 
-// Days are counted from Monday 1 March.
-fn date_of(days: Int) -> Text {
-  "{on("2027-03-01").plus_days(days) else panic("that's this year")}"
-}
-
 // Books whatever the alert offers, and returns how much that was.
 fn book_as_offered(office: test_tabs.BrowserTab) -> Int {
   office.visit("/")
@@ -107,7 +102,7 @@ test "what's offered is just what lacks once this week's flights are landed, and
   play(() => {
     var mine = small_mine(), rng = random.new(seed)
     today = rng.below(7)
-    move_ship(mine.planner, date_of([1, 7, 8, 40, 77][rng.below(5)]))
+    move_ship(mine.planner, "{date_of([1, 7, 8, 40, 77][rng.below(5)])}")
     mine.ann.send(mine.draw(mine.mill, 1 + rng.below(15)))
     stock = mine.outlook().stock
     mine.planner.send(Server.supplies.recount(mine.diesel, Seen.of(stock), rng.below(60), ""))
@@ -115,7 +110,7 @@ test "what's offered is just what lacks once this week's flights are landed, and
     var this_week = List<(Text, Int)>()
     for days in [today + rng.below(7 - today), rng.below(9), rng.below(30)] {
       quantity = 1 + rng.below([20, 300][rng.below(2)])
-      id = book_diesel(mine, date_of(days), quantity)
+      id = book_diesel(mine, "{date_of(days)}", quantity)
       if today <= days <= 6 { this_week.push((id, quantity)) }
     }
 

@@ -2,16 +2,17 @@
 import calls { Edit }
 import test_tabs { BrowserTab, css }
 import server/scenarios { TestClient }
-import ./account { signed_in }
+import ./account
 import ./departments
 import ./draws
-import ./flights { plan }
+import ./flights
+import ./helpers/flight_calls { plan }
+import ./helpers/mine { add_supply, move_ship, need }
+import ./helpers/tabs { rows_of }
+import ./helpers/users { invited, signed_in }
 import ./main { play }
-import ./mine { add_supply, need }
-import ./people { invited }
 import ./requests
-import ./sheet { rows_of }
-import ./ship { move_ship }
+import ./ship
 
 with scenarios, test_tabs
 

@@ -1,22 +1,15 @@
-import calls { Edit, ExportCall, Seen }
+import calls { Edit, Seen }
 import test_tabs { css }
 import server/scenarios { TestClient, day, move_clock, power_loss, start }
 import ./departments { Details }
-import ./draws
+import ./helpers/mine { add_supply, mistaken_draw, small_mine }
+import ./helpers/tabs { rows_of }
+import ./helpers/users { invited }
 import ./main { play }
-import ./mine { Mine, add_supply, small_mine }
-import ./people { invited }
 import ./requests
-import ./sheet { rows_of }
 import ./supplies
 
 with scenarios
-
-// Has Ann draw 25 drums, and returns the call that undoes it.
-pub fn mistaken_draw(mine: Mine) -> ExportCall<()> {
-  mine.ann.send(mine.draw(mine.mill, 25))
-  Server.draws.undo(mine.ann.send(Server.ledger.page(Query {})).rows[0].id)
-}
 
 test "a head undoes their own draw, and the ledger keeps both entries" with test_tabs {
   play(() => {

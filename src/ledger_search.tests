@@ -3,12 +3,13 @@ import calls { Edit, Seen }
 import test_tabs { BrowserTab, css }
 import extra/data_table { Query }
 import server/scenarios { TestClient, wait }
-import ./account { signed_in }
+import ./account
 import ./draws
-import ./flights { book_diesel, landing }
+import ./helpers/flight_calls { book_diesel, landing }
+import ./helpers/mine { Mine, add_supply, small_mine }
+import ./helpers/users { signed_in }
 import ./ledger
 import ./main { play }
-import ./mine { Mine, add_supply, small_mine }
 import ./requests
 import ./supplies
 

@@ -4,14 +4,14 @@ import calls { Seen }
 import tasks
 import test_tabs { css }
 import server/scenarios { becomes_true, day, move_clock, power_loss, start, wait }
-import ./account { signed_in }
-import ./calendar { on }
-import ./flights { book_diesel, cancellation, landing }
-import ./ledger { mistaken_draw }
-import ./mine { add_supply, small_mine }
+import ./flights
+import ./helpers/dates { on }
+import ./helpers/flight_calls { book_diesel, cancellation, landing, plan }
+import ./helpers/mine { add_supply, mistaken_draw, move_ship, small_mine }
+import ./helpers/users { signed_in }
 import ./requests
 import ./sheet
-import ./ship { Cargo, move_ship }
+import ./ship { Cargo }
 import ./supplies
 
 // Starts the server and runs a scene. Put any settings that the server needs here, as in "LIMIT=5".
@@ -147,10 +147,7 @@ test "a flight is landed whole and once, even if the server crashes or its disk 
   play(() => {
     mine = small_mine()
     rope = add_supply(mine.planner, "Rope", "coils", 7, [])
-    id = mine.planner.send(Server.flights.book(flights.plan("2027-03-10", [
-      (mine.diesel, 120),
-      (rope, 5),
-    ])))
+    id = mine.planner.send(Server.flights.book(plan("2027-03-10", [(mine.diesel, 120), (rope, 5)])))
     land = landing(mine, id, [(mine.diesel, 100), (rope, 5)])
     _ = simulate(() => mine.planner.post_call(land))
     _ = mine.planner.post_call(land)

@@ -3,19 +3,20 @@
 // and on a search of the ledger.
 import calls { Seen }
 import random { Rng }
-import time { Date }
+import time
 import zone
 import extra/data_table { Query }
-import server/scenarios { Reply, TestClient, day, move_clock, power_loss, start }
-import ./account { signed_in }
-import ./calendar { Deadline, on }
+import server/scenarios { Reply, day, move_clock, power_loss, start }
+import ./calendar { Deadline }
 import ./draws
-import ./flights { cancellation, change, landing, plan }
+import ./flights
+import ./helpers/dates { date_of }
+import ./helpers/flight_calls { cancellation, change, landing, plan }
+import ./helpers/mine { Mine, move_ship, small_mine }
+import ./helpers/users { signed_in }
 import ./ledger
 import ./main { play }
-import ./mine { Mine, small_mine }
 import ./requests
-import ./ship { move_ship }
 import ./supplies
 
 // `who` is 0 for the mill and 1 for the camp.
@@ -42,10 +43,6 @@ const essential: List<Int> = [10, 60]
 const normal: List<Int> = [50, 80]
 const head_names: List<Text> = ["ann", "bo"]
 const department_names: List<Text> = ["Mill", "Camp"]
-
-fn date_of(days: Int) -> Date {
-  on("2027-03-01").plus_days(days) else panic("that's within a few years")
-}
 
 // Lives through the weeks one Monday at a time, and returns what's left at the end of each.
 fn Model.balances(self, weekly: [Int], with_flights: Bool) -> List<Int> {

@@ -3,12 +3,13 @@ import calls { Edit, Seen }
 import test_tabs { BrowserTab, css }
 import server/scenarios { wait }
 import ./departments
-import ./flights { book_diesel, change, plan }
+import ./flights
+import ./helpers/flight_calls { book_diesel, change, plan }
+import ./helpers/mine { Mine, add_supply, move_ship, small_mine }
 import ./main { play }
-import ./mine { Mine, add_supply, small_mine }
 import ./rows { Quantity }
 import ./sheet
-import ./ship { move_ship }
+import ./ship
 import ./supplies
 import ./time_zone
 

@@ -70,7 +70,8 @@ test "a winter of drawing every allowance never runs out, or cuts anyone's ratio
 
 // ## Flights
 
-// Divides diesel between the ticket's mill and camp. Each flight is a week and a quantity.
+// Divides diesel between the mill and the camp of `small_mine`. Each flight is a week and a
+// quantity.
 fn diesel(stock: Size, weeks: Weeks, flights: [(Int, Units)]) -> Ration {
   arrivals = flights.map(((week, quantity)) => Arrival { week, quantity })
   divide(stock, [demand(10, 50), demand(60, 80)], Horizon { weeks }, arrivals)

@@ -1,10 +1,9 @@
 import random
 import test_tabs { css }
 import server/scenarios { becomes_true, kill, move_clock, start }
-import ./calendar { on }
+import ./helpers/dates { on }
+import ./helpers/mine { add_supply, move_ship, need, small_mine }
 import ./main { play }
-import ./mine { add_supply, need, small_mine }
-import ./ship { move_ship }
 import ./supplies
 
 with scenarios

@@ -1,9 +1,9 @@
 // These read the sheet's figures back from the page.
 import test_tabs { css }
 import server/scenarios { becomes_true, day, move_clock }
+import ./helpers/mine { Mine, add_supply, move_ship, need, small_mine }
+import ./helpers/tabs { rows_of }
 import ./main { play }
-import ./mine { add_supply, need, small_mine }
-import ./ship { move_ship }
 
 with scenarios, test_tabs
 
@@ -89,11 +89,6 @@ test "each link in the menu leads to its screen, and is then marked as the curre
 
     expect tab.texts(css("h1")) == ["This week"]
   })
-}
-
-// Returns each row of a table as one text.
-pub fn rows_of(tab: test_tabs.BrowserTab, table: Str, column_count: Size) -> List<Text> {
-  tab.texts(css("{table} tbody tr > *")).chunks(column_count).map(cells => cells.join(" | "))
 }
 
 test "no supply is said to last until a ship that's overdue" {

@@ -1,19 +1,14 @@
 import test_tabs { css }
 import server/scenarios { TestClient, becomes_true, day, move_clock, wait }
-import ./account { signed_in }
-import ./calendar { on }
+import ./helpers/dates { on }
+import ./helpers/mine { add_supply, move_ship, small_mine }
+import ./helpers/tabs { insist, rows_of }
+import ./helpers/users { invited, signed_in }
 import ./main { play }
-import ./mine { add_supply, small_mine }
-import ./people { invited }
-import ./sheet { rows_of }
+import ./sheet
 import ./supplies
 
 with scenarios
-
-pub fn move_ship(planner: TestClient, due: Str, note: Note = "") {
-  seen = Seen.of(planner.send(Server.ship.voyage())?.due)
-  planner.send(Server.ship.set_date(seen, on(due), note))
-}
 
 // A scene begins on Monday 1 March 2027.
 test "a planner sets the date, and everyone sees how far it has slipped" with test_tabs {
@@ -112,12 +107,6 @@ fn cargo_form(planner: TestClient, next_due: Str) -> test_tabs.BrowserTab {
   tab.type("Diesel landed (drums)", "4980")
   tab.type("The next ship's expected date", next_due)
   tab
-}
-
-// Presses the form's button if it's offered, as someone does who is told to try again.
-fn insist(tab: test_tabs.BrowserTab) {
-  wait(2s)
-  if tab.is_visible("Add the cargo") { tab.click("Add the cargo") }
 }
 
 test "a second planner who presses again doesn't add the same cargo" with test_tabs {

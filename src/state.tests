@@ -1,8 +1,8 @@
+import ./helpers/dates { on }
+import ./helpers/mine { need }
+
 // These tests break each rule on purpose. The mutations never do, so nothing else would notice if a
 // rule were weakened or removed.
-
-import ./calendar { on }
-import ./mine { need }
 
 // Ann heads the mill. Its 300 drums of diesel have to last 10 weeks, so its allowance is 30. She
 // has asked for 40.

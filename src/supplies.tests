@@ -1,13 +1,11 @@
 import test_tabs { css }
 import server/scenarios { wait }
-import ./account { signed_in }
 import ./departments
+import ./helpers/mine { Mine, add_supply, move_ship, need, small_mine }
+import ./helpers/users { invited, signed_in }
 import ./main { play }
-import ./mine { Mine, add_supply, need, small_mine }
-import ./people { invited }
 import ./requests
 import ./sheet
-import ./ship { move_ship }
 
 with scenarios
 

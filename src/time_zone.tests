@@ -1,10 +1,9 @@
 import tasks
 import test_tabs { css }
 import server/scenarios { day, move_clock }
-import ./account { signed_in }
-import ./ledger { mistaken_draw }
+import ./helpers/mine { Mine, mistaken_draw, small_mine }
+import ./helpers/users { signed_in }
 import ./main { play }
-import ./mine { Mine, small_mine }
 import ./supplies
 
 with scenarios
