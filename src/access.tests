@@ -3,12 +3,11 @@ import extra/data_table
 import server/access_test { Customer }
 import server/scenarios { Reply, anonymous }
 import server/two_worlds
-import ./departments
 import ./draws
 import ./flights
 import ./helpers/dates { on }
 import ./helpers/flight_calls { book_diesel, plan }
-import ./helpers/mine { Mine, add_supply, move_ship, need, small_mine }
+import ./helpers/mine { Mine, add_department, add_supply, move_ship, need, small_mine }
 import ./helpers/users { invited, signed_in }
 import ./ledger
 import ./main { play }
@@ -129,8 +128,7 @@ fn set_up_users(name: Str) -> Customer {
   expect signed_out.post("/_calls/sign_out", "").status() == 204
   ((clerk, _), (leaver, leaver_id)) =
     (invited("clerk-{name}", :planner), invited("left-{name}", :planner))
-  details = departments.Details { name: "Dept {name.size}", head_ids: [user_id] }
-  department = admin.send(Server.departments.add(details))
+  department = add_department(admin, "Dept {name.size}", [user_id])
   supply = add_supply(admin, "Fuel {name.size}", "drums", 900_000, [need(department, 1, 9_000)])
   user.send(Server.draws.record(supply, department, 1))
   _ = user.send(Server.requests.ask(supply, department, 9_500, "A secret of {name}'s"))

@@ -2,7 +2,7 @@ import calls { Edit, Seen }
 import test_tabs { css }
 import server/scenarios
 import ./account
-import ./helpers/mine { need, small_mine }
+import ./helpers/mine { add_department, need, small_mine }
 import ./helpers/users { invited, signed_in }
 import ./main { play }
 import ./sheet
@@ -30,8 +30,8 @@ test "a planner adds a department, and then gives it a head" with test_tabs {
 test "two departments can't share a name, however it's spelled" {
   play(() => {
     planner = signed_in("admin")
-    _ = planner.send(Server.departments.add(Details { name: "Mill" }))
-    expect planner.send(Server.departments.add(Details { name: " MILL " })) fails e
+    _ = add_department(planner, "Mill")
+    expect add_department(planner, " MILL ") fails e
       and e.message == "There's already a department with that name."
   })
 }

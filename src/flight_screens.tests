@@ -2,8 +2,7 @@
 import calls { Seen }
 import test_tabs { css }
 import server/scenarios { becomes_true, day, move_clock, wait }
-import ./flights
-import ./helpers/flight_calls { book_diesel, cancellation, change, landing, plan }
+import ./helpers/flight_calls { book, book_diesel, cancellation, change, landing, plan }
 import ./helpers/mine { add_supply, figures, need, short_mine }
 import ./helpers/tabs { insist, rows_of }
 import ./helpers/users { invited, signed_in }
@@ -21,10 +20,9 @@ test "a head sees every flight, and a supply's page has just its own" {
 
     rope = add_supply(mine.planner, "Rope", "coils", 7, [])
     _ = book_diesel(mine, "2027-06-06", 1_200, "AK 12")
-    _ = mine.planner.send(Server.flights.book(plan("2027-04-01", [(rope, 5)])))
+    _ = book(mine.planner, "2027-04-01", [(rope, 5)])
     mine.planner.send(cancellation(mine, book_diesel(mine, "2027-03-09", 60)))
-    both =
-      mine.planner.send(Server.flights.book(plan("2027-03-10", [(mine.diesel, 30), (rope, 5)])))
+    both = book(mine.planner, "2027-03-10", [(mine.diesel, 30), (rope, 5)])
     mine.planner.send(landing(mine, both, [(mine.diesel, 30), (rope, 0)]))
     listed: List<Text> = [
       "Thursday 1 April 2027 Booked Rope: 5 coils",
@@ -64,7 +62,7 @@ test "the form for a delivery points out each booked flight with that supply, ev
     mine = short_mine()
     rope = add_supply(mine.planner, "Rope", "coils", 7, [])
     _ = book_diesel(mine, "2027-03-01", 120)
-    _ = mine.planner.send(Server.flights.book(plan("2027-03-10", [(mine.diesel, 30)])))
+    _ = book(mine.planner, "2027-03-10", [(mine.diesel, 30)])
     mine.planner.send(cancellation(mine, book_diesel(mine, "2027-03-09", 60)))
     move_clock(day)
     office = mine.planner.open_tab("/supplies/{mine.diesel}")
@@ -165,7 +163,7 @@ test "a planner starts a booking from what's needed, and sees what it would do f
 test "a booking that's started from what's needed now is for today, and says what's still lacking" {
   play(() => {
     mine = short_mine()
-    mine.planner.send(Server.supplies.recount(mine.diesel, Seen.of(1_000), 35, ""))
+    mine.recount(from: 1_000, to: 35)
     move_clock(day * 2)
     office = mine.planner.open_tab("/supplies/{mine.diesel}")
     expect office.texts(css(".fly-in .lack")) == ["Diesel: 1,085 drums, needed now"]
@@ -179,7 +177,7 @@ test "a booking that's started from what's needed now is for today, and says wha
 test "a booking begins from what's needed, even on that Sunday, and after another was left half typed" {
   play(() => {
     mine = short_mine()
-    mine.planner.send(Server.supplies.recount(mine.diesel, Seen.of(1_000), 70, ""))
+    mine.recount(from: 1_000, to: 70)
     move_clock(day * 6)
     office = signed_in("admin").open_tab("/new-flight")
     office.type("Date", "2027-04-01")
@@ -324,13 +322,13 @@ test "a landing is stopped once if the booking changes under its form, which kee
       add_supply(mine.planner, "Rope", "coils", 7, []),
       add_supply(mine.planner, "Lime", "bags", 1, []),
     )
-    id = mine.planner.send(Server.flights.book(plan("2027-03-10", [(mine.diesel, 120), (rope, 5)])))
+    id = book(mine.planner, "2027-03-10", [(mine.diesel, 120), (rope, 5)])
     office = mine.planner.open_tab("/flights/{id}/landing")
     office.type("Diesel landed (drums)", "0")
     _ = mine.planner.send(change(mine, id, plan("2027-03-10", [(mine.diesel, 120), (lime, 30)])))
     insist(office)
-    expect mine.planner.send(Server.sheet.all()).map(it => it.stock) == [1_000, 7, 1]
+    expect mine.stocks() == [1_000, 7, 1]
     insist(office)
-    expect mine.planner.send(Server.sheet.all()).map(it => it.stock) == [1_000, 7, 31]
+    expect mine.stocks() == [1_000, 7, 31]
   })
 }

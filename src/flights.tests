@@ -3,8 +3,10 @@ import calls { Seen }
 import extra/data_table { Query }
 import server/scenarios { day, move_clock }
 import ./helpers/dates { on }
-import ./helpers/flight_calls { book_diesel, cancellation, change, landing, plan }
-import ./helpers/mine { Mine, add_supply, figures, move_ship, need, short_mine, small_mine }
+import ./helpers/flight_calls { book, book_diesel, cancellation, change, landing, plan }
+import ./helpers/mine {
+  Mine, add_supply, figures, move_ship, need, short_mine, small_mine, voyage_id,
+}
 import ./ledger
 import ./main { play }
 import ./requests
@@ -54,7 +56,7 @@ test "a supply whose use is all essential isn't called enough on the strength of
   play(() => {
     mine = short_mine()
     lime = add_supply(mine.planner, "Lime", "bags", 20, [need(mine.mill, 10, 10)])
-    _ = mine.planner.send(Server.flights.book(plan("2027-03-10", [(lime, 500)])))
+    _ = book(mine.planner, "2027-03-10", [(lime, 500)])
     expect mine.ann.send(Server.sheet.one(lime)).standing is :relies_on_flight
     expect figures(mine.outlook()) == "9 and 53, 120 by 2027-06-06"
   })
@@ -77,7 +79,7 @@ test "no flight helps on the Monday that the ship is due, or while it's overdue"
   play(() => {
     mine = short_mine()
     move_ship(mine.planner, "2027-03-01")
-    mine.planner.send(Server.supplies.recount(mine.diesel, Seen.of(1_000), 35, ""))
+    mine.recount(from: 1_000, to: 35)
     _ = book_diesel(mine, "2027-03-02", 500)
     expect figures(mine.outlook()) == "5 and 30, 0" and mine.outlook().standing is :awaiting_ship
     move_clock(day)
@@ -139,8 +141,7 @@ test "unloading the ship leaves a flight booked, and it counts in the new season
   play(() => {
     mine = small_mine()
     id = book_diesel(mine, "2027-06-06", 120)
-    voyage = mine.planner.send(Server.ship.voyage()) else panic("a ship is expected")
-    mine.planner.send(Server.ship.unload(voyage.id, [], on("2027-06-21")))
+    mine.planner.send(Server.ship.unload(voyage_id(mine.planner), [], on("2027-06-21")))
     expect mine.ann.send(Server.flights.booked(none)).map(it => it.id) == [id]
     expect figures(mine.outlook()) == "10 and 60, 0"
   })
@@ -208,7 +209,7 @@ test "a supply can be removed once it's off every booked flight, and a cancelled
   play(() => {
     mine = short_mine()
     rope = add_supply(mine.planner, "Rope", "coils", 7, [])
-    ids = [1, 2].map(_ => mine.planner.send(Server.flights.book(plan("2027-03-10", [(rope, 5)]))))
+    ids = [1, 2].map(_ => book(mine.planner, "2027-03-10", [(rope, 5)]))
     removal = Server.supplies.remove(rope, Seen.of(7))
     mine.planner.send(cancellation(mine, ids[0]))
     expect mine.planner.send(removal) fails e and e.message.contains("on a booked flight")
@@ -250,7 +251,7 @@ test "an overdue flight is landed short, once, and nothing more is expected from
 test "a flight that's booked for today helps this week only once it's landed" {
   play(() => {
     mine = short_mine()
-    mine.planner.send(Server.supplies.recount(mine.diesel, Seen.of(1_000), 35, ""))
+    mine.recount(from: 1_000, to: 35)
     id = book_diesel(mine, "2027-03-01", 2_000)
     expect figures(mine.outlook()) == "5 and 30, 35 now"
     mine.planner.send(landing(mine, id, [(mine.diesel, 2_000)]))
@@ -267,10 +268,7 @@ test "a flight of two supplies is landed early, with none of one of them" {
     ])
     sheet_now = Server.sheet.all()
     expect mine.ann.send(sheet_now).map(figures)[1] == "0 and 0, 1 by 2027-06-13"
-    id = mine.planner.send(Server.flights.book(plan("2027-03-10", [
-      (mine.diesel, 120),
-      (filters, 1),
-    ])))
+    id = book(mine.planner, "2027-03-10", [(mine.diesel, 120), (filters, 1)])
     expect mine.ann.send(sheet_now).map(figures) == ["10 and 60, 0", "1 and 1, 0"]
 
     mine.planner.send(landing(mine, id, [(filters, 0), (mine.diesel, 120)]))
@@ -288,9 +286,7 @@ test "a landing has a line for just the flight's supplies, and is saved whole or
   play(() => {
     mine = short_mine()
     (diesel, rope) = (copy mine.diesel, add_supply(mine.planner, "Rope", "coils", 7, []))
-    id = mine.planner.send(
-      Server.flights.book(plan("2027-03-10", [(diesel, 120), (rope, 5)], "é".repeat(300)))
-    )
+    id = book(mine.planner, "2027-03-10", [(diesel, 120), (rope, 5)], "é".repeat(300))
     expect mine.planner.send(landing(mine, id, [(diesel, 1)])) fails e
       and e.message.contains("each supply")
     for other in [copy diesel, "gold"] {
@@ -305,7 +301,7 @@ test "a landing has a line for just the flight's supplies, and is saved whole or
     expect deliveries(mine) == [] and mine.outlook().standing is :relies_on_flight
 
     mine.planner.send(landing(mine, id, [(diesel, 150), (rope, 6)]))
-    expect mine.ann.send(Server.sheet.all()).map(it => it.stock) == [1_150, 13]
+    expect mine.stocks() == [1_150, 13]
     expect deliveries(mine).count(it => it.ends_with("é".repeat(300))) == 2
   })
 }

@@ -1,22 +1,20 @@
 // What the alert tells a planner to book, when a supply is needed now.
-import calls { Seen }
 import random
 import test_tabs { css }
 import server/scenarios { day, move_clock, wait }
 import ./flights
 import ./helpers/dates { date_of }
-import ./helpers/flight_calls { book_diesel, cancellation, change, landing, plan }
+import ./helpers/flight_calls { book, book_diesel, cancellation, change, landing, plan }
 import ./helpers/mine { Mine, add_supply, figures, move_ship, need, small_mine }
 import ./helpers/users { signed_in }
 import ./main { play }
-import ./supplies
 
 with scenarios, test_tabs
 
 // The essentials take 70 a week for 10 weeks, so 680 are needed now.
 fn mine_with_20_drums() -> Mine {
   mine = small_mine()
-  mine.planner.send(Server.supplies.recount(mine.diesel, Seen.of(1_000), 20, ""))
+  mine.recount(from: 1_000, to: 20)
   mine
 }
 
@@ -71,7 +69,7 @@ test "each supply is told of its own flights, and only one with none is said to 
     mine = mine_with_20_drums()
     _ = add_supply(mine.planner, "Flour", "sacks", 0, [need(mine.camp, 6, 8)])
     lime = add_supply(mine.planner, "Lime", "bags", 10, [need(mine.mill, 5, 5)])
-    _ = mine.planner.send(Server.flights.book(plan("2027-03-07", [(mine.diesel, 80), (lime, 5)])))
+    _ = book(mine.planner, "2027-03-07", [(mine.diesel, 80), (lime, 5)])
     _ = book_diesel(mine, "2027-03-01", 600)
     expect mine.bo.open_tab("/").texts(css(".fly-in :is(p, li > span)")) == [
       "Even the essentials won't last until the ship. A flight has yet to be arranged for this much:",
@@ -105,7 +103,7 @@ test "what's offered is just what lacks once this week's flights are landed, and
     move_ship(mine.planner, "{date_of([1, 7, 8, 40, 77][rng.below(5)])}")
     mine.ann.send(mine.draw(mine.mill, 1 + rng.below(15)))
     stock = mine.outlook().stock
-    mine.planner.send(Server.supplies.recount(mine.diesel, Seen.of(stock), rng.below(60), ""))
+    mine.recount(from: stock, to: rng.below(60))
 
     var this_week = List<(Text, Int)>()
     for days in [today + rng.below(7 - today), rng.below(9), rng.below(30)] {

@@ -3,16 +3,13 @@ import calls { Edit }
 import test_tabs { BrowserTab, css }
 import server/scenarios { TestClient }
 import ./account
-import ./departments
 import ./draws
-import ./flights
-import ./helpers/flight_calls { plan }
-import ./helpers/mine { add_supply, move_ship, need }
+import ./helpers/flight_calls { book }
+import ./helpers/mine { add_department, add_supply, move_ship, need, voyage_id }
 import ./helpers/tabs { rows_of }
 import ./helpers/users { invited, signed_in }
 import ./main { play }
 import ./requests
-import ./ship
 
 with scenarios, test_tabs
 
@@ -29,9 +26,7 @@ const department_names: List<Text> = [
 fn large_mine(size: Size) -> (TestClient, List<Text>) {
   planner = signed_in("admin")
   move_ship(planner, "2027-05-10")
-  ids = department_names[..size].map(
-    name => planner.send(Server.departments.add(departments.Details { name }))
-  )
+  ids = department_names[..size].map(name => add_department(planner, name))
   _ = add_supply(
     planner,
     "Diesel",
@@ -136,19 +131,12 @@ fn widest_mine() -> (TestClient, Text, Text) {
     Server.account.rename(Edit.of<account.UserName>("w".repeat(50), unbroken("Pat", 100)))
   )
   move_ship(planner, "2027-05-10", unbroken("Ice", 300))
-  ids = List.filled_by(9, i => {
-    planner.send(Server.departments.add(departments.Details {
-      name: unbroken("{i}", 40),
-      head_ids: [id],
-    }))
-  })
-
+  ids = List.filled_by(9, i => add_department(planner, unbroken("{i}", 40), [id]))
   most = 1_000_000_000
   uses = ids.map(it => need(it, most, most))
   supply = add_supply(planner, unbroken("Salt", 40), unbroken("grams", 40), most, uses)
   _ = add_supply(planner, "Hydraulic oil ISO 32, in the large drums", "drums", most, uses)
-  flight =
-    planner.send(Server.flights.book(plan("2027-03-03", [(supply, most)], unbroken("AK", 300))))
+  flight = book(planner, "2027-03-03", [(supply, most)], unbroken("AK", 300))
   planner.send(Server.draws.record(supply, ids[0], 1))
   asking = Server.requests.ask(supply, ids[0], most - 1, unbroken("Why", 300))
   planner.send(Server.requests.decline(planner.send(asking), unbroken("No", 300)))
@@ -177,7 +165,6 @@ test "no screen cuts the longest names or the largest figures, at any width or o
   set_time_limit(5m)
   play(() => {
     (planner, supply, flight) = widest_mine()
-    voyage = planner.send(Server.ship.voyage()) else panic("a ship is expected")
     tab = planner.open_tab("/")
     for screen in [
       "/",
@@ -186,7 +173,7 @@ test "no screen cuts the longest names or the largest figures, at any width or o
       "/supplies/{supply}/edit",
       "/new-supply",
       "/requests",
-      "/ship/{voyage.id}/landing",
+      "/ship/{voyage_id(planner)}/landing",
       "/flights",
       "/new-flight",
       "/flights/{flight}/edit",

@@ -2,7 +2,7 @@ import calls { Edit, Seen }
 import test_tabs { css }
 import server/scenarios { TestClient, day, move_clock, power_loss, start }
 import ./departments { Details }
-import ./helpers/mine { add_supply, mistaken_draw, small_mine }
+import ./helpers/mine { add_supply, small_mine }
 import ./helpers/tabs { rows_of }
 import ./helpers/users { invited }
 import ./main { play }
@@ -14,7 +14,7 @@ with scenarios
 test "a head undoes their own draw, and the ledger keeps both entries" with test_tabs {
   play(() => {
     mine = small_mine()
-    _ = mistaken_draw(mine)
+    _ = mine.mistaken_draw()
     mine.bo.send(mine.draw(mine.camp, 7))
     tab = mine.ann.open_tab("/ledger")
     tab.click("Undo the draw of 25 drums of Diesel")
@@ -35,7 +35,7 @@ test "a head undoes their own draw, and the ledger keeps both entries" with test
 test "a draw is undone once, and not by another department" {
   play(() => {
     mine = small_mine()
-    undo = mistaken_draw(mine)
+    undo = mine.mistaken_draw()
     expect mine.bo.send(undo) fails e and e.message.contains("Only its department's head")
     mine.planner.send(undo)
     expect mine.ann.send(undo) fails e and e.message == "That draw has already been undone."
@@ -45,11 +45,11 @@ test "a draw is undone once, and not by another department" {
 test "a draw can't be undone after a count, or after its week" {
   play(() => {
     mine = small_mine()
-    before_count = mistaken_draw(mine)
-    mine.planner.send(Server.supplies.recount(mine.diesel, Seen.of(975), 2_000, ""))
+    before_count = mine.mistaken_draw()
+    mine.recount(from: 975, to: 2_000)
     expect mine.ann.send(before_count) fails e and e.message.contains("counted since")
 
-    last_week = mistaken_draw(mine)
+    last_week = mine.mistaken_draw()
     move_clock(day * 7)
     expect mine.ann.send(last_week) fails e and e.message.contains("That week is closed.")
   })
@@ -60,11 +60,11 @@ test "a count stops an undo even if the clock was set back, and the server resta
   play(() => {
     mine = small_mine()
     move_clock(day)
-    undo = mistaken_draw(mine)
+    undo = mine.mistaken_draw()
     power_loss()
     move_clock(-3h)
     start([])
-    mine.planner.send(Server.supplies.recount(mine.diesel, Seen.of(975), 1_000, ""))
+    mine.recount(from: 975, to: 1_000)
     expect mine.ann.send(undo) fails e and e.message.contains("counted since")
   })
 }
@@ -72,7 +72,7 @@ test "a count stops an undo even if the clock was set back, and the server resta
 test "a count of another supply doesn't stop an undo" {
   play(() => {
     mine = small_mine()
-    undo = mistaken_draw(mine)
+    undo = mine.mistaken_draw()
     _ = add_supply(mine.planner, "Rope", "coils", 7, [])
     mine.ann.send(undo)
     expect mine.outlook().stock == 1_000

@@ -33,7 +33,7 @@ test "a search by a reason finds a draw that has been undone, but not the undo" 
   play(() => {
     mine = pats_mine()
     mine.approved_draw(mine.mill, 45, "A pipe has frozen")
-    mine.ann.send(Server.draws.undo(mine.ann.send(Server.ledger.page(Query {})).rows[0].id))
+    mine.ann.send(Server.draws.undo(mine.last_entry()))
     expect found(mine.ann, "frozen") == [-45]
   })
 }

@@ -4,13 +4,10 @@ import calls { Seen }
 import tasks
 import test_tabs { css }
 import server/scenarios { becomes_true, day, move_clock, power_loss, start, wait }
-import ./flights
 import ./helpers/dates { on }
-import ./helpers/flight_calls { book_diesel, cancellation, landing, plan }
-import ./helpers/mine { add_supply, mistaken_draw, move_ship, small_mine }
-import ./helpers/users { signed_in }
+import ./helpers/flight_calls { book, book_diesel, cancellation, landing }
+import ./helpers/mine { add_supply, move_ship, small_mine, voyage_id }
 import ./requests
-import ./sheet
 import ./ship { Cargo }
 import ./supplies
 
@@ -57,7 +54,7 @@ test "of two approvals and a withdrawal at once, just one counts" with scenarios
 test "of two undos and a count at once, just one counts" with scenarios {
   play(() => {
     mine = small_mine()
-    undo = mistaken_draw(mine)
+    undo = mine.mistaken_draw()
     count = Server.supplies.recount(mine.diesel, Seen.of(975), 990, "")
     simulate(only: [], () => {
       replies = tasks.map_index(3, i => {
@@ -73,11 +70,11 @@ test "of two undos and a count at once, just one counts" with scenarios {
 test "of three unloadings of a ship at once, just one counts" with scenarios {
   play(() => {
     mine = small_mine()
-    voyage = mine.planner.send(Server.ship.voyage()) else panic("a ship is expected")
+    voyage = voyage_id(mine.planner)
     hold = [Cargo { supply_id: mine.diesel, quantity: 500 }]
     simulate(only: [], () => {
       replies = tasks.map_index(3, i => {
-        mine.planner.post_call(Server.ship.unload(voyage.id, hold, on("2028-07-1{i}")))
+        mine.planner.post_call(Server.ship.unload(voyage, hold, on("2028-07-1{i}")))
       })
 
       expect replies.count(reply => reply.status() == 200) == 1
@@ -147,11 +144,11 @@ test "a flight is landed whole and once, even if the server crashes or its disk 
   play(() => {
     mine = small_mine()
     rope = add_supply(mine.planner, "Rope", "coils", 7, [])
-    id = mine.planner.send(Server.flights.book(plan("2027-03-10", [(mine.diesel, 120), (rope, 5)])))
+    id = book(mine.planner, "2027-03-10", [(mine.diesel, 120), (rope, 5)])
     land = landing(mine, id, [(mine.diesel, 100), (rope, 5)])
     _ = simulate(() => mine.planner.post_call(land))
     _ = mine.planner.post_call(land)
-    expect mine.planner.send(Server.sheet.all()).map(it => it.stock) == [1_100, 12]
+    expect mine.stocks() == [1_100, 12]
   })
 }
 
@@ -172,11 +169,9 @@ test "the diesel lasts a winter with a slip, a leak and a flight" with scenarios
   play(() => {
     var mine = small_mine(), drawn_each_week = List<Int>()
     for week in 1..=12 {
-      (mine.planner, mine.ann, mine.bo) = (signed_in("admin"), signed_in("ann"), signed_in("bo"))
+      mine.sign_in_again()
       if week == 3 { move_ship(mine.planner, "2027-05-24") }
-      if week == 8 {
-        mine.planner.send(Server.supplies.recount(mine.diesel, Seen.of(400), 175, ""))
-      }
+      if week == 8 { mine.recount(from: 400, to: 175) }
 
       if week == 10 {
         mine.planner.send(Server.supplies.receive(mine.diesel, mine.outlook().to_fly_in, ""))

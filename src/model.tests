@@ -1,7 +1,6 @@
 // Plays random weeks at `small_mine` on both the server and a plain model, which is written from
 // NOTES.md and shares no code with it. After each step, they have to agree on the whole sheet,
 // and on a search of the ledger.
-import calls { Seen }
 import random { Rng }
 import time
 import zone
@@ -13,7 +12,6 @@ import ./flights
 import ./helpers/dates { date_of }
 import ./helpers/flight_calls { cancellation, change, landing, plan }
 import ./helpers/mine { Mine, move_ship, small_mine }
-import ./helpers/users { signed_in }
 import ./ledger
 import ./main { play }
 import ./requests
@@ -112,7 +110,7 @@ fn Model.left(self, who: Size) -> Int { max(0, @allowances()[who] - @drawn[who])
 fn Model.take(edit self, mine: Mine, who: Size, quantity: Int) {
   @stock -= quantity
   @drawn[who] += quantity
-  id = copy mine.planner.send(Server.ledger.page(Query {})).rows[0].id
+  id = mine.last_entry()
   @taken.push(Taken { id, who, quantity })
 }
 
@@ -262,7 +260,7 @@ fn Model.take_step(edit self, edit mine: Mine, edit rng: Rng) {
     }
     :count => {
       counted = rng.below(1_500)
-      mine.planner.send(Server.supplies.recount(mine.diesel, Seen.of(@stock), counted, ""))
+      mine.recount(from: @stock, to: counted)
       @enter(counted - @stock, "Count")
       @stock = counted
       @close_draws()
@@ -316,7 +314,7 @@ fn Model.take_step(edit self, edit mine: Mine, edit rng: Rng) {
     :sleep => {
       days = 1 + rng.below(6)
       move_clock(day * days)
-      (mine.planner, mine.ann, mine.bo) = (signed_in("admin"), signed_in("ann"), signed_in("bo"))
+      mine.sign_in_again()
       if (@today + days) / 7 > @today / 7 {
         @drawn = [0, 0]
         @close_draws()

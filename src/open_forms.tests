@@ -4,8 +4,8 @@ import test_tabs { BrowserTab, css }
 import server/scenarios { wait }
 import ./departments
 import ./flights
-import ./helpers/flight_calls { book_diesel, change, plan }
-import ./helpers/mine { Mine, add_supply, move_ship, small_mine }
+import ./helpers/flight_calls { book, book_diesel, change, plan }
+import ./helpers/mine { Mine, add_department, add_supply, move_ship, small_mine, voyage_id }
 import ./main { play }
 import ./rows { Quantity }
 import ./sheet
@@ -16,12 +16,6 @@ import ./time_zone
 with scenarios, test_tabs
 
 const flight_has_changed = "This flight has changed, so nothing was saved."
-
-fn Mine.stocks(self) -> List<Int> { @planner.send(Server.sheet.all()).map(it => it.stock) }
-
-fn Mine.add_department(self, name: Str) -> Text {
-  @planner.send(Server.departments.add(departments.Details { name }))
-}
 
 // Answers any question as someone does who doesn't want to lose their typing.
 fn keep_mine(tab: BrowserTab) {
@@ -68,11 +62,7 @@ test "a landing's fields follow the booking until they're typed in, and outlast 
     mine = small_mine()
     rope = add_supply(mine.planner, "Rope", "coils", 7, [])
     lime = add_supply(mine.planner, "Lime", "bags", 1, [])
-    id = mine.planner.send(Server.flights.book(plan("2027-03-03", [
-      (mine.diesel, 120),
-      (rope, 5),
-      (lime, 30),
-    ])))
+    id = book(mine.planner, "2027-03-03", [(mine.diesel, 120), (rope, 5), (lime, 30)])
     tab = mine.planner.open_tab("/flights/{id}/landing")
     tab.type("Rope landed (coils)", "4")
     tab.reload()
@@ -110,7 +100,7 @@ test "a flight's change is saved after a supply whose amount was typed is remove
 test "a weekly use is saved after a department whose use was typed is removed" {
   play(() => {
     mine = small_mine()
-    lab = mine.add_department("Lab")
+    lab = add_department(mine.planner, "Lab")
     tab = mine.planner.open_tab("/supplies/{mine.diesel}/edit")
     tab.type("Lab, normal", "5")
     tab.type("Mill, normal", "55")
@@ -126,7 +116,7 @@ test "a weekly use is saved after a department whose use was typed is removed" {
 test "a form that nobody has typed in follows a removal, and then saves at the first press" {
   play(() => {
     mine = small_mine()
-    lab = mine.add_department("Lab")
+    lab = add_department(mine.planner, "Lab")
     tab = mine.planner.open_tab("/supplies/{mine.diesel}/edit")
     mine.planner.send(Server.departments.remove(lab))
     wait(2s)
@@ -170,7 +160,7 @@ test "a form with rows drops what's typed for one that goes, keeps the rest, and
     is_by_department = form is :new_supply | :weekly_use
     ids = ["Old", "Kept"].map(name => {
       if is_by_department {
-        mine.add_department(name)
+        add_department(mine.planner, name)
       } else {
         add_supply(mine.planner, name, "kg", 0, [])
       }
@@ -178,13 +168,12 @@ test "a form with rows drops what's typed for one that goes, keeps the rest, and
 
     var cargo: List<(Text, Quantity)> = [(mine.diesel, 1)]
     if form is :flight_landing { cargo = [(ids[0], 1), (ids[1], 1)] }
-    flight = mine.planner.send(Server.flights.book(plan("2027-03-03", cargo)))
-    voyage = mine.planner.send(Server.ship.voyage()) else panic("a ship is expected")
+    flight = book(mine.planner, "2027-03-03", cargo)
     tab = mine.planner.open_tab(match form {
       :new_flight => "/new-flight"
       :changed_flight => "/flights/{flight}/edit"
       :flight_landing => "/flights/{flight}/landing"
-      :ship_landing => "/ship/{voyage.id}/landing"
+      :ship_landing => "/ship/{voyage_id(mine.planner)}/landing"
       :new_supply => "/new-supply"
       :weekly_use => "/supplies/{mine.diesel}/edit"
     })
@@ -206,7 +195,7 @@ test "a form with rows drops what's typed for one that goes, keeps the rest, and
 
     if upset is :joined | :replaced | :overtaken {
       if is_by_department {
-        _ = mine.add_department("New")
+        _ = add_department(mine.planner, "New")
       } else {
         cargo.push((add_supply(mine.planner, "New", "kg", 0, []), 2))
       }

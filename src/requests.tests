@@ -4,7 +4,6 @@ import server/scenarios { becomes_true, kill, move_clock, start }
 import ./helpers/dates { on }
 import ./helpers/mine { add_supply, move_ship, need, small_mine }
 import ./main { play }
-import ./supplies
 
 with scenarios
 
@@ -66,7 +65,7 @@ test "an approval is refused if its cost has changed, or the stock has gone" {
     move_ship(mine.planner, "2027-07-19")
     expect mine.planner.send(approval) fails e and e.code == "changed_elsewhere"
 
-    mine.planner.send(Server.supplies.recount(mine.diesel, Seen.of(1_000), 39, "A leak"))
+    mine.recount(from: 1_000, to: 39, note: "A leak")
     expect mine.planner.send(mine.approval()) fails e
       and e.message == "The store has only 39 drums."
   })

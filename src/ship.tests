@@ -1,7 +1,7 @@
 import test_tabs { css }
 import server/scenarios { TestClient, becomes_true, day, move_clock, wait }
 import ./helpers/dates { on }
-import ./helpers/mine { add_supply, move_ship, small_mine }
+import ./helpers/mine { add_supply, move_ship, small_mine, voyage_id }
 import ./helpers/tabs { insist, rows_of }
 import ./helpers/users { invited, signed_in }
 import ./main { play }
@@ -87,14 +87,14 @@ test "a slip is previewed first, and reaches a head's open screen once it's set"
 test "the ship's cargo is added once, and a new season begins" with test_tabs {
   play(() => {
     mine = small_mine()
-    voyage = mine.planner.send(Server.ship.voyage()) else panic("a ship is expected")
+    voyage = voyage_id(mine.planner)
     office = cargo_form(mine.planner, "2028-02-28")
     expect office.has_text(css("main"), "the ship that was expected on Monday 10 May 2027")
     office.click("Add the cargo")
     expect office.texts(css(".facts p")) == ["52 weeks to cover, counting this one"]
 
     hold = [Cargo { supply_id: mine.diesel, quantity: 4_980 }]
-    again = Server.ship.unload(voyage.id, hold, on("2028-03-01"))
+    again = Server.ship.unload(voyage, hold, on("2028-03-01"))
     expect mine.planner.send(again) fails e and e.message == "That ship has already been unloaded."
     expect mine.outlook().stock == 5_980 and mine.allowances() == [40, 75]
   })
@@ -161,7 +161,7 @@ test "nothing has to be flown in on the Monday that the ship is due" with test_t
   play(() => {
     mine = small_mine()
     move_ship(mine.planner, "2027-03-08")
-    mine.planner.send(Server.supplies.recount(mine.diesel, Seen.of(1_000), 100, ""))
+    mine.recount(from: 1_000, to: 100)
     mine.ann.send(mine.draw(mine.mill, 30))
     mine.bo.send(mine.draw(mine.camp, 70))
     move_clock(day * 7)
@@ -205,6 +205,6 @@ test "the cargo's form keeps what's typed, and has a field for just the supplies
     var stocks: List<Int> = [5_980]
     if not is_removed { stocks.push(12) }
     if is_added { stocks.push(31) }
-    expect mine.planner.send(Server.sheet.all()).map(it => it.stock) == stocks
+    expect mine.stocks() == stocks
   })
 }

@@ -1,7 +1,7 @@
 import test_tabs { css }
 import server/scenarios { wait }
 import ./departments
-import ./helpers/mine { Mine, add_supply, move_ship, need, small_mine }
+import ./helpers/mine { Mine, add_department, add_supply, move_ship, need, small_mine }
 import ./helpers/users { invited, signed_in }
 import ./main { play }
 import ./requests
@@ -23,7 +23,7 @@ test "allowances follow the ship's date, a delivery and a count" {
     expect mine.allowances() == [10, 60] and mine.outlook().to_fly_in == 0
     expect mine.outlook().standing is :essentials_only
 
-    mine.planner.send(Server.supplies.recount(mine.diesel, Seen.of(1_400), 5_000, ""))
+    mine.recount(from: 1_400, to: 5_000)
     expect mine.allowances() == [50, 80] and mine.outlook().standing is :plenty
     expect mine.outlook().stock == 5_000
   })
@@ -52,8 +52,7 @@ test "a count from a screen that's behind doesn't wipe out a delivery" {
   play(() => {
     mine = small_mine()
     mine.planner.send(Server.supplies.receive(mine.diesel, 400, ""))
-    expect mine.planner.send(Server.supplies.recount(mine.diesel, Seen.of(1_000), 990, "")) fails e
-      and e.code == "changed_elsewhere"
+    expect mine.recount(from: 1_000, to: 990) fails e and e.code == "changed_elsewhere"
   })
 }
 
@@ -125,7 +124,7 @@ test "a supply is removed once no request waits for it, and stays in the ledger"
 test "a new supply can be added after a department is removed, with its form open" with test_tabs {
   play(() => {
     mine = small_mine()
-    lab = mine.planner.send(Server.departments.add(departments.Details { name: "Lab" }))
+    lab = add_department(mine.planner, "Lab")
     tab = lime_form(mine)
     mine.planner.send(Server.departments.remove(lab))
     wait(2s)
@@ -150,13 +149,11 @@ test "a new supply's form keeps what's typed, and has a row for just the departm
   (is_removed, is_added) = (each(false, true), each(false, true))
   play(() => {
     mine = small_mine()
-    lab = mine.planner.send(Server.departments.add(departments.Details { name: "Lab" }))
+    lab = add_department(mine.planner, "Lab")
     tab = lime_form(mine)
     tab.type("Lab, normal", "3")
     if is_removed { mine.planner.send(Server.departments.remove(lab)) }
-    if is_added {
-      _ = mine.planner.send(Server.departments.add(departments.Details { name: "Port" }))
-    }
+    if is_added { _ = add_department(mine.planner, "Port") }
 
     wait(2s)
     names = mine.planner.send(Server.sheet.departments()).map(it => it.name)

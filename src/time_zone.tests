@@ -1,7 +1,7 @@
 import tasks
 import test_tabs { css }
 import server/scenarios { day, move_clock }
-import ./helpers/mine { Mine, mistaken_draw, small_mine }
+import ./helpers/mine { Mine, small_mine }
 import ./helpers/users { signed_in }
 import ./main { play }
 import ./supplies
@@ -83,7 +83,7 @@ test "a zone is refused just when it would leave a week with a draw for an earli
     match deed {
       :draw => mine.bo.send(mine.draw(mine.camp, 1))
       :approval => mine.approved_draw(mine.mill, 40, "A leak")
-      :undone_draw => mine.ann.send(mistaken_draw(mine))
+      :undone_draw => mine.ann.send(mine.mistaken_draw())
       :draw_of_a_removed_supply => {
         mine.ann.send(mine.draw(mine.mill, 1))
         mine.planner.send(Server.supplies.remove(mine.diesel, Seen.of(999)))

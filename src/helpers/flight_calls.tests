@@ -1,5 +1,6 @@
 // What a scene's planner does to flights.
 import calls { Edit, ExportCall, Seen }
+import server/scenarios { TestClient }
 import ../flights { Line, Plan }
 import ../rationing { Units }
 import ../rows { Note, Quantity }
@@ -16,8 +17,12 @@ pub fn plan(date: Str, cargo: [(Text, Quantity)], note: Note = "") -> Plan {
 }
 
 // Returns the flight's id.
+pub fn book(planner: TestClient, date: Str, cargo: [(Text, Quantity)], note: Note = "") -> Text {
+  planner.send(Server.flights.book(plan(date, cargo, note)))
+}
+
 pub fn book_diesel(mine: Mine, date: Str, quantity: Quantity, note: Note = "") -> Text {
-  mine.planner.send(Server.flights.book(plan(date, [(mine.diesel, quantity)], note)))
+  book(mine.planner, date, [(mine.diesel, quantity)], note)
 }
 
 // The calls that change, cancel or land a flight, as the planner sees it now.

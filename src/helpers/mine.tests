@@ -31,10 +31,8 @@ pub data Mine {
 //   Bo's camp         60      80         70
 pub fn small_mine() -> Mine {
   (planner, (ann, ann_id), (bo, bo_id)) = (signed_in("admin"), invited("ann"), invited("bo"))
-  mill =
-    planner.send(Server.departments.add(departments.Details { name: "Mill", head_ids: [ann_id] }))
-  camp =
-    planner.send(Server.departments.add(departments.Details { name: "Camp", head_ids: [bo_id] }))
+  mill = add_department(planner, "Mill", [ann_id])
+  camp = add_department(planner, "Camp", [bo_id])
   move_ship(planner, "2027-05-10")
   diesel = add_supply(planner, "Diesel", "drums", 1_000, [need(mill, 10, 50), need(camp, 60, 80)])
   Mine { planner, ann, bo, mill, camp, diesel }
@@ -45,6 +43,12 @@ pub fn short_mine() -> Mine {
   mine = small_mine()
   move_ship(mine.planner, "2027-06-21")
   mine
+}
+
+// ## Any mine
+
+pub fn add_department(planner: TestClient, name: Str, head_ids: [Text] = []) -> Text {
+  planner.send(Server.departments.add(departments.Details { name, head_ids }))
 }
 
 pub fn need(department_id: Str, essential: Units, normal: Units) -> Need {
@@ -60,6 +64,10 @@ pub fn move_ship(planner: TestClient, due: Str, note: Note = "") {
   planner.send(Server.ship.set_date(seen, on(due), note))
 }
 
+pub fn voyage_id(planner: TestClient) -> Text {
+  planner.send(Server.ship.voyage())?.id else panic("a ship is expected")
+}
+
 // Returns the allowances, the amount to fly in, and when that's needed by.
 pub fn figures(shown: sheet.Outlook) -> Text {
   allowances = shown.shares.map(it => "{it.allowance}").join(" and ")
@@ -70,17 +78,33 @@ pub fn figures(shown: sheet.Outlook) -> Text {
   }
 }
 
+// ## The small mine
+
+// A session doesn't outlast a long wait.
+pub fn Mine.sign_in_again(edit self) {
+  (@planner, @ann, @bo) = (signed_in("admin"), signed_in("ann"), signed_in("bo"))
+}
+
 pub fn Mine.outlook(self) -> sheet.Outlook { @planner.send(Server.sheet.one(@diesel)) }
 pub fn Mine.allowances(self) -> List<Int> { @outlook().shares.map(share => share.allowance) }
+pub fn Mine.stocks(self) -> List<Int> { @planner.send(Server.sheet.all()).map(it => it.stock) }
+
+// Has the planner count the diesel. That's refused unless `from` is its stock.
+pub fn Mine.recount(self, from: Int, to: Units, note: Note = "") {
+  @planner.send(Server.supplies.recount(@diesel, Seen.of(from), to, note))
+}
+
+// The id of the ledger's newest entry.
+pub fn Mine.last_entry(self) -> Text { copy @planner.send(Server.ledger.page(Query {})).rows[0].id }
 
 pub fn Mine.draw(self, department_id: Str, quantity: Quantity) -> ExportCall<()> {
   Server.draws.record(@diesel, department_id, quantity)
 }
 
 // Has Ann draw 25 drums, and returns the call that undoes it.
-pub fn mistaken_draw(mine: Mine) -> ExportCall<()> {
-  mine.ann.send(mine.draw(mine.mill, 25))
-  Server.draws.undo(mine.ann.send(Server.ledger.page(Query {})).rows[0].id)
+pub fn Mine.mistaken_draw(self) -> ExportCall<()> {
+  @ann.send(@draw(@mill, 25))
+  Server.draws.undo(@last_entry())
 }
 
 // Has Ann ask for diesel for the mill, and returns the request's id.
