@@ -5,7 +5,7 @@ import random { Rng }
 import time
 import zone
 import extra/data_table { Query }
-import server/scenarios { Reply, day, move_clock, power_loss, start }
+import server/scenarios { Reply, TestClient, day, move_clock, power_loss, start }
 import ./calendar { Deadline }
 import ./draws
 import ./flights
@@ -145,9 +145,9 @@ fn Model.check_search(self, mine: Mine, edit rng: Rng) {
     .filter(((_, words)) => words.any(it => it.lower_ascii().contains(piece.trim().lower_ascii())))
 
   number = 1 + rng.below(max(1, wanted.size.ceil_div(10)))
-  filter = only.map(who => "department:{if who == 0 { mine.mill } else { mine.camp }}") else ""
+  filter = only.map(who => "department:{mine.department(who)}") else ""
   query = Query { search: " {piece.upper_ascii()}", filter, page: number, page_size: 10 }
-  client = if reader is none { mine.planner } else if reader == 0 { mine.ann } else { mine.bo }
+  client = reader.map(who => mine.head(who)) else mine.planner
   shown = client.send(Server.ledger.page(query))
   expect shown.total == wanted.size
   expect shown.rows.map(
@@ -158,6 +158,9 @@ fn Model.check_search(self, mine: Mine, edit rng: Rng) {
 fn either_or_none(edit rng: Rng) -> Size? {
   if rng.below(2) == 0 { none } else { rng.below(2) }
 }
+
+// ## Steps
+// Each is taken on both the server and the model.
 
 type Step =
   | draw
@@ -183,10 +186,111 @@ const steps: List<Step> = [
   :book_as_shown, :rebook, :cancel, :land,
 ]
 
+fn Model.take_step(edit self, edit mine: Mine, edit rng: Rng) {
+  who = rng.below(2)
+  left = @left(who)
+  quantity = max(1, [1, left / 2, left, left + 1, left + 30, @stock, @stock + 1][rng.below(7)])
+  match steps[rng.below(steps.size)] {
+    :draw => @draw(mine, who, quantity)
+    :ask => @ask(mine, who, quantity, "A leak in Pipe {rng.below(30)}")
+    :approve => @approve_oldest(mine)
+    :decline => @decline_newest(mine)
+    :withdraw => @withdraw_oldest(mine, who)
+    :undo => @undo(mine, who, edit rng)
+    :count => @count(mine, rng.below(1_500))
+    :deliver => @deliver(mine, 1 + rng.below(500))
+    :slip => @slip(mine, @today + [0, 1, 7, 30, 70][rng.below(5)])
+    :book => @book(mine, @flight_day(edit rng), 1 + rng.below(400))
+    :book_as_shown => @book_as_shown(mine)
+    :rebook => @rebook(mine, edit rng)
+    :cancel => @cancel(mine, edit rng)
+    :land => @land(mine, edit rng)
+    :sleep => @sleep(edit mine, 1 + rng.below(6))
+    :crash => {
+      power_loss()
+      start([])
+    }
+  }
+}
+
 // Returns `is_fair`, once it has checked that the server thought the same.
 fn accepted(reply: Reply, is_fair: Bool) -> Bool {
   expect if is_fair { reply.status() == 200 } else { 400 <= reply.status() < 500 }
   is_fair
+}
+
+fn Mine.head(self, who: Size) -> TestClient {
+  if who == 0 { @ann } else { @bo }
+}
+
+fn Mine.department(self, who: Size) -> Text {
+  if who == 0 { @mill } else { @camp }
+}
+
+fn Model.draw(edit self, mine: Mine, who: Size, quantity: Int) {
+  reply = mine.head(who).post_call(mine.draw(mine.department(who), quantity))
+  if not accepted(reply, quantity <= @left(who)) { return }
+  before = @allowances()
+  @take(mine, who, quantity)
+  @enter(-quantity, "Draw", who: who)
+  expect mine.allowances() == before
+}
+
+fn Model.ask(edit self, mine: Mine, who: Size, quantity: Int, reason: Str) {
+  asking = Server.requests.ask(mine.diesel, mine.department(who), quantity, reason)
+  is_fair = @left(who) < quantity <= @stock and @waiting.all(it => it.who != who)
+  if not accepted(mine.head(who).post_call(asking), is_fair) { return }
+  id = copy mine.head(who).send(Server.requests.waiting())[0].id
+  @waiting.push(Asked { id, who, quantity, reason })
+}
+
+fn Model.approve_oldest(edit self, mine: Mine) {
+  oldest = copy @waiting.first() else return
+  if not accepted(mine.planner.post_call(mine.approval()), oldest.quantity <= @stock) { return }
+  @waiting.remove(0)
+  @take(mine, oldest.who, oldest.quantity)
+  @enter(-oldest.quantity, "Approved draw", who: oldest.who, note: oldest.reason)
+}
+
+fn Model.decline_newest(edit self, mine: Mine) {
+  newest = @waiting.pop() else return
+  mine.planner.send(Server.requests.decline(newest.id, "No"))
+}
+
+fn Model.withdraw_oldest(edit self, mine: Mine, who: Size) {
+  oldest = copy @waiting.first() else return
+  reply = mine.head(who).post_call(Server.requests.withdraw(oldest.id))
+  if accepted(reply, oldest.who == who) { @waiting.remove(0) }
+}
+
+fn Model.undo(edit self, mine: Mine, who: Size, edit rng: Rng) {
+  if @taken.is_empty() { return }
+  i = max(0, @taken.size - 1 - rng.below(2))
+  mistake = copy @taken[i]
+  reply = mine.head(who).post_call(Server.draws.undo(mistake.id))
+  if not accepted(reply, mistake.may_undo and mistake.who == who) { return }
+  @stock += mistake.quantity
+  @drawn[who] -= mistake.quantity
+  @taken[i].may_undo = false
+  @enter(mistake.quantity, "Draw undone", who: who)
+}
+
+fn Model.count(edit self, mine: Mine, counted: Int) {
+  mine.recount(from: @stock, to: counted)
+  @enter(counted - @stock, "Count")
+  @stock = counted
+  @close_draws()
+}
+
+fn Model.deliver(edit self, mine: Mine, quantity: Int) {
+  mine.planner.send(Server.supplies.receive(mine.diesel, quantity, "A pipe load"))
+  @stock += quantity
+  @enter(quantity, "Delivery", note: "A pipe load")
+}
+
+fn Model.slip(edit self, mine: Mine, due: Int) {
+  if due != @due { move_ship(mine.planner, "{date_of(due)}") }
+  @due = due
 }
 
 fn Model.flight_day(self, edit rng: Rng) -> Int {
@@ -209,124 +313,53 @@ fn Model.book(edit self, mine: Mine, on_day: Int, quantity: Int) {
   expect previewed == [mine.outlook()]
 }
 
-fn Model.take_step(edit self, edit mine: Mine, edit rng: Rng) {
-  who = rng.below(2)
-  (head, department) = if who == 0 {
-    (copy mine.ann, copy mine.mill)
-  } else {
-    (copy mine.bo, copy mine.camp)
+fn Model.book_as_shown(edit self, mine: Mine) {
+  shown = mine.outlook()
+  some(:sunday(date)) = shown.needed_by else return
+  @book(mine, time.days_between(date_of(0), date), shown.to_fly_in)
+  expect mine.allowances() == essential
+}
+
+fn Model.rebook(edit self, mine: Mine, edit rng: Rng) {
+  i = @recent_flight(edit rng) else return
+  moved = Flown { ..@flights[i], day: @flight_day(edit rng), quantity: 1 + rng.below(400) }
+  wanted = plan("{date_of(moved.day)}", [(mine.diesel, moved.quantity)])
+  previewed = mine.planner.send(Server.flights.preview(moved.id, wanted))
+  is_fair = moved.is_booked and (moved.day >= @today or moved.day == @flights[i].day)
+  if not accepted(mine.planner.post_call(change(mine, moved.id, wanted)), is_fair) { return }
+  @flights[i] = moved
+  expect previewed == [mine.outlook()]
+}
+
+fn Model.cancel(edit self, mine: Mine, edit rng: Rng) {
+  i = @recent_flight(edit rng) else return
+  previewed = mine.planner.send(Server.flights.preview(@flights[i].id, none))
+  reply = mine.planner.post_call(cancellation(mine, @flights[i].id))
+  if not accepted(reply, @flights[i].is_booked) { return }
+  @flights[i].is_booked = false
+  expect previewed == [mine.outlook()]
+}
+
+fn Model.land(edit self, mine: Mine, edit rng: Rng) {
+  i = @recent_flight(edit rng) else return
+  came = [0, @flights[i].quantity, rng.below(500)][rng.below(3)]
+  reply = mine.planner.post_call(landing(mine, @flights[i].id, [(mine.diesel, came)]))
+  if not accepted(reply, @flights[i].is_booked) { return }
+  @flights[i].is_booked = false
+  @stock += came
+  date = zone.format("%-d %b %Y", date_of(@flights[i].day).start_of_day())
+  if came > 0 { @enter(came, "Delivery", note: "By the flight of {date}") }
+}
+
+fn Model.sleep(edit self, edit mine: Mine, days: Int) {
+  move_clock(day * days)
+  mine.sign_in_again()
+  if (@today + days) / 7 > @today / 7 {
+    @drawn = [0, 0]
+    @close_draws()
   }
 
-  left = @left(who)
-  quantity = max(1, [1, left / 2, left, left + 1, left + 30, @stock, @stock + 1][rng.below(7)])
-  match steps[rng.below(steps.size)] {
-    :draw => if accepted(head.post_call(mine.draw(department, quantity)), quantity <= left) {
-      before = @allowances()
-      @take(mine, who, quantity)
-      @enter(-quantity, "Draw", who: who)
-      expect mine.allowances() == before
-    }
-    :ask => {
-      reason: Text = "A leak in Pipe {rng.below(30)}"
-      reply = head.post_call(Server.requests.ask(mine.diesel, department, quantity, reason))
-      if accepted(reply, left < quantity <= @stock and @waiting.all(it => it.who != who)) {
-        id = copy head.send(Server.requests.waiting())[0].id
-        @waiting.push(Asked { id, who, quantity, reason })
-      }
-    }
-    :approve => if copy @waiting.first() is some(oldest) {
-      if accepted(mine.planner.post_call(mine.approval()), oldest.quantity <= @stock) {
-        @waiting.remove(0)
-        @take(mine, oldest.who, oldest.quantity)
-        @enter(-oldest.quantity, "Approved draw", who: oldest.who, note: oldest.reason)
-      }
-    }
-    :decline => if @waiting.pop() is some(newest) {
-      mine.planner.send(Server.requests.decline(newest.id, "No"))
-    }
-    :withdraw => if copy @waiting.first() is some(oldest) {
-      reply = head.post_call(Server.requests.withdraw(oldest.id))
-      if accepted(reply, oldest.who == who) { @waiting.remove(0) }
-    }
-    :undo => if not @taken.is_empty() {
-      i = max(0, @taken.size - 1 - rng.below(2))
-      draw = copy @taken[i]
-      if accepted(head.post_call(Server.draws.undo(draw.id)), draw.may_undo and draw.who == who) {
-        @stock += draw.quantity
-        @drawn[who] -= draw.quantity
-        @taken[i].may_undo = false
-        @enter(draw.quantity, "Draw undone", who: who)
-      }
-    }
-    :count => {
-      counted = rng.below(1_500)
-      mine.recount(from: @stock, to: counted)
-      @enter(counted - @stock, "Count")
-      @stock = counted
-      @close_draws()
-    }
-    :deliver => {
-      delivered = 1 + rng.below(500)
-      mine.planner.send(Server.supplies.receive(mine.diesel, delivered, "A pipe load"))
-      @stock += delivered
-      @enter(delivered, "Delivery", note: "A pipe load")
-    }
-    :slip => {
-      due = @today + [0, 1, 7, 30, 70][rng.below(5)]
-      if due != @due { move_ship(mine.planner, "{date_of(due)}") }
-      @due = due
-    }
-    :book => @book(mine, @flight_day(edit rng), 1 + rng.below(400))
-    :book_as_shown => if mine.outlook().needed_by is some(:sunday(date)) {
-      @book(mine, time.days_between(date_of(0), date), mine.outlook().to_fly_in)
-      expect mine.allowances() == essential
-    }
-    :rebook => if @recent_flight(edit rng) is some(i) {
-      moved = Flown { ..@flights[i], day: @flight_day(edit rng), quantity: 1 + rng.below(400) }
-      wanted = plan("{date_of(moved.day)}", [(mine.diesel, moved.quantity)])
-      previewed = mine.planner.send(Server.flights.preview(moved.id, wanted))
-      is_fair = moved.is_booked and (moved.day >= @today or moved.day == @flights[i].day)
-      if accepted(mine.planner.post_call(change(mine, moved.id, wanted)), is_fair) {
-        @flights[i] = moved
-        expect previewed == [mine.outlook()]
-      }
-    }
-    :cancel => if @recent_flight(edit rng) is some(i) {
-      previewed = mine.planner.send(Server.flights.preview(@flights[i].id, none))
-      if accepted(
-        mine.planner.post_call(cancellation(mine, @flights[i].id)),
-        @flights[i].is_booked,
-      ) {
-        @flights[i].is_booked = false
-        expect previewed == [mine.outlook()]
-      }
-    }
-    :land => if @recent_flight(edit rng) is some(i) {
-      came = [0, @flights[i].quantity, rng.below(500)][rng.below(3)]
-      reply = mine.planner.post_call(landing(mine, @flights[i].id, [(mine.diesel, came)]))
-      if accepted(reply, @flights[i].is_booked) {
-        @flights[i].is_booked = false
-        @stock += came
-        date = zone.format("%-d %b %Y", date_of(@flights[i].day).start_of_day())
-        if came > 0 { @enter(came, "Delivery", note: "By the flight of {date}") }
-      }
-    }
-    :sleep => {
-      days = 1 + rng.below(6)
-      move_clock(day * days)
-      mine.sign_in_again()
-      if (@today + days) / 7 > @today / 7 {
-        @drawn = [0, 0]
-        @close_draws()
-      }
-
-      @today += days
-    }
-    :crash => {
-      power_loss()
-      start([])
-    }
-  }
+  @today += days
 }
 
 test "the server agrees with a plain model of the mine" (seed: u64) with scenarios {
