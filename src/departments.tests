@@ -39,11 +39,7 @@ test "two departments can't share a name, however it's spelled" {
 test "someone who no longer heads a department can't draw for it" {
   play(() => {
     mine = small_mine()
-    saved = copy mine.planner.send(Server.departments.list())[0].details
-    _ = mine.planner.send(Server.departments.update(mine.mill, Edit.of(saved, Details {
-      name: "Mill",
-    })))
-
+    mine.set_mill_heads([])
     expect mine.ann.send(mine.draw(mine.mill, 1)) fails e and e.kind is :forbidden
   })
 }

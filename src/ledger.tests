@@ -1,7 +1,7 @@
-import calls { Edit, Seen }
+import calls { Seen }
 import test_tabs { css }
 import server/scenarios { TestClient, day, move_clock, power_loss, start }
-import ./departments { Details }
+import ./departments
 import ./helpers/mine { add_supply, small_mine }
 import ./helpers/tabs { rows_of }
 import ./helpers/users { invited }
@@ -119,9 +119,7 @@ test "a reason passes to a department's new head, and is the planners' once that
     mine = small_mine()
     mine.approved_draw(mine.mill, 45, "A pipe has frozen")
     (cy, cy_id) = invited("cy")
-    was = copy mine.planner.send(Server.departments.list())[0].details
-    handover = Edit.of(was, Details { name: "Mill", head_ids: [cy_id] })
-    _ = mine.planner.send(Server.departments.update(mine.mill, handover))
+    mine.set_mill_heads([cy_id])
     expect notes_for(cy)[0] == "A pipe has frozen" and notes_for(mine.ann)[0] == ""
 
     mine.planner.send(Server.supplies.remove(mine.diesel, Seen.of(955)))

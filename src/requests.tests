@@ -1,8 +1,10 @@
 import random
 import test_tabs { css }
-import server/scenarios { becomes_true, kill, move_clock, start }
+import server/scenarios { becomes_true, day, kill, move_clock, start }
 import ./helpers/dates { on }
 import ./helpers/mine { add_supply, move_ship, need, small_mine }
+import ./helpers/tabs { rows_of }
+import ./helpers/users { id_of, invited }
 import ./main { play }
 
 with scenarios
@@ -80,6 +82,42 @@ test "a request that's needless, impossible, a repeat or someone else's is refus
       and e.kind is :forbidden
     _ = mine.ask(31)
     expect mine.ask(32) fails e and e.message.contains("already waiting")
+  })
+}
+
+test "a request waits into a new week, and is then drawn from that week's allowance"
+    with test_tabs {
+  play(() => {
+    var mine = small_mine()
+    mine.ann.send(mine.draw(mine.mill, 30))
+    _ = mine.ask(20)
+    move_clock(day * 7)
+    mine.sign_in_again()
+    expect mine.allowances() == [35, 72]
+
+    office = mine.planner.open_tab("/requests")
+    expect office.texts(css(".effect > div"))[0] == "Over the allowance by 0"
+    office.click("Approve Diesel for Mill")
+    expect mine.outlook().stock == 950 and mine.outlook().shares.map(it => it.left) == [15, 72]
+  })
+}
+
+test "a planner who also heads the mill approves their own request, but can't draw for the camp"
+    with test_tabs {
+  play(() => {
+    mine = small_mine()
+    (pat, pat_id) = invited("pat", :planner)
+    mine.set_mill_heads([id_of(pat, "ann"), pat_id])
+    _ = pat.send(Server.requests.ask(mine.diesel, mine.mill, 45, "A leak"))
+    tab = pat.open_tab("/requests")
+    tab.click("Approve Diesel for Mill")
+    expect mine.outlook().stock == 955 and mine.allowances() == [29, 69]
+
+    tab.visit("/ledger")
+    expect rows_of(tab, ".ledger", 7)[0]
+      == "Diesel | −45 drums | Approved draw A leak | Mill | pat | 1 Mar 2027 | Undo"
+    expect pat.send(mine.draw(mine.camp, 1)) fails e
+      and e.message == "Only a head of Camp can draw for it."
   })
 }
 

@@ -33,6 +33,22 @@ test "a planner sets the date, and everyone sees how far it has slipped" with te
   })
 }
 
+test "a ship that's brought forward is shown as earlier, and raises the allowances" with test_tabs {
+  play(() => {
+    mine = small_mine()
+    move_ship(mine.planner, "2027-05-03")
+    tab = mine.ann.open_tab("/ship")
+    expect tab.texts(css(".banner p")) == [
+      "63 days until the ship",
+      "Expected Monday 3 May 2027",
+      "9 weeks to cover, counting this one",
+      "7 days earlier than first expected",
+    ]
+    expect tab.texts(css(".history .badge")) == ["7 days earlier", "First date"]
+    expect mine.allowances() == [37, 74]
+  })
+}
+
 test "a date that has passed, or is years away, is refused" {
   play(() => {
     planner = signed_in("admin")

@@ -1,7 +1,8 @@
 import test_tabs { css }
 import server/scenarios { wait }
 import ./departments
-import ./helpers/mine { Mine, add_department, add_supply, move_ship, need, small_mine }
+import ./helpers/flight_calls { book_diesel }
+import ./helpers/mine { Mine, add_department, add_supply, figures, move_ship, need, small_mine }
 import ./helpers/users { invited, signed_in }
 import ./main { play }
 import ./requests
@@ -45,6 +46,15 @@ test "a department that's sent twice gets one line, and one allowance" {
     twice = [need(mine.mill, 5, 9), need(mine.mill, 1, 2)]
     lime = add_supply(mine.planner, "Lime", "bags", 200, twice)
     expect mine.ann.send(Server.sheet.one(lime)).shares.map(share => share.allowance) == [9]
+  })
+}
+
+test "equal needs get equal allowances, even if that's nothing" {
+  play(() => {
+    mine = small_mine()
+    uses = [need(mine.mill, 1, 1), need(mine.camp, 1, 1)]
+    rope = add_supply(mine.planner, "Rope", "coils", 10, uses)
+    expect figures(mine.ann.send(Server.sheet.one(rope))) == "0 and 0, 10 by 2027-04-04"
   })
 }
 
@@ -100,6 +110,24 @@ test "a planner adds a supply, is told of a mistake, and edits it later" with te
     tab.type("Camp, essential", "8")
     tab.click("Save")
     expect tab.texts(css("td.key-figure")) == ["12", "8"]
+  })
+}
+
+test "a new unit is shown everywhere, and converts no figure" with test_tabs {
+  play(() => {
+    mine = small_mine()
+    _ = mine.ask(45)
+    _ = book_diesel(mine, "2027-03-10", 120)
+    tab = mine.planner.open_tab("/supplies/{mine.diesel}/edit")
+    tab.type("Counted in", "barrels")
+    tab.click("Save")
+
+    tab.visit("/ledger")
+    expect tab.texts(css(".ledger .amount")) == ["+1,000 barrels"]
+    tab.visit("/requests")
+    expect tab.texts(css(".request h2")) == ["45 barrels of Diesel for Mill"]
+    tab.visit("/flights")
+    expect tab.texts(css(".load")) == ["Diesel: 120 barrels"] and mine.allowances() == [30, 70]
   })
 }
 

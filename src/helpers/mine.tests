@@ -1,5 +1,5 @@
 // A small mine for scenes to start from, with figures that are easy to work out by hand.
-import calls { ExportCall, Seen }
+import calls { Edit, ExportCall, Seen }
 import extra/data_table { Query }
 import server/scenarios { TestClient }
 import ../departments
@@ -92,6 +92,12 @@ pub fn Mine.stocks(self) -> List<Int> { @planner.send(Server.sheet.all()).map(it
 // Has the planner count the diesel. That's refused unless `from` is its stock.
 pub fn Mine.recount(self, from: Int, to: Units, note: Note = "") {
   @planner.send(Server.supplies.recount(@diesel, Seen.of(from), to, note))
+}
+
+pub fn Mine.set_mill_heads(self, head_ids: [Text]) {
+  saved = copy @planner.send(Server.departments.list())[0].details
+  edited = departments.Details { ..saved, head_ids }
+  _ = @planner.send(Server.departments.update(@mill, Edit.of(saved, edited)))
 }
 
 // The id of the ledger's newest entry.
