@@ -1,14 +1,12 @@
 // These read flights back from the page, and go through its forms.
-import calls { Seen }
 import test_tabs { css }
 import server/scenarios { becomes_true, day, move_clock, wait }
-import ./helpers/flight_calls { book, book_diesel, cancellation, change, landing, plan }
+import ./helpers/flight_calls { book, book_diesel, cancellation, landing }
 import ./helpers/mine { add_supply, figures, need, short_mine }
 import ./helpers/tabs { insist, rows_of }
 import ./helpers/users { invited, signed_in }
 import ./main { play }
 import ./sheet
-import ./supplies
 
 with scenarios, test_tabs
 
@@ -203,11 +201,10 @@ test "an amount that's too much for one flight is refused, and not cut down" {
   })
 }
 
-test "the form for a booking refuses what doesn't fit, and follows the supplies that there are" {
+test "the form for a booking refuses what doesn't fit, and can then be corrected" {
   set_time_limit(2m)
   play(() => {
     mine = short_mine()
-    rope = add_supply(mine.planner, "Rope", "coils", 7, [])
     office = mine.planner.open_tab("/flights")
     office.click("Book a flight")
     office.type("Date", "2027-03-10")
@@ -217,14 +214,9 @@ test "the form for a booking refuses what doesn't fit, and follows the supplies 
     office.click("Book the flight")
     expect office.has_text(css("form"), "whole number") and office.count(css(".preview")) == 0
 
-    office.type("Rope (coils)", "5")
     office.type("Diesel (drums)", "120")
-    mine.planner.send(Server.supplies.remove(rope, Seen.of(7)))
-    _ = add_supply(mine.planner, "Lime", "bags", 1, [])
-    wait(2s)
-    office.type("Lime (bags)", "30")
     office.click("Book the flight")
-    expect office.texts(css(".load")) == ["Diesel: 120 drums", "Lime: 30 bags"]
+    expect office.texts(css(".load")) == ["Diesel: 120 drums"]
   })
 }
 
@@ -312,23 +304,5 @@ test "a flight is landed with what came, and a second planner's open form adds n
       "Diesel | +100 drums | Delivery By the flight of 3 Mar 2027 |  | Admin | 4 Mar 2027 | ",
       "Diesel | +1,000 drums | Count Opening stock |  | Admin | 1 Mar 2027 | ",
     ]
-  })
-}
-
-test "a landing is stopped once if the booking changes under its form, which keeps what's typed" {
-  play(() => {
-    mine = short_mine()
-    (rope, lime) = (
-      add_supply(mine.planner, "Rope", "coils", 7, []),
-      add_supply(mine.planner, "Lime", "bags", 1, []),
-    )
-    id = book(mine.planner, "2027-03-10", [(mine.diesel, 120), (rope, 5)])
-    office = mine.planner.open_tab("/flights/{id}/landing")
-    office.type("Diesel landed (drums)", "0")
-    _ = mine.planner.send(change(mine, id, plan("2027-03-10", [(mine.diesel, 120), (lime, 30)])))
-    insist(office)
-    expect mine.stocks() == [1_000, 7, 1]
-    insist(office)
-    expect mine.stocks() == [1_000, 7, 31]
   })
 }

@@ -5,7 +5,7 @@ import server/scenarios { wait }
 import ./departments
 import ./flights
 import ./helpers/flight_calls { book, book_diesel, change, plan }
-import ./helpers/mine { Mine, add_department, add_supply, move_ship, small_mine, voyage_id }
+import ./helpers/mine { Mine, add_department, add_supply, move_ship, need, small_mine, voyage_id }
 import ./main { play }
 import ./rows { Quantity }
 import ./sheet
@@ -15,46 +15,222 @@ import ./time_zone
 
 with scenarios, test_tabs
 
-const flight_has_changed = "This flight has changed, so nothing was saved."
-
 // Answers any question as someone does who doesn't want to lose their typing.
 fn keep_mine(tab: BrowserTab) {
   if tab.is_visible("Keep mine") { tab.click("Keep mine") }
 }
 
-test "a landing says that rope has been added to its flight, and keeps what's typed" {
+// The press that has just been made either saved, or says why not, and then one more is enough.
+fn expect_saved_or_told(tab: BrowserTab, button: Str, is_saved: fn() -> Bool) {
+  wait(5s)
+  if is_saved() { return }
+  expect tab.count(css("form :is(.form-error, .field-error)")) > 0
+  keep_mine(tab)
+  tab.click(button)
+  expect is_saved()
+}
+
+// ## Forms with a row for each supply or department
+
+// `label` follows a row's name in its field. A form that `adds` has nothing saved to fall behind.
+table RowForm    | label: Str     | button: Str       | adds: Bool {
+  new_flight     | " (kg)"        | "Book the flight" | true
+  changed_flight | " (kg)"        | "Save"            | false
+  flight_landing | " landed (kg)" | "Add the cargo"   | false
+  ship_landing   | " landed (kg)" | "Add the cargo"   | true
+  new_supply     | ", normal"     | "Add the supply"  | true
+  weekly_use     | ", normal"     | "Save"            | false
+}
+
+// What's typed in the row named Old, and whether that goes. Then whether one named New comes, and
+// what's typed in that. An `overtaken` press is already on its way.
+table Upset           | in_old: Str | old_goes: Bool | new_comes: Bool | in_new: Str {
+  nothing             | "5"         | false          | false           | ""
+  joined              | "5"         | false          | true            | ""
+  joined_and_filled   | "5"         | false          | true            | "30"
+  removed             | "5"         | true           | false           | ""
+  removed_untouched   | ""          | true           | false           | ""
+  removed_with_a_typo | "5x"        | true           | false           | ""
+  replaced            | "5"         | true           | true            | ""
+  replaced_and_filled | "5"         | true           | true            | "30"
+  overtaken           | "5"         | true           | true            | ""
+}
+
+fn RowForm.is_by_department(self) -> Bool { self is :new_supply | :weekly_use }
+
+const opening_stock = 7
+
+// Adds a supply or a department, and returns its id.
+fn Mine.add_row(self, form: RowForm, name: Str) -> Text {
+  if form.is_by_department() { return add_department(@planner, name) }
+  add_supply(@planner, name, "kg", opening_stock, [])
+}
+
+// Opens the form, and fills in all but its rows. If it changes something, that has 1 for Kept.
+fn Mine.open(self, form: RowForm, old_id: Str, kept_id: Str) -> BrowserTab {
+  tab = @planner.open_tab(match form {
+    :new_flight => "/new-flight"
+    :changed_flight => "/flights/{book(@planner, "2027-03-03", [(@diesel, 1), (kept_id, 1)])}/edit"
+    :flight_landing =>
+      "/flights/{book(@planner, "2027-03-03", [(old_id, 1), (kept_id, 1)])}/landing"
+    :ship_landing => "/ship/{voyage_id(@planner)}/landing"
+    :new_supply => "/new-supply"
+    :weekly_use => {
+      uses = [need(@mill, 0, 1), need(kept_id, 0, 1)]
+      "/supplies/{add_supply(@planner, "Lime", "bags", 9, uses)}/edit"
+    }
+  })
+
+  if form is :new_flight { tab.type("Date", "2027-03-04") }
+  if form is :ship_landing { tab.type("The next ship's expected date", "2028-02-28") }
+  if form is :new_supply {
+    for (label, text) in [("Name", "Lime"), ("Counted in", "bags"), ("In stock now", "9")] {
+      tab.type(label, text)
+    }
+  }
+
+  tab
+}
+
+// A landing's rows are its flight's cargo, so they come and go by a change to the booking.
+fn Mine.upset(self, form: RowForm, upset: Upset, old_id: Str, kept_id: Str) {
+  new_id: Text? = if upset.new_comes { @add_row(form, "New") } else { none }
+  if form is :flight_landing {
+    var cargo: List<(Text, Quantity)> = [(old_id, 1), (kept_id, 1)]
+    if upset.old_goes { cargo.remove(0) }
+    if new_id is some(id) { cargo.push((id, 2)) }
+    flight = copy @planner.send(Server.flights.booked(none))[0].id
+    _ = @planner.send(change(self, flight, plan("2027-03-03", cargo)))
+  } else if upset.old_goes and form.is_by_department() {
+    @planner.send(Server.departments.remove(old_id))
+  } else if upset.old_goes {
+    @planner.send(Server.supplies.remove(old_id, Seen.of(opening_stock)))
+  }
+}
+
+// The amounts of the kind that this form saves, each after its supply's or department's name.
+fn Mine.amounts(self, form: RowForm) -> List<Text> {
+  outlooks = @planner.send(Server.sheet.all())
+  match form {
+    :new_flight | :changed_flight => @planner.send(Server.flights.booked(none))
+      .flat_map(it => it.loads)
+      .map(it => "{it.supply} {it.booked}")
+    :flight_landing | :ship_landing => outlooks
+      .filter(it => it.stock != opening_stock)
+      .map(it => "{it.name} {it.stock - opening_stock}")
+    :new_supply | :weekly_use =>
+      outlooks.flat_map(it => it.shares).map(it => "{it.department} {it.normal}")
+  }
+}
+
+// The names of the rows that the form has a field for.
+fn rows_in(tab: BrowserTab, form: RowForm) -> List<Text> {
+  if form.is_by_department() { return tab.texts(css(".need:has(input) > span")) }
+  tab.texts(css("label:has(input[inputmode])")).map(label => Text(label.cut(' ').0))
+}
+
+fn rows_after(form: RowForm, upset: Upset) -> List<Text> {
+  var names: List<Text> = if form.is_by_department() { ["Mill", "Camp"] } else { ["Diesel"] }
+  if form is :flight_landing { names.clear() }
+  if not upset.old_goes { names.push("Old") }
+  names.push("Kept")
+  if upset.new_comes { names.push("New") }
+  names
+}
+
+test "a form has just the rows that there are, keeps what's typed in them, and can be saved" {
+  set_time_limit(5m)
+  (form, upset) = (each(RowForm.all), each(Upset.all))
   play(() => {
     mine = small_mine()
-    rope = add_supply(mine.planner, "Rope", "coils", 7, [])
-    id = book_diesel(mine, "2027-03-03", 120)
-    tab = mine.planner.open_tab("/flights/{id}/landing")
-    tab.type("Diesel landed (drums)", "100")
-    _ = mine.planner.send(change(mine, id, plan("2027-03-03", [(mine.diesel, 120), (rope, 5)])))
-    wait(2s)
-    tab.click("Add the cargo")
-    expect tab.has_text(css("form"), flight_has_changed)
-    expect mine.stocks() == [1_000, 7] and tab.value("Diesel landed (drums)") == "100"
-    tab.click("Add the cargo")
-    expect mine.stocks() == [1_100, 12]
+    (old_id, kept_id) = (mine.add_row(form, "Old"), mine.add_row(form, "Kept"))
+    tab = mine.open(form, old_id, kept_id)
+    var amounts = mine.amounts(form).filter(it => it != "Kept 1")
+    if not upset.in_old.is_empty() { tab.type("Old{form.label}", upset.in_old) }
+    tab.type("Kept{form.label}", "100")
+    if upset is :overtaken {
+      tab.set_network(:late_request(2s))
+      tab.click(form.button)
+    }
+
+    mine.upset(form, upset, old_id, kept_id)
+    if upset is not :overtaken {
+      wait(2s)
+      expect rows_in(tab, form) == rows_after(form, upset)
+      if not upset.in_new.is_empty() {
+        tab.click("New{form.label}")  // The field that had the focus may have gone.
+        tab.type("New{form.label}", upset.in_new)
+      }
+
+      tab.click(form.button)
+      if form.adds { expect mine.amounts(form).has("Kept 100") }
+    }
+
+    expect_saved_or_told(tab, form.button, () => mine.amounts(form).has("Kept 100"))
+    if not upset.old_goes { amounts.push("Old 5") }
+    amounts.push("Kept 100")
+    if not upset.in_new.is_empty() {
+      amounts.push("New 30")
+    } else if upset.new_comes and form is :flight_landing {
+      amounts.push("New 2")
+    }
+
+    expect mine.amounts(form) == amounts
   })
 }
 
-test "a landing drops what was typed for diesel that rope has replaced" {
+test "a form that nobody has typed in follows a removal, and then saves at the first press" {
   play(() => {
     mine = small_mine()
-    rope = add_supply(mine.planner, "Rope", "coils", 7, [])
-    id = book_diesel(mine, "2027-03-03", 120)
+    lab = add_department(mine.planner, "Lab")
+    tab = mine.planner.open_tab("/supplies/{mine.diesel}/edit")
+    mine.planner.send(Server.departments.remove(lab))
+    wait(2s)
+    tab.type("Mill, normal", "55")
+    tab.click("Save")
+    expect mine.outlook().shares.map(it => it.normal) == [55, 80]
+  })
+}
+
+// ## Landing a flight whose booking has changed
+
+const flight_has_changed = "This flight has changed, so nothing was saved."
+
+// Each case has what's booked, what's then typed for diesel, what the booking is changed to, and
+// the stocks after landing. The amounts are of diesel, rope and lime.
+test "a landing is stopped once and says why, and keeps what's typed for what's still booked" {
+  (booked, typed, rebooked, landed) = each(
+    ([120, 0, 0], "100", [120, 5, 0], [1_100, 12, 1]),
+    ([120, 0, 0], "100", [0, 5, 0], [1_000, 12, 1]),
+    ([120, 5, 0], "0", [120, 0, 30], [1_000, 7, 31]),
+  )
+  play(() => {
+    mine = small_mine()
+    ids = [
+      copy mine.diesel,
+      add_supply(mine.planner, "Rope", "coils", 7, []),
+      add_supply(mine.planner, "Lime", "bags", 1, []),
+    ]
+    id = book(mine.planner, "2027-03-03", cargo_of(ids, booked))
     tab = mine.planner.open_tab("/flights/{id}/landing")
-    tab.type("Diesel landed (drums)", "100")
-    _ = mine.planner.send(change(mine, id, plan("2027-03-03", [(rope, 5)])))
+    tab.type("Diesel landed (drums)", typed)
+    _ = mine.planner.send(change(mine, id, plan("2027-03-03", cargo_of(ids, rebooked))))
     wait(2s)
     tab.click("Add the cargo")
-    was_told = tab.has_text(css("form"), flight_has_changed)
-    expect mine.stocks() == [1_000, 7]
-    keep_mine(tab)
+    expect tab.has_text(css("form"), flight_has_changed) and mine.stocks() == [1_000, 7, 1]
+    if rebooked[0] > 0 { expect tab.value("Diesel landed (drums)") == typed }
     tab.click("Add the cargo")
-    expect mine.stocks() == [1_000, 12] and was_told
+    expect mine.stocks() == landed
   })
+}
+
+fn cargo_of(ids: [Text], amounts: [Int]) -> List<(Text, Quantity)> {
+  var cargo = List<(Text, Quantity)>()
+  for i, amount in amounts {
+    if amount > 0 { cargo.push((ids[i], amount)) }
+  }
+
+  cargo
 }
 
 test "a landing's fields follow the booking until they're typed in, and outlast a reload" {
@@ -81,163 +257,7 @@ test "a landing's fields follow the booking until they're typed in, and outlast 
   })
 }
 
-test "a flight's change is saved after a supply whose amount was typed is removed" {
-  play(() => {
-    mine = small_mine()
-    rope = add_supply(mine.planner, "Rope", "coils", 7, [])
-    tab = mine.planner.open_tab("/flights/{book_diesel(mine, "2027-03-03", 120)}/edit")
-    tab.type("Rope (coils)", "5")
-    tab.type("Diesel (drums)", "100")
-    mine.planner.send(Server.supplies.remove(rope, Seen.of(7)))
-    wait(2s)
-    tab.click("Save")
-    keep_mine(tab)
-    tab.click("Save")
-    expect tab.texts(css(".load")) == ["Diesel: 100 drums"]
-  })
-}
-
-test "a weekly use is saved after a department whose use was typed is removed" {
-  play(() => {
-    mine = small_mine()
-    lab = add_department(mine.planner, "Lab")
-    tab = mine.planner.open_tab("/supplies/{mine.diesel}/edit")
-    tab.type("Lab, normal", "5")
-    tab.type("Mill, normal", "55")
-    mine.planner.send(Server.departments.remove(lab))
-    wait(2s)
-    tab.click("Save")
-    keep_mine(tab)
-    tab.click("Save")
-    expect mine.outlook().shares.map(it => it.normal) == [55, 80]
-  })
-}
-
-test "a form that nobody has typed in follows a removal, and then saves at the first press" {
-  play(() => {
-    mine = small_mine()
-    lab = add_department(mine.planner, "Lab")
-    tab = mine.planner.open_tab("/supplies/{mine.diesel}/edit")
-    mine.planner.send(Server.departments.remove(lab))
-    wait(2s)
-    tab.type("Mill, normal", "55")
-    tab.click("Save")
-    expect mine.outlook().shares.map(it => it.normal) == [55, 80]
-  })
-}
-
-// ## Every form
-
-// The press that has just been made either saved, or says why not, and then one more is enough.
-fn expect_saved_or_told(tab: BrowserTab, button: Str, is_saved: fn() -> Bool) {
-  wait(5s)
-  if is_saved() { return }
-  expect tab.count(css("form :is(.form-error, .field-error)")) > 0
-  keep_mine(tab)
-  tab.click(button)
-  expect is_saved()
-}
-
-// Each has a row for every supply or department. `label` follows its name in that row's field.
-table RowForm    | label: Str     | button: Str {
-  new_flight     | " (kg)"        | "Book the flight"
-  changed_flight | " (kg)"        | "Save"
-  flight_landing | " landed (kg)" | "Add the cargo"
-  ship_landing   | " landed (kg)" | "Add the cargo"
-  new_supply     | ", normal"     | "Add the supply"
-  weekly_use     | ", normal"     | "Save"
-}
-
-// What happens to the row named Old, once it's been typed in. An `overtaken` press is already on
-// its way.
-type Upset = joined | removed | replaced | removed_with_a_typo | overtaken
-
-test "a form with rows drops what's typed for one that goes, keeps the rest, and can be saved" {
-  set_time_limit(5m)
-  (form, upset) = (each(RowForm.all), each(Upset.all))
-  play(() => {
-    mine = small_mine()
-    is_by_department = form is :new_supply | :weekly_use
-    ids = ["Old", "Kept"].map(name => {
-      if is_by_department {
-        add_department(mine.planner, name)
-      } else {
-        add_supply(mine.planner, name, "kg", 0, [])
-      }
-    })
-
-    var cargo: List<(Text, Quantity)> = [(mine.diesel, 1)]
-    if form is :flight_landing { cargo = [(ids[0], 1), (ids[1], 1)] }
-    flight = book(mine.planner, "2027-03-03", cargo)
-    tab = mine.planner.open_tab(match form {
-      :new_flight => "/new-flight"
-      :changed_flight => "/flights/{flight}/edit"
-      :flight_landing => "/flights/{flight}/landing"
-      :ship_landing => "/ship/{voyage_id(mine.planner)}/landing"
-      :new_supply => "/new-supply"
-      :weekly_use => "/supplies/{mine.diesel}/edit"
-    })
-
-    if form is :new_flight { tab.type("Date", "2027-03-04") }
-    if form is :ship_landing { tab.type("The next ship's expected date", "2028-02-28") }
-    if form is :new_supply {
-      for (label, text) in [("Name", "Lime"), ("Counted in", "bags"), ("In stock now", "9")] {
-        tab.type(label, text)
-      }
-    }
-
-    tab.type("Old{form.label}", if upset is :removed_with_a_typo { "5x" } else { "5" })
-    tab.type("Kept{form.label}", "100")
-    if upset is :overtaken {
-      tab.set_network(:late_request(2s))
-      tab.click(form.button)
-    }
-
-    if upset is :joined | :replaced | :overtaken {
-      if is_by_department {
-        _ = add_department(mine.planner, "New")
-      } else {
-        cargo.push((add_supply(mine.planner, "New", "kg", 0, []), 2))
-      }
-    }
-
-    if form is :flight_landing {
-      if upset is not :joined { cargo.remove(0) }
-      _ = mine.planner.send(change(mine, flight, plan("2027-03-03", cargo)))
-    } else if upset is not :joined {
-      mine.planner.send(
-        if is_by_department {
-          Server.departments.remove(ids[0])
-        } else {
-          Server.supplies.remove(ids[0], Seen.of(0))
-        }
-      )
-    }
-
-    if upset is not :overtaken {
-      wait(2s)
-      tab.click(form.button)
-    }
-
-    expect_saved_or_told(tab, form.button, () => mine.amounts(form).has("Kept 100"))
-    expect mine.amounts(form).filter(it => it.starts_with("Old"))
-      == (if upset is :joined { ["Old 5"] } else { [] })
-  })
-}
-
-// The amounts of the kind that this form saves, each after its supply's or department's name.
-fn Mine.amounts(self, form: RowForm) -> List<Text> {
-  outlooks = @planner.send(Server.sheet.all())
-  match form {
-    :new_flight | :changed_flight => @planner.send(Server.flights.booked(none))
-      .flat_map(it => it.loads)
-      .map(it => "{it.supply} {it.booked}")
-    :flight_landing | :ship_landing =>
-      outlooks.filter(it => it.stock > 0).map(it => "{it.name} {it.stock}")
-    :new_supply | :weekly_use =>
-      outlooks.flat_map(it => it.shares).map(it => "{it.department} {it.normal}")
-  }
-}
+// ## Other forms
 
 type PlainForm = count | ship_date | time_zone | cancellation | department
 

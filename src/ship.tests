@@ -1,12 +1,10 @@
 import test_tabs { css }
 import server/scenarios { TestClient, becomes_true, day, move_clock, wait }
 import ./helpers/dates { on }
-import ./helpers/mine { add_supply, move_ship, small_mine, voyage_id }
+import ./helpers/mine { move_ship, small_mine, voyage_id }
 import ./helpers/tabs { insist, rows_of }
 import ./helpers/users { invited, signed_in }
 import ./main { play }
-import ./sheet
-import ./supplies
 
 with scenarios
 
@@ -194,33 +192,5 @@ test "nothing has to be flown in on the Monday that the ship is due" with test_t
       5s,
       () => tab.texts(css(".fly-in .lack")) == ["Diesel: 70 drums, needed now"],
     )
-  })
-}
-
-test "the cargo's form keeps what's typed, and has a field for just the supplies that there are"
-    with test_tabs {
-  set_time_limit(2m)
-  (is_removed, is_added) = (each(false, true), each(false, true))
-  play(() => {
-    mine = small_mine()
-    rope = add_supply(mine.planner, "Rope", "coils", 7, [])
-    tab = cargo_form(mine.planner, "2028-02-28")
-    tab.type("Rope landed (coils)", "5")
-    if is_removed { mine.planner.send(Server.supplies.remove(rope, Seen.of(7))) }
-    if is_added { _ = add_supply(mine.planner, "Lime", "bags", 1, []) }
-
-    wait(2s)
-    expect tab.count(css("input[inputmode]")) == mine.planner.send(Server.sheet.all()).size
-    if is_added {
-      tab.click("Lime landed (bags)")  // The field that had the focus may have gone.
-      tab.type("Lime landed (bags)", "30")
-    }
-
-    tab.click("Add the cargo")
-
-    var stocks: List<Int> = [5_980]
-    if not is_removed { stocks.push(12) }
-    if is_added { stocks.push(31) }
-    expect mine.stocks() == stocks
   })
 }

@@ -1,8 +1,7 @@
 import test_tabs { css }
-import server/scenarios { wait }
-import ./departments
+import server/scenarios
 import ./helpers/flight_calls { book_diesel }
-import ./helpers/mine { Mine, add_department, add_supply, figures, move_ship, need, small_mine }
+import ./helpers/mine { add_supply, figures, move_ship, need, small_mine }
 import ./helpers/users { invited, signed_in }
 import ./main { play }
 import ./requests
@@ -146,56 +145,5 @@ test "a supply is removed once no request waits for it, and stays in the ledger"
     tab.visit("/ledger")
     expect tab.is_visible("−1,000 drums")
     expect mine.ann.send(mine.draw(mine.mill, 1)) fails e and e.kind is :not_found
-  })
-}
-
-test "a new supply can be added after a department is removed, with its form open" with test_tabs {
-  play(() => {
-    mine = small_mine()
-    lab = add_department(mine.planner, "Lab")
-    tab = lime_form(mine)
-    mine.planner.send(Server.departments.remove(lab))
-    wait(2s)
-    tab.click("Add the supply")
-    expect tab.texts(css("td.key-figure")) == ["12"]
-  })
-}
-
-// Fills in the form for a new supply, of which the mill uses 12 a week.
-fn lime_form(mine: Mine) -> test_tabs.BrowserTab {
-  tab = mine.planner.open_tab("/new-supply")
-  tab.type("Name", "Lime")
-  tab.type("Counted in", "bags")
-  tab.type("In stock now", "200")
-  tab.type("Mill, normal", "12")
-  tab
-}
-
-test "a new supply's form keeps what's typed, and has a row for just the departments that there are"
-    with test_tabs {
-  set_time_limit(2m)
-  (is_removed, is_added) = (each(false, true), each(false, true))
-  play(() => {
-    mine = small_mine()
-    lab = add_department(mine.planner, "Lab")
-    tab = lime_form(mine)
-    tab.type("Lab, normal", "3")
-    if is_removed { mine.planner.send(Server.departments.remove(lab)) }
-    if is_added { _ = add_department(mine.planner, "Port") }
-
-    wait(2s)
-    names = mine.planner.send(Server.sheet.departments()).map(it => it.name)
-    expect tab.texts(css(".need:has(input) > span")) == names
-    if is_added {
-      tab.click("Port, normal")  // The field that had the focus may have gone.
-      tab.type("Port, normal", "4")
-    }
-
-    tab.click("Add the supply")
-
-    var uses: List<Text> = ["12"]
-    if not is_removed { uses.push("3") }
-    if is_added { uses.push("4") }
-    expect tab.texts(css("td.key-figure")) == uses
   })
 }
