@@ -4,7 +4,9 @@ import extra/data_table { Query }
 import server/scenarios { day, move_clock }
 import ./helpers/dates { on }
 import ./helpers/flight_calls { book, book_diesel, cancellation, change, landing, plan }
-import ./helpers/mine { Mine, add_supply, figures, move_ship, need, short_mine, small_mine, voyage_id }
+import ./helpers/mine {
+  Mine, add_supply, figures, move_ship, need, short_mine, small_mine, voyage_id,
+}
 import ./ledger
 import ./main { play }
 import ./requests

@@ -37,7 +37,7 @@ table RowForm    | label: Str     | button: Str       | adds: Bool {
   new_flight     | " (kg)"        | "Book the flight" | true
   changed_flight | " (kg)"        | "Save"            | false
   flight_landing | " landed (kg)" | "Add the cargo"   | false
-  ship_landing   | " landed (kg)" | "Add the cargo"   | true
+  ship_unloading | " landed (kg)" | "Add the cargo"   | true
   new_supply     | ", normal"     | "Add the supply"  | true
   weekly_use     | ", normal"     | "Save"            | false
 }
@@ -66,30 +66,30 @@ fn Mine.add_row(self, form: RowForm, name: Str) -> Text {
   add_supply(@planner, name, "kg", opening_stock, [])
 }
 
-// Opens the form, and fills in all but its rows. If it changes something, that has 1 for Kept.
+// If the form changes something that's saved, that has 1 for Kept.
 fn Mine.open(self, form: RowForm, old_id: Str, kept_id: Str) -> BrowserTab {
-  tab = @planner.open_tab(match form {
+  @planner.open_tab(match form {
     :new_flight => "/new-flight"
     :changed_flight => "/flights/{book(@planner, "2027-03-03", [(@diesel, 1), (kept_id, 1)])}/edit"
     :flight_landing =>
       "/flights/{book(@planner, "2027-03-03", [(old_id, 1), (kept_id, 1)])}/landing"
-    :ship_landing => "/ship/{voyage_id(@planner)}/landing"
+    :ship_unloading => "/ship/{voyage_id(@planner)}/landing"
     :new_supply => "/new-supply"
     :weekly_use => {
       uses = [need(@mill, 0, 1), need(kept_id, 0, 1)]
       "/supplies/{add_supply(@planner, "Lime", "bags", 9, uses)}/edit"
     }
   })
+}
 
+fn fill_all_but_rows(tab: BrowserTab, form: RowForm) {
   if form is :new_flight { tab.type("Date", "2027-03-04") }
-  if form is :ship_landing { tab.type("The next ship's expected date", "2028-02-28") }
+  if form is :ship_unloading { tab.type("The next ship's expected date", "2028-02-28") }
   if form is :new_supply {
     for (label, text) in [("Name", "Lime"), ("Counted in", "bags"), ("In stock now", "9")] {
       tab.type(label, text)
     }
   }
-
-  tab
 }
 
 // A landing's rows are its flight's cargo, so they come and go by a change to the booking.
@@ -115,7 +115,7 @@ fn Mine.amounts(self, form: RowForm) -> List<Text> {
     :new_flight | :changed_flight => @planner.send(Server.flights.booked(none))
       .flat_map(it => it.loads)
       .map(it => "{it.supply} {it.booked}")
-    :flight_landing | :ship_landing => outlooks
+    :flight_landing | :ship_unloading => outlooks
       .filter(it => it.stock != opening_stock)
       .map(it => "{it.name} {it.stock - opening_stock}")
     :new_supply | :weekly_use =>
@@ -145,6 +145,7 @@ test "a form has just the rows that there are, keeps what's typed in them, and c
     mine = small_mine()
     (old_id, kept_id) = (mine.add_row(form, "Old"), mine.add_row(form, "Kept"))
     tab = mine.open(form, old_id, kept_id)
+    fill_all_but_rows(tab, form)
     var amounts = mine.amounts(form).filter(it => it != "Kept 1")
     if not upset.in_old.is_empty() { tab.type("Old{form.label}", upset.in_old) }
     tab.type("Kept{form.label}", "100")
@@ -179,16 +180,22 @@ test "a form has just the rows that there are, keeps what's typed in them, and c
   })
 }
 
-test "a form that nobody has typed in follows a removal, and then saves at the first press" {
+test "a form that nobody has typed in follows its rows, and then saves at the first press" {
+  set_time_limit(2m)
+  form = each(RowForm.all.filter(it => it is not :flight_landing))
+  upset = each(Upset.removed, :replaced)
   play(() => {
     mine = small_mine()
-    lab = add_department(mine.planner, "Lab")
-    tab = mine.planner.open_tab("/supplies/{mine.diesel}/edit")
-    mine.planner.send(Server.departments.remove(lab))
+    (old_id, kept_id) = (mine.add_row(form, "Old"), mine.add_row(form, "Kept"))
+    tab = mine.open(form, old_id, kept_id)
+    mine.upset(form, upset, old_id, kept_id)
     wait(2s)
-    tab.type("Mill, normal", "55")
-    tab.click("Save")
-    expect mine.outlook().shares.map(it => it.normal) == [55, 80]
+    expect rows_in(tab, form) == rows_after(form, upset)
+
+    fill_all_but_rows(tab, form)
+    tab.type("Kept{form.label}", "100")
+    tab.click(form.button)
+    expect mine.amounts(form).has("Kept 100")
   })
 }
 
@@ -254,6 +261,21 @@ test "a landing's fields follow the booking until they're typed in, and outlast 
     tab.type("Lime landed (bags)", "39")
     tab.click("Add the cargo")
     expect mine.stocks() == [1_000, 11, 40]
+  })
+}
+
+test "what's typed for a landing comes back to its own supply, though an earlier row has gone" {
+  play(() => {
+    mine = small_mine()
+    rope = add_supply(mine.planner, "Rope", "coils", 7, [])
+    lime = add_supply(mine.planner, "Lime", "bags", 1, [])
+    id = book(mine.planner, "2027-03-03", [(mine.diesel, 120), (rope, 5), (lime, 30)])
+    tab = mine.planner.open_tab("/flights/{id}/landing")
+    tab.type("Rope landed (coils)", "4")
+    tab.visit("/requests")
+    _ = mine.planner.send(change(mine, id, plan("2027-03-03", [(rope, 5), (lime, 30)])))
+    tab.back()
+    expect (tab.value("Rope landed (coils)"), tab.value("Lime landed (bags)")) == ("4", "30")
   })
 }
 

@@ -7,7 +7,6 @@ import ./account_screen
 import ./flight_forms
 import ./flights_screen
 import ./home_screen
-import ./landing_screen
 import ./ledger_screen
 import ./mine_screen
 import ./people_screen
@@ -18,6 +17,7 @@ import ./ship_screen
 import ./sign_in { SignInForm }
 import ./supply_forms
 import ./supply_screen
+import ./unload_ship_screen
 
 // The page's settings, which an ordinary app leaves as they are.
 const config = site.Config {}

@@ -3,9 +3,10 @@ import calls
 import editing { Draft }
 import router
 import time { Date }
-import ../../src/flights { Line, Plan }
+import ../../src/flights { Plan }
 import ../../src/sheet { Outlook }
 import ../../src/ship { Cargo }
+import ./form_rows
 import ./layout { Field, FormButtons, Shell }
 import ./previews { FlightPreview }
 import ./words
@@ -26,16 +27,12 @@ view NewFlightScreen(
     }
   })
 
-  // Once typing has begun, a new preset is ignored.
-  task follow_supplies {
-    restart on @empty.cargo
-
-    @draft.cargo.retain(row => @empty.cargo.any(it => row.supply_id.value() == it.supply_id))
-    for line in @empty.cargo {
-      if @draft.cargo.any(row => row.supply_id.value() == line.supply_id) { continue }
-      @draft.cargo.push(Draft.of(line))
-    }
-  }
+  live _in_step = form_rows.follow(
+    current: @empty.cargo.map(it => it.supply_id),
+    drafted: () => @draft.cargo.map(row => Text(row.supply_id.text())),
+    on.remove: @draft.cargo.remove(value),
+    on.add: @draft.cargo.push(Draft.of(@empty.cargo[value])),
+  )
 
   <title>"Book a flight"</title>
   <h1>"Book a flight"</h1>
@@ -58,14 +55,11 @@ view EditFlightScreen(id: Text) at "/flights/{id}/edit" in Shell {
   live flight = await Server.flights.one(id)
   live saved = await Server.flights.details(id)
   var draft = Draft.of(@saved)
-
-  // A draft keeps a row that was typed in, though it has no field and would be refused.
-  task drop_removed_supplies {
-    restart on @draft.cargo, @saved.cargo
-
-    await next_draw()  // so that the form removes an untouched row itself, which isn't an edit
-    @draft.cargo.retain(row => @saved.cargo.any(it => row.supply_id.value() == it.supply_id))
-  }
+  live _in_step = form_rows.drop_gone(
+    current: @saved.cargo.map(it => it.supply_id),
+    drafted: () => @draft.cargo.map(row => Text(row.supply_id.text())),
+    on.remove: @draft.cargo.remove(value),
+  )
 
   <title>"Change a flight"</title>
   <h1>"Change a flight"</h1>
@@ -87,8 +81,9 @@ view EditFlightScreen(id: Text) at "/flights/{id}/edit" in Shell {
   </form>
 }
 
-// The fields are named ones, which follow the booking until they're typed in, and go when their
-// supply does. A draft of the booking would stop a press by itself, ahead of `decision`.
+// Unlike the other forms with rows, this has no draft. A draft of the booking would stop a press by
+// itself, ahead of `decision`, and not say that nothing was saved. Named fields follow the booking
+// until they're typed in, and go when their supply does.
 view LandFlightScreen(id: Text) at "/flights/{id}/landing" in Shell {
   live flight = await Server.flights.one(id)
   live decision = calls.deciding_on(@flight)
@@ -120,7 +115,7 @@ view LandFlightScreen(id: Text) at "/flights/{id}/landing" in Shell {
   // allow(unchecked-edit): The booking isn't overwritten, and `decision` notices a change to it.
   <form class="card short-form" key={id} on.submit={await land(form)}>
     for load in @flight.loads {
-      row = row_number(load.supply_id)
+      row = form_rows.row_number(load.supply_id)
       <input type="hidden" name="hold[{row}].supply_id" value={load.supply_id}/>
       <Field
         label="{load.supply} landed ({load.unit})"
@@ -131,11 +126,6 @@ view LandFlightScreen(id: Text) at "/flights/{id}/landing" in Shell {
     }
     <FormButtons accept="Add the cargo" on.cancel={router.push("/flights")}/>
   </form>
-}
-
-// A row's fields are named by a number that stays with it. An id ends in random hex digits.
-fn row_number(id: Str) -> Int {
-  id[id.size - 12..].parse_digits(16) else panic("an id is in hex")
 }
 
 view ClosedAlert(stage: flights.Stage) {

@@ -3,23 +3,19 @@ import editing { Draft }
 import router
 import ../../src/departments { Listed }
 import ../../src/supplies { Details }
+import ./form_rows
 import ./layout { Field, FormButtons, Shell }
 
 view NewSupplyScreen() at "/new-supply" in Shell {
   live listed = await Server.departments.list()
   live no_needs = await Server.supplies.no_needs()
   var draft = Draft<Details>.blank().preset((edit new) => new.needs.set(@no_needs))
-
-  // Once typing has begun, a new preset is ignored.
-  task follow_departments {
-    restart on @no_needs
-
-    @draft.needs.retain(row => @no_needs.any(it => row.department_id.value() == it.department_id))
-    for need in @no_needs {
-      if @draft.needs.any(row => row.department_id.value() == need.department_id) { continue }
-      @draft.needs.push(Draft.of(need))
-    }
-  }
+  live _in_step = form_rows.follow(
+    current: @no_needs.map(it => it.department_id),
+    drafted: () => @draft.needs.map(row => Text(row.department_id.text())),
+    on.remove: @draft.needs.remove(value),
+    on.add: @draft.needs.push(Draft.of(@no_needs[value])),
+  )
 
   <title>"New supply"</title>
   <h1>"New supply"</h1>
@@ -45,16 +41,11 @@ view EditSupplyScreen(id: Text) at "/supplies/{id}/edit" in Shell {
   live listed = await Server.departments.list()
   live saved = await Server.supplies.details(id)
   var draft = Draft.of(@saved)
-
-  // A draft keeps a row that was typed in, though it has no name and would be refused.
-  task drop_removed_departments {
-    restart on @draft.needs, @saved.needs
-
-    await next_draw()  // so that the form removes an untouched row itself, which isn't an edit
-    @draft.needs.retain(
-      row => @saved.needs.any(it => row.department_id.value() == it.department_id)
-    )
-  }
+  live _in_step = form_rows.drop_gone(
+    current: @saved.needs.map(it => it.department_id),
+    drafted: () => @draft.needs.map(row => Text(row.department_id.text())),
+    on.remove: @draft.needs.remove(value),
+  )
 
   <title>"Edit {@saved.name}"</title>
   <h1>"Edit {@saved.name}"</h1>

@@ -3,26 +3,22 @@ import editing { Draft }
 import router
 import ../../src/sheet
 import ../../src/ship { Cargo }
+import ./form_rows
 import ./layout { Field, FormButtons, Shell }
 import ./words
 
 // The voyage's id is in the address, so the form is still that ship's after a reload or Back.
-view LandingScreen(id: Text) at "/ship/{id}/landing" in Shell {
+view UnloadShipScreen(id: Text) at "/ship/{id}/landing" in Shell {
   live voyage = await Server.ship.voyage()
   live supplies = await Server.sheet.all()
   live empty_hold = await Server.ship.empty_hold()
   var hold = Draft<List<Cargo>>.blank().preset((edit new) => new.set(@empty_hold))
-
-  // Once typing has begun, a new preset is ignored.
-  task follow_supplies {
-    restart on @empty_hold
-
-    @hold.retain(row => @empty_hold.any(it => row.supply_id.value() == it.supply_id))
-    for cargo in @empty_hold {
-      if @hold.any(row => row.supply_id.value() == cargo.supply_id) { continue }
-      @hold.push(Draft.of(cargo))
-    }
-  }
+  live _in_step = form_rows.follow(
+    current: @empty_hold.map(it => it.supply_id),
+    drafted: () => @hold.map(row => Text(row.supply_id.text())),
+    on.remove: @hold.remove(value),
+    on.add: @hold.push(Draft.of(@empty_hold[value])),
+  )
 
   <title>"The ship is in"</title>
   <h1>"The ship is in"</h1>
