@@ -1,5 +1,46 @@
-// The tests behind `State.rules` and `State.invariants`.
+// The test behind each of `State.rules`, in the same order.
 part of state
+
+// ## People and the plan
+
+fn may_rename(tx: saved_state.Tx, member_id: Str) -> Bool {
+  member_id == tx.user_id or roles.is_planner(tx.role)
+}
+
+fn may_change_plan(before: State, after: State, tx: saved_state.Tx) -> Bool {
+  roles.is_planner(tx.role) or has_same_plan(before, after)
+}
+
+fn has_same_plan(before: State, after: State) -> Bool {
+  after.departments.all_changes(before.departments, (_, _, _) => false)
+    and after.forecasts.all_changes(before.forecasts, (_, _, _) => false)
+    and after.flights.all_changes(before.flights, (_, _, _) => false)
+    and after.supplies.all_changes(
+      before.supplies,
+      (_, was, now) => rows.same_but_for_stock(was, now),
+    )
+    and after.removed_departments.all_changes(before.removed_departments, (_, _, _) => false)
+    and after.removed_supplies.all_changes(before.removed_supplies, (_, _, _) => false)
+    and after.time_zone == before.time_zone
+    and after.ship_due == before.ship_due
+}
+
+// The ledger and old requests couldn't be listed if a supply or a department were lost.
+fn stays_on_record(before: State, after: State) -> Bool {
+  State { supplies, departments, removed_supplies, removed_departments, .. } = after
+  supplies.all_changes(before.supplies, (id, _, _) => supplies.has(id) or removed_supplies.has(id))
+    and departments.all_changes(before.departments, (id, _, _) => {
+      departments.has(id) or removed_departments.has(id)
+    })
+    and removed_supplies.all_changes(before.removed_supplies, (_, _, now) => now is not none)
+    and removed_departments.all_changes(before.removed_departments, (_, _, now) => now is not none)
+}
+
+// ## The ledger
+
+fn is_new_and_own(tx: saved_state.Tx, was: Entry?, now: Entry?) -> Bool {
+  was is none and now?.author_id == tx.user_id
+}
 
 // Whether the person who is making the change may add this kind of entry to the ledger.
 fn may_enter(before: State, tx: saved_state.Tx, entry: Entry) -> Bool {
@@ -37,6 +78,36 @@ fn is_covered(before: State, after: State, today: Date, entry: Entry) -> Bool {
   }
 }
 
+// `today` is the date at `now` in the zone that the mine had before.
+fn keeps_a_drawn_week(before: State, after: State, today: Date, now: Moment) -> Bool {
+  after.time_zone == before.time_zone
+    or after.week_at(now) >= today.monday()
+    or not after.has_draw_in(today.monday())
+}
+
+fn undoes_nothing_counted(after: State, entry: Entry) -> Bool {
+  entry.cause is not :undo(id) or not after.is_counted_since(entry.supply_id, id)
+}
+
+// ## Flights
+
+fn may_change_flight(was: Flight?, now: Flight?) -> Bool {
+  flight = now else return false
+  if was is some(earlier) { earlier.status is :booked } else { flight.status is :booked }
+}
+
+// Whether an entry that names a flight adds some of its cargo, in the change that lands it.
+fn comes_with_landing(before: State, after: State, entry: Entry) -> Bool {
+  :landing(id) = entry.cause else return true
+  before.flights.get(id) is some(flight)
+    and flight.status is :booked
+    and flight.cargo.has(entry.supply_id)
+    and after.flights.get(id)?.status is some(:landed(_))
+    and entry.change > 0
+}
+
+// ## Requests
+
 fn may_change_request(before: State, tx: saved_state.Tx, was: Request?, now: Request?) -> Bool {
   request = now else return false
   is_head = before.is_head(tx.user_id, request.department_id)
@@ -54,112 +125,14 @@ fn may_change_request(before: State, tx: saved_state.Tx, was: Request?, now: Req
     and request == earlier.closed(request.status, tx.user_id, request.closing_id)
 }
 
-fn may_change_flight(was: Flight?, now: Flight?) -> Bool {
-  flight = now else return false
-  if was is some(earlier) { earlier.status is :booked } else { flight.status is :booked }
+// `may_change_request` then says who wrote it: the head who asked.
+fn comes_with_request(before: State, after: State, id: Str, was: Private<Text>?) -> Bool {
+  was is none and not before.requests.has(id) and after.requests.has(id)
 }
 
-// Whether an entry that names a flight adds some of its cargo, in the change that lands it.
-fn comes_with_landing(before: State, after: State, entry: Entry) -> Bool {
-  :landing(id) = entry.cause else return true
-  before.flights.get(id) is some(flight)
-    and flight.status is :booked
-    and flight.cargo.has(entry.supply_id)
-    and after.flights.get(id)?.status is some(:landed(_))
-    and entry.change > 0
+// `may_change_request` then says who wrote it: the planner who declined.
+fn comes_with_refusal(before: State, after: State, id: Str, was: Private<Text>?) -> Bool {
+  was is none
+    and before.requests.get(id)?.status == :waiting
+    and after.requests.get(id)?.status == :declined
 }
-
-// The ledger and old requests couldn't be listed if a supply or a department were lost.
-fn stays_on_record(before: State, after: State) -> Bool {
-  State { supplies, departments, removed_supplies, removed_departments, .. } = after
-  supplies.all_changes(before.supplies, (id, _, _) => supplies.has(id) or removed_supplies.has(id))
-    and departments.all_changes(before.departments, (id, _, _) => {
-      departments.has(id) or removed_departments.has(id)
-    })
-    and removed_supplies.all_changes(before.removed_supplies, (_, _, now) => now is not none)
-    and removed_departments.all_changes(before.removed_departments, (_, _, now) => now is not none)
-}
-
-// Otherwise the flight couldn't be landed.
-fn cargo_is_on_sheet(before: State, after: State) -> Bool {
-  State { flights, supplies, .. } = after
-  flights.all_new_values(
-    before.flights,
-    it => it,
-    flight => {
-      flight.status is not :booked or flight.cargo.all((id, _) => supplies.has(id))
-    },
-  )
-    and supplies.all_changes(before.supplies, (id, _, now) => {
-      now is not none or flights.count_by(it => it.booked_supply, id) == 0
-    })
-}
-
-fn stock_adds_up(before: State, after: State) -> Bool {
-  after.ledger.totals_match(
-    before.ledger,
-    key: entry => entry.supply_id,
-    amount: entry => entry.change,
-    totals: after.supplies,
-    totals_before: before.supplies,
-    total: supply => supply.stock,
-  )
-}
-
-fn draws_add_up(before: State, after: State) -> Bool {
-  after.ledger.totals_match(
-    before.ledger,
-    key: entry => (entry.supply_id, entry.department_id else "", entry.week),
-    amount: entry => if entry.department_id is none { 0 } else { entry.change },
-    totals: after.drawn,
-    totals_before: before.drawn,
-    total: total => -total,
-  )
-}
-
-fn approvals_add_up(before: State, after: State) -> Bool {
-  after.ledger.totals_match(
-    before.ledger,
-    key: entry => if entry.cause is :approval(id) { id } else { "" },
-    amount: entry => if entry.cause is :approval(_) { entry.change } else { 0 },
-    totals: after.requests,
-    totals_before: before.requests,
-    total: request => if request.status is :approved { -request.quantity } else { 0 },
-  )
-}
-
-// Whoever heads the department that owns one of these texts can read it.
-fn State.is_reason_filed(self, id: Str) -> Bool {
-  @reasons.get(id)?.owner == @requests.get(id)?.department_id
-}
-
-fn State.is_reply_filed(self, id: Str) -> Bool {
-  @replies.get(id) is not some(reply) or @requests.get(id)?.department_id == reply.owner
-}
-
-fn texts_are_filed(before: State, after: State) -> Bool {
-  after.reasons.all_changes(before.reasons, (id, _, _) => after.is_reason_filed(id))
-    and after.replies.all_changes(before.replies, (id, _, _) => after.is_reply_filed(id))
-    and after.requests.all_changes(before.requests, (id, was, now) => {
-      if was is some(it) {
-        now?.department_id == it.department_id
-      } else {
-        after.is_reason_filed(id)
-      }
-    })
-}
-
-// What the claims about queries take for granted. `State.invariants` proves that it always holds.
-pub spec fn State.is_valid(self) -> Bool { @has_single_lines() and @has_filed_texts() }
-
-spec fn State.has_single_lines(self) -> Bool {
-  every id: Text {
-    if @supplies.row(id) is some(supply) { rows.has_one_line_each(supply.needs) }
-  }
-}
-
-spec fn State.has_filed_texts(self) -> Bool {
-  every id: Text { @is_reason_filed(id) and @is_reply_filed(id) }
-}
-
-pub proof fn new_state_is_valid() { claim State {}.is_valid() }

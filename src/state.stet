@@ -2,6 +2,7 @@
 // synced to a log on disk before the reply is sent.
 part allowances
 part arrivals
+part invariants
 part rules
 part stock
 
@@ -89,49 +90,41 @@ pub State is saved_state.Stored {
   staff_role = Role.planner.rank()  // The lowest rank for an export that takes `Staff`.
 
   // This runs after every change, whichever mutation made it. If a rule is broken, nothing is
-  // saved. Each `proved require` also has `stet prove` show that no mutation can break that rule.
+  // saved. Each rule here has just its name and the rows that it looks at, and rules.stet has its
+  // test. A `proved require` also has `stet prove` show that no mutation can break the rule. That
+  // only works from this body, so the rules can't be shared out among other functions.
   fn rules(before: State, after: State, edit tx: saved_state.Tx) {
+    // A new table won't compile until it's listed here.
     State {
       names,
-      departments,
-      time_zone,
-      ship_due,
-      forecasts,
-      supplies,
+      departments: _,
+      time_zone: _,
+      ship_due: _,
+      forecasts: _,
+      supplies: _,
       ledger,
       flights,
-      removed_departments,
-      removed_supplies,
+      removed_departments: _,
+      removed_supplies: _,
       drawn: _,
       requests,
       reasons,
       replies,
     } = after
 
-    is_planner = roles.is_planner(tx.role)
+    // ## People and the plan
+    is_named_fairly = names.all_changes(before.names, (id, _, _) => may_rename(tx, id))
+    tx.guard_rule("only a planner sets someone else's name", is_named_fairly)
 
-    only_own_name = names.all_changes(before.names, (member_id, _, _) => member_id == tx.user_id)
-    tx.guard_rule("only a planner sets someone else's name", only_own_name or is_planner)
-
-    same_plan = departments.all_changes(before.departments, (_, _, _) => false)
-      and forecasts.all_changes(before.forecasts, (_, _, _) => false)
-      and flights.all_changes(before.flights, (_, _, _) => false)
-      and supplies.all_changes(before.supplies, (_, was, now) => rows.same_but_for_stock(was, now))
-      and removed_departments.all_changes(before.removed_departments, (_, _, _) => false)
-      and removed_supplies.all_changes(before.removed_supplies, (_, _, _) => false)
-      and time_zone == before.time_zone
-      and ship_due == before.ship_due
-    kept_plan = tx.keeps_rule("only a planner changes the plan", is_planner or same_plan)
+    kept_plan = tx.keeps_rule("only a planner changes the plan", may_change_plan(before, after, tx))
     proved require kept_plan
 
     kept_record =
       tx.keeps_rule("what's removed from the sheet stays on record", stays_on_record(before, after))
     proved require kept_record
 
-    is_honest = ledger.all_changes(before.ledger, (_, old_entry, entry) => {
-      old_entry is none and entry?.author_id == tx.user_id
-    })
-
+    // ## The ledger
+    is_honest = ledger.all_changes(before.ledger, (_, was, now) => is_new_and_own(tx, was, now))
     kept_ledger = tx.keeps_rule("the ledger is only added to, in one's own name", is_honest)
     proved require kept_ledger
 
@@ -146,24 +139,16 @@ pub State is saved_state.Stored {
     kept_allowances = tx.keeps_rule("going over an allowance takes approval", is_allowed)
     proved require kept_allowances
 
-    kept_week = tx.keeps_rule(
-      "the mine never goes back from a week that has had a draw",
-      time_zone == before.time_zone
-        or after.week_at(tx.now) >= today.monday()
-        or not after.has_draw_in(today.monday()),
-    )
+    is_onward = keeps_a_drawn_week(before, after, today, tx.now)
+    kept_week = tx.keeps_rule("the mine never goes back from a week that has had a draw", is_onward)
     proved require kept_week
 
-    is_uncounted = ledger.all_new_values(
-      before.ledger,
-      it => it,
-      it => {
-        it.cause is not :undo(id) or not after.is_counted_since(it.supply_id, id)
-      },
-    )
+    is_uncounted =
+      ledger.all_new_values(before.ledger, it => it, it => undoes_nothing_counted(after, it))
     kept_counts = tx.keeps_rule("a draw isn't undone after a count", is_uncounted)
     proved require kept_counts
 
+    // ## Flights
     stays_closed = flights.all_changes(before.flights, (_, was, now) => may_change_flight(was, now))
     kept_flights =
       tx.keeps_rule("a flight is booked, and then landed or cancelled for good", stays_closed)
@@ -175,6 +160,7 @@ pub State is saved_state.Stored {
       tx.keeps_rule("a flight's cargo enters the stock only as it's landed", is_landed)
     proved require kept_landings
 
+    // ## Requests
     in_turn = requests.all_changes(
       before.requests,
       (_, was, now) => may_change_request(before, tx, was, now),
@@ -182,20 +168,17 @@ pub State is saved_state.Stored {
     kept_requests = tx.keeps_rule("a head asks, and a planner answers once", in_turn)
     proved require kept_requests
 
-    // The rule above then says who wrote each: the head who asked, or the planner who declined.
-    with_request = reasons.all_changes(before.reasons, (id, was, _) => {
-      was is none and not before.requests.has(id) and requests.has(id)
-    })
-
+    with_request = reasons.all_changes(
+      before.reasons,
+      (id, was, _) => comes_with_request(before, after, id, was),
+    )
     kept_reasons = tx.keeps_rule("a reason is written once, with its request", with_request)
     proved require kept_reasons
 
-    with_answer = replies.all_changes(before.replies, (id, was, _) => {
-      was is none
-        and before.requests.get(id)?.status == :waiting
-        and requests.get(id)?.status == :declined
-    })
-
+    with_answer = replies.all_changes(
+      before.replies,
+      (id, was, _) => comes_with_refusal(before, after, id, was),
+    )
     kept_replies = tx.keeps_rule("a reply is written once, as its request is declined", with_answer)
     proved require kept_replies
   }
