@@ -21,6 +21,16 @@ pub fn State.demands(self, supply_id: Str, supply: Supply, today: Date) -> List<
   })
 }
 
+// Gathers all that a supply's division depends on, with the ship due on this date.
+pub fn State.situation(self, supply_id: Str, supply: Supply, today: Date, due: Date) -> Situation {
+  Situation {
+    stock: supply.stock,
+    demands: @demands(supply_id, supply, today),
+    horizon: calendar.horizon(today, due),
+    arrivals: @arrivals(supply_id, today),
+  }
+}
+
 // These are `divide`'s promises, made of this supply's stock, uses and flights, this week's draws
 // and this date. They'd notice if any of those were swapped for another on the way.
 pub fn State.ration(self, supply_id: Str, supply: Supply, today: Date, due: Date) -> Ration {
@@ -109,12 +119,7 @@ pub fn State.ration(self, supply_id: Str, supply: Supply, today: Date, due: Date
     every i, need in needs { result.allowances[i] >= need.weekly.essential }
   }
 
-  rationing.divide(
-    supply.stock,
-    @demands(supply_id, supply, today),
-    calendar.horizon(today, due),
-    @arrivals(supply_id, today),
-  )
+  rationing.divide(@situation(supply_id, supply, today, due))
 }
 
 // This is 0 until the ship has a date, and for a department that doesn't use the supply.

@@ -1,5 +1,5 @@
 import ./helpers/dates { on }
-import ./rationing { Demand, WeeklyUse }
+import ./rationing { Demand, Situation, WeeklyUse }
 
 // March 1 is a Monday.
 test "the ship's own week counts, unless it comes on the Monday" {
@@ -34,14 +34,15 @@ test "once the essentials will last, keeping to the allowances never calls for a
     weekly: WeeklyUse { essential, normal: Int(essential) + further },
   })
 
-  var stock = Int(spare) + rationing.divide(0, demands, horizon(first_day, due), []).to_fly_in
+  var stock = Int(spare)
+    + rationing.divide(Situation { stock: 0, demands, horizon: horizon(first_day, due) }).to_fly_in
   for days in 0..=Int(days_to_wait) {
     today = first_day.plus_days(days) else panic("that's within a year")
     if today == today.monday() {
       for edit demand in demands { demand.drawn = 0 }
     }
 
-    ration = rationing.divide(stock, demands, horizon(today, due), [])
+    ration = rationing.divide(Situation { stock, demands, horizon: horizon(today, due) })
     expect ration.to_fly_in == 0
     for i, allowance in ration.allowances {
       stock -= allowance - demands[i].drawn

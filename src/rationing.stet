@@ -4,7 +4,10 @@
 // the department's essential use. Over its second half, every allowance rises from there to its
 // normal use. The dial is turned as far as the stock allows. Booked flights can help it through
 // the first half, and no further.
+//
+// rationing_rules.stet spells out the claims, and rationing_proofs.stet has their proofs.
 part rationing_proofs
+part rationing_rules
 
 pub type Units = Int where 0 <= it <= 1_000_000_000, "Enter a whole number from 0 to a billion."
 
@@ -24,6 +27,14 @@ pub data Horizon { weeks: Weeks, is_overdue: Bool = false, is_covered_by_ship: B
 // Cargo on a booked flight, and the first week that it counts for. That's never this one, week 1.
 pub data Arrival { week: Int, quantity: Units } where week >= 2
 
+// All that the division of one supply depends on.
+pub data Situation {
+  stock: Size,
+  demands: List<Demand>,
+  horizon: Horizon,
+  arrivals: List<Arrival> = [],
+}
+
 // The allowances are in the order of the demands. `first_short_week` is none unless some has to be
 // flown in, and `relies_on_flight` says that only the arrivals keep that at 0.
 pub type Ration {
@@ -39,157 +50,40 @@ const half = 1_000_000_000
 
 type Level = Int where 0 <= it <= 2 * half
 
-pub fn divide(stock: Size, demands: [Demand], horizon: Horizon, arrivals: [Arrival]) -> Ration {
-  claim result.allowances.size == demands.size
-  claim every i in 0..demands.size { 0 <= result.allowances[i] <= demands[i].weekly.normal }
+pub fn divide(situation: Situation) -> Ration {
+  claim has_an_allowance_each(result, situation)
+  claim stays_within_normal_use(result, situation)
+  claim never_runs_out(result, situation)
+  claim store_has_what_is_left(result, situation)
+  claim extra_comes_from_stock_alone(result, situation)
+  claim covered_essentials_are_given(result, situation)
+  claim shortage_gives_no_extra(result, situation)
+  claim overdue_ship_gives_no_extra(result, situation)
+  claim remainder_goes_by_further_need(result, situation)
+  claim shortage_is_shared_equally(result, situation)
+  claim only_rounding_holds_back_stock(result, situation)
+  claim only_rounding_holds_back_essentials(result, situation)
+  claim is_rationed_just_when_scarce(result, situation)
+  claim flies_in_just_what_lacks(result, situation)
+  claim plenty_needs_no_flight(result, situation)
+  claim says_if_it_relies_on_a_flight(result, situation)
+  claim dial_goes_no_further(result, situation)
+  claim dial_sets_every_allowance(result, situation)
 
-  // The store never runs out, even if everyone takes all that they're allowed in every week.
-  claim every week in 1..=horizon.weeks {
-    used_by(result.allowances, demands, week) <= in_hand(stock, arrivals, week)
-  }
-
-  // Nobody gets more than essentials unless the stock alone can bear it.
-  claim if any i in 0..demands.size { result.allowances[i] > demands[i].weekly.essential } {
-    used_by(result.allowances, demands, horizon.weeks) <= stock
-  }
-
-  // So the store has what's left of any one allowance.
-  claim every i, it in demands { result.allowances[i] - it.drawn <= stock }
-
-  // What's flown in is the most that the essentials lack, and is needed as soon as they lack any.
-  claim if horizon.is_covered_by_ship {
-    result.to_fly_in == 0 and result.first_short_week is none
-  } else {
-    is_shortfall(result.to_fly_in, result.first_short_week, stock, demands, horizon.weeks, arrivals)
-  }
-
-  // Essentials come first.
-  spec essentials = demands.sum(it => still_to_draw(it, it.weekly.essential, horizon.weeks))
-  spec are_covered = every week in 1..=horizon.weeks { lack(stock, demands, arrivals, week) <= 0 }
-  claim result.relies_on_flight == (are_covered and essentials > stock)
-  claim if are_covered or essentials <= stock {
-    every i in 0..demands.size { result.allowances[i] >= demands[i].weekly.essential }
-  }
-
-  claim if essentials > stock {
-    every i in 0..demands.size { result.allowances[i] <= demands[i].weekly.essential }
-  }
-
-  // The remainder is shared in proportion to further need.
-  claim if essentials <= stock {
-    every i in 0..demands.size {
-      every j in 0..demands.size {
-        in_proportion(
-          result.allowances[i],
-          demands[i].weekly,
-          result.allowances[j],
-          demands[j].weekly,
-        )
-      }
-    }
-  }
-
-  // While the stock alone is short of essentials, everyone gets the same fraction of theirs.
-  claim if essentials > stock {
-    every i, a in demands {
-      every j, b in demands {
-        equally_short(result.allowances[i], a.weekly, result.allowances[j], b.weekly)
-      }
-    }
-  }
-
-  // Nobody goes without while the store has another unit a week for everyone.
-  claim if used_by(result.allowances, demands, horizon.weeks) + demands.size * horizon.weeks
-      <= stock {
-    every i, it in demands {
-      result.allowances[i]
-        == if horizon.is_overdue { it.weekly.essential } else { it.weekly.normal }
-    }
-  }
-
-  // Nor does anyone go short of essentials while the flights would bring that much in time.
-  claim if every week in 1..=horizon.weeks {
-    used_by(result.allowances, demands, week) + demands.size * week
-      <= in_hand(stock, arrivals, week)
-  } {
-    every i, it in demands { result.allowances[i] >= it.weekly.essential }
-  }
-
-  // Nobody gets more than essentials while the ship is overdue.
-  claim if horizon.is_overdue {
-    every i in 0..demands.size { result.allowances[i] <= demands[i].weekly.essential }
-  }
-
-  // Somebody is rationed, or depends on a flight, just when there isn't enough for everyone.
-  spec everything = demands.sum(it => still_to_draw(it, it.weekly.normal, horizon.weeks))
-  spec all_normal = every i in 0..demands.size { result.allowances[i] == demands[i].weekly.normal }
-  claim if not horizon.is_overdue {
-    (everything <= stock) == (all_normal and not result.relies_on_flight)
-  }
-
-  claim if everything <= stock { result.to_fly_in == 0 }
-
-  // The dial can't be turned any further, and it sets every allowance.
-  claim is_highest(result.level, stock, demands, horizon, arrivals)
-  claim every i in 0..demands.size {
-    result.allowances[i] == share(demands[i].weekly, result.level)
-  }
-
+  Situation { stock, demands, horizon, arrivals } = situation
   level = highest_level(stock, demands, horizon, arrivals)
-  proof essentials_are_half_way(stock, demands, horizon.weeks, arrivals)
-  prove essentials == need(half, demands, horizon.weeks)
-  prove are_covered == fits(half, stock, demands, horizon.weeks, arrivals)
-  proof fits_each_week(half, stock, demands, horizon.weeks, arrivals)
-  proof fits_each_week(level, stock, demands, horizon.weeks, arrivals)
-  proof need_rises(demands, min(level, half), level, horizon.weeks, horizon.weeks)
-  prove if level > half { essentials <= stock }
-  proof need_rises(demands, half, 2 * half, horizon.weeks, horizon.weeks)
-  prove everything == need(2 * half, demands, horizon.weeks)
-  proof fits_up_to(level, half, stock, demands, horizon, arrivals)
-  proof fits_up_to(level, horizon.ceiling(), stock, demands, horizon, arrivals)
-  prove every a in demands {
-    every b in demands {
-      level < half
-        or in_proportion(share(a.weekly, level), a.weekly, share(b.weekly, level), b.weekly)
-    }
-  } by {
-    if level >= half { shares_are_in_proportion(a.weekly, b.weekly, level) }
-  }
-
-  prove every a in demands {
-    every b in demands {
-      level > half
-        or equally_short(share(a.weekly, level), a.weekly, share(b.weekly, level), b.weekly)
-    }
-  } by {
-    if level <= half { shares_are_equally_short(a.weekly, b.weekly, level) }
-  }
-
-  allowances = demands.map(demand => demand.weekly.at(level))
-  prove every week in 1..=horizon.weeks {
-    used_by(allowances, demands, week) == need(level, demands, week)
-  } by {
-    used_is_need(allowances, demands, level, week)
-  }
-
-  prove used_by(allowances, demands, horizon.weeks) == need(level, demands, horizon.weeks)
-  prove if every it in demands { share(it.weekly, level) == it.weekly.normal } {
-    need(level, demands, horizon.weeks) == everything
-  }
-
-  proof no_room_for_a_notch(level, stock, demands, horizon, arrivals)
-  proof need_covers_each(demands, level, 1)
-  proof none_counts_this_week(stock, arrivals)
-  proof normal_use_fits(level, stock, demands, horizon.weeks, arrivals)
   on_hand = on_hand_by_week(stock, arrivals, horizon.weeks)
   (shortfall, first_short_week) = shortfall_at(half, demands, on_hand)
-  Ration {
-    allowances,
+  ration = Ration {
+    allowances: demands.map(demand => demand.weekly.at(level)),
     to_fly_in: if horizon.is_covered_by_ship { 0 } else { shortfall },
     first_short_week: if horizon.is_covered_by_ship { none } else { first_short_week },
     relies_on_flight: shortfall == 0 and needed_at(half, demands, horizon.weeks) > stock,
     level,
   }
+
+  proof the_dial_keeps_the_rules(ration, situation)
+  ration
 }
 
 // What would still have to be flown in if this week's flights, which count from week 2, were

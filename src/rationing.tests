@@ -4,9 +4,13 @@ fn demand(essential: Units, normal: Units, drawn: Size = 0) -> Demand {
   Demand { weekly: WeeklyUse { essential, normal }, drawn }
 }
 
+fn divided(stock: Size, demands: [Demand], horizon: Horizon, arrivals: [Arrival] = []) -> Ration {
+  divide(Situation { stock, demands, horizon, arrivals })
+}
+
 // Returns the allowances, and how much has to be flown in.
 fn over_ten_weeks(stock: Size, demands: [Demand]) -> (List<Int>, Int) {
-  ration = divide(stock, demands, Horizon { weeks: 10 }, [])
+  ration = divided(stock, demands, Horizon { weeks: 10 })
   (ration.allowances, ration.to_fly_in)
 }
 
@@ -32,13 +36,13 @@ test "equal needs get equal allowances, and an odd unit stays in stock" {
 
 test "a department that has gone over needs nothing more this week" {
   // The first needs 1 more week and the second needs 2, so 30 in stock gives them 10 each.
-  ration = divide(30, [demand(0, 20, drawn: 50), demand(0, 20)], Horizon { weeks: 2 }, [])
+  ration = divided(30, [demand(0, 20, drawn: 50), demand(0, 20)], Horizon { weeks: 2 })
   expect ration.allowances == [10, 10]
 }
 
 test "an overdue ship holds everyone to essentials" {
   overdue = Horizon { weeks: 1, is_overdue: true }
-  expect divide(1_000, [demand(10, 50), demand(60, 80)], overdue, []).allowances == [10, 60]
+  expect divided(1_000, [demand(10, 50), demand(60, 80)], overdue).allowances == [10, 60]
 }
 
 test "no departments, no stock, and the largest figures" {
@@ -46,7 +50,7 @@ test "no departments, no stock, and the largest figures" {
   expect over_ten_weeks(0, [demand(0, 0), demand(1, 1)]) == ([0, 0], 10)
 
   billion = 1_000_000_000
-  ration = divide(billion, [demand(0, billion), demand(1, 1)], Horizon { weeks: 2_000_000 }, [])
+  ration = divided(billion, [demand(0, billion), demand(1, 1)], Horizon { weeks: 2_000_000 })
   expect ration.allowances == [499, 1]
 }
 
@@ -57,7 +61,7 @@ test "a winter of drawing every allowance never runs out, or cuts anyone's ratio
   demands = uses.map(((essential, further)) => demand(essential, Int(essential) + further))
   var stock = Int(opening_stock), last_week = List.filled(demands.size, 0)
   for weeks in reverse 1..=20 {
-    allowances = divide(stock, demands, Horizon { weeks }, []).allowances
+    allowances = divided(stock, demands, Horizon { weeks }).allowances
     for i, allowance in allowances { expect allowance >= last_week[i] }
     stock -= allowances.sum()
     expect stock >= 0
@@ -74,7 +78,7 @@ test "a winter of drawing every allowance never runs out, or cuts anyone's ratio
 // quantity.
 fn diesel(stock: Size, weeks: Weeks, flights: [(Int, Units)]) -> Ration {
   arrivals = flights.map(((week, quantity)) => Arrival { week, quantity })
-  divide(stock, [demand(10, 50), demand(60, 80)], Horizon { weeks }, arrivals)
+  divided(stock, [demand(10, 50), demand(60, 80)], Horizon { weeks }, arrivals)
 }
 
 fn Ration.figures(self) -> (List<Int>, Int, Int?) { (@allowances, @to_fly_in, @first_short_week) }
@@ -108,7 +112,7 @@ test "if flights land as booked, a winter of drawing every allowance never runs 
   var arrivals = flights.map(((week, quantity)) => Arrival { week: 2 + week % 24, quantity })
   var stock = Int(opening_stock), last_week = List.filled(demands.size, 0)
   for weeks in reverse 1..=20 {
-    allowances = divide(stock, demands, Horizon { weeks }, arrivals).allowances
+    allowances = divided(stock, demands, Horizon { weeks }, arrivals).allowances
     for i, allowance in allowances { expect allowance >= last_week[i] }
     stock -= allowances.sum()
     expect stock >= 0

@@ -1,5 +1,5 @@
-// What the claims in rationing.stet mean, and the promises that compare one division with another.
-// None of this is built into the server.
+// The promises that compare one division with another, and the proofs of those and of `divide`'s
+// claims. None of this is built into the server.
 part of rationing
 
 // ## Promises
@@ -18,8 +18,8 @@ pub fn after_bad_news(
   require later.is_overdue or not horizon.is_overdue  // A new date lifts the hold to essentials.
   claim every i in 0..demands.size { result.1.allowances[i] <= result.0.allowances[i] }
 
-  (before, after) =
-    (divide(stock, demands, horizon, arrivals), divide(less_stock, demands, later, arrivals))
+  now = Situation { stock, demands, horizon, arrivals }
+  (before, after) = (divide(now), divide(Situation { ..now, stock: less_stock, horizon: later }))
   proof fits_with_more(
     after.level, less_stock, stock, demands, later.weeks, horizon.weeks, arrivals,
   )
@@ -43,12 +43,12 @@ pub fn after_a_draw(
     result.1.allowances == result.0.allowances
   }
 
-  var changed: List<Demand> = demands
-  changed[drawer].drawn += quantity
-  (before, after) = (
-    divide(stock, demands, horizon, arrivals),
-    divide(stock - quantity, changed, horizon, arrivals),
-  )
+  now = Situation { stock, demands, horizon, arrivals }
+  var drawn = copy now
+  drawn.stock -= quantity
+  drawn.demands[drawer].drawn += quantity
+  (before, after) = (divide(now), divide(drawn))
+  spec changed = drawn.demands
   proof draw_keeps_fit(demands, changed, drawer, before.level, stock, horizon.weeks, arrivals)
   proof draw_keeps_fit(demands, changed, drawer, after.level, stock, horizon.weeks, arrivals)
   proof fits_up_to(before.level, after.level, stock, demands, horizon, arrivals)
@@ -69,12 +69,12 @@ pub fn after_a_booking(
       and every i, it in demands { result.1.allowances[i] == it.weekly.essential }
   }
 
-  var more: List<Arrival> = arrivals
-  more.push(booked)
-  (before, after) =
-    (divide(stock, demands, horizon, arrivals), divide(stock, demands, horizon, more))
+  now = Situation { stock, demands, horizon, arrivals }
+  var helped = copy now
+  helped.arrivals.push(booked)
+  (before, after) = (divide(now), divide(helped))
   prove every week in 1..=horizon.weeks {
-    lack(stock, demands, more, week)
+    lack(stock, demands, helped.arrivals, week)
       == lack(stock, demands, arrivals, week)
         - (if booked.week <= week { booked.quantity } else { 0 })
   }
@@ -96,8 +96,8 @@ pub fn without_and_with_flights(
     result.0.allowances == result.1.allowances
   }
 
-  (without, helped) =
-    (divide(stock, demands, horizon, []), divide(stock, demands, horizon, arrivals))
+  now = Situation { stock, demands, horizon, arrivals }
+  (without, helped) = (divide(Situation { ..now, arrivals: [] }), divide(now))
   proof essentials_are_half_way(stock, demands, horizon.weeks, [])
   prove need(without.level, demands, horizon.weeks) <= stock
   proof fits_each_week(without.level, stock, demands, horizon.weeks, arrivals)
@@ -109,78 +109,15 @@ pub fn without_and_with_flights(
   (without, helped)
 }
 
-// ## Definitions
+// ## The dial
 
-// What a department takes from now on, if it uses all of this allowance every week.
-pub spec fn still_to_draw(demand: Demand, allowance: Int, weeks: Int) -> Int {
-  allowance * weeks - min(allowance, demand.drawn)
+spec fn dial_goes_no_further(ration: Ration, situation: Situation) -> Bool {
+  Situation { stock, demands, horizon, arrivals } = situation
+  is_highest(ration.level, stock, demands, horizon, arrivals)
 }
 
-pub spec fn used_by(allowances: [Int], demands: [Demand], weeks: Int) -> Int {
-  range_list(0, demands.size).sum(i => still_to_draw(demands[i], allowances[i], weeks))
-}
-
-// The stock, plus the cargo that counts by this week.
-pub spec fn in_hand(stock: Int, arrivals: [Arrival], week: Int) -> Int {
-  stock + arrivals.sum(it => if it.week <= week { it.quantity } else { 0 })
-}
-
-// What full essential use would lack by the end of this week. It's negative if some would be left.
-pub spec fn lack(stock: Int, demands: [Demand], arrivals: [Arrival], week: Int) -> Int {
-  demands.sum(it => still_to_draw(it, it.weekly.essential, week)) - in_hand(stock, arrivals, week)
-}
-
-// Whether `amount` is the most that any of the weeks would lack, and `first` the first to lack any.
-pub spec fn is_shortfall(
-  amount: Int,
-  first: Int?,
-  stock: Int,
-  demands: [Demand],
-  weeks: Int,
-  arrivals: [Arrival],
-) -> Bool {
-  every week in 1..=weeks { lack(stock, demands, arrivals, week) <= amount }
-    and if first is some(short) {
-      1 <= short <= weeks
-        and lack(stock, demands, arrivals, short) > 0
-        and every week in 1..short { lack(stock, demands, arrivals, week) <= 0 }
-        and any week in 1..=weeks { lack(stock, demands, arrivals, week) == amount }
-    } else {
-      amount == 0
-    }
-}
-
-// Whether `amount` is the most that any of the weeks would lack, or 0, with this week's flights in
-// store from the start.
-pub spec fn is_shortfall_once_landed(
-  amount: Int,
-  stock: Int,
-  demands: [Demand],
-  weeks: Int,
-  arrivals: [Arrival],
-) -> Bool {
-  amount >= 0
-    and every week in 1..=weeks { lack_once_landed(stock, demands, arrivals, week) <= amount }
-    and (amount == 0
-      or any week in 1..=weeks { lack_once_landed(stock, demands, arrivals, week) == amount })
-}
-
-spec fn lack_once_landed(stock: Int, demands: [Demand], arrivals: [Arrival], week: Int) -> Int {
-  demands.sum(it => still_to_draw(it, it.weekly.essential, week))
-    - in_hand(stock, arrivals, max(2, week))
-}
-
-// Whether two allowances meet the same fraction of further need, give or take half a unit each.
-pub spec fn in_proportion(allowance_a: Int, a: WeeklyUse, allowance_b: Int, b: WeeklyUse) -> Bool {
-  (further_a, further_b) = (a.normal - a.essential, b.normal - b.essential)
-  gap = (allowance_a - a.essential) * further_b - (allowance_b - b.essential) * further_a
-  2 * max(gap, -gap) <= further_a + further_b
-}
-
-// Whether two allowances meet the same fraction of essential use, give or take half a unit each.
-pub spec fn equally_short(allowance_a: Int, a: WeeklyUse, allowance_b: Int, b: WeeklyUse) -> Bool {
-  gap = allowance_a * b.essential - allowance_b * a.essential
-  2 * max(gap, -gap) <= a.essential + b.essential
+spec fn dial_sets_every_allowance(ration: Ration, situation: Situation) -> Bool {
+  every i, it in situation.demands { ration.allowances[i] == share(it.weekly, ration.level) }
 }
 
 // A department's allowance when the dial is at `level`.
@@ -233,6 +170,73 @@ spec fn is_worst(
 }
 
 // ## Lemmas
+
+// With the dial as high as it goes and the shortfall right, the rest of `divide`'s claims follow.
+proof fn the_dial_keeps_the_rules(ration: Ration, situation: Situation) {
+  require has_an_allowance_each(ration, situation)
+  require dial_goes_no_further(ration, situation) and dial_sets_every_allowance(ration, situation)
+  require flies_in_just_what_lacks(ration, situation)
+  require says_if_it_relies_on_a_flight(ration, situation)
+  claim never_runs_out(ration, situation)
+  claim store_has_what_is_left(ration, situation)
+  claim extra_comes_from_stock_alone(ration, situation)
+  claim covered_essentials_are_given(ration, situation)
+  claim shortage_gives_no_extra(ration, situation)
+  claim overdue_ship_gives_no_extra(ration, situation)
+  claim remainder_goes_by_further_need(ration, situation)
+  claim shortage_is_shared_equally(ration, situation)
+  claim only_rounding_holds_back_stock(ration, situation)
+  claim only_rounding_holds_back_essentials(ration, situation)
+  claim is_rationed_just_when_scarce(ration, situation)
+  claim plenty_needs_no_flight(ration, situation)
+
+  Situation { stock, demands, horizon, arrivals } = situation
+  Ration { level, allowances, .. } = ration
+  essentials_are_half_way(stock, demands, horizon.weeks, arrivals)
+  prove stock_lacks_essentials(situation) == (need(half, demands, horizon.weeks) > stock)
+  prove essentials_are_covered(situation) == fits(half, stock, demands, horizon.weeks, arrivals)
+  fits_each_week(half, stock, demands, horizon.weeks, arrivals)
+  fits_each_week(level, stock, demands, horizon.weeks, arrivals)
+  need_rises(demands, min(level, half), level, horizon.weeks, horizon.weeks)
+  prove if level > half { not stock_lacks_essentials(situation) }
+  need_rises(demands, half, 2 * half, horizon.weeks, horizon.weeks)
+  prove stock_has_plenty(situation) == (need(2 * half, demands, horizon.weeks) <= stock)
+  fits_up_to(level, half, stock, demands, horizon, arrivals)
+  fits_up_to(level, horizon.ceiling(), stock, demands, horizon, arrivals)
+  prove every a in demands {
+    every b in demands {
+      level < half
+        or in_proportion(share(a.weekly, level), a.weekly, share(b.weekly, level), b.weekly)
+    }
+  } by {
+    if level >= half { shares_are_in_proportion(a.weekly, b.weekly, level) }
+  }
+
+  prove every a in demands {
+    every b in demands {
+      level > half
+        or equally_short(share(a.weekly, level), a.weekly, share(b.weekly, level), b.weekly)
+    }
+  } by {
+    if level <= half { shares_are_equally_short(a.weekly, b.weekly, level) }
+  }
+
+  prove every week in 1..=horizon.weeks {
+    used_by(allowances, demands, week) == need(level, demands, week)
+  } by {
+    used_is_need(allowances, demands, level, week)
+  }
+
+  prove used_by(allowances, demands, horizon.weeks) == need(level, demands, horizon.weeks)
+  prove if every it in demands { share(it.weekly, level) == it.weekly.normal } {
+    need(level, demands, horizon.weeks) == need(2 * half, demands, horizon.weeks)
+  }
+
+  no_room_for_a_notch(level, stock, demands, horizon, arrivals)
+  need_covers_each(demands, level, 1)
+  none_counts_this_week(stock, arrivals)
+  normal_use_fits(level, stock, demands, horizon.weeks, arrivals)
+}
 
 proof fn share_rises(weekly: WeeklyUse, low: Int, high: Int) {
   require 0 <= low <= high <= 2 * half

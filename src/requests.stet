@@ -111,15 +111,11 @@ fn effect_of(db: State, request: Request, today: Date) -> Effect? {
   (supply, due) = (try db.supplies.get(supply_id), try db.ship_due)
   if status is not :waiting or quantity > supply.stock { return none }
 
-  var demands = db.demands(supply_id, supply, today)
-  if supply.position_of(department_id) is some(i) { demands[i].drawn += quantity }
-  before = db.ration(supply_id, supply, today, due)
-  after = rationing.divide(
-    supply.stock - quantity,
-    demands,
-    calendar.horizon(today, due),
-    db.arrivals(supply_id, today),
-  )
+  var situation = db.situation(supply_id, supply, today, due)
+  before = rationing.divide(situation)
+  situation.stock -= quantity
+  if supply.position_of(department_id) is some(i) { situation.demands[i].drawn += quantity }
+  after = rationing.divide(situation)
   Effect {
     over_by: max(0, quantity - db.left_to_draw(supply_id, department_id, today)),
     allowed_now: before.allowances.sum(),

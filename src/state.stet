@@ -14,7 +14,7 @@ import server/saved_state
 import server/store
 import ./access
 import ./calendar
-import ./rationing { Arrival, Demand, Ration, Units }
+import ./rationing { Arrival, Demand, Ration, Situation, Units }
 import ./roles { Role }
 import ./rows {
   Cause, Department, Entry, EntryIndexes, Flight, FlightIndexes, Forecast, Note, Request,
