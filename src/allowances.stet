@@ -23,6 +23,10 @@ pub fn State.demands(self, supply_id: Str, supply: Supply, today: Date) -> List<
 
 // Gathers all that a supply's division depends on, with the ship due on this date.
 pub fn State.situation(self, supply_id: Str, supply: Supply, today: Date, due: Date) -> Situation {
+  claim result.stock == supply.stock and result.horizon == calendar.horizon(today, due)
+  claim identical(result.demands, @demands(supply_id, supply, today))
+  claim identical(result.arrivals, @arrivals(supply_id, today))
+
   Situation {
     stock: supply.stock,
     demands: @demands(supply_id, supply, today),

@@ -2,6 +2,7 @@
 import calls
 import time { Date }
 import tzdata
+import ../share/weeks { flies_this_week }
 import ./rationing { Horizon }
 
 pub fn date_in(zone_name: Str, moment: Moment) -> Date {
@@ -46,6 +47,12 @@ pub fn first_week_after(today: Date, date: Date) -> Int {
   claim date.day_number() < begins <= date.day_number() + 7
 
   time.days_between(today.monday(), date).floor_div(7) + 2
+}
+
+// The alert and the amount to arrange both call `flies_this_week`, so this ties it to the dates.
+pub proof fn this_weeks_flights_are_known(today: Date, date: Date) {
+  spec days_from_monday = date.day_number() - today.monday().day_number()
+  claim flies_this_week(first_week_after(today, date)) == (0 <= days_from_monday < 7)
 }
 
 // When cargo has to be here.

@@ -9,6 +9,8 @@
 part rationing_proofs
 part rationing_rules
 
+import ../share/weeks { flies_this_week, next_week }
+
 pub type Units = Int where 0 <= it <= 1_000_000_000, "Enter a whole number from 0 to a billion."
 
 pub data WeeklyUse { essential: Units, normal: Units }
@@ -24,8 +26,8 @@ pub type Weeks = Int where 1 <= it <= 2_000_000
 // nothing has to be flown in, though what's in store is still divided.
 pub data Horizon { weeks: Weeks, is_overdue: Bool = false, is_covered_by_ship: Bool = false }
 
-// Cargo on a booked flight, and the first week that it counts for. That's never this one, week 1.
-pub data Arrival { week: Int, quantity: Units } where week >= 2
+// Cargo on a booked flight, and the first week that it counts for. That's never this one.
+pub data Arrival { week: Int, quantity: Units } where week >= next_week
 
 // All that the division of one supply depends on.
 pub data Situation {
@@ -86,14 +88,23 @@ pub fn divide(situation: Situation) -> Ration {
   ration
 }
 
-// What would still have to be flown in if this week's flights, which count from week 2, were
-// landed.
-pub fn to_arrange(stock: Size, demands: [Demand], weeks: Weeks, arrivals: [Arrival]) -> Int {
-  claim is_shortfall_once_landed(result, stock, demands, weeks, arrivals)
+// What would still have to be flown in if this week's flights were landed.
+pub fn to_arrange(situation: Situation) -> Int {
+  claim is_shortfall_once_landed(
+    result, situation.stock, situation.demands, situation.horizon.weeks, situation.arrivals,
+  )
 
-  proof essentials_are_half_way(stock, demands, weeks, arrivals)
-  var on_hand = on_hand_by_week(stock, arrivals, weeks)
-  on_hand[0] = stock + arrivals.sum(it => if it.week <= 2 { it.quantity } else { 0 })
+  Situation { stock, demands, horizon, arrivals } = situation
+  landed = arrivals.sum(it => if flies_this_week(it.week) { it.quantity } else { 0 })
+  later = arrivals.filter(it => not flies_this_week(it.week))
+  on_hand = on_hand_by_week(stock + landed, later, horizon.weeks)
+
+  proof essentials_are_half_way(stock, demands, horizon.weeks, arrivals)
+  prove every week in 1..=horizon.weeks {
+    lack_once_landed(stock, demands, arrivals, week)
+      == need(half, demands, week) - on_hand[week - 1]
+  }
+
   shortfall_at(half, demands, on_hand).0
 }
 

@@ -196,9 +196,11 @@ pub spec fn is_shortfall_once_landed(
       or any week in 1..=weeks { lack_once_landed(stock, demands, arrivals, week) == amount })
 }
 
+// Landing them gives this week, week 1, what would have been in hand the week after.
 spec fn lack_once_landed(stock: Int, demands: [Demand], arrivals: [Arrival], week: Int) -> Int {
+  counted_to = if week == 1 { week + 1 } else { week }
   demands.sum(it => still_to_draw(it, it.weekly.essential, week))
-    - in_hand(stock, arrivals, max(2, week))
+    - in_hand(stock, arrivals, counted_to)
 }
 
 // Whether two allowances meet the same fraction of further need, give or take half a unit each.

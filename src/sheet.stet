@@ -192,14 +192,16 @@ pub fn outlook(db: State, id: Str, supply: Supply, today: Date, due: Date?) -> O
     is_true_to(db, today, result)
   }
 
-  ration = due.map(date => db.ration(id, supply, today, date))
+  situation = due.map(date => db.situation(id, supply, today, date))
+  ration = situation.map(it => rationing.divide(it))
   shares = shares_of(db, id, supply, today, ration)
-  is_overdue = due is some(date) and calendar.horizon(today, date).is_overdue
-  to_arrange = if ration?.first_short_week == 1 and due is some(date) {
-    weeks = calendar.horizon(today, date).weeks
-    rationing.to_arrange(supply.stock, db.demands(id, supply, today), weeks, db.arrivals(id, today))
+  is_overdue = situation?.horizon.is_overdue else false
+  to_fly_in = ration?.to_fly_in else 0
+  needed_by = ration?.first_short_week.map(week => calendar.deadline(today, week))
+  to_arrange = if needed_by is some(:now) and situation is some(it) {
+    rationing.to_arrange(it)
   } else {
-    ration?.to_fly_in else 0
+    to_fly_in
   }
 
   Outlook {
@@ -210,8 +212,8 @@ pub fn outlook(db: State, id: Str, supply: Supply, today: Date, due: Date?) -> O
     essential: shares.sum(share => share.essential),
     normal: shares.sum(share => share.normal),
     allowed: shares.sum(share => share.allowance),
-    to_fly_in: ration?.to_fly_in else 0,
-    needed_by: ration?.first_short_week.map(week => calendar.deadline(today, week)),
+    to_fly_in,
+    needed_by,
     to_arrange,
     standing: if ration is some(it) { standing_of(shares, it, is_overdue) } else { :unplanned },
     runway: Runway {
