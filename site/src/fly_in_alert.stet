@@ -1,6 +1,8 @@
 // What has to be flown in, and how much of it a planner should book.
 import icons { Icon }
 import time { Date }
+import ../../share/weeks { flies_this_week }
+import ../../src/calendar { Deadline }
 import ../../src/flights { Listed }
 import ../../src/sheet { Outlook }
 import ./flight_list { booked_on }
@@ -8,80 +10,92 @@ import ./words
 
 // `flights` are the booked ones.
 pub view FlyInAlert(outlooks: [Outlook], flights: [Listed], is_planner: Bool) {
-  live short = outlooks.filter(outlook => outlook.to_fly_in > 0)
-  live this_week = flights.filter(flight => flight.first_week == 2)  // from today to Sunday
-  live unbooked = @short.filter(outlook => awaited_by(outlook, @this_week).is_empty())
-  live waiting = @short.filter(outlook => not awaited_by(outlook, @this_week).is_empty())
+  live this_week = flights.filter(it => it.first_week is some(week) and flies_this_week(week))
+  live shortages = outlooks.filter_map(outlook => shortage_of(outlook, @this_week))
+  live needing_a_booking = @shortages.filter(it => it.awaited.is_empty())
+  live needing_a_landing = @shortages.filter(it => not it.awaited.is_empty())
 
-  if not @short.is_empty() {
+  if not @shortages.is_empty() {
     <div class="alert danger fly-in">
       <Icon name={icons.plane}/>
       <div>
-        <ShortList outlooks={@unbooked} this_week={@this_week} is_planner={is_planner}>
+        <ShortageList shortages={@needing_a_booking} is_planner={is_planner}>
           "Even the essentials won't last until the ship. A flight has yet to be arranged for this much:"
-        </ShortList>
-        <ShortList outlooks={@waiting} this_week={@this_week} is_planner={is_planner}>
+        </ShortageList>
+        <ShortageList shortages={@needing_a_landing} is_planner={is_planner}>
           "The store is short of essentials this week, and flights are on their way:"
-        </ShortList>
+        </ShortageList>
       </div>
     </div>
   }
 }
 
-data Awaited { key id: Text, date: Date, quantity: Int }
-
-// Those of this week's flights that would bring a supply that's needed now. They don't count for
-// this week, so its amount to fly in stays above 0 until they're landed.
-fn awaited_by(outlook: Outlook, this_week: [Listed]) -> List<Awaited> {
-  if outlook.needed_by is not some(:now) { return [] }
-  this_week
-    .map(flight => Awaited {
-      id: flight.id,
-      date: flight.date,
-      quantity: booked_on(flight, outlook.id),
-    })
-    .filter(flight => flight.quantity > 0)
+// A supply of which some must be flown in, beyond what its booked flights already count for.
+data Shortage {
+  key supply_id: Text,
+  name: Text,
+  unit: Text,
+  to_fly_in: Int,
+  needed_by: Deadline?,
+  to_arrange: Int,
+  awaited: List<Awaited>,
 }
 
-view ShortList(outlooks: [Outlook], this_week: [Listed], is_planner: Bool, children: view()) {
-  if outlooks.is_empty() { return }
+// One of this week's flights, with a supply that's needed now. It doesn't count for this week, so
+// the amount to fly in stays above 0 until it's landed.
+data Awaited { key id: Text, date: Date, quantity: Int }
+
+fn shortage_of(outlook: Outlook, this_week: [Listed]) -> Shortage? {
+  Outlook { id, name, unit, to_fly_in, needed_by, to_arrange, .. } = outlook
+  if to_fly_in == 0 { return none }
+  awaited = if needed_by is some(:now) { flights_with(id, this_week) } else { [] }
+  Shortage { supply_id: id, name, unit, to_fly_in, needed_by, to_arrange, awaited }
+}
+
+fn flights_with(supply_id: Str, flights: [Listed]) -> List<Awaited> {
+  flights
+    .map(it => Awaited { id: it.id, date: it.date, quantity: booked_on(it, supply_id) })
+    .filter(it => it.quantity > 0)
+}
+
+view ShortageList(shortages: [Shortage], is_planner: Bool, children: view()) {
+  if shortages.is_empty() { return }
   <p>children()</p>
   <ul>
-    for outlook in outlooks {
-      awaited = awaited_by(outlook, this_week)
+    for shortage in shortages {
       <li>
         <span class="lack">
-          "{outlook.name}: " <strong>{words.amount(outlook.to_fly_in, outlook.unit)}</strong>
-          {words.needed(outlook.needed_by)}
+          "{shortage.name}: " <strong>{words.amount(shortage.to_fly_in, shortage.unit)}</strong>
+          {words.needed(shortage.needed_by)}
         </span>
-        for flight in awaited {
+        for flight in shortage.awaited {
           <span class="awaited">
             <a href="/flights">"The flight of {words.short_date(flight.date)}"</a>
-            ", with {words.amount(flight.quantity, outlook.unit)}, helps this week only once it's landed."
+            ", with {words.amount(flight.quantity, shortage.unit)}, helps this week only once it's landed."
           </span>
         }
-        if outlook.to_arrange > 0 {
-          if not awaited.is_empty() {
+        if shortage.to_arrange > 0 {
+          if not shortage.awaited.is_empty() {
             <span>
               "Another "
-              <strong>{words.amount(outlook.to_arrange, outlook.unit)}</strong>
+              <strong>{words.amount(shortage.to_arrange, shortage.unit)}</strong>
               " have yet to be arranged."
             </span>
           }
-          if is_planner { <BookingLink outlook={outlook}/> }
+          if is_planner { <BookingLink shortage={shortage}/> }
         }
       </li>
     }
   </ul>
 }
 
-view BookingLink(outlook: Outlook) {
-  live date = if outlook.needed_by is some(:sunday(day)) { "{day}" } else { "" }
+view BookingLink(shortage: Shortage) {
+  live date = if shortage.needed_by is some(:sunday(day)) { "{day}" } else { "" }
 
   <a
     class="button small"
-    aria-label="Book a flight of {outlook.name}"
-    href="/new-flight?supply={outlook.id}&amount={outlook.to_arrange}&date={@date}"
+    aria-label="Book a flight of {shortage.name}"
+    href="/new-flight?supply={shortage.supply_id}&amount={shortage.to_arrange}&date={@date}"
   >
     "Book a flight"
   </a>
