@@ -9,7 +9,6 @@
 .sign-in-again[open] { display: grid; gap: 1rem }
 .sign-in-again > .row { order: -1 }
 .sign-in-again::backdrop { background: var(--background) }
-fieldset[name=code] { display: contents }
 
 :root { --polar-night: linear-gradient(160deg, #0a1c33 0%, #123a5c 60%, #17607a 100%) }
 

@@ -4,7 +4,7 @@ import calls
 
 pub type Role = head | planner | admin
 
-// The gap is for roles that you add later, since a saved rank can't change its meaning.
+// These ranks are saved, so none can change its meaning.
 pub table Role.rank(self) -> Int {
   :head    => 0
   :planner => 1

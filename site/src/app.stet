@@ -19,7 +19,7 @@ import ./supply_forms
 import ./supply_screen
 import ./unload_ship_screen
 
-// The page's settings, which an ordinary app leaves as they are.
+// The page uses Stet's usual settings.
 const config = site.Config {}
 
 // This takes a screen's place if there's no such address, or if a query that the screen awaits is
