@@ -4,9 +4,10 @@ import ../../src/draws
 import ../../src/requests
 import ../../src/rows { Quantity, Reason }
 import ../../src/sheet { DepartmentName, Outlook, Share }
-import ./layout { Field }
-import ./supply_table { StandingBadge }
-import ./words
+import ./common/form_parts { Field }
+import ./common/lookups { share_of }
+import ./common/standings { StandingBadge }
+import ./common/words
 
 pub view DepartmentAllowances(department: DepartmentName, outlooks: [Outlook]) {
   <section aria-label={department.name}>
@@ -21,10 +22,6 @@ pub view DepartmentAllowances(department: DepartmentName, outlooks: [Outlook]) {
       }
     </ul>
   </section>
-}
-
-pub fn share_of(supply: Outlook, department_id: Str) -> Share? {
-  supply.shares.first_where(share => share.department_id == department_id)
 }
 
 view AllowanceCard(supply: Outlook, share: Share) {

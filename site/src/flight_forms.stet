@@ -6,10 +6,11 @@ import time { Date }
 import ../../src/flights { Plan }
 import ../../src/sheet { Outlook }
 import ../../src/ship { Cargo }
-import ./form_rows
-import ./layout { Field, FormButtons, Shell }
+import ./common/form_parts { Field, FormButtons }
+import ./common/form_rows
+import ./common/words
+import ./layout { Shell }
 import ./previews { FlightPreview }
-import ./words
 
 // A link can begin the form with an amount of one supply, and a date. With no date, that's today.
 view NewFlightScreen(

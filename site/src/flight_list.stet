@@ -2,9 +2,9 @@
 import calls
 import icons { Icon }
 import ../../src/flights { Listed, Load, Stage }
-import ./layout { FormDialog }
+import ./common/form_parts { FormDialog }
+import ./common/words
 import ./previews { FlightPreview }
-import ./words
 
 pub view FlightList(flights: [Listed], is_planner: Bool) {
   <ul class="list flights">
@@ -79,9 +79,4 @@ pub view OverdueAlert(flights: [Listed]) {
       </p>
     </div>
   }
-}
-
-// How much of a supply a flight was booked with.
-pub fn booked_on(flight: Listed, supply_id: Str) -> Int {
-  flight.loads.sum(load => if load.supply_id == supply_id { load.booked } else { 0 })
 }

@@ -5,8 +5,8 @@ import ../../share/weeks { flies_this_week }
 import ../../src/calendar { Deadline }
 import ../../src/flights { Listed }
 import ../../src/sheet { Outlook }
-import ./flight_list { booked_on }
-import ./words
+import ./common/lookups { booked_on }
+import ./common/words
 
 // `flights` are the booked ones.
 pub view FlyInAlert(outlooks: [Outlook], flights: [Listed], is_planner: Bool) {

@@ -4,13 +4,13 @@ import ../../src/flights
 import ../../src/sheet
 import ../../src/ship
 import ./allowance_cards { DepartmentAllowances }
+import ./common/words
 import ./first_steps { FirstSteps }
 import ./flight_list { OverdueAlert }
 import ./fly_in_alert { FlyInAlert }
 import ./layout { Shell }
 import ./ship_banner { ShipBanner }
 import ./supply_table { SupplyTable }
-import ./words
 
 view HomeScreen() at "/" in Shell {
   live voyage = await Server.ship.voyage()

@@ -4,8 +4,8 @@ import widgets/dialog
 import ../../src/draws
 import ../../src/ledger { Line }
 import ../../src/sheet
+import ./common/words
 import ./layout { Shell }
-import ./words
 
 view LedgerScreen(
   edit search: Text = "",

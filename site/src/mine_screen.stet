@@ -6,9 +6,10 @@ import widgets/combobox { Option }
 import widgets/dialog
 import ../../src/departments { Details, Listed }
 import ../../src/people { Person }
-import ./layout { Field, FormButtons, FormDialog, Shell }
-import ./time_zone_form { TimeZoneForm }
 import ../../src/time_zone
+import ./common/form_parts { Field, FormButtons, FormDialog }
+import ./layout { Shell }
+import ./time_zone_form { TimeZoneForm }
 
 view MineScreen() at "/mine" in Shell {
   live listed = await Server.departments.list()

@@ -5,8 +5,8 @@ import time { Date }
 import extra/data_table
 import ../../src/flights { Plan }
 import ../../src/sheet { Outlook, Standing }
-import ./supply_table { StandingBadge }
-import ./words
+import ./common/standings { StandingBadge }
+import ./common/words
 
 pub view SlipPreview(due: Date) {
   live proposed = Server.sheet.if_ship_due(due)

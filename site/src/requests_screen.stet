@@ -3,8 +3,9 @@ import calls
 import widgets/toasts
 import ../../src/account
 import ../../src/requests { Decision, Effect, Listed }
-import ./layout { Field, FormButtons, FormDialog, Shell }
-import ./words
+import ./common/form_parts { Field, FormButtons, FormDialog }
+import ./common/words
+import ./layout { Shell }
 
 view RequestsScreen() at "/requests" in Shell {
   live waiting = await Server.requests.waiting()

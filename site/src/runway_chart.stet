@@ -2,8 +2,8 @@
 import icons { Icon }
 import ../../src/flights { Listed }
 import ../../src/sheet { Outlook, Runway }
-import ./flight_list { booked_on }
-import ./words
+import ./common/lookups { booked_on }
+import ./common/words
 
 // The bars are for the stock alone, and each of the booked `flights` is marked below them.
 pub view RunwayChart(supply: Outlook, flights: [Listed], weeks_to_cover: Int) {

@@ -6,11 +6,11 @@ import ../../src/account
 import ../../src/flights
 import ../../src/sheet { DepartmentName, Outlook }
 import ../../src/ship
-import ./allowance_cards { share_of }
+import ./common/lookups { share_of }
+import ./common/words
 import ./flight_list { OverdueAlert }
 import ./fly_in_alert { FlyInAlert }
 import ./layout { Shell }
-import ./words
 
 // Upright A4 has room for this many columns of the largest figures, beside the supplies' names.
 const columns_on_paper = 5

@@ -2,7 +2,7 @@
 import icons { Icon }
 import time
 import ../../src/ship { Voyage }
-import ./words
+import ./common/words
 
 pub view ShipBanner(voyage: Voyage) {
   live days_left = time.days_between(voyage.today, voyage.due)

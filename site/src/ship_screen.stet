@@ -3,10 +3,11 @@ import calls
 import time { Date }
 import ../../src/account
 import ../../src/ship { DateChange }
-import ./layout { Field, Shell }
+import ./common/form_parts { Field }
+import ./common/words
+import ./layout { Shell }
 import ./previews { SlipPreview }
 import ./ship_banner { ShipBanner }
-import ./words
 
 view ShipScreen() at "/ship" in Shell {
   live voyage = await Server.ship.voyage()

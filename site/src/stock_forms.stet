@@ -6,9 +6,9 @@ import widgets/dialog
 import ../../src/flights { Listed }
 import ../../src/sheet { Outlook }
 import ../../src/supplies
-import ./flight_list { booked_on }
-import ./layout { Field, FormButtons, FormDialog }
-import ./words
+import ./common/form_parts { Field, FormButtons, FormDialog }
+import ./common/lookups { booked_on }
+import ./common/words
 
 type OpenForm = delivery | count
 

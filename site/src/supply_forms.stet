@@ -3,8 +3,9 @@ import editing { Draft }
 import router
 import ../../src/departments { Listed }
 import ../../src/supplies { Details }
-import ./form_rows
-import ./layout { Field, FormButtons, Shell }
+import ./common/form_parts { Field, FormButtons }
+import ./common/form_rows
+import ./layout { Shell }
 
 view NewSupplyScreen() at "/new-supply" in Shell {
   live listed = await Server.departments.list()

@@ -4,12 +4,12 @@ import ../../src/account
 import ../../src/flights
 import ../../src/sheet { Outlook, Share }
 import ../../src/ship
+import ./common/standings { StandingBadge }
 import ./flight_list { FlightList, OverdueAlert }
 import ./fly_in_alert { FlyInAlert }
 import ./layout { Shell }
 import ./runway_chart { RunwayChart }
 import ./stock_forms { RemoveButton, StockButtons }
-import ./supply_table { StandingBadge }
 
 view SupplyScreen(id: Text) at "/supplies/{id}" in Shell {
   live supply = await Server.sheet.one(id)

@@ -2,7 +2,8 @@
 import fields
 import extra/data_table
 import ../../src/sheet { Outlook, Standing }
-import ./words
+import ./common/standings { StandingBadge, tone }
+import ./common/words
 
 pub view SupplyTable(outlooks: List<Outlook>) {
   live columns = [
@@ -69,28 +70,4 @@ view RationGauge(percent: Int?, standing: Standing) {
   } else {
     "–"
   }
-}
-
-pub view StandingBadge(standing: Standing) {
-  <span class="badge {tone(standing)}">{label(standing)}</span>
-}
-
-table label(standing: Standing) -> Str {
-  :short            => "Needs a flight"
-  :relies_on_flight => "Relies on a flight"
-  :awaiting_ship    => "Awaiting the ship"
-  :essentials_only  => "Essentials only"
-  :rationed         => "Rationed"
-  :plenty           => "Enough"
-  :unplanned        => "Not planned"
-}
-
-table tone(standing: Standing) -> Literal {
-  :short            => "danger"
-  :relies_on_flight => "warning"
-  :awaiting_ship    => "warning"
-  :essentials_only  => "warning"
-  :rationed         => "primary"
-  :plenty           => "success"
-  :unplanned        => "muted"
 }

@@ -3,9 +3,10 @@ import editing { Draft }
 import router
 import ../../src/sheet
 import ../../src/ship { Cargo }
-import ./form_rows
-import ./layout { Field, FormButtons, Shell }
-import ./words
+import ./common/form_parts { Field, FormButtons }
+import ./common/form_rows
+import ./common/words
+import ./layout { Shell }
 
 // The voyage's id is in the address, so the form is still that ship's after a reload or Back.
 view UnloadShipScreen(id: Text) at "/ship/{id}/landing" in Shell {

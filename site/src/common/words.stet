@@ -1,7 +1,7 @@
 // How dates and amounts are written, so that every screen agrees.
 import time { Date }
 import zone
-import ../../src/calendar { Deadline }
+import ../../../src/calendar { Deadline }
 
 pub fn long_date(date: Date) -> Text { zone.format("%A %-d %B %Y", date.start_of_day()) }
 pub fn short_date(date: Date) -> Text { zone.format("%-d %b", date.start_of_day()) }
