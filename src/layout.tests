@@ -5,7 +5,7 @@ import server/scenarios { TestClient }
 import ./account
 import ./draws
 import ./helpers/flight_calls { book }
-import ./helpers/mine { add_department, add_supply, move_ship, need, voyage_id }
+import ./helpers/mine { add_department, add_supply, move_ship, need, small_mine, voyage_id }
 import ./helpers/tabs { rows_of }
 import ./helpers/users { invited, signed_in }
 import ./main { play }
@@ -86,6 +86,18 @@ test "a printed sheet has every supply, and not just those that were in view" {
     tab = planner.open_tab("/sheet")
     print(tab)
     expect printed(tab, 121)[11..] == ["Surface haulage 120", "Whole mine 120"]
+  })
+}
+
+test "the printed ledger has every column but the Undo buttons" {
+  play(() => {
+    mine = small_mine()
+    mine.ann.send(mine.draw(mine.mill, 5))
+    tab = mine.ann.open_tab("/ledger")
+    expect tab.is_visible("Undo the draw of 5 drums of Diesel")
+    print(tab)
+    expect tab.texts(css("th")) == ["Supply", "Change", "What", "Department", "Recorded by", "Date"]
+    expect rows_of(tab, ".ledger", 6)[0] == "Diesel | −5 drums | Draw | Mill | ann | 1 Mar 2027"
   })
 }
 
