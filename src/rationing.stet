@@ -129,7 +129,6 @@ fn shortfall_at(level: Level, demands: [Demand], on_hand: [Int]) -> (Int, Int?) 
     invariant needed == need(level, demands, i + 1)
     invariant is_worst(most, first_week, level, demands, on_hand, i)
 
-    proof a_week_adds(demands, level, i + 1)
     if needed > available and first_week is none { first_week = i + 1 }
     most = max(most, needed - available)
     needed += weekly
@@ -171,9 +170,9 @@ fn highest_level(stock: Size, demands: [Demand], horizon: Horizon, arrivals: [Ar
   claim is_highest(result, stock, demands, horizon, arrivals)
 
   on_hand = on_hand_by_week(stock, arrivals, horizon.weeks)
-  proof fits_each_week(0, stock, demands, horizon.weeks, arrivals)
   var low: Level = 0, high: Level = horizon.ceiling()
   while low < high {
+    // The stock lasts at `low`, and at nothing above `high`.
     invariant low <= high <= horizon.ceiling()
       and fits(low, stock, demands, horizon.weeks, arrivals)
     invariant high == horizon.ceiling()

@@ -73,11 +73,6 @@ pub fn after_a_booking(
   var helped = copy now
   helped.arrivals.push(booked)
   (before, after) = (divide(now), divide(helped))
-  prove every week in 1..=horizon.weeks {
-    lack(stock, demands, helped.arrivals, week)
-      == lack(stock, demands, arrivals, week)
-        - (if booked.week <= week { booked.quantity } else { 0 })
-  }
 
   proof essentials_are_half_way(stock, demands, horizon.weeks, arrivals)
   proof fits_each_week(half, stock, demands, horizon.weeks, arrivals)
@@ -99,8 +94,6 @@ pub fn without_and_with_flights(
   now = Situation { stock, demands, horizon, arrivals }
   (without, helped) = (divide(Situation { ..now, arrivals: [] }), divide(now))
   proof essentials_are_half_way(stock, demands, horizon.weeks, [])
-  prove need(without.level, demands, horizon.weeks) <= stock
-  proof fits_each_week(without.level, stock, demands, horizon.weeks, arrivals)
   proof fits_each_week(half, stock, demands, horizon.weeks, [])
   proof fits_up_to(without.level, half, stock, demands, horizon, [])
   proof fits_up_to(helped.level, without.level, stock, demands, horizon, arrivals)
@@ -238,11 +231,6 @@ proof fn the_dial_keeps_the_rules(ration: Ration, situation: Situation) {
   normal_use_fits(level, stock, demands, horizon.weeks, arrivals)
 }
 
-proof fn share_rises(weekly: WeeklyUse, low: Int, high: Int) {
-  require 0 <= low <= high <= 2 * half
-  claim 0 <= share(weekly, low) <= share(weekly, high) <= weekly.normal
-}
-
 proof fn need_rises(demands: [Demand], low: Int, high: Int, weeks: Int, more_weeks: Int) {
   require 0 <= low <= high <= 2 * half and 1 <= weeks <= more_weeks
   claim need(low, demands, weeks) <= need(high, demands, more_weeks)
@@ -250,15 +238,7 @@ proof fn need_rises(demands: [Demand], low: Int, high: Int, weeks: Int, more_wee
   prove every it in demands {
     still_to_draw(it, share(it.weekly, low), weeks)
       <= still_to_draw(it, share(it.weekly, high), more_weeks)
-  } by {
-    share_rises(it.weekly, low, high)
   }
-
-  sum_le(
-    demands,
-    it => still_to_draw(it, share(it.weekly, low), weeks),
-    it => still_to_draw(it, share(it.weekly, high), more_weeks),
-  )
 }
 
 proof fn need_covers_each(demands: [Demand], level: Int, weeks: Int) {
@@ -279,7 +259,6 @@ proof fn a_notch_adds_little(demands: [Demand], level: Int, weeks: Int) {
     a_notch_adds_little(demands[..demands.size - 1], level, weeks)
     spec last = demands[demands.size - 1]
     a_notch_adds_a_unit(last.weekly, level)
-    prove share(last.weekly, level + 1) * weeks <= (share(last.weekly, level) + 1) * weeks
   }
 }
 
@@ -319,7 +298,6 @@ proof fn lower_fits(
     fits(low, stock, demands, weeks, arrivals)
   }
 
-  fits_each_week(high, stock, demands, weeks, arrivals)
   prove every week in 1..=weeks { need(low, demands, week) <= need(high, demands, week) } by {
     need_rises(demands, low, high, week, week)
   }
@@ -339,11 +317,7 @@ proof fn fits_each_week(
     every week in 1..=weeks { need(level, demands, week) <= in_hand(stock, arrivals, week) }
   }
 
-  prove every week in 1..=weeks { need(level, demands, week) <= need(level, demands, weeks) } by {
-    need_rises(demands, level, level, week, weeks)
-  }
-
-  prove every week in 1..=weeks { stock <= in_hand(stock, arrivals, week) }
+  prove every week in 1..=weeks { need(level, demands, week) <= need(level, demands, weeks) }
 }
 
 proof fn fits_with_more(
@@ -359,19 +333,10 @@ proof fn fits_with_more(
   claim if fits(level, stock, demands, weeks, arrivals) {
     fits(level, more_stock, demands, fewer_weeks, arrivals)
   }
-
-  need_rises(demands, level, level, fewer_weeks, weeks)
 }
 
 proof fn none_counts_this_week(stock: Int, arrivals: [Arrival]) {
   claim in_hand(stock, arrivals, 1) == stock
-}
-
-proof fn a_week_adds(demands: [Demand], level: Int, weeks: Int) {
-  claim need(level, demands, weeks + 1)
-    == need(level, demands, weeks) + demands.sum(it => share(it.weekly, level))
-
-  if demands.size > 0 { a_week_adds(demands[..demands.size - 1], level, weeks) }
 }
 
 proof fn used_is_need(allowances: [Int], demands: [Demand], level: Int, weeks: Int) {
@@ -403,16 +368,7 @@ proof fn normal_use_fits(
       and need(half, demands, weeks) == need(2 * half, demands, weeks)
   }
 
-  if all_normal and level <= half {
-    shares_rise(demands, level, half)
-    shares_rise(demands, half, 2 * half)
-    prove every it in demands {
-      share(it.weekly, half) == share(it.weekly, level)
-        and share(it.weekly, 2 * half) == share(it.weekly, level)
-    }
-
-    prove every week in 1..=weeks { need(half, demands, week) == need(level, demands, week) }
-  }
+  if all_normal and level <= half { shares_rise(demands, level, half) }
 }
 
 // If there's another unit a week for everyone, the dial has gone as far as that lets it.
@@ -439,31 +395,11 @@ proof fn no_room_for_a_notch(
   } by {
     a_notch_adds_little(demands, level, week)
   }
-
-  if level < horizon.ceiling() {
-    fits_each_week(level + 1, stock, demands, horizon.weeks, arrivals)
-  }
 }
 
 proof fn shares_rise(demands: [Demand], low: Int, high: Int) {
   require 0 <= low <= high <= 2 * half
   claim every it in demands { share(it.weekly, low) <= share(it.weekly, high) }
-
-  prove every it in demands { share(it.weekly, low) <= share(it.weekly, high) } by {
-    share_rises(it.weekly, low, high)
-  }
-}
-
-proof fn draw_lowers_need(before: [Demand], after: [Demand], drawer: Int, level: Int, weeks: Int) {
-  require 0 <= drawer < before.size and after.size == before.size
-  require every i in 0..before.size { i == drawer or identical(after[i], before[i]) }
-  require after[drawer].weekly == before[drawer].weekly
-
-  spec allowance = share(before[drawer].weekly, level)
-  claim need(level, before, weeks) - need(level, after, weeks)
-    == min(allowance, after[drawer].drawn) - min(allowance, before[drawer].drawn)
-
-  prove after == before.with_item_at(drawer, after[drawer])
 }
 
 // A draw never makes a level fit, and one that's within that level's allowance leaves it fitting.
@@ -491,8 +427,6 @@ proof fn draw_keeps_fit(
   prove every week in 1..=weeks {
     need(level, before, week) - need(level, after, week)
       == min(allowance, after[drawer].drawn) - min(allowance, before[drawer].drawn)
-  } by {
-    draw_lowers_need(before, after, drawer, level, week)
   }
 }
 
@@ -524,7 +458,4 @@ proof fn rounding_is_fair(
   require further_a >= 0 and extra_a * half <= further_a * notches + half / 2
   require further_b >= 0 and extra_b * half >= further_b * notches - half / 2
   claim 2 * (extra_a * further_b - extra_b * further_a) <= further_a + further_b
-
-  prove extra_a * half * further_b <= (further_a * notches + half / 2) * further_b
-  prove extra_b * half * further_a >= (further_b * notches - half / 2) * further_a
 }
